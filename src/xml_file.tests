@@ -1,0 +1,83 @@
+const tcx = """
+  <?xml version="1.0" encoding="UTF-8"?>
+  <TrainingCenterDatabase xmlns="urn:tcx" xmlns:x="urn:extension"><Activities>
+  <Activity Sport="Running">
+  <Lap><DistanceMeters>999</DistanceMeters>
+  <Track><Trackpoint><Time>1</Time>
+  <Position><LatitudeDegrees>2</LatitudeDegrees><LongitudeDegrees>3</LongitudeDegrees></Position>
+  <AltitudeMeters>4</AltitudeMeters><DistanceMeters>5</DistanceMeters>
+  <HeartRateBpm><Value>6</Value></HeartRateBpm>
+  <Extensions><x:TPX><x:RunCadence>7</x:RunCadence><x:Watts>8</x:Watts></x:TPX></Extensions>
+  </Trackpoint></Track>
+  <Track><Trackpoint><Time>paused</Time></Trackpoint></Track></Lap>
+  <Lap><Track><Trackpoint><Time>next lap</Time><Cadence>9</Cadence></Trackpoint></Track></Lap>
+  <Creator><Name>Pace &amp; Co</Name></Creator>
+  </Activity></Activities><Author><Name>Exporter</Name></Author></TrainingCenterDatabase>
+  """
+
+const gpx = """
+  <gpx creator="Phone" xmlns:g="urn:extension">
+  <rte><rtept lat="1" lon="1"><time>planned</time></rtept></rte>
+  <trk><type>running</type>
+  <trkseg><trkpt lat="2" lon="3"><ele>4</ele><time>1</time><extensions>
+  <distance>5</distance><power>8</power>
+  <g:TrackPointExtension><g:hr>6</g:hr><g:cad>7</g:cad></g:TrackPointExtension>
+  </extensions></trkpt></trkseg>
+  <trkseg><trkpt><time>paused</time></trkpt></trkseg></trk>
+  <trk></trk></gpx>
+  """
+
+const full_point = Point {
+  time: "1",
+  latitude: "2",
+  longitude: "3",
+  altitude: "4",
+  distance: "5",
+  heart_rate: "6",
+  cadence: "7",
+  power: "8",
+}
+
+const paused_point = Point { time: "paused", follows_pause: true }
+
+test "TCX gives every measurement, and a new lap isn't a pause" {
+  points: List<Point> = [full_point, paused_point, Point { time: "next lap", cadence: "9" }]
+  expect XmlFile.parse(tcx) == Document {
+    activities: [Activity { device: "Pace & Co", sport: "Running", points }],
+    is_cut_short: false,
+  }
+}
+
+test "GPX gives each track, and no planned route" {
+  expect XmlFile.parse(gpx).activities == [
+    Activity { device: "Phone", sport: "running", points: [full_point, paused_point] },
+    Activity { device: "Phone", points: [] },
+  ]
+}
+
+test "a file that is cut anywhere keeps its whole points" {
+  first_end = (tcx.find_bytes("</Trackpoint>") else panic("no point")) + "</Trackpoint>".size
+  for size in first_end..tcx.size {
+    document = XmlFile.parse(concat([tcx[..size], List.filled(size % 3, u8(0))]))
+    expect document.is_cut_short
+    expect document.activities[0].points.size == tcx[..size].count("</Trackpoint>")
+  }
+}
+
+test "Latin-1 is read" {
+  source =
+    concat([`<?xml version="1.0" encoding="ISO-8859-1"?><gpx creator="`, [0xe9], `"><trk/></gpx>`])
+  expect XmlFile.parse(source).activities[0].device == "é"
+}
+
+test "anything else is refused" {
+  source =
+    each("", "plain text", "<html></html>", "<gpx><trk></gpx>", "</gpx>", "<gpx", "<gpx>&x;</gpx>")
+  expect XmlFile.parse(source) fails glue.LibraryError { .. }
+}
+
+test "a damaged byte never crashes the reader" (position: u16, byte: u8) {
+  var source = concat([each(tcx, gpx)])
+  source[Int(position) % source.size] = byte
+  _ = XmlFile.parse(source) catch _ { return }
+}
