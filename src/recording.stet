@@ -1,0 +1,126 @@
+// Turns the text that Go found into checked samples, in legs of unbroken recording.
+import time
+import ./measure { Measure, Position, Sample, Value, thousandths }
+import ./span { Span, longest_silence }
+import ./xml_file
+
+// A time that the device recorded without a break. Its samples are in order, one a second at most.
+pub data Leg { span: Span, samples: List<Sample> }
+
+pub data Recording {
+  name: Text,
+  legs: List<Leg>,   // in order
+  ignored: Int = 0,  // values that were impossible, and points that couldn't be placed in a leg
+} where legs.size > 0
+
+pub fn Recording.span(self) -> Span {
+  Span { from: @legs[0].span.from, to: @legs[@legs.size - 1].span.to }
+}
+
+pub fn Recording.seconds(self) -> Int { @legs.sum(leg => leg.span.seconds()) }
+
+pub fn Recording.measures(self, measure: Measure) -> Bool {
+  @legs.any(leg => leg.samples.any(sample => sample.get(measure) is not none))
+}
+
+// Returns none if the activity doesn't cover a single second.
+pub fn from_activity(name: Str, activity: xml_file.Activity) -> Recording? {
+  var samples = List<Sample>(), resumes = Set<Int>(), ignored = 0, is_paused = false
+  for point in activity.points {
+    is_paused = is_paused or point.follows_pause
+    at = parse_time(point.time.trim()) else {
+      ignored += 1
+      continue
+    }
+
+    if is_paused { resumes.add(at) }
+    is_paused = false
+    samples.push(parse_sample(at, point, edit ignored))
+  }
+
+  legs = split_into_legs(one_per_second(samples), resumes, edit ignored)
+  if legs.is_empty() { return none }
+  Recording { name, legs, ignored }
+}
+
+// A time with no zone is in UTC, as both formats say. A fraction of a second is dropped.
+fn parse_time(text: Str) -> Int? {
+  moment = try (time.parse(text) else time.parse("{text}Z"))
+  moment.micros().floor_div(1_000_000)
+}
+
+fn parse_sample(at: Int, point: xml_file.Point, edit ignored: Int) -> Sample {
+  var sample = Sample { at }
+  sample.set(:position, parse_place(point, edit ignored))
+  sample.set(:altitude, parse_amount(point.altitude, -1000.0, 10_000.0, edit ignored))
+  sample.set(:distance, parse_amount(point.distance, 0.0, 40_000_000.0, edit ignored))
+  sample.set(:heart_rate, parse_amount(point.heart_rate, 20.0, 250.0, edit ignored))
+  sample.set(:cadence, parse_amount(point.cadence, 0.0, 254.0, edit ignored))
+  sample.set(:power, parse_amount(point.power, 0.0, 5000.0, edit ignored))
+  sample
+}
+
+fn parse_number(text: Str, low: F64, high: F64) -> F64? {
+  number = try text.trim().to_float()
+  if low <= number <= high { number } else { none }
+}
+
+fn parse_amount(text: Str, low: F64, high: F64, edit ignored: Int) -> Value? {
+  if parse_number(text, low, high) is some(number) { return :amount(thousandths(number)) }
+  if not text.is_blank() { ignored += 1 }
+  none
+}
+
+fn parse_place(point: xml_file.Point, edit ignored: Int) -> Value? {
+  // A receiver that has no fix often writes 0, 0.
+  if parse_number(point.latitude, -90.0, 90.0) is some(latitude)
+      and parse_number(point.longitude, -180.0, 180.0) is some(longitude)
+      and (latitude != 0.0 or longitude != 0.0) {
+    return :place(Position { latitude, longitude })
+  }
+
+  if not (point.latitude.is_blank() and point.longitude.is_blank()) { ignored += 1 }
+  none
+}
+
+// Where several points share a second, each measurement comes from the first that has it.
+fn one_per_second(take samples: List<Sample>) -> List<Sample> {
+  samples.sort_by_int(sample => sample.at)
+  var merged = List<Sample>()
+  for sample in samples {
+    if edit merged.last() is some(last) and last.at == sample.at {
+      for measure in Measure.all {
+        last.set(measure, last.get(measure) else sample.get(measure))
+      }
+    } else {
+      merged.push(sample)
+    }
+  }
+
+  merged
+}
+
+// `resumes` has the times at which the file says that recording went on after a pause.
+fn split_into_legs(samples: [Sample], resumes: Set<Int>, edit ignored: Int) -> List<Leg> {
+  silence = longest_silence(samples.map(sample => sample.at))
+  var legs = List<Leg>(), first = 0
+  for i, sample in samples {
+    if samples.get(i + 1) is some(next)
+        and next.at - sample.at <= silence
+        and not resumes.has(next.at) {
+      continue
+    }
+
+    // A sample that stands alone covers no time.
+    if i == first {
+      ignored += 1
+    } else {
+      span = Span { from: samples[first].at, to: sample.at }
+      legs.push(Leg { span, samples: copy samples[first..=i] })
+    }
+
+    first = i + 1
+  }
+
+  legs
+}

@@ -1,0 +1,64 @@
+import ./xml_file { Activity, Point }
+
+fn at(second: Int) -> Point { Point { time: time.format(Moment.from_seconds(second)) } }
+
+fn load(points: [Point]) -> Recording {
+  from_activity("a", Activity { points }) else panic("no recording")
+}
+
+fn leg_times(points: [Point]) -> List<(Int, Int)> {
+  load(points).legs.map(leg => (leg.span.from, leg.span.to))
+}
+
+test "a silence of more than ten seconds ends a leg" {
+  expect leg_times([0, 1, 2, 12, 13, 24, 25].map(at)) == [(0, 13), (24, 25)]
+}
+
+test "a device that logs slowly has no dropouts" {
+  expect leg_times([0, 30, 60, 90, 151, 181].map(at)) == [(0, 90), (151, 181)]
+}
+
+test "a pause ends a leg, however short, and even if its first point has no time" {
+  expect leg_times([at(0), at(1), Point { ..at(3), follows_pause: true }, at(4)])
+    == [(0, 1), (3, 4)]
+  expect leg_times([at(0), at(1), Point { follows_pause: true }, at(3), at(4)]) == [(0, 1), (3, 4)]
+}
+
+test "points are sorted, and those in one second are merged" {
+  samples = load([
+    Point { time: "1970-01-01T01:00:02+01:00" },
+    Point { time: "1970-01-01T00:00:01.2Z", heart_rate: "100" },
+    Point { time: " 1970-01-01T00:00:01.9 ", heart_rate: "101", distance: " 1.5\n" },
+  ]).legs[0].samples
+
+  expect samples.map(sample => sample.at) == [1, 2]
+  expect samples[0].amount(:heart_rate) == 100_000 and samples[0].amount(:distance) == 1500
+}
+
+test "impossible values, and points that are alone or have no time, are counted and ignored" {
+  recording = load([
+    Point { ..at(0), heart_rate: "0", distance: "-1", altitude: "NaN", power: "1e300" },
+    Point { ..at(1), latitude: "0", longitude: "0.0", cadence: "255" },
+    Point { ..at(2), latitude: "91", longitude: "5" },
+    Point { ..at(3), latitude: "50" },
+    Point { time: "noon" },
+    at(1000),
+  ])
+
+  expect recording.ignored == 10 and recording.seconds() == 3
+  expect not Measure.all.any(measure => recording.measures(measure))
+}
+
+expect from_activity("a", Activity { points: [] }) is none
+expect from_activity("a", Activity { points: [at(0), at(3600)] }) is none
+
+test "any points give legs that are in order, and hold their samples" (points: List<(u8, Point)>) {
+  timed = points.map(((second, point)) => Point { ..point, time: at(second).time })
+  recording = from_activity("a", Activity { points: timed }) else return
+  for i, leg in recording.legs {
+    times = leg.samples.map(sample => sample.at)
+    expect i == 0 or recording.legs[i - 1].span.to < leg.span.from
+    expect times.first() == leg.span.from and times.last() == leg.span.to and times.size > 1
+    for j in 1..times.size { expect 1 <= times[j] - times[j - 1] <= 60 }
+  }
+}
