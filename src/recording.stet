@@ -1,7 +1,9 @@
 // Turns the text that Go found into checked samples, in legs of unbroken recording.
 import time
+import ./device { Device }
 import ./measure { Measure, Position, Sample, Value, thousandths }
 import ./span { Span, longest_silence }
+import ./sport { Sport }
 import ./xml_file
 
 // A time that the device recorded without a break. Its samples are in order, one a second at most.
@@ -9,6 +11,8 @@ pub data Leg { span: Span, samples: List<Sample> }
 
 pub data Recording {
   name: Text,
+  device: Device,
+  sport: Sport,
   legs: List<Leg>,   // in order
   ignored: Int = 0,  // values that were impossible, and points that couldn't be placed in a leg
 } where legs.size > 0
@@ -19,8 +23,8 @@ pub fn Recording.span(self) -> Span {
 
 pub fn Recording.seconds(self) -> Int { @legs.sum(leg => leg.span.seconds()) }
 
-pub fn Recording.measures(self, measure: Measure) -> Bool {
-  @legs.any(leg => leg.samples.any(sample => sample.get(measure) is not none))
+pub fn Leg.measures(self, measure: Measure) -> Bool {
+  @samples.any(sample => sample.get(measure) is not none)
 }
 
 // Returns none if the activity doesn't cover a single second.
@@ -40,7 +44,18 @@ pub fn from_activity(name: Str, activity: xml_file.Activity) -> Recording? {
 
   legs = split_into_legs(one_per_second(samples), resumes, edit ignored)
   if legs.is_empty() { return none }
-  Recording { name, legs, ignored }
+  kind = identify(name, activity.device, legs)
+  Recording { name, device: kind, sport: sport.parse(activity.sport), legs, ignored }
+}
+
+// The file's name comes first, so that staff can correct a wrong guess by renaming the file.
+fn identify(file_name: Str, device_name: Str, legs: [Leg]) -> Device {
+  device.named_in(file_name)
+    else device.named_in(device_name)
+    else device.guess(
+      legs.any(leg => leg.measures(:heart_rate)),
+      legs.any(leg => leg.measures(:position) or leg.measures(:distance)),
+    )
 }
 
 // A time with no zone is in UTC, as both formats say. A fraction of a second is dropped.

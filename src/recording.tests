@@ -46,7 +46,7 @@ test "impossible values, and points that are alone or have no time, are counted 
   ])
 
   expect recording.ignored == 10 and recording.seconds() == 3
-  expect not Measure.all.any(measure => recording.measures(measure))
+  expect not Measure.all.any(measure => recording.legs[0].measures(measure))
 }
 
 expect from_activity("a", Activity { points: [] }) is none
@@ -61,4 +61,14 @@ test "any points give legs that are in order, and hold their samples" (points: L
     expect times.first() == leg.span.from and times.last() == leg.span.to and times.size > 1
     for j in 1..times.size { expect 1 <= times[j] - times[j - 1] <= 60 }
   }
+}
+
+test "a device is known by its file's name, or else its own, or else what it measures" {
+  beat = Point { ..at(0), heart_rate: "120" }
+  activity = Activity { device: "Android", points: [beat, at(1)] }
+  expect from_activity("my-watch.tcx", activity)?.device == :watch
+  expect from_activity("a.tcx", activity)?.device == :phone
+  expect load([beat, at(1)]).device == :strap
+  expect load([beat, Point { ..at(1), distance: "3" }]).device == :watch
+  expect load([at(0), Point { ..at(1), distance: "3" }]).device == :phone
 }
