@@ -7,7 +7,7 @@ import ./sport { Sport }
 import ./xml_file
 
 // A time that the device recorded without a break. Its samples are in order, one a second at most.
-pub data Leg { span: Span, samples: List<Sample> }
+pub data Leg { span: Span, samples: List<Sample>, follows_pause: Bool = false }
 
 pub data Recording {
   name: Text,
@@ -131,7 +131,11 @@ fn split_into_legs(samples: [Sample], resumes: Set<Int>, edit ignored: Int) -> L
       ignored += 1
     } else {
       span = Span { from: samples[first].at, to: sample.at }
-      legs.push(Leg { span, samples: copy samples[first..=i] })
+      legs.push(Leg {
+        span,
+        samples: copy samples[first..=i],
+        follows_pause: resumes.has(span.from),
+      })
     }
 
     first = i + 1

@@ -1,0 +1,58 @@
+// Builds recordings for tests. The runner heads north at 3 meters a second from time 0.
+import ./device { Device }
+import ./measure { Measure, Position, Sample, Value }
+import ./recording { Leg, Recording }
+import ./span { Span }
+
+pub fn span(from: Int, to: Int) -> Span { Span { from, to } }
+
+pub fn amount(units: Int) -> Value { :amount(units * 1000) }
+
+pub fn north(meters: Int) -> Value {
+  :place(Position { latitude: 50.0 + F64(meters) / 111_195.08, longitude: 8.0 })
+}
+
+pub fn true_value(measure: Measure, at: Int) -> Value {
+  match measure {
+    :position => north(3 * at)
+    :altitude => amount(100 + at / 4)
+    :distance => amount(3 * at)
+    :heart_rate => amount(140 + at % 7)
+    :cadence => amount(85 + at % 3)
+    :power => amount(250 + at % 11)
+  }
+}
+
+// A recording with a sample each second, for each (from, to) of `legs`.
+pub fn record(device: Device, measures: [Measure], legs: [(Int, Int)]) -> Recording {
+  Recording {
+    name: device.name,
+    device,
+    sport: :running,
+    legs: legs.map(((from, to)) => Leg {
+      span: span(from, to),
+      samples: List.filled_by(to - from + 1, i => true_sample(measures, from + i)),
+    }),
+  }
+}
+
+fn true_sample(measures: [Measure], at: Int) -> Sample {
+  var sample = Sample { at }
+  for measure in measures { sample.set(measure, true_value(measure, at)) }
+  sample
+}
+
+// Replaces the readings of a measure at the times from..=to.
+pub fn alter(
+  edit source: Recording,
+  measure: Measure,
+  from: Int,
+  to: Int,
+  value: fn(Int) -> Value?,
+) {
+  for edit leg in source.legs {
+    for edit sample in leg.samples {
+      if from <= sample.at <= to { sample.set(measure, value(sample.at)) }
+    }
+  }
+}

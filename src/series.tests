@@ -1,0 +1,74 @@
+import ./fixtures { alter, amount, north, record, span }
+
+fn series_of(source: Recording, measure: Measure) -> Series {
+  from_recording(source, measure, :running) else panic("no readings")
+}
+
+fn Series.meters(self) -> Int { (@links.sum(link => link.change()) + 500) / 1000 }
+
+fn fault(kind: FaultKind, from: Int, to: Int) -> Fault { Fault { kind, span: span(from, to) } }
+
+expect from_recording(record(:strap, [:heart_rate], [(0, 9)]), :position, :running) is none
+
+test "a dropout is found at the start, in the middle and at the end, and a short one is bridged" {
+  var strap = record(:strap, [:heart_rate], [(0, 200)])
+  for (from, to) in [(0, 19), (51, 59), (101, 110), (181, 200)] {
+    alter(edit strap, :heart_rate, from, to, _ => none)
+  }
+
+  beats = series_of(strap, :heart_rate)
+  expect beats.faults
+    == [fault(:dropout, 0, 20), fault(:dropout, 100, 111), fault(:dropout, 180, 200)]
+  expect beats.links_in(span(52, 54)).map(link => link.span) == [span(50, 60)]
+  expect beats.links_in(span(100, 111)).is_empty()
+}
+
+test "nothing links two legs, and a marked pause isn't a fault" {
+  var watch = record(:watch, [:distance], [(0, 10), (15, 20), (25, 30)])
+  watch.legs[2].follows_pause = true
+  counter = series_of(watch, :distance)
+  expect counter.faults == [fault(:dropout, 10, 15)] and counter.meters() == 60
+}
+
+test "a counter that restarts loses only that second" {
+  var watch = record(:watch, [:distance], [(0, 100)])
+  alter(edit watch, :distance, 50, 100, at => amount(3 * (at - 50)))
+  counter = series_of(watch, :distance)
+  expect counter.faults == [fault(:restart, 49, 50)] and counter.meters() == 297
+}
+
+test "a restart during a dropout is found too" {
+  var watch = record(:watch, [:distance], [(0, 50), (80, 100)])
+  alter(edit watch, :distance, 80, 100, at => amount(3 * (at - 80)))
+  expect series_of(watch, :distance).faults == [fault(:dropout, 50, 80), fault(:restart, 50, 80)]
+}
+
+test "a counter that dips and recovers counts nothing twice" {
+  var watch = record(:watch, [:distance], [(0, 100)])
+  low = each(0, 140)
+  alter(edit watch, :distance, 50, 52, _ => amount(low))
+  counter = series_of(watch, :distance)
+  expect counter.faults.is_empty() and counter.meters() == 300
+}
+
+test "a GPS spike is cut out" {
+  var phone = record(:phone, [:position], [(0, 100)])
+  alter(edit phone, :position, 50, 50, _ => north(900))
+  route = series_of(phone, :position)
+  expect route.faults == [fault(:jump, 49, 51)] and route.meters() == 294
+}
+
+test "a fix that is only renewed every ten seconds doesn't jump" {
+  var phone = record(:phone, [:position], [(0, 100)])
+  alter(edit phone, :position, 0, 100, at => north(at / 10 * 30))
+  route = series_of(phone, :position)
+  expect route.faults.is_empty() and route.meters() == 300
+}
+
+test "no link of a counter runs backward" (counts: List<u8>) {
+  var watch = record(:watch, [:distance], [(0, counts.size + 1)])
+  alter(edit watch, :distance, 1, counts.size, at => amount(counts[at - 1]))
+  for link in series_of(watch, :distance).links {
+    expect link.first is :amount(a) and link.last is :amount(b) and a <= b
+  }
+}
