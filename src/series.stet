@@ -7,6 +7,7 @@ import ./sport { Sport }
 
 pub table FaultKind | title: Str {
   dropout           | "dropout"
+  frozen            | "frozen"
   restart           | "counter restarted"
   jump              | "impossible jump"
 }
@@ -28,7 +29,7 @@ data Reading { at: Int, value: Value, leg: Size }
 const longest_dip = 10
 
 // Some devices repeat a value for up to this many seconds, and then make up the ground at once.
-const longest_repeat = 15
+pub const longest_repeat = 15
 
 pub fn Link.value_at(self, at: Int) -> Value {
   blend(@first, @last, at - @span.from, @span.seconds())

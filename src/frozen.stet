@@ -1,0 +1,91 @@
+// Finds readings that froze. A runner who waits at a crossing has a steady reading too, so most
+// measures only count as frozen when something else shows that they should have moved.
+import ./measure { Measure, difference, per_unit }
+import ./series { Fault, Link, Series }
+import ./span { Span }
+
+// How many seconds a reading has to stand still before it's suspected.
+table suspect_after(measure: Measure) -> Int {
+  :position or :distance   => series.longest_repeat
+  :altitude or :heart_rate => 60
+  :cadence or :power       => 120
+}
+
+// How far another sensor has to move meanwhile, in the measure's unit. A heart is never that
+// steady, so it needs no witness.
+table telling_change(measure: Measure) -> Int? {
+  :position or :distance => 30
+  :altitude              => 10
+  :heart_rate            => none
+  :cadence               => 10
+  :power                 => 50
+}
+
+// Moves the frozen times of `suspect` from its links to its faults. `witnesses` are all the series
+// of the workout, from every device.
+pub fn cut_out(suspect: Series, witnesses: [Series]) -> Series {
+  var faults = copy suspect.faults, links = List<Link>(), thawed_at = Int.min_value()
+  var runs = steady_runs(suspect.links).filter(run => is_frozen(suspect, run, witnesses)).reversed()
+  for link in suspect.links {
+    if runs.last() is some(run) and run.from == link.span.from {
+      thawed_at = thaw(suspect, run)
+      faults.retain(
+        fault => not (fault.kind == :jump and fault.span == Span { from: run.to, to: thawed_at })
+      )
+      faults.push(Fault { kind: :frozen, span: Span { from: run.from, to: thawed_at } })
+      _ = runs.pop()
+    }
+
+    if link.span.from >= thawed_at { links.push(link) }
+  }
+
+  Series { measure: suspect.measure, links, faults: faults.sorted_by(fault => fault.span.from) }
+}
+
+// The longest spans over which the value doesn't change.
+fn steady_runs(links: [Link]) -> List<Span> {
+  var runs = List<Span>()
+  for link in links {
+    if link.first != link.last { continue }
+    if edit runs.last() is some(run) and run.to == link.span.from {
+      run.to = link.span.to
+    } else {
+      runs.push(link.span)
+    }
+  }
+
+  runs
+}
+
+fn is_frozen(suspect: Series, run: Span, witnesses: [Series]) -> Bool {
+  if run.seconds() < suspect_after(suspect.measure) { return false }
+  enough = telling_change(suspect.measure) else return true
+
+  jump_after(suspect, run) is not none or witnesses.any(witness => {
+    can_testify(witness.measure, suspect.measure) and movement(witness, run) > enough * per_unit
+  })
+}
+
+// When the reading can be trusted again. The step out of a freeze belongs to it: a counter makes
+// up all the ground there, which another device has already supplied.
+fn thaw(suspect: Series, run: Span) -> Int {
+  next = suspect.links_in(Span { from: run.to, to: run.to + 1 }).first()
+  next?.span.to else jump_after(suspect, run)?.to else run.to
+}
+
+fn jump_after(suspect: Series, run: Span) -> Span? {
+  suspect.faults.first_where(fault => fault.kind == :jump and fault.span.from == run.to)?.span
+}
+
+fn can_testify(witness: Measure, suspect: Measure) -> Bool {
+  witness == suspect or (witness is :position | :distance and suspect is :position | :distance)
+}
+
+// How far a counter advanced within `run`, or how far any other reading got from where it began.
+// The steps between positions aren't added up, since a receiver that stands still wanders.
+fn movement(witness: Series, run: Span) -> Int {
+  inside =
+    witness.links_in(run).filter(link => run.from <= link.span.from and link.span.to <= run.to)
+  if witness.measure == :distance { return inside.sum(link => link.change()) }
+  inside.map(link => difference(inside[0].first, link.last)).max() else 0
+}

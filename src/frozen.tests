@@ -1,0 +1,70 @@
+import ./fixtures { alter, amount, north, record, span, true_value }
+import ./recording { Recording }
+
+// The first recording's series for `measure`, judged with all the recordings as witnesses.
+fn judged(measure: Measure, recordings: [Recording]) -> Series {
+  witnesses = recordings.flat_map(source => {
+    Measure.all.filter_map(kind => series.from_recording(source, kind, :running))
+  })
+
+  cut_out(
+    series.from_recording(recordings[0], measure, :running) else panic("no readings"),
+    witnesses,
+  )
+}
+
+fn stuck(measure: Measure, from: Int, to: Int) -> Recording {
+  var watch = record(:watch, [measure], [(0, 400)])
+  alter(edit watch, measure, from, to, _ => true_value(measure, from))
+  watch
+}
+
+fn frozen(from: Int, to: Int) -> Fault { Fault { kind: :frozen, span: span(from, to) } }
+
+test "a heart rate is frozen after a minute, with no witness" {
+  expect judged(:heart_rate, [stuck(:heart_rate, 100, 159)]).faults.is_empty()
+  beats = judged(:heart_rate, [stuck(:heart_rate, 100, 160)])
+  expect beats.faults == [frozen(100, 161)]
+  expect beats.links_in(span(100, 161)).is_empty() and beats.links.size == 400 - 61
+}
+
+test "a freeze may last to the end, and another may follow it at once" {
+  var watch = stuck(:heart_rate, 100, 200)
+  alter(edit watch, :heart_rate, 201, 400, _ => amount(99))
+  beats = judged(:heart_rate, [watch])
+  expect beats.faults == [frozen(100, 201), frozen(201, 400)] and beats.links.size == 100
+}
+
+test "a counter or a position is frozen while another device moves" {
+  measure = each(Measure.position, Measure.distance)
+  phone = record(:phone, [each(Measure.position, Measure.distance)], [(0, 400)])
+  expect judged(measure, [stuck(measure, 100, 114), phone]).faults.is_empty()
+  expect judged(measure, [stuck(measure, 100, 115), phone]).faults == [frozen(100, 116)]
+}
+
+test "a leap after a standstill gives a freeze away, with no witness" {
+  expect judged(:distance, [stuck(:distance, 100, 300)]).faults == [frozen(100, 301)]
+}
+
+test "a runner who stands still isn't frozen, though the phone's fix wanders" {
+  var watch = record(:watch, [:distance], [(0, 400)])
+  var phone = record(:phone, [:position], [(0, 400)])
+  alter(edit watch, :distance, 100, 400, at => amount(300 + 3 * max(at - 300, 0)))
+  alter(edit phone, :position, 100, 300, at => north(300 + at % 5))
+  expect judged(:distance, [watch, phone]).faults.is_empty()
+}
+
+test "a flat altitude is frozen only if another device climbs" {
+  watch = stuck(:altitude, 100, 300)
+  expect judged(:altitude, [watch, record(:phone, [:position], [(0, 400)])]).faults.is_empty()
+  expect judged(:altitude, [watch, record(:phone, [:altitude], [(0, 400)])]).faults
+    == [frozen(100, 301)]
+}
+
+test "steady cadence and power are frozen only if another device's change" {
+  measure = each(Measure.cadence, Measure.power)
+  var phone = record(:phone, [measure], [(0, 400)])
+  expect judged(measure, [stuck(measure, 100, 299), phone]).faults.is_empty()
+  alter(edit phone, measure, 200, 220, _ => amount(0))
+  expect judged(measure, [stuck(measure, 100, 299), phone]).faults == [frozen(100, 300)]
+}
