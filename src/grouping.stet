@@ -1,0 +1,120 @@
+// Decides which recordings are of the same workout.
+import ./measure { Value, difference, per_unit }
+import ./recording { Recording }
+import ./series
+import ./sport { Sport }
+
+// A recording may start this many seconds after another ends, as when a watch has been restarted.
+const longest_break = 15 * 60
+
+// Two receivers on one runner agree to within this many meters.
+const same_place_meters = 200
+
+// Fixes are compared if they're within this many seconds of being the closest in time.
+const comparable_seconds = 10
+
+data Fix { at: Int, place: Value }
+data Pair { a: Size, b: Size, closeness: Int }
+
+// Returns the workouts in the order in which they began, and the same for each one's recordings.
+//
+// The closest recordings are joined first, and never across a conflict. So a chest strap, which
+// doesn't know where it was, can't tie together two people who ran at the same time.
+pub fn into_workouts(take recordings: List<Recording>) -> List<List<Recording>> {
+  recordings.sort_by(source => (source.span().from, source.name[..]))
+  routes = recordings.map(fixes)
+  var neighbors = List<Pair>(), conflicts = List<Pair>()
+  for b in 0..recordings.size {
+    for a in 0..b {
+      pair = Pair { a, b, closeness: closeness(recordings[a], recordings[b]) }
+      if is_conflict(
+        recordings[a].sport,
+        recordings[b].sport,
+        routes[a],
+        routes[b],
+        pair.closeness,
+      ) {
+        conflicts.push(pair)
+      } else if pair.closeness >= -longest_break {
+        neighbors.push(pair)
+      }
+    }
+  }
+
+  labels = label(recordings.size, neighbors.sorted_by(pair => -pair.closeness), conflicts)
+  var workouts = Map<Int, List<Recording>>()
+  for i, source in take recordings { workouts.get_or_insert(labels[i], []).push(source) }
+  workouts.values()
+}
+
+// The sport of the longest recording that names one.
+pub fn sport_of(recordings: [Recording]) -> Sport {
+  recordings.max_by(source => (source.sport != :other, source.seconds()))?.sport else :other
+}
+
+// Gives each recording a number, which is the same for those of one workout.
+fn label(count: Size, neighbors: [Pair], conflicts: [Pair]) -> List<Int> {
+  var labels: List<Int> = List.filled_by(count, i => i)
+  for pair in neighbors {
+    kept = labels[pair.a]
+    dropped = labels[pair.b]
+    joined = labels.map(number => if number == dropped { kept } else { number })
+    if conflicts.all(conflict => joined[conflict.a] != joined[conflict.b]) { labels = joined }
+  }
+
+  labels
+}
+
+// The seconds that both recorded, or if there are none, minus the shortest time between them.
+fn closeness(a: Recording, b: Recording) -> Int {
+  var shared = 0, nearest = Int.min_value()
+  for first in a.legs {
+    for second in b.legs {
+      overlap = first.span.overlap(second.span)
+      shared += max(overlap, 0)
+      nearest = max(nearest, overlap)
+    }
+  }
+
+  if shared > 0 { shared } else { nearest }
+}
+
+// Two sports are two workouts, unless one route at one time shows that a label is just wrong.
+fn is_conflict(a: Sport, b: Sport, route_a: [Fix], route_b: [Fix], closeness: Int) -> Bool {
+  sports_differ = a != b and a != :other and b != :other
+  if route_a.is_empty() or route_b.is_empty() { return sports_differ }
+  were_apart(route_a, route_b, min(a.top_speed, b.top_speed)) or (sports_differ and closeness <= 0)
+}
+
+// Only fixes that have moved, and not by a jump, are evidence. A frozen one would seem to be apart.
+fn fixes(source: Recording) -> List<Fix> {
+  route = series.from_recording(source, :position, :other) else return []
+  route.links
+    .filter(link => link.first != link.last)
+    .map(link => Fix { at: link.span.to, place: link.last })
+}
+
+// Whether over a quarter of the comparable fixes are too far apart for one person to have made
+// both.
+fn were_apart(a: [Fix], b: [Fix], top_speed: Int) -> Bool {
+  pairs = a.map(fix => (fix, nearest_in_time(b, fix.at)))
+  least_wait = pairs.map(((x, y)) => (x.at - y.at).abs()).min() else return false
+  compared = pairs.filter(((x, y)) => (x.at - y.at).abs() <= least_wait + comparable_seconds)
+  far = compared.count(((x, y)) => {
+    difference(x.place, y.place) > (same_place_meters + top_speed * (x.at - y.at).abs()) * per_unit
+  })
+
+  4 * far > compared.size
+}
+
+fn nearest_in_time(route: [Fix], at: Int) -> Fix {
+  require not route.is_empty()
+
+  next = route.partition_point(fix => fix.at < at)
+  if next == 0 { return route[0] }
+  if next == route.size or at - route[next - 1].at <= route[next].at - at {
+    route[next - 1]
+  } else {
+    route[next]
+  }
+}
