@@ -37,6 +37,13 @@ pub fn Link.value_at(self, at: Int) -> Value {
 
 pub fn Link.change(self) -> Size { difference(@first, @last) }
 
+// The part of the change that has happened by `at`, at an even pace.
+pub fn Link.change_until(self, at: Int) -> Int {
+  require @span.from <= at <= @span.to
+
+  @change() * (at - @span.from) / @span.seconds()
+}
+
 // The links that share a second with `during`.
 pub fn Series.links_in(self, during: Span) -> [Link] {
   rest = @links[@links.partition_point(link => link.span.to <= during.from)..]

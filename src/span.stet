@@ -10,6 +10,35 @@ pub fn Span.has(self, second: Int) -> Bool { @from <= second < @to }
 // The number of seconds that are in both, or minus the number that lie between them.
 pub fn Span.overlap(self, other: Span) -> Int { min(@to, other.to) - max(@from, other.from) }
 
+pub spec fn covers(spans: [Span], second: Int) -> Bool {
+  any span in spans { span.from <= second < span.to }
+}
+
+// The same seconds, as spans that are in order and neither overlap nor touch.
+pub fn union(spans: [Span]) -> List<Span> {
+  claim every second: Int { covers(result, second) == covers(spans, second) }
+  claim every span in result { span.from < span.to }
+  claim every j in 0..result.size {
+    every i in 0..j { result[i].to < result[j].from }
+  }
+
+  var merged = List<Span>()
+  by_start = spans.sorted_by(span => span.from)
+  for at, span in by_start {
+    invariant every second: Int { covers(merged, second) == covers(by_start[..at], second) }
+    invariant every i in at..by_start.size { every done in merged { done.from <= by_start[i].from } }
+
+    if span.to <= span.from { continue }
+    if edit merged.last() is some(last) and span.from <= last.to {
+      last.to = max(last.to, span.to)
+    } else {
+      merged.push(span)
+    }
+  }
+
+  merged
+}
+
 // The longest silence between readings at these times that doesn't count as a dropout. It depends
 // on how often the device usually logs, but is never so long that a real gap could pass for that.
 pub fn longest_silence(times: [Int]) -> Int {
