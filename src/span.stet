@@ -26,7 +26,9 @@ pub fn union(spans: [Span]) -> List<Span> {
   by_start = spans.sorted_by(span => span.from)
   for at, span in by_start {
     invariant every second: Int { covers(merged, second) == covers(by_start[..at], second) }
-    invariant every i in at..by_start.size { every done in merged { done.from <= by_start[i].from } }
+    invariant every i in at..by_start.size {
+      every done in merged { done.from <= by_start[i].from }
+    }
 
     if span.to <= span.from { continue }
     if edit merged.last() is some(last) and span.from <= last.to {

@@ -1,0 +1,137 @@
+// The workout's clock and its distance counter.
+import ./span { Span, covers }
+
+// `seconds` and `millimeters` are the workout's totals up to the time `at`.
+pub data Mark { at: Int, seconds: Int, millimeters: Int }
+
+pub type Timeline { pub readonly marks: List<Mark> }
+  claim @marks.size > 0 and @marks[0].seconds == 0 and @marks[0].millimeters == 0
+  claim every i in 1..@marks.size { may_follow(@marks[i - 1], @marks[i]) }
+
+// A step is either counted in full, and doesn't go backward, or is a gap that adds nothing at all.
+pub spec fn may_follow(before: Mark, after: Mark) -> Bool {
+  before.at < after.at
+    and if after.seconds == before.seconds {
+      after.millimeters == before.millimeters
+    } else {
+      after.seconds - before.seconds == after.at - before.at
+        and after.millimeters >= before.millimeters
+    }
+}
+
+// How many different seconds of from..to are in any of the legs.
+pub spec fn seconds_covered(legs: [Span], from: Int, to: Int) -> Int {
+  decreases max(to - from, 0)
+
+  if to <= from { return 0 }
+  seconds_covered(legs, from, to - 1) + (if covers(legs, to - 1) { 1 } else { 0 })
+}
+
+// Every mark's clock shows the seconds that some leg has covered by then, each counted once.
+pub spec fn keeps_time(marks: [Mark], legs: [Span]) -> Bool {
+  every mark in marks { mark.seconds == seconds_covered(legs, marks[0].at, mark.at) }
+}
+
+// No leg has a second before the first mark or after the last.
+pub spec fn takes_in(marks: [Mark], legs: [Span]) -> Bool {
+  every second: Int {
+    if covers(legs, second) {
+      marks.size > 0 and marks[0].at <= second < marks[marks.size - 1].at
+    }
+  }
+}
+
+// Makes a mark at each edge of the time that `legs` cover, and at each of the sorted `times` that
+// is inside it. `travel` gives the millimeters between two marks, and is never asked about a gap.
+pub fn Timeline.new(legs: [Span], times: [Int], travel: fn(Span) -> Size) -> Timeline {
+  require legs.any(leg => leg.from < leg.to)
+  claim keeps_time(result.marks, legs) and takes_in(result.marks, legs)
+
+  recorded = span.union(legs)
+  start = recorded[0].from
+  var timeline = Timeline { marks: [Mark { at: start, seconds: 0, millimeters: 0 }] }
+  for index, part in recorded {
+    invariant timeline.marks[0].at == start and keeps_time(timeline.marks, legs)
+    invariant timeline.last().at == if index == 0 { start } else { recorded[index - 1].to }
+
+    if index > 0 {
+      prove every second in timeline.last().at..part.from { not covers(recorded, second) }
+      proof count_run(legs, start, timeline.last().at, part.from, false)
+      timeline.skip_to(part.from)
+    }
+
+    prove every second in part.from..part.to { covers(recorded, second) }
+    edges = cut(part, times)
+    for i in 1..edges.size {
+      invariant timeline.marks[0].at == start and keeps_time(timeline.marks, legs)
+      invariant timeline.last().at == edges[i - 1]
+
+      proof count_run(legs, start, edges[i - 1], edges[i], true)
+      timeline.run_to(edges[i], travel(Span { from: edges[i - 1], to: edges[i] }))
+    }
+  }
+
+  timeline
+}
+
+pub fn Timeline.last(self) -> Mark { @marks[@marks.size - 1] }
+
+pub fn Timeline.span(self) -> Span { Span { from: @marks[0].at, to: @last().at } }
+
+// Whether the time just before this mark was recorded by nobody.
+pub fn Timeline.follows_gap(self, index: Int) -> Bool {
+  index > 0 and @marks[index].seconds == @marks[index - 1].seconds
+}
+
+pub fn Timeline.gaps(self) -> List<Span> {
+  var gaps = List<Span>()
+  for i, mark in @marks {
+    if @follows_gap(i) { gaps.push(Span { from: @marks[i - 1].at, to: mark.at }) }
+  }
+
+  gaps
+}
+
+fn Timeline.skip_to(edit self, at: Int) {
+  proved require at > @last().at
+
+  @marks.push(Mark { ..@last(), at })
+}
+
+fn Timeline.run_to(edit self, at: Int, millimeters: Size) {
+  proved require at > @last().at
+
+  last = @last()
+  @marks.push(Mark {
+    at,
+    seconds: last.seconds + (at - last.at),
+    millimeters: last.millimeters + millimeters,
+  })
+}
+
+// The two ends of `part`, and between them each of the sorted `times` that is inside it, once.
+fn cut(part: Span, times: [Int]) -> List<Int> {
+  proved require part.from < part.to
+  claim result.size >= 2 and result[0] == part.from and result[result.size - 1] == part.to
+  claim every i in 1..result.size { part.from <= result[i - 1] < result[i] <= part.to }
+
+  var edges: List<Int> = [part.from]
+  for at in times[times.partition_point(at => at <= part.from)..] {
+    if at >= part.to { break }
+    if at > edges[edges.size - 1] { edges.push(at) }
+  }
+
+  edges.push(part.to)
+  edges
+}
+
+// A run of seconds that are all covered adds its length, and one that has none adds nothing.
+proof fn count_run(legs: [Span], start: Int, from: Int, to: Int, is_covered: Bool) {
+  require start <= from <= to
+  require every second in from..to { covers(legs, second) == is_covered }
+  claim seconds_covered(legs, start, to)
+    == seconds_covered(legs, start, from) + (if is_covered { to - from } else { 0 })
+  decreases to - from
+
+  if from < to { count_run(legs, start, from, to - 1, is_covered) }
+}
