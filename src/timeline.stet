@@ -125,6 +125,19 @@ fn cut(part: Span, times: [Int]) -> List<Int> {
   edges
 }
 
+// Neither the clock nor the distance is ever less at a later mark.
+pub proof fn Timeline.never_goes_back(self, earlier: Int, later: Int) {
+  require 0 <= earlier <= later < @marks.size
+  claim @marks[earlier].seconds <= @marks[later].seconds
+  claim @marks[earlier].millimeters <= @marks[later].millimeters
+  decreases later
+
+  if earlier < later {
+    prove may_follow(@marks[later - 1], @marks[later])
+    @never_goes_back(earlier, later - 1)
+  }
+}
+
 // A run of seconds that are all covered adds its length, and one that has none adds nothing.
 proof fn count_run(legs: [Span], start: Int, from: Int, to: Int, is_covered: Bool) {
   require start <= from <= to
