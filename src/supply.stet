@@ -50,6 +50,8 @@ pub fn Source.derives(self, measure: Measure) -> Bool {
   measure == :distance and @series.measure == :position
 }
 
+pub fn Supply.has(self, second: Int) -> Bool { @link_over(second) is not none }
+
 // At a switch, the value is the new source's.
 pub fn Supply.value_at(self, at: Int) -> Value? {
   link = try (@link_over(at) else @link_over(at - 1))

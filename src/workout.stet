@@ -1,5 +1,6 @@
 // One workout, spliced from its recordings.
 import ./grouping
+import ./laps { Lap }
 import ./measure { Measure }
 import ./recording { Recording }
 import ./span { Span, covers }
@@ -30,6 +31,31 @@ pub fn splice(recordings: [Recording]) -> Workout {
 }
 
 pub fn Workout.supply(self, measure: Measure) -> read Supply { @supplies[Int(measure)] }
+
+// Both are in thousandths of a beat a minute.
+pub data HeartRate { average: Int, highest: Int }
+
+// The average is weighted by time, over the seconds of the lap that have a heart rate.
+pub fn Workout.heart_rate(self, lap: Lap) -> HeartRate? {
+  beats = @supply(:heart_rate)
+  var doubled_total = 0, seconds = 0, highest = 0
+  for i in lap.first..lap.last {
+    step = Span { from: @timeline.marks[i].at, to: @timeline.marks[i + 1].at }
+    if beats.has(step.from)
+        and beats.value_at(step.from) is some(:amount(before))
+        and beats.value_at(step.to) is some(:amount(after)) {
+      doubled_total += (before + after) * step.seconds()
+      seconds += step.seconds()
+      highest = max(highest, max(before, after))
+    }
+  }
+
+  if seconds == 0 {
+    none
+  } else {
+    HeartRate { average: doubled_total / (2 * seconds), highest }
+  }
+}
 
 fn leg_spans(recordings: [Recording]) -> List<Span> {
   claim every second: Int {

@@ -24,6 +24,20 @@ test "a counter that ran on through a gap adds nothing for it" {
   expect workout.timeline.last().seconds == 200 and workout.meters() == 600
 }
 
+test "a lap's heart rate is weighted by time, and leaves out gaps" {
+  var strap = record(:strap, [:heart_rate], [(0, 10), (100, 102)])
+  alter(edit strap, :heart_rate, 0, 10, at => if at % 10 == 0 {
+    amount(100 + 2 * at)
+  } else {
+    none
+  })
+
+  alter(edit strap, :heart_rate, 100, 102, _ => amount(170))
+  workout = splice([strap])
+  expect workout.heart_rate(laps.divide(workout.timeline, 1000)[0])
+    == HeartRate { average: 120_000, highest: 170_000 }
+}
+
 type Trouble = nothing | goes_silent | freezes | restarts
 data Wearing { device: Device, start: u8, length: u8, trouble: Trouble, trouble_at: u8 }
 

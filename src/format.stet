@@ -1,0 +1,26 @@
+// Numbers and times as text.
+import time
+import ./measure { per_unit }
+
+// A number of thousandths, exactly, as in 12.5 or -0.25.
+pub fn exact(thousandths: Int) -> Text {
+  sign = if thousandths < 0 { "-" } else { "" }
+  size = thousandths.abs()
+  "{sign}{size / per_unit}.{(size % per_unit).zero_pad(3)}".without_trailing_zeros()
+}
+
+// A number of thousandths, to the nearest whole unit.
+pub fn rounded(thousandths: Int) -> Int { (thousandths + per_unit / 2).floor_div(per_unit) }
+
+pub fn clock(at: Int) -> Text {
+  day = time.time_of_day(Moment.from_seconds(at))
+  "{day.hour.zero_pad(2)}:{day.minute.zero_pad(2)}:{day.second.zero_pad(2)}"
+}
+
+pub fn date(at: Int) -> Text { "{time.date(Moment.from_seconds(at))}" }
+
+pub fn timestamp(at: Int) -> Text { "{date(at)}T{clock(at)}Z" }
+
+expect [12_500, -250, 100_000, 0, 1].map(exact) == ["12.5", "-0.25", "100", "0", "0.001"]
+expect rounded(1499) == 1 and rounded(1500) == 2
+expect timestamp(86_400 + 3723) == "1970-01-02T01:02:03Z"
