@@ -49,7 +49,8 @@ pub fn from_activity(name: Str, activity: xml_file.Activity) -> Recording? {
 }
 
 // The file's name comes first, so that staff can correct a wrong guess by renaming the file.
-fn identify(file_name: Str, device_name: Str, legs: [Leg]) -> Device {
+fn identify(path: Str, device_name: Str, legs: [Leg]) -> Device {
+  file_name = path.cut_last('/').1 else path
   device.named_in(file_name)
     else device.named_in(device_name)
     else device.guess(

@@ -67,7 +67,7 @@ test "a device is known by its file's name, or else its own, or else what it mea
   beat = Point { ..at(0), heart_rate: "120" }
   activity = Activity { device: "Android", points: [beat, at(1)] }
   expect from_activity("my-watch.tcx", activity)?.device == :watch
-  expect from_activity("a.tcx", activity)?.device == :phone
+  expect from_activity("watch-tickets/a.tcx", activity)?.device == :phone
   expect load([beat, at(1)]).device == :strap
   expect load([beat, Point { ..at(1), distance: "3" }]).device == :watch
   expect load([at(0), Point { ..at(1), distance: "3" }]).device == :phone
