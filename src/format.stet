@@ -1,6 +1,7 @@
 // Numbers and times as text.
 import time
 import ./measure { per_unit }
+import ./span { Span }
 
 // A number of thousandths, exactly, as in 12.5 or -0.25.
 pub fn exact(thousandths: Int) -> Text {
@@ -21,6 +22,18 @@ pub fn date(at: Int) -> Text { "{time.date(Moment.from_seconds(at))}" }
 
 pub fn timestamp(at: Int) -> Text { "{date(at)}T{clock(at)}Z" }
 
+pub fn times(span: Span) -> Text { "{clock(span.from)}-{clock(span.to)}" }
+
+pub fn duration(seconds: Int) -> Text {
+  "{seconds / 3600}:{(seconds / 60 % 60).zero_pad(2)}:{(seconds % 60).zero_pad(2)}"
+}
+
+pub fn kilometers(millimeters: Int) -> Text {
+  meters = rounded(millimeters)
+  "{meters / 1000}.{(meters % 1000).zero_pad(3)} km"
+}
+
+expect duration(100 * 3600 + 61) == "100:01:01" and kilometers(42_004_500) == "42.005 km"
 expect [12_500, -250, 100_000, 0, 1].map(exact) == ["12.5", "-0.25", "100", "0", "0.001"]
 expect rounded(1499) == 1 and rounded(1500) == 2
 expect timestamp(86_400 + 3723) == "1970-01-02T01:02:03Z"

@@ -8,6 +8,7 @@ import ./inputs { Inputs }
 import ./laps
 import ./measure { per_unit }
 import ./recording { Recording }
+import ./report
 import ./tcx
 import ./workout
 
@@ -52,6 +53,7 @@ fn run(options: Options) {
 
   io.make_folders(options.out.path())
   io.save(workout_path, tcx.document(spliced, all_laps))
+  io.write_stdout(report.summary(spliced, all_laps) + report.left_out(workouts, chosen))
 }
 
 fn refuse_to_overwrite(files: [cli.File], output: Path) {

@@ -42,6 +42,15 @@ test "the workout with the most recordings is written, unless another is asked f
   })
 }
 
+test "the summary lists the workouts that were left out" with scenarios {
+  with_files(() => {
+    summary = run_command("phone.gpx watch.gpx --out o").stdout
+    expect summary.starts_with("Other, 1970-01-01 00:00:00-00:03:20 UTC: 0.600 km in 0:03:20\n")
+    expect summary.ends_with("\nLeft out\n  workout 2, from 1970-01-01 02:30:00: phone.gpx#2\n")
+    expect run_command("watch.gpx phone.gpx --out o").stdout == summary
+  })
+}
+
 test "of workouts with as many recordings, the longest is written" with scenarios {
   with_files(() => {
     expect run_command("phone.gpx --out o").exit_code == 0

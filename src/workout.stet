@@ -1,8 +1,10 @@
 // One workout, spliced from its recordings.
+import ./format
 import ./grouping
 import ./laps { Lap }
 import ./measure { Measure }
 import ./recording { Recording }
+import ./selection { Stretch }
 import ./span { Span, covers }
 import ./sport { Sport }
 import ./supply { Source, Supply }
@@ -31,6 +33,20 @@ pub fn splice(recordings: [Recording]) -> Workout {
 }
 
 pub fn Workout.supply(self, measure: Measure) -> read Supply { @supplies[Int(measure)] }
+
+pub fn Workout.headline(self) -> Text {
+  whole = @timeline.span()
+  totals = @timeline.last()
+  "{@sport.title}, {format.date(whole.from)} {format.times(whole)} UTC: "
+    + "{format.kilometers(totals.millimeters)} in {format.duration(totals.seconds)}"
+}
+
+// Says where a stretch of `supplied` came from.
+pub fn Workout.supplier(self, supplied: Supply, stretch: Stretch) -> Text {
+  source = supplied.sources[stretch.source]
+  name = @recordings[source.recording].name
+  if source.derives(supplied.measure) { "{name}, from positions" } else { name }
+}
 
 // Both are in thousandths of a beat a minute.
 pub data HeartRate { average: Int, highest: Int }

@@ -1,0 +1,86 @@
+// The summary that support staff read: what was wrong with each recording, and what was done.
+import ./format
+import ./laps { Lap }
+import ./recording { Recording }
+import ./span { Span }
+import ./workout { Workout }
+
+pub fn summary(spliced: Workout, all_laps: [Lap]) -> Text {
+  "{spliced.headline()}\n"
+    + section("Recordings", recording_lines(spliced))
+    + section("Sources", source_lines(spliced))
+    + section("Gaps", spliced.timeline.gaps().map(gap => format.times(gap)))
+    + section("Laps", lap_lines(spliced, all_laps))
+}
+
+// Lists the workouts that weren't written, by the numbers that --workout takes.
+pub fn left_out(workouts: [List<Recording>], chosen: Int) -> Text {
+  var lines = List<Text>()
+  for i, group in workouts {
+    if i == chosen { continue }
+    start = group[0].span().from
+    names = group.map(each => each.name).join(", ")
+    lines.push("workout {i + 1}, from {format.date(start)} {format.clock(start)}: {names}")
+  }
+
+  section("Left out", lines)
+}
+
+fn section(title: Str, lines: [Text]) -> Text {
+  if lines.is_empty() { "" } else { "\n{title}\n" + lines.map(line => "  {line}\n").join("") }
+}
+
+fn recording_lines(spliced: Workout) -> List<Text> {
+  var lines = List<Text>()
+  for index, each in spliced.recordings {
+    lines.push("{each.name} ({each.device.title}), {format.times(each.span())}")
+    lines.append(fault_lines(spliced, index))
+    if each.ignored > 0 {
+      lines.push("  {each.ignored.with_noun("unusable value", "unusable values")} ignored")
+    }
+  }
+
+  lines
+}
+
+// A fault that hit several measurements at once gets one line.
+fn fault_lines(spliced: Workout, index: Int) -> List<Text> {
+  var affected = Map<(Int, Int, Text), List<Text>>()
+  for source in spliced.sources {
+    if source.recording != index { continue }
+    for fault in source.series.faults {
+      key = (fault.span.from, fault.span.to, "{fault.kind.title}")
+      affected.get_or_insert(key, []).push(source.series.measure.title)
+    }
+  }
+
+  affected.keys().sorted().map(key => {
+    (from, to, kind) = key
+    "  {format.times(Span { from, to })}  {kind}: {affected[key].join(", ")}"
+  })
+}
+
+fn source_lines(spliced: Workout) -> List<Text> {
+  var lines = List<Text>()
+  for supply in spliced.supplies {
+    if not supply.stretches.is_empty() { lines.push(supply.measure.title) }
+    for stretch in supply.stretches {
+      lines.push("  {format.times(stretch.span)}  {spliced.supplier(supply, stretch)}")
+    }
+  }
+
+  lines
+}
+
+fn lap_lines(spliced: Workout, all_laps: [Lap]) -> List<Text> {
+  var lines = List<Text>()
+  for i, lap in all_laps {
+    number = "{i + 1}".pad_start(3)
+    beats = spliced.heart_rate(lap).map(rate => "  {format.rounded(rate.average)} bpm") else ""
+    lines.push(
+      "{number}  {format.duration(lap.seconds)}  {format.kilometers(lap.millimeters)}{beats}"
+    )
+  }
+
+  lines
+}
