@@ -3,6 +3,7 @@ import cli
 import io
 import printf
 import system
+import ./chart
 import ./grouping
 import ./inputs { Inputs }
 import ./laps
@@ -44,7 +45,9 @@ fn main() -> u8 {
 
 fn run(options: Options) {
   workout_path: Path = "{options.out.path()}/workout.tcx"
+  chart_path: Path = "{options.out.path()}/sources.svg"
   refuse_to_overwrite(options.files, workout_path)
+  refuse_to_overwrite(options.files, chart_path)
 
   workouts = grouping.into_workouts(read_recordings(options.files))
   chosen = choose(workouts, options.workout)
@@ -53,6 +56,7 @@ fn run(options: Options) {
 
   io.make_folders(options.out.path())
   io.save(workout_path, tcx.document(spliced, all_laps))
+  io.save(chart_path, chart.draw(spliced, all_laps))
   io.write_stdout(report.summary(spliced, all_laps) + report.left_out(workouts, chosen))
 }
 

@@ -35,6 +35,8 @@ test "the workout with the most recordings is written, unless another is asked f
   with_files(() => {
     expect run_command("watch.gpx phone.gpx --out a/b --lap 250").exit_code == 0
     expect lap_seconds("a/b/workout.tcx") == [85, 85, 30]
+    expect read_file("a/b/sources.svg") is some(image)
+      and image.contains("position from phone.gpx#1")
     expect run_command("watch.gpx phone.gpx --out a/b --workout 2").exit_code == 0
     expect lap_seconds("a/b/workout.tcx") == [335, 165]
     expect run_command("watch.gpx phone.gpx --out c --workout 3")
@@ -85,7 +87,7 @@ test "nothing is written if a file can't be read, or there is nothing in any" wi
 
 test "an input is never overwritten" with scenarios {
   with_files(() => {
-    name = "workout.tcx"
+    name = each("workout.tcx", "sources.svg")
     write_file(name, "<gpx>{track(0, 100)}</gpx>")
     expect run_command("watch.gpx {name} --out .")
       == refusal("{name} would be overwritten, so choose another --out")

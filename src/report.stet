@@ -65,7 +65,8 @@ fn source_lines(spliced: Workout) -> List<Text> {
   for supply in spliced.supplies {
     if not supply.stretches.is_empty() { lines.push(supply.measure.title) }
     for stretch in supply.stretches {
-      lines.push("  {format.times(stretch.span)}  {spliced.supplier(supply, stretch)}")
+      name = spliced.source_name(supply.sources[stretch.source], supply.measure)
+      lines.push("  {format.times(stretch.span)}  {name}")
     }
   }
 

@@ -44,6 +44,8 @@ pub fn Link.change_until(self, at: Int) -> Int {
   @change() * (at - @span.from) / @span.seconds()
 }
 
+pub fn Series.sound(self) -> List<Span> { span.union(@links.map(link => link.span)) }
+
 // The links that share a second with `during`.
 pub fn Series.links_in(self, during: Span) -> [Link] {
   rest = @links[@links.partition_point(link => link.span.to <= during.from)..]

@@ -39,7 +39,7 @@ pub fn choose(measure: Measure, examined: [Source], recordings: [Recording]) -> 
   candidates = sources.map(source => Candidate {
     rank: device.rank(measure, recordings[source.recording].device)
       + (if source.derives(measure) { derived_penalty } else { 0 }),
-    sound: span.union(source.series.links.map(link => link.span)),
+    sound: source.series.sound(),
   })
 
   Supply { measure, sources, stretches: selection.choose(candidates) }

@@ -4,7 +4,6 @@ import ./grouping
 import ./laps { Lap }
 import ./measure { Measure }
 import ./recording { Recording }
-import ./selection { Stretch }
 import ./span { Span, covers }
 import ./sport { Sport }
 import ./supply { Source, Supply }
@@ -41,11 +40,9 @@ pub fn Workout.headline(self) -> Text {
     + "{format.kilometers(totals.millimeters)} in {format.duration(totals.seconds)}"
 }
 
-// Says where a stretch of `supplied` came from.
-pub fn Workout.supplier(self, supplied: Supply, stretch: Stretch) -> Text {
-  source = supplied.sources[stretch.source]
+pub fn Workout.source_name(self, source: Source, measure: Measure) -> Text {
   name = @recordings[source.recording].name
-  if source.derives(supplied.measure) { "{name}, from positions" } else { name }
+  if source.derives(measure) { "{name}, from positions" } else { name }
 }
 
 // Both are in thousandths of a beat a minute.
