@@ -1,0 +1,58 @@
+#!/usr/bin/env python3
+"""Runs the built program on simulated recordings, and checks its files with another XML parser."""
+import os
+import pathlib
+import subprocess
+import sys
+import xml.etree.ElementTree as xml
+from datetime import datetime
+
+sys.dont_write_bytecode = True
+import simulate
+
+
+def splice(files, out):
+    command = [os.environ["PROGRAM"], *files, "--out", out]
+    summary = subprocess.run(command, check=True, stdout=subprocess.PIPE, text=True).stdout
+    xml.parse(f"{out}/sources.svg")
+    return summary, xml.parse(f"{out}/workout.tcx")
+
+
+def second_of(point):
+    return int((datetime.fromisoformat(point.findtext("{*}Time")) - simulate.START).total_seconds())
+
+
+def millimeters(element):
+    return round(1000 * float(element.findtext("{*}DistanceMeters")))
+
+
+def check(workout, repeats):
+    laps, points = workout.findall(".//{*}Lap"), workout.findall(".//{*}Trackpoint")
+    seconds = [second_of(point) for point in points]
+    distances = [millimeters(point) for point in points]
+    duration = (2700 - 120) * repeats
+
+    assert seconds == [s for s in range(2700 * repeats + 1) if not 1800 < s % 2700 < 1920]
+    assert len(workout.findall(".//{*}Track")) == len(laps) + repeats, "each gap is a new track"
+    assert sum(int(lap.findtext("{*}TotalTimeSeconds")) for lap in laps) == duration
+    assert sum(millimeters(lap) for lap in laps) == distances[-1]
+    assert distances == sorted(distances)
+
+    # The phone's fixes are noisy, so the distance is close to the truth and not exact.
+    assert abs(distances[-1] / 1000 / (simulate.SPEED * duration) - 1) < 0.002
+    for second, point in zip(seconds, points):
+        beats = int(point.findtext("{*}HeartRateBpm/{*}Value"))
+        assert simulate.heart_rate(second) - beats in (0, 4), f"a frozen heart rate at {second}"
+        latitude = float(point.findtext("{*}Position/{*}LatitudeDegrees"))
+        assert abs(latitude - simulate.place(second)[0]) * simulate.METERS_PER_DEGREE < 5, second
+
+
+# One ordinary run, and one of 24 hours.
+for repeats in (1, 32):
+    simulate.write_run("in", repeats)
+    summary, workout = splice(sorted(pathlib.Path("in").iterdir()), "out")
+    check(workout, repeats)
+    assert summary.endswith("in/neighbor.gpx\n") and summary.count("neighbor") == 1
+
+# Splicing the result again changes nothing that was checked.
+check(splice(["out/workout.tcx"], "again")[1], repeats)
