@@ -1,8 +1,11 @@
 // Finds readings that froze. A runner who waits at a crossing has a steady reading too, so most
 // measures only count as frozen when something else shows that they should have moved.
-import ./measure { Measure, difference, per_unit }
+import ./measure { Measure, Value, difference, per_unit }
 import ./series { Fault, Link, Series }
 import ./span { Span }
+
+// With no witness, a value also has to repeat this often, which matters if a device logs slowly.
+const fewest_repeats = 5
 
 // How many seconds a reading has to stand still before it's suspected.
 table suspect_after(measure: Measure) -> Int {
@@ -59,10 +62,16 @@ fn steady_runs(links: [Link]) -> List<Span> {
 
 fn is_frozen(suspect: Series, run: Span, witnesses: [Series]) -> Bool {
   if run.seconds() < suspect_after(suspect.measure) { return false }
-  enough = telling_change(suspect.measure) else return true
+  steady = suspect.links_in(run)
+  enough = telling_change(suspect.measure) else return steady.size >= fewest_repeats
+
+  // Two devices should read the same effort, so a cadence that is stuck at 0 is given away by a
+  // steady 85. Their altitudes and positions can differ all along.
+  origin: Value? = if suspect.measure is :cadence | :power { steady[0].first } else { none }
 
   jump_after(suspect, run) is not none or witnesses.any(witness => {
-    can_testify(witness.measure, suspect.measure) and movement(witness, run) > enough * per_unit
+    can_testify(witness.measure, suspect.measure)
+      and movement(witness, run, origin) > enough * per_unit
   })
 }
 
@@ -81,11 +90,12 @@ fn can_testify(witness: Measure, suspect: Measure) -> Bool {
   witness == suspect or (witness is :position | :distance and suspect is :position | :distance)
 }
 
-// How far a counter advanced within `run`, or how far any other reading got from where it began.
-// The steps between positions aren't added up, since a receiver that stands still wanders.
-fn movement(witness: Series, run: Span) -> Int {
+// How far a counter advanced within `run`, or how far any other reading got from `origin`, or else
+// from where it began. The steps between positions aren't added up, since a receiver that stands
+// still wanders.
+fn movement(witness: Series, run: Span, origin: Value?) -> Int {
   inside =
     witness.links_in(run).filter(link => run.from <= link.span.from and link.span.to <= run.to)
   if witness.measure == :distance { return inside.sum(link => link.change()) }
-  inside.map(link => difference(inside[0].first, link.last)).max() else 0
+  inside.map(link => difference(origin else inside[0].first, link.last)).max() else 0
 }

@@ -68,3 +68,16 @@ test "steady cadence and power are frozen only if another device's change" {
   alter(edit phone, measure, 200, 220, _ => amount(0))
   expect judged(measure, [stuck(measure, 100, 299), phone]).faults == [frozen(100, 300)]
 }
+
+test "a cadence that is stuck at zero is frozen, though the other device's is steady" {
+  var watch = record(:watch, [:cadence], [(0, 400)])
+  alter(edit watch, :cadence, 0, 400, _ => amount(0))
+  expect judged(:cadence, [watch, record(:strap, [:cadence], [(0, 400)])]).faults
+    == [frozen(0, 400)]
+}
+
+test "a heart rate that is logged slowly may repeat a few times" {
+  var strap = record(:strap, [:heart_rate], [(0, 120)])
+  alter(edit strap, :heart_rate, 0, 120, at => if at % 30 == 0 { amount(140) } else { none })
+  expect judged(:heart_rate, [strap]).faults.is_empty()
+}
