@@ -105,7 +105,8 @@ func (r *reader) element(parent string, start xml.StartElement) error {
 	name := start.Name.Local
 	switch parent + "/" + name {
 	case "/TrainingCenterDatabase", "TrainingCenterDatabase/Activities", "Activity/Creator", "/gpx":
-	case "Activities/Activity":
+	case "Activities/MultiSportSession", "MultiSportSession/FirstSport", "MultiSportSession/NextSport":
+	case "Activities/Activity", "FirstSport/Activity", "NextSport/Activity":
 		r.activities = append(r.activities, Activity{Sport: attribute(start, "Sport")})
 	case "gpx/trk":
 		r.activities = append(r.activities, Activity{Device: r.creator})

@@ -48,6 +48,17 @@ test "TCX gives every measurement, and a new lap isn't a pause" {
   }
 }
 
+test "each part of a multisport session is an activity" {
+  document = XmlFile.parse("""
+    <TrainingCenterDatabase><Activities><MultiSportSession>
+    <FirstSport><Activity Sport="Biking"/></FirstSport>
+    <NextSport><Activity Sport="Running"/></NextSport>
+    </MultiSportSession></Activities></TrainingCenterDatabase>
+    """)
+
+  expect document.activities.map(activity => activity.sport) == ["Biking", "Running"]
+}
+
 test "GPX gives each track, and no planned route" {
   expect XmlFile.parse(gpx).activities == [
     Activity { device: "Phone", sport: "running", points: [full_point, paused_point] },
