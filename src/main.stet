@@ -44,6 +44,8 @@ fn main() -> u8 {
 }
 
 fn run(options: Options) {
+  claim before io.save(saved, _, _) { refuse_to_overwrite(output: saved) returned _ }
+
   workout_path: Path = "{options.out.path()}/workout.tcx"
   chart_path: Path = "{options.out.path()}/sources.svg"
   refuse_to_overwrite(options.files, workout_path)
