@@ -37,11 +37,15 @@ pub fn Link.value_at(self, at: Int) -> Value {
 
 pub fn Link.change(self) -> Size { difference(@first, @last) }
 
-// The part of the change that has happened by `at`, at an even pace.
-pub fn Link.change_until(self, at: Int) -> Int {
-  require @span.from <= at <= @span.to
+// The part of the change that falls in `step`, at an even pace. The rounding is from the link's
+// start, so that its steps add up to exactly the whole change.
+pub fn Link.change_in(self, step: Span) -> Int {
+  require @span.from <= step.from <= step.to <= @span.to
+  claim result >= 0
 
-  @change() * (at - @span.from) / @span.seconds()
+  whole = @change()
+  whole * (step.to - @span.from) / @span.seconds()
+    - whole * (step.from - @span.from) / @span.seconds()
 }
 
 pub fn Series.sound(self) -> List<Span> { span.union(@links.map(link => link.span)) }

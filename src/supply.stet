@@ -63,7 +63,7 @@ pub fn Supply.value_at(self, at: Int) -> Value? {
 // come.
 pub fn Supply.travel(self, step: Span) -> Size {
   link = @link_over(step.from) else return 0
-  link.change_until(step.to) - link.change_until(step.from)
+  link.change_in(step)
 }
 
 fn Supply.link_over(self, second: Int) -> Link? {
