@@ -7,12 +7,45 @@ SPEC.md is a short brief. These are the answers that the program assumes.
 - **What if a counter went on counting through a gap?** That distance is left out, since nobody recorded when or where it was run. The total can be less than the watch showed.
 - **What if the files hold several workouts?** One is written, and the rest are listed as left out.
 - **What if two devices' clocks disagree?** Their times are taken as written.
+- **Whose is a chest strap's file, when two people ran at once?** It has no position, so it goes with the recording that it overlaps most, and with the earlier one in a tie.
+- **Are the thresholds right?** Those below are judgments, and weren't tuned on real recordings.
 
 ## Rules that must always hold
 1. No second of my run is counted twice, or lost, however the recordings overlap.
 2. My laps add up to my workout, in time and in distance.
 3. My distance never runs backward.
 4. A gap that no device recorded stays a gap: no time, distance or readings are made up for it.
-5. A faulty reading is never used, and a measurement is never missing while some device had a sound one.
-6. Somebody else's run is never mixed into mine when the recordings show that we were apart.
+5. A reading that was found faulty is never used, and a measurement is never missing while some device was measuring it soundly.
+6. Somebody else's run is never mixed into mine when the recordings show that we were apart for over a quarter of the time.
 7. The recordings that I sent in are never changed.
+
+## Other rules
+Reading
+- Each activity or track in a file is a recording of its own, named as in `a.tcx#2`.
+- A file that is cut short is read up to the cut, and one with no recorded time is skipped. Both get a warning. Any other bad XML stops the command before it writes anything.
+- Files may be in UTF-8 or Latin-1. Times are whole seconds, are in UTC unless they give a zone, and are shown in UTC.
+- These are ignored, and counted in the summary: a point with no time or no neighbor in time, a position of 0, 0 or off the globe, and a value outside its range. The ranges are -1,000 to 10,000 m of altitude, 0 to 40,000 km, 20 to 250 bpm, 0 to 254 for cadence and 0 to 5,000 W.
+- A device's kind comes from its file's name, or else its own name. Failing that, it's a phone if it has no heart rate, a watch if it also has a position or a distance, and otherwise a strap.
+
+Grouping
+- Recordings are one workout if they overlap or come within 15 minutes, unless that would join two that conflict.
+- Two conflict if over a quarter of their comparable fixes are further apart than 200 m plus what the top speed allows. Two different sports conflict too, unless they share a route at the same time.
+- The top speed is 15 m/s for running, and otherwise 40 m/s. A workout's sport is that of its longest recording that names one.
+
+Faults
+- A dropout is a silence of over three times the usual interval, but at least 10 s and at most 60 s. Shorter ones are bridged in a straight line. A pause that the file marks is never bridged, and isn't a fault.
+- A counter has restarted if it goes down and isn't back within 10 s. A dip that recovers is skipped without a report.
+- A jump is a step of position or distance above the top speed. A value that was repeated for up to 15 s may make up that ground at once.
+- A heart rate is frozen after 60 s and five repeats without a change.
+- Position and distance are frozen after 15 s, if any position or counter moves over 30 m meanwhile, or if a jump follows. Altitude is frozen after 60 s, if another device's changes by over 10 m. Cadence and power are frozen after 120 s, if another device differs by over 10 or 50 W.
+- The step out of a freeze is faulty too. Where no device is sound, the measurement is left out, and the time still counts.
+
+Choosing
+- Heart rate prefers a strap, then a watch, then a phone. The rest prefer a watch, then a phone, then a strap. Distance from positions is two ranks below that device's counter.
+- Each second costs its source's rank, each switch costs 30, and the cheapest plan is used. So a source that is one rank better has to come back for over a minute to be worth going to and from.
+- Altitudes aren't leveled between devices, so there can be a step at a switch.
+
+Writing
+- There's a point wherever some device took a sample. A gap is a new track.
+- The devices' own laps are dropped. A lap ends at the first point that reaches the next multiple of its length, or if a gap follows that point, where recording resumes. A workout with no distance is one lap.
+- Calories are written as 0. An earlier workout.tcx and sources.svg in the folder are replaced.
