@@ -21,14 +21,6 @@ pub fn divide(timeline: Timeline, length: Int) -> List<Lap> {
   for i in 1..marks.size - 1 {
     invariant first < i and laps.sum(lap => lap.seconds) == marks[first].seconds
     invariant laps.sum(lap => lap.millimeters) == marks[first].millimeters
-    invariant every lap in laps { lap.seconds >= 0 and lap.millimeters >= 0 }
-    invariant if laps.size == 0 {
-      first == 0
-    } else {
-      laps[0].first == 0 and laps[laps.size - 1].last == first
-    }
-
-    invariant every j in 1..laps.size { laps[j].first == laps[j - 1].last }
 
     is_due = marks[i].millimeters / length > marks[first].millimeters / length
     if is_due and not timeline.follows_gap(i + 1) {

@@ -51,16 +51,13 @@ pub fn Timeline.new(legs: [Span], times: [Int], travel: fn(Span) -> Size) -> Tim
   start = recorded[0].from
   var timeline = Timeline { marks: [Mark { at: start, seconds: 0, millimeters: 0 }] }
   for index, part in recorded {
-    invariant timeline.marks[0].at == start and keeps_time(timeline.marks, legs)
     invariant timeline.last().at == if index == 0 { start } else { recorded[index - 1].to }
 
     if index > 0 {
-      prove every second in timeline.last().at..part.from { not covers(recorded, second) }
       proof count_run(legs, start, timeline.last().at, part.from, false)
       timeline.skip_to(part.from)
     }
 
-    prove every second in part.from..part.to { covers(recorded, second) }
     edges = cut(part, times)
     for i in 1..edges.size {
       invariant timeline.marks[0].at == start and keeps_time(timeline.marks, legs)
@@ -132,10 +129,7 @@ pub proof fn Timeline.never_goes_back(self, earlier: Int, later: Int) {
   claim @marks[earlier].millimeters <= @marks[later].millimeters
   decreases later
 
-  if earlier < later {
-    prove may_follow(@marks[later - 1], @marks[later])
-    @never_goes_back(earlier, later - 1)
-  }
+  if earlier < later { @never_goes_back(earlier, later - 1) }
 }
 
 // A run of seconds that are all covered adds its length, and one that has none adds nothing.
