@@ -107,3 +107,216 @@ test "a wrong command line exits with 2" with scenarios {
     }
   })
 }
+
+// A fix is so many meters (north, east) of 52° N, 13° E, and is written to seven places.
+fn degrees(fix: (Int, Int)) -> (Text, Text) {
+  (
+    (52.0 + F64(fix.0) / 111_195.08).to_fixed(7),
+    (13.0 + F64(fix.1) / 111_195.08 / F64(52).to_radians().cos()).to_fixed(7),
+  )
+}
+
+fn morning(second: Int) -> Text { "2027-01-05T07:{format.clock(second).last_bytes(5)}Z" }
+
+fn northward(meters: [Int]) -> List<(Int, Int)> { meters.map(north => (north, 0)) }
+
+// Fixes that circle a spot at 3 meters. `turn` is how many quarter turns past north they begin.
+fn circling(north: Int, turn: Int, count: Size) -> List<(Int, Int)> {
+  around = [(north + 3, 0), (north, 3), (north - 3, 0), (north, -3)]
+  List.filled_by(count, i => around[(turn + i) % 4])
+}
+
+// Each segment has its first second, and then a fix every 5 seconds.
+fn write_phone(segments: [(Int, List<(Int, Int)>)]) {
+  var text = "<gpx creator=''><trk><type>running</type>"
+  for (start, fixes) in segments {
+    text.add("<trkseg>")
+    for i, fix in fixes {
+      (latitude, longitude) = degrees(fix)
+      text.add(
+        "<trkpt lat='{latitude}' lon='{longitude}'><time>{morning(start + 5 * i)}</time></trkpt>"
+      )
+    }
+
+    text.add("</trkseg>")
+  }
+
+  write_file("phone.gpx", "{text}</trk></gpx>")
+}
+
+fn watch_point(second: Int, fix: (Int, Int), meters: Int) -> Text {
+  (latitude, longitude) = degrees(fix)
+  "<Trackpoint><Time>{morning(second)}</Time><Position><LatitudeDegrees>{latitude}</LatitudeDegrees>"
+    + "<LongitudeDegrees>{longitude}</LongitudeDegrees></Position>"
+    + "<DistanceMeters>{meters}</DistanceMeters></Trackpoint>"
+}
+
+fn write_watch(tracks: [List<Text>]) {
+  lap = tracks.map(points => "<Track>{points.join("")}</Track>").join("")
+  write_file(
+    "watch.tcx",
+    "<TrainingCenterDatabase><Activities><Activity Sport='Running'><Lap>{lap}</Lap></Activity></Activities></TrainingCenterDatabase>",
+  )
+}
+
+fn printed(summary: Str) -> CommandResult { CommandResult { exit_code: 0, stdout: "{summary}\n" } }
+
+// The summary of an unbroken recording by the phone alone, which ends at `end` past seven.
+fn phone_summary(end: Str, kilometers: Str, lap_lines: Str) -> CommandResult {
+  printed("""
+    Running, 2027-01-05 07:00:00-07:{end} UTC: {kilometers} km in 0:{end}
+
+    Recordings
+      phone.gpx (phone), 07:00:00-07:{end}
+
+    Sources
+      position
+        07:00:00-07:{end}  phone.gpx
+      distance
+        07:00:00-07:{end}  phone.gpx, from positions
+
+    Laps
+    {lap_lines}
+    """)
+}
+
+test "a stop with the watch paused adds only as far as the phone's fixes stray" with scenarios {
+  scenarios.run(main, autostart: false, () => {
+    write_watch([
+      List.filled_by(7, i => watch_point(10 * i, (30 * i, 0), 30 * i)),
+      List.filled_by(7, i => watch_point(360 + 10 * i, (180 + 30 * i, 0), 180 + 30 * i)),
+    ])
+
+    there = northward(List.filled_by(13, i => 15 * i))
+    onward = northward(List.filled_by(13, i => 180 + 15 * i))
+    write_phone([(0, there + circling(180, 1, 59) + onward)])
+    expect run_command("watch.tcx phone.gpx --out out") == printed("""
+      Running, 2027-01-05 07:00:00-07:07:00 UTC: 0.363 km in 0:07:00
+
+      Recordings
+        phone.gpx (phone), 07:00:00-07:07:00
+        watch.tcx (watch), 07:00:00-07:07:00
+
+      Sources
+        position
+          07:00:00-07:01:00  watch.tcx
+          07:01:00-07:06:00  phone.gpx
+          07:06:00-07:07:00  watch.tcx
+        distance
+          07:00:00-07:01:00  watch.tcx
+          07:01:00-07:06:00  phone.gpx, from positions
+          07:06:00-07:07:00  watch.tcx
+
+      Laps
+          1  0:07:00  0.363 km
+      """)
+
+    // The lap and its last point have the same distance, and the points still wander.
+    saved = read_file("out/workout.tcx") else panic("nothing was written")
+    expect saved.count("<DistanceMeters>363.002</DistanceMeters>") == 2
+    expect saved.count("<LongitudeDegrees>13.0000438<") == 15
+    chart = read_file("out/sources.svg") else panic("nothing was drawn")
+    expect chart.contains("UTC: 0.363 km in") and chart.contains("lap 1, 0.363 km in")
+  })
+}
+
+test "fixes that wander under 10 m count once, and those that go further count each time"
+    with scenarios {
+  scenarios.run(main, autostart: false, () => {
+    (fixes, end, kilometers) = each(
+      (northward([0]) + circling(0, 0, 24), "02:00", "0.003"),
+      (northward([0, 9, 0, 9, 0]), "00:20", "0.009"),
+      (northward([0, 11, 0, 11, 0]), "00:20", "0.044"),
+    )
+
+    write_phone([(0, fixes)])
+    expect run_command("phone.gpx --out out")
+      == phone_summary(end, kilometers, "    1  0:{end}  {kilometers} km")
+  })
+}
+
+test "a slow, straight walk keeps all of its distance" with scenarios {
+  scenarios.run(main, autostart: false, () => {
+    write_phone([(0, northward(List.filled_by(22, i => 3 * i)))])
+    expect run_command("phone.gpx --out out --lap 25") == phone_summary(
+      "01:45",
+      "0.063",
+      "    1  0:00:45  0.027 km\n    2  0:00:40  0.024 km\n    3  0:00:20  0.012 km",
+    )
+  })
+}
+
+test "after a pause, distance is measured from the first fix" with scenarios {
+  scenarios.run(main, autostart: false, () => {
+    write_phone([
+      (0, northward([0, 4, 8, 4])),
+      (25, northward([100, 104, 100, 104, 108, 112, 116])),
+    ])
+    expect run_command("phone.gpx --out out") == printed("""
+      Running, 2027-01-05 07:00:00-07:00:55 UTC: 0.024 km in 0:00:45
+
+      Recordings
+        phone.gpx (phone), 07:00:00-07:00:55
+
+      Sources
+        position
+          07:00:00-07:00:15  phone.gpx
+          07:00:25-07:00:55  phone.gpx
+        distance
+          07:00:00-07:00:15  phone.gpx, from positions
+          07:00:25-07:00:55  phone.gpx, from positions
+
+      Gaps
+        07:00:15-07:00:25
+
+      Laps
+          1  0:00:45  0.024 km
+      """)
+  })
+}
+
+test "after a jump, distance is measured from the first sound fix" with scenarios {
+  scenarios.run(main, autostart: false, () => {
+    write_phone([(0, northward([0, 4, 8, 900, 14, 18, 14, 18]))])
+    expect run_command("phone.gpx --out out") == printed("""
+      Running, 2027-01-05 07:00:00-07:00:35 UTC: 0.012 km in 0:00:35
+
+      Recordings
+        phone.gpx (phone), 07:00:00-07:00:35
+          07:00:10-07:00:20  impossible jump: position
+
+      Sources
+        position
+          07:00:00-07:00:10  phone.gpx
+          07:00:20-07:00:35  phone.gpx
+        distance
+          07:00:00-07:00:10  phone.gpx, from positions
+          07:00:20-07:00:35  phone.gpx, from positions
+
+      Laps
+          1  0:00:35  0.012 km
+      """)
+  })
+}
+
+test "a counter is believed, however little the fixes move" with scenarios {
+  scenarios.run(main, autostart: false, () => {
+    fixes = northward([0]) + circling(0, 0, 12)
+    write_watch([List.filled_by(13, i => watch_point(5 * i, fixes[i], 2 * i))])
+    expect run_command("watch.tcx --out out") == printed("""
+      Running, 2027-01-05 07:00:00-07:01:00 UTC: 0.024 km in 0:01:00
+
+      Recordings
+        watch.tcx (watch), 07:00:00-07:01:00
+
+      Sources
+        position
+          07:00:00-07:01:00  watch.tcx
+        distance
+          07:00:00-07:01:00  watch.tcx
+
+      Laps
+          1  0:01:00  0.024 km
+      """)
+  })
+}
