@@ -12,6 +12,14 @@ pub fn north(meters: Int) -> Value {
   :place(Position { latitude: 50.0 + F64(meters) / 111_195.08, longitude: 8.0 })
 }
 
+// The place that is so many millimeters north and east of the start.
+pub fn spot(northward: Int, eastward: Int) -> Value {
+  :place(Position {
+    latitude: 50.0 + F64(northward) / 111_195_080.0,
+    longitude: 8.0 + F64(eastward) / 71_474_820.0,
+  })
+}
+
 pub fn true_value(measure: Measure, at: Int) -> Value {
   match measure {
     :position => north(3 * at)
