@@ -18,6 +18,8 @@ SPEC.md is a short brief. These are the answers that the program assumes.
 5. A reading that was found faulty is never used, and a measurement is never missing while some device was measuring it soundly.
 6. Somebody else's run is never mixed into mine when the recordings show that we were apart for over a quarter of the time.
 7. The recordings that I sent in are never changed.
+8. An unbroken stretch of fixes that all lie less than 10 m from its first adds less than 10 m, however long I stand there.
+9. No step adds more than the straight line between its two fixes, or less than nothing.
 
 ## Other rules
 Reading
@@ -44,6 +46,12 @@ Choosing
 - Heart rate prefers a strap, then a watch, then a phone. The rest prefer a watch, then a phone, then a strap. Distance from positions is two ranks below that device's counter.
 - Each second costs its source's rank, each switch costs 30, and the cheapest plan is used. So a source that is one rank better has to come back for over a minute to be worth going to and from.
 - Altitudes aren't leveled between devices, so there can be a step at a switch.
+
+Distance from positions
+- It's measured from a base fix. The first fix of each unbroken stretch of a recording's sound positions is a base. A pause, dropout, freeze or jump ends a stretch.
+- A step adds only as much as it takes the device further from the base, in a straight line, than it has yet been. That is spread evenly over its seconds. A fix that is 10 m or more from the base then becomes the new base.
+- The base follows the recording's own fixes, also while another source supplies the distance.
+- Every length is rounded to a millimeter before it's compared, in rules 8 and 9 too. Where rounding would have a step add a millimeter more than its own length, rule 9 wins.
 
 Writing
 - There's a point wherever some device took a sample. A gap is a new track.

@@ -20,6 +20,13 @@ It prints each recording's faults, the sources that it chose, the gaps, the laps
 
 If it takes a file for the wrong kind of device, put `watch`, `phone` or `strap` in the file's name. It exits with 1 if it can't read or write a file or finds nothing to splice, and with 2 for a wrong command line. Keep the folder main.foreign beside the program. NOTES.md has the thresholds and the other rules.
 
+## Distance from positions
+A receiver's fixes wander while it stands still. So where distance comes from positions, only getting further from a base fix counts, and the base moves up once a fix is 10 m or more from it. A slow, straight walk keeps all of its distance. Fixes can't always tell wandering from walking, so there are two limits:
+- Wandering of 10 m or more still counts.
+- A sharp turn is cut short.
+
+A device's own distance counter is taken as it reads.
+
 ## What's proved
 - The workout's clock counts each second that any of its recordings covers exactly once, and no other second. Working out what a recording covers, from its points, is only tested.
 - A gap adds no time and no distance.

@@ -117,27 +117,19 @@ fn Canvas.measurement(edit self, spliced: Workout, supplied: Supply) {
   // The narrowest go last, so that a neighbor can't cover them.
   for stretch in supplied.stretches.sorted_by(stretch => -stretch.span.seconds()) {
     source = supplied.sources[stretch.source]
-    tip = "{supplied.measure.title} from {spliced.source_name(source, supplied.measure)}"
-    @box(
-      stretch.span,
-      row_height,
-      color_of(source.recording),
-      tip,
-      is_pale: source.derives(supplied.measure),
-    )
+    tip = "{supplied.measure.title} from {spliced.source_name(source)}"
+    @box(stretch.span, row_height, color_of(source.recording), tip, is_pale: source.is_derived)
   }
 
   @y += row_height + 5
-  for source in supplied.sources {
-    @lane(source, spliced.source_name(source, supplied.measure), source.derives(supplied.measure))
-  }
+  for source in supplied.sources { @lane(source, spliced.source_name(source)) }
 }
 
-fn Canvas.lane(edit self, source: Source, name: Str, is_pale: Bool) {
+fn Canvas.lane(edit self, source: Source, name: Str) {
   label = if name.size > longest_label { "…{name.last_bytes(longest_label - 1)}" } else { "{name}" }
   @shapes.push("<text x='{margin + 10}' y='{@y + 8}' font-size='11' fill='#555'>{label}</text>\n")
   for sound in source.series.sound() {
-    @box(sound, 7, color_of(source.recording), "sound", is_pale)
+    @box(sound, 7, color_of(source.recording), "sound", is_pale: source.is_derived)
   }
 
   for fault in source.series.faults {

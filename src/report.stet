@@ -65,7 +65,7 @@ fn source_lines(spliced: Workout) -> List<Text> {
   for supply in spliced.supplies {
     if not supply.stretches.is_empty() { lines.push(supply.measure.title) }
     for stretch in supply.stretches {
-      name = spliced.source_name(supply.sources[stretch.source], supply.measure)
+      name = spliced.source_name(supply.sources[stretch.source])
       lines.push("  {format.times(stretch.span)}  {name}")
     }
   }

@@ -2,6 +2,7 @@
 import ./device
 import ./frozen
 import ./measure { Measure, Value }
+import ./odometer
 import ./recording { Recording }
 import ./selection { Candidate, Stretch }
 import ./series { Link, Series }
@@ -11,8 +12,9 @@ import ./sport { Sport }
 // Distance that is worked out from positions is this many ranks worse than the device's counter.
 const derived_penalty = 2
 
-// `recording` is a position in the workout's list of recordings.
-pub data Source { recording: Size, series: Series }
+// `recording` is a position in the workout's list of recordings. A derived series is a distance
+// that was worked out from that recording's positions.
+pub data Source { recording: Size, series: Series, is_derived: Bool = false }
 
 // Each stretch names one of `sources`.
 pub data Supply { measure: Measure, sources: List<Source>, stretches: List<Stretch> }
@@ -35,19 +37,22 @@ pub fn examine(recordings: [Recording], sport: Sport) -> List<Source> {
 }
 
 pub fn choose(measure: Measure, examined: [Source], recordings: [Recording]) -> Supply {
-  sources = examined.filter(source => source.series.measure == measure or source.derives(measure))
+  sources = examined.filter_map(source => source.offer(measure))
   candidates = sources.map(source => Candidate {
     rank: device.rank(measure, recordings[source.recording].device)
-      + (if source.derives(measure) { derived_penalty } else { 0 }),
+      + (if source.is_derived { derived_penalty } else { 0 }),
     sound: source.series.sound(),
   })
 
   Supply { measure, sources, stretches: selection.choose(candidates) }
 }
 
-// Whether this source has to work the measure out from another.
-pub fn Source.derives(self, measure: Measure) -> Bool {
-  measure == :distance and @series.measure == :position
+// This source as a supplier of the measure, if it can be one. Distance is derived from all of its
+// positions, so it doesn't depend on which stretches are chosen.
+fn Source.offer(self, measure: Measure) -> Source? {
+  if @series.measure == measure { return self }
+  if measure != :distance or @series.measure != :position { return none }
+  Source { recording: @recording, series: odometer.from_positions(@series), is_derived: true }
 }
 
 pub fn Supply.has(self, second: Int) -> Bool { @link_over(second) is not none }

@@ -9,7 +9,8 @@ fn plan_of(measure: Measure, recordings: [Recording]) -> Text {
   supply.stretches
     .map(stretch => {
       source = supply.sources[stretch.source]
-      "{stretch.span.from}-{stretch.span.to} {recordings[source.recording].name} {source.series.measure.name}"
+      read_from = if source.is_derived { Measure.position } else { source.series.measure }
+      "{stretch.span.from}-{stretch.span.to} {recordings[source.recording].name} {read_from.name}"
     })
     .join(", ")
 }

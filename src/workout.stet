@@ -40,9 +40,9 @@ pub fn Workout.headline(self) -> Text {
     + "{format.kilometers(totals.millimeters)} in {format.duration(totals.seconds)}"
 }
 
-pub fn Workout.source_name(self, source: Source, measure: Measure) -> Text {
+pub fn Workout.source_name(self, source: Source) -> Text {
   name = @recordings[source.recording].name
-  if source.derives(measure) { "{name}, from positions" } else { name }
+  if source.is_derived { "{name}, from positions" } else { name }
 }
 
 // Both are in thousandths of a beat a minute.
