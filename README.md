@@ -35,7 +35,13 @@ A device's own distance counter is taken as it reads.
 
 These are about the workout as it's computed. Writing it out as TCX is only tested.
 
+Two more are proved of the distance that's worked out from one recording's positions:
+- An unbroken stretch of fixes that all lie less than 10 m from its first adds less than 10 m, however long it lasts.
+- No step adds more than the straight line between its two fixes, or less than nothing.
+
+Both go by the program's own measure of a straight line, to the nearest millimeter. That measure, finding where a stretch breaks, that real movement is counted, and spreading a step over the workout's seconds are only tested.
+
 It's also proved that each output is saved only after passing the check that it isn't one of the inputs. That check is only tested.
 
 ## What's only tested
-Reading the XML, grouping the files, finding faults, the values and the amount of distance that are taken from each source, where laps are cut, the summary and the chart. The choice of sources is compared with a search of every possible plan. The built program is run on a simulated day of faulty recordings, and its output is checked with another XML parser. It hasn't been tried on files from real devices.
+Reading the XML, grouping the files, finding faults, the values and the amount of distance that are taken from each source, where laps are cut, the summary and the chart. The choice of sources is compared with a search of every possible plan, and distance from positions with a plain model of its rule, on drawn routes. The built program is run on a simulated day of faulty recordings, and its output is checked with another XML parser. It hasn't been tried on files from real devices.

@@ -9,12 +9,32 @@ const base_radius = 10 * per_unit
 // A distance counter that is sound at just the times when `route` is. The route's freezes have to
 // be cut out already, so that each pause and fault shows as a break between its links.
 pub fn from_positions(route: Series) -> Series {
+  claim result.links.size == route.links.size
+  claim every i in 0..route.links.size {
+    result.links[i].span == route.links[i].span
+      and 0 <= advance(result.links[i]) <= difference(route.links[i].first, route.links[i].last)
+  }
+
+  claim every to in 0..=route.links.size {
+    every from in 0..to {
+      if stands_still(route.links, from, to) {
+        result.links[from..to].sum(link => advance(link)) < 10_000
+      }
+    }
+  }
+
   steps = route.links
 
   // The base is the first fix of steps[base], and `farthest` is how far from it the device has
   // been.
   var counted = List<Link>(), total = 0, base = 0, farthest = 0
   for i, step in steps {
+    invariant 0 <= base <= i and counted.size == i
+    invariant counted[base..i].sum(link => advance(link)) <= farthest
+    invariant every from in 0..i {
+      if stands_still(steps, from, i) { base == from and farthest < base_radius }
+    }
+
     if farthest >= base_radius or follows_break(steps, i) {
       base = i
       farthest = 0
@@ -33,4 +53,17 @@ pub fn from_positions(route: Series) -> Series {
 
 fn follows_break(steps: [Link], index: Int) -> Bool {
   index > 0 and steps[index - 1].span.to != steps[index].span.from
+}
+
+// The millimeters that a counter goes forward over this link, or -1 if it isn't a counter's.
+spec fn advance(link: Link) -> Int {
+  if link.first is :amount(before) and link.last is :amount(after) { after - before } else { -1 }
+}
+
+// steps[from..to] begin a stretch and are unbroken, and every fix is under 10 m from the first.
+spec fn stands_still(steps: [Link], from: Int, to: Int) -> Bool {
+  0 <= from < to <= steps.size
+    and (from == 0 or steps[from - 1].span.to != steps[from].span.from)
+    and (every i in from + 1..to { steps[i - 1].span.to == steps[i].span.from })
+    and (every i in from..to { difference(steps[from].first, steps[i].last) < 10_000 })
 }
