@@ -1,14 +1,7 @@
 # Notes
 
 ## Open questions
-SPEC.md is a short brief. These are the answers that the program assumes.
-- **Which XML?** It reads TCX and GPX, the two formats that trackers export. It writes TCX, since GPX has no laps.
-- **Is a gap part of the duration?** No. The workout and its laps count only the seconds that some device recorded.
-- **What if a counter went on counting through a gap?** That distance is left out, since nobody recorded when or where it was run. The total can be less than the watch showed.
-- **What if the files hold several workouts?** One is written, and the rest are listed as left out.
-- **What if two devices' clocks disagree?** Their times are taken as written.
-- **Whose is a chest strap's file, when two people ran at once?** It has no position, so it goes with the recording that it overlaps most, and with the earlier one in a tie.
-- **Are the thresholds right?** Those below are judgments, and weren't tuned on real recordings.
+None.
 
 ## Rules that must always hold
 1. No second of my run is counted twice, or lost, however the recordings overlap.
@@ -22,16 +15,22 @@ SPEC.md is a short brief. These are the answers that the program assumes.
 9. No step adds more than the straight line between its two fixes, or less than nothing.
 
 ## Other rules
+The thresholds here are accepted as they are, though they weren't tuned on real recordings.
+
 Reading
+- It reads TCX and GPX.
 - Each activity or track in a file is a recording of its own, named as in `a.tcx#2`.
 - A file that is cut short is read up to the cut, and one with no recorded time is skipped. Both get a warning. Any other bad XML stops the command before it writes anything.
 - Files may be in UTF-8 or Latin-1. Times are whole seconds, are in UTC unless they give a zone, and are shown in UTC.
+- If two devices' clocks disagree, their times are taken as written.
 - These are ignored, and counted in the summary: a point with no time or no neighbor in time, a position of 0, 0 or off the globe, and a value outside its range. The ranges are -1,000 to 10,000 m of altitude, 0 to 40,000 km, 20 to 250 bpm, 0 to 254 for cadence and 0 to 5,000 W.
 - A device's kind comes from its file's name, or else its own name. Failing that, it's a phone if it has no heart rate, a watch if it also has a position or a distance, and otherwise a strap.
 
 Grouping
 - Recordings are one workout if they overlap or come within 15 minutes, unless that would join two that conflict.
 - Two conflict if over a quarter of their comparable fixes are further apart than 200 m plus what the top speed allows. Two different sports conflict too, unless they share a route at the same time.
+- A chest strap's file has no position. When two people ran at once, it goes with the recording that it overlaps most, and with the earlier one in a tie.
+- If the files hold several workouts, one is written, and the rest are listed as left out.
 - The top speed is 15 m/s for running, and otherwise 40 m/s. A workout's sport is that of its longest recording that names one.
 
 Faults
@@ -53,7 +52,12 @@ Distance from positions
 - The base follows the recording's own fixes, also while another source supplies the distance.
 - Every length is rounded to a millimeter before it's compared, in rules 8 and 9 too. Where rounding would have a step add a millimeter more than its own length, rule 9 wins.
 
+Gaps
+- A gap isn't part of the duration. The workout and its laps count only the seconds that some device recorded.
+- Distance that a counter ran up during a gap is left out, so the total can be less than the watch showed.
+
 Writing
+- It writes TCX, since GPX has no laps.
 - There's a point wherever some device took a sample. A gap is a new track.
 - The devices' own laps are dropped. A lap ends at the first point that reaches the next multiple of its length, or if a gap follows that point, where recording resumes. A workout with no distance is one lap.
 - Calories are written as 0. An earlier workout.tcx and sources.svg in the folder are replaced.
