@@ -46,6 +46,7 @@ pub spec fn takes_in(marks: [Mark], legs: [Span]) -> Bool {
 pub fn Timeline.new(legs: [Span], times: [Int], travel: fn(Span) -> Size) -> Timeline {
   require legs.any(leg => leg.from < leg.to)
   claim keeps_time(result.marks, legs) and takes_in(result.marks, legs)
+  claim result.marks.size >= 2
 
   recorded = span.union(legs)
   start = recorded[0].from
