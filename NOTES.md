@@ -35,6 +35,7 @@ Grouping
 
 Faults
 - A dropout is a silence of over three times the usual interval, but at least 10 s and at most 60 s. Shorter ones are bridged in a straight line. A pause that the file marks is never bridged, and isn't a fault.
+- A pause is the time between two of a file's tracks, in whatever order they're written. Tracks that overlap, or meet in the same second, have no pause between them.
 - A counter has restarted if it goes down and isn't back within 10 s. A dip that recovers is skipped without a report.
 - A jump is a step of position or distance above the top speed. A value that was repeated for up to 15 s may make up that ground at once.
 - A heart rate is frozen after 60 s and five repeats without a change.

@@ -17,6 +17,9 @@ pub data Recording {
   ignored: Int = 0,  // values that were impossible, and points that couldn't be placed in a leg
 } where legs.size > 0
 
+// `track` counts the pauses that the file marks before this point.
+data TimedPoint { sample: Sample, track: Size }
+
 pub fn Recording.span(self) -> Span {
   Span { from: @legs[0].span.from, to: @legs[@legs.size - 1].span.to }
 }
@@ -29,20 +32,18 @@ pub fn Leg.measures(self, measure: Measure) -> Bool {
 
 // Returns none if the activity doesn't cover a single second.
 pub fn from_activity(name: Str, activity: xml_file.Activity) -> Recording? {
-  var samples = List<Sample>(), resumes = Set<Int>(), ignored = 0, is_paused = false
+  var points = List<TimedPoint>(), track = 0, ignored = 0
   for point in activity.points {
-    is_paused = is_paused or point.follows_pause
+    if point.follows_pause { track += 1 }
     at = parse_time(point.time.trim()) else {
       ignored += 1
       continue
     }
 
-    if is_paused { resumes.add(at) }
-    is_paused = false
-    samples.push(parse_sample(at, point, edit ignored))
+    points.push(TimedPoint { sample: parse_sample(at, point, edit ignored), track })
   }
 
-  legs = split_into_legs(one_per_second(samples), resumes, edit ignored)
+  legs = split_into_legs(points, edit ignored)
   if legs.is_empty() { return none }
   kind = identify(name, activity.device, legs)
   Recording { name, device: kind, sport: sport.parse(activity.sport), legs, ignored }
@@ -116,31 +117,47 @@ fn one_per_second(take samples: List<Sample>) -> List<Sample> {
   merged
 }
 
-// `resumes` has the times at which the file says that recording went on after a pause.
-fn split_into_legs(samples: [Sample], resumes: Set<Int>, edit ignored: Int) -> List<Leg> {
+fn split_into_legs(points: [TimedPoint], edit ignored: Int) -> List<Leg> {
+  samples = one_per_second(points.map(point => point.sample))
   silence = longest_silence(samples.map(sample => sample.at))
-  var legs = List<Leg>(), first = 0
-  for i, sample in samples {
-    if samples.get(i + 1) is some(next)
-        and next.at - sample.at <= silence
-        and not resumes.has(next.at) {
-      continue
-    }
-
-    // A sample that stands alone covers no time.
-    if i == first {
-      ignored += 1
-    } else {
-      span = Span { from: samples[first].at, to: sample.at }
-      legs.push(Leg {
-        span,
-        samples: copy samples[first..=i],
-        follows_pause: resumes.has(span.from),
-      })
-    }
-
-    first = i + 1
+  starts = track_starts(points)
+  var legs = List<Leg>()
+  for span in recorded_spans(points, silence) {
+    first = samples.partition_point(sample => sample.at < span.from)
+    last = samples.partition_point(sample => sample.at < span.to)
+    legs.push(Leg {
+      span,
+      samples: copy samples[first..=last],
+      follows_pause: starts.has(span.from),
+    })
   }
 
+  // A sample that stands alone covers no time.
+  ignored += samples.size - legs.sum(leg => leg.samples.size)
   legs
+}
+
+// The time between points of one track that are at most `silence` apart. Each track is taken by
+// itself, since a file's tracks may overlap or be out of order.
+fn recorded_spans(points: [TimedPoint], silence: Int) -> List<Span> {
+  stamps = points.map(point => (point.track, point.sample.at)).sorted()
+  var steps = List<Span>()
+  for i in 1..stamps.size {
+    (track, from) = stamps[i - 1]
+    (next_track, to) = stamps[i]
+    if track == next_track and to - from <= silence { steps.push(Span { from, to }) }
+  }
+
+  span.union(steps)
+}
+
+// The earliest time of each track.
+fn track_starts(points: [TimedPoint]) -> Set<Int> {
+  var starts = Map<Size, Int>()
+  for point in points {
+    edit start = starts.get_or_insert(point.track, point.sample.at)
+    start = min(start, point.sample.at)
+  }
+
+  Set.of(starts.values())
 }

@@ -24,6 +24,29 @@ test "a pause ends a leg, however short, and even if its first point has no time
   expect leg_times([at(0), at(1), Point { follows_pause: true }, at(3), at(4)]) == [(0, 1), (3, 4)]
 }
 
+// The points of a file in which a pause is marked between each two of these tracks.
+fn in_tracks(tracks: [List<Int>]) -> List<Point> {
+  tracks.flat_map(track => List.filled_by(track.size, i => Point {
+    ..at(track[i]),
+    follows_pause: i == 0,
+  }))
+}
+
+test "a track that begins before the last one is over takes no time from it" {
+  expect leg_times(in_tracks([[0, 5, 10], [10, 15, 20]])) == [(0, 20)]
+  expect leg_times(in_tracks([[0, 5, 10], [8, 13, 18]])) == [(0, 18)]
+}
+
+test "a pause isn't bridged when the tracks or their points are out of order" {
+  points = in_tracks(each([[20, 25, 30], [5, 10, 15]], [[5, 10, 15], [25, 20, 30]]))
+  expect leg_times(points) == [(5, 15), (20, 30)] and load(points).legs[1].follows_pause
+}
+
+test "a silence inside a track isn't a pause" {
+  legs = load(in_tracks([[0, 1, 2, 50, 51], [99, 100]])).legs
+  expect legs[1..].map(leg => leg.follows_pause) == [false, true]
+}
+
 test "points are sorted, and those in one second are merged" {
   samples = load([
     Point { time: "1970-01-01T01:00:02+01:00" },
