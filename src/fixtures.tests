@@ -37,10 +37,9 @@ pub fn record(device: Device, measures: [Measure], legs: [(Int, Int)]) -> Record
     name: device.name,
     device,
     sport: :running,
-    legs: legs.map(((from, to)) => Leg {
-      span: span(from, to),
-      samples: List.filled_by(to - from + 1, i => true_sample(measures, from + i)),
-    }),
+    legs: legs.map(
+      ((from, to)) => Leg(List.filled_by(to - from + 1, i => true_sample(measures, from + i)))
+    ),
   }
 }
 
@@ -58,9 +57,12 @@ pub fn alter(
   to: Int,
   value: fn(Int) -> Value?,
 ) {
-  for edit leg in source.legs {
-    for edit sample in leg.samples {
+  source.legs = source.legs.map(leg => {
+    var samples = copy leg.samples
+    for edit sample in samples {
       if from <= sample.at <= to { sample.set(measure, value(sample.at)) }
     }
-  }
+
+    Leg(samples, leg.follows_pause)
+  })
 }

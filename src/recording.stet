@@ -2,23 +2,46 @@
 import time
 import ./device { Device }
 import ./measure { Measure, Position, Sample, Value, thousandths }
-import ./span { Span, longest_silence }
+import ./span { Span, covers, longest_silence }
 import ./sport { Sport }
 import ./xml_file
 
-// A time that the device recorded without a break. Its samples are in order, one a second at most.
-pub data Leg { span: Span, samples: List<Sample>, follows_pause: Bool = false }
+// A time that the device recorded without a break.
+pub type Leg {
+  pub readonly span: Span,
+  pub readonly samples: List<Sample>,
+  pub follows_pause: Bool,
+}
+  claim is_unbroken(@samples)
+  claim @span.from == @samples[0].at and @span.to == @samples[@samples.size - 1].at
+
+// The samples are in order, one a second at most, and never over a minute apart.
+spec fn is_unbroken(samples: [Sample]) -> Bool {
+  samples.size >= 2
+    and (every j in 0..samples.size {
+      every i in 0..j { samples[i].at < samples[j].at }
+    })
+    and every i in 1..samples.size { samples[i].at - samples[i - 1].at <= 60 }
+}
+
+pub fn Leg.new(take samples: List<Sample>, follows_pause: Bool = false) -> Leg {
+  proved require is_unbroken(samples)
+
+  span = Span { from: samples[0].at, to: samples[samples.size - 1].at }
+  Leg { span, samples, follows_pause }
+}
 
 pub data Recording {
   name: Text,
   device: Device,
   sport: Sport,
-  legs: List<Leg>,   // in order
+  legs: List<Leg>,
   ignored: Int = 0,  // values that were impossible, and points that couldn't be placed in a leg
-} where legs.size > 0
+} where legs.size > 0 and every i in 1..legs.size { legs[i - 1].span.to < legs[i].span.from }
 
 // `track` counts the pauses that the file marks before this point.
 data TimedPoint { sample: Sample, track: Size }
+data Stamp { track: Size, at: Int }
 
 pub fn Recording.span(self) -> Span {
   Span { from: @legs[0].span.from, to: @legs[@legs.size - 1].span.to }
@@ -102,9 +125,20 @@ fn parse_place(point: xml_file.Point, edit ignored: Int) -> Value? {
 
 // Where several points share a second, each measurement comes from the first that has it.
 fn one_per_second(take samples: List<Sample>) -> List<Sample> {
+  claim every j in 0..result.size {
+    every i in 0..j { result[i].at < result[j].at }
+  }
+
+  claim every at: Int { has_time(result, at) == has_time(old samples, at) }
+
   samples.sort_by_int(sample => sample.at)
   var merged = List<Sample>()
-  for sample in samples {
+  for index, sample in samples {
+    invariant every at: Int { has_time(merged, at) == has_time(samples[..index], at) }
+    invariant every i in index..samples.size {
+      every done in merged { done.at <= samples[i].at }
+    }
+
     if edit merged.last() is some(last) and last.at == sample.at {
       for measure in Measure.all {
         last.set(measure, last.get(measure) else sample.get(measure))
@@ -117,19 +151,55 @@ fn one_per_second(take samples: List<Sample>) -> List<Sample> {
   merged
 }
 
+spec fn has_time(samples: [Sample], at: Int) -> Bool {
+  any sample in samples { sample.at == at }
+}
+
+// One track has a point on each side of this second, and they're at most `longest` seconds apart.
+spec fn is_recorded(points: [TimedPoint], second: Int, longest: Int) -> Bool {
+  any a in points {
+    any b in points {
+      a.track == b.track
+        and a.sample.at <= second < b.sample.at
+        and b.sample.at - a.sample.at <= longest
+    }
+  }
+}
+
 fn split_into_legs(points: [TimedPoint], edit ignored: Int) -> List<Leg> {
+  // No second is lost between points that are close together, and no leg spans a pause or a
+  // silence of over a minute.
+  claim every second: Int {
+    if is_recorded(points, second, 10) {
+      any leg in result { leg.span.has(second) }
+    }
+  }
+
+  claim every leg in result {
+    every second in leg.span.from..leg.span.to { is_recorded(points, second, 60) }
+  }
+
+  claim every i in 1..result.size { result[i - 1].span.to < result[i].span.from }
+
   samples = one_per_second(points.map(point => point.sample))
   silence = longest_silence(samples.map(sample => sample.at))
   starts = track_starts(points)
   var legs = List<Leg>()
-  for span in recorded_spans(points, silence) {
-    first = samples.partition_point(sample => sample.at < span.from)
-    last = samples.partition_point(sample => sample.at < span.to)
-    legs.push(Leg {
-      span,
-      samples: copy samples[first..=last],
-      follows_pause: starts.has(span.from),
-    })
+  prove every point in points { has_time(samples, point.sample.at) }
+  spans = recorded_spans(points, silence)
+  for index, span in spans {
+    invariant legs.size == index and every i in 0..index { legs[i].span == spans[i] }
+
+    prove covers(spans, span.from) and not covers(spans, span.from - 1)
+    prove covers(spans, span.to - 1) and not covers(spans, span.to)
+    prove has_time(samples, span.from) and has_time(samples, span.to)
+    prove every second in span.from..span.to {
+      any sample in samples { second < sample.at <= second + 60 }
+    } by {
+      prove covers(spans, second)
+    }
+
+    legs.push(Leg(copy samples_in(samples, span), follows_pause: starts.has(span.from)))
   }
 
   // A sample that stands alone covers no time.
@@ -137,15 +207,66 @@ fn split_into_legs(points: [TimedPoint], edit ignored: Int) -> List<Leg> {
   legs
 }
 
+fn samples_in(samples: [Sample], span: Span) -> [Sample] {
+  proved require every j in 0..samples.size {
+    every i in 0..j { samples[i].at < samples[j].at }
+  }
+
+  proved require span.from < span.to and has_time(samples, span.from) and has_time(samples, span.to)
+  proved require every second in span.from..span.to {
+    any sample in samples { second < sample.at <= second + 60 }
+  }
+
+  claim is_unbroken(result) and result[0].at == span.from and result[result.size - 1].at == span.to
+
+  first = samples.partition_point(sample => sample.at < span.from)
+  last = samples.partition_point(sample => sample.at < span.to)
+  prove every i in first..last { samples[i + 1].at - samples[i].at <= 60 } by {
+    prove any sample in samples { samples[i].at < sample.at <= samples[i].at + 60 }
+  }
+
+  samples[first..=last]
+}
+
 // The time between points of one track that are at most `silence` apart. Each track is taken by
 // itself, since a file's tracks may overlap or be out of order.
 fn recorded_spans(points: [TimedPoint], silence: Int) -> List<Span> {
-  stamps = points.map(point => (point.track, point.sample.at)).sorted()
+  claim every second: Int {
+    covers(result, second) == is_recorded(points, second, silence)
+  }
+
+  claim every span in result { span.from < span.to }
+  claim every j in 0..result.size {
+    every i in 0..j { result[i].to < result[j].from }
+  }
+
+  stamps = points
+    .map(point => Stamp { track: point.track, at: point.sample.at })
+    .sorted_by(stamp => (stamp.track, stamp.at))
+
+  prove every j in 0..stamps.size {
+    every i in 0..j {
+      stamps[i].track < stamps[j].track
+        or (stamps[i].track == stamps[j].track and stamps[i].at <= stamps[j].at)
+    }
+  }
+
   var steps = List<Span>()
   for i in 1..stamps.size {
-    (track, from) = stamps[i - 1]
-    (next_track, to) = stamps[i]
-    if track == next_track and to - from <= silence { steps.push(Span { from, to }) }
+    invariant every step in steps {
+      every second in step.from..step.to { is_recorded(points, second, silence) }
+    }
+
+    invariant every b in 0..min(i, stamps.size) {
+      every a in 0..b {
+        if stamps[a].track == stamps[b].track and stamps[b].at - stamps[a].at <= silence {
+          every second in stamps[a].at..stamps[b].at { covers(steps, second) }
+        }
+      }
+    }
+
+    step = Span { from: stamps[i - 1].at, to: stamps[i].at }
+    if stamps[i - 1].track == stamps[i].track and step.seconds() <= silence { steps.push(step) }
   }
 
   span.union(steps)

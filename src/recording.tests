@@ -47,6 +47,24 @@ test "a silence inside a track isn't a pause" {
   expect legs[1..].map(leg => leg.follows_pause) == [false, true]
 }
 
+test "the legs cover just the seconds between close points of one track" (drawn: List<List<u8>>) {
+  tracks = drawn.map(track => track.map(second => Int(second)))
+  silence = longest_silence(Set.of(tracks.flatten()).keys().sorted())
+  var recorded = Set<Int>()
+  for track in tracks {
+    for from in track {
+      for to in track.filter(to => to - from <= silence) {
+        for second in from..to { recorded.add(second) }
+      }
+    }
+  }
+
+  legs = from_activity("a", Activity { points: in_tracks(tracks) })?.legs else []
+  for second in 0..256 {
+    expect legs.any(leg => leg.span.has(second)) == recorded.has(second)
+  }
+}
+
 test "points are sorted, and those in one second are merged" {
   samples = load([
     Point { time: "1970-01-01T01:00:02+01:00" },
