@@ -1,7 +1,7 @@
 // Finds readings that froze. A runner who waits at a crossing has a steady reading too, so most
 // measures only count as frozen when something else shows that they should have moved.
 import ./measure { Measure, Value, difference, per_unit }
-import ./series { Fault, Link, Series }
+import ./series { Fault, Link, Series, are_apart, is_in_order }
 import ./span { Span }
 
 // With no witness, a value also has to repeat this often, which matters if a device logs slowly.
@@ -27,22 +27,37 @@ table telling_change(measure: Measure) -> Int? {
 // Moves the frozen times of `suspect` from its links to its faults. `witnesses` are all the series
 // of the workout, from every device.
 pub fn cut_out(suspect: Series, witnesses: [Series]) -> Series {
+  claim result.measure == suspect.measure
+  claim every kept in result.links {
+    any link in suspect.links { identical(kept, link) }
+  }
+
   var faults = copy suspect.faults, links = List<Link>(), thawed_at = Int.min_value()
   var runs = steady_runs(suspect.links).filter(run => is_frozen(suspect, run, witnesses)).reversed()
-  for link in suspect.links {
+  for i, link in suspect.links {
+    invariant is_in_order(links) and are_apart(links, faults)
+    invariant every kept in links {
+      any j in 0..i { identical(kept, suspect.links[j]) }
+    }
+
+    invariant every fault in faults {
+      fault.span.to <= thawed_at or any known in suspect.faults { known == fault }
+    }
+
     if runs.last() is some(run) and run.from == link.span.from {
-      thawed_at = thaw(suspect, run)
+      freeze = Span { from: run.from, to: thaw(suspect, run) }
       faults.retain(
-        fault => not (fault.kind == :jump and fault.span == Span { from: run.to, to: thawed_at })
+        fault => not (fault.kind == :jump and fault.span == Span { from: run.to, to: freeze.to })
       )
-      faults.push(Fault { kind: :frozen, span: Span { from: run.from, to: thawed_at } })
+      faults.push(Fault { kind: :frozen, span: freeze })
+      thawed_at = max(thawed_at, freeze.to)
       _ = runs.pop()
     }
 
     if link.span.from >= thawed_at { links.push(link) }
   }
 
-  Series { measure: suspect.measure, links, faults: faults.sorted_by(fault => fault.span.from) }
+  Series(suspect.measure, links, faults.sorted_by(fault => fault.span.from))
 }
 
 // The longest spans over which the value doesn't change.

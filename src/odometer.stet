@@ -48,7 +48,7 @@ pub fn from_positions(route: Series) -> Series {
     farthest = reach
   }
 
-  Series { measure: :distance, links: counted, faults: route.faults }
+  Series(:distance, counted, route.faults)
 }
 
 fn follows_break(steps: [Link], index: Int) -> Bool {

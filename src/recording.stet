@@ -244,13 +244,6 @@ fn recorded_spans(points: [TimedPoint], silence: Int) -> List<Span> {
     .map(point => Stamp { track: point.track, at: point.sample.at })
     .sorted_by(stamp => (stamp.track, stamp.at))
 
-  prove every j in 0..stamps.size {
-    every i in 0..j {
-      stamps[i].track < stamps[j].track
-        or (stamps[i].track == stamps[j].track and stamps[i].at <= stamps[j].at)
-    }
-  }
-
   var steps = List<Span>()
   for i in 1..stamps.size {
     invariant every step in steps {

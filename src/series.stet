@@ -1,7 +1,7 @@
 // One measurement of one recording, divided into the times that can be trusted and those that
 // can't.
 import ./measure { Measure, Value, blend, difference, per_unit }
-import ./recording { Recording }
+import ./recording { Leg, Recording }
 import ./span { Span, longest_silence }
 import ./sport { Sport }
 
@@ -12,15 +12,52 @@ pub table FaultKind | title: Str {
   jump              | "impossible jump"
 }
 
-pub data Fault { kind: FaultKind, span: Span }
+pub data Fault { kind: FaultKind, span: Span } where span.from < span.to
 
 // The time between two consecutive readings that are both sound.
 pub data Link { span: Span, first: Value, last: Value } where span.from < span.to
 
-pub data Series {
-  measure: Measure,
-  links: List<Link>,  // in order
-  faults: List<Fault>,
+pub type Series {
+  pub readonly measure: Measure,
+  pub readonly links: List<Link>,
+  pub readonly faults: List<Fault>,
+}
+  claim is_in_order(@links) and are_apart(@links, @faults)
+
+pub spec fn is_in_order(links: [Link]) -> Bool {
+  every j in 0..links.size {
+    every i in 0..j { links[i].span.to <= links[j].span.from }
+  }
+}
+
+// No second is both sound and faulty.
+pub spec fn are_apart(links: [Link], faults: [Fault]) -> Bool {
+  every link in links {
+    every fault in faults {
+      link.span.to <= fault.span.from or fault.span.to <= link.span.from
+    }
+  }
+}
+
+pub spec fn is_sound(links: [Link], second: Int) -> Bool {
+  any link in links { link.span.from <= second < link.span.to }
+}
+
+pub spec fn is_faulty(faults: [Fault], second: Int) -> Bool {
+  any fault in faults { fault.span.from <= second < fault.span.to }
+}
+
+// Both of the link's ends are readings that the device took, in one leg and within a minute.
+pub spec fn Link.is_read_from(self, source: Recording, measure: Measure) -> Bool {
+  @span.to - @span.from <= 60 and any leg in source.legs {
+    reads(leg, measure, @span.from, @first) and reads(leg, measure, @span.to, @last)
+  }
+}
+
+spec fn reads(leg: Leg, measure: Measure, at: Int, value: Value) -> Bool {
+  any sample in leg.samples {
+    sample.at == at and sample.get(measure) is some(taken) and identical(taken, value)
+  }
 }
 
 data Reading { at: Int, value: Value, leg: Size }
@@ -30,6 +67,12 @@ const longest_dip = 10
 
 // Some devices repeat a value for up to this many seconds, and then make up the ground at once.
 pub const longest_repeat = 15
+
+pub fn Series.new(measure: Measure, take links: List<Link>, take faults: List<Fault>) -> Series {
+  proved require is_in_order(links) and are_apart(links, faults)
+
+  Series { measure, links, faults }
+}
 
 pub fn Link.value_at(self, at: Int) -> Value {
   blend(@first, @last, at - @span.from, @span.seconds())
@@ -58,14 +101,31 @@ pub fn Series.links_in(self, during: Span) -> [Link] {
 
 // Returns none if the recording has no reading of this measure.
 pub fn from_recording(source: Recording, measure: Measure, sport: Sport) -> Series? {
+  claim if result is some(found) {
+    found.measure == measure and every link in found.links { link.is_read_from(source, measure) }
+  }
+
   var readings = readings_of(source, measure)
   if measure == :distance { readings = without_dips(readings) }
   if readings.is_empty() { return none }
+  link_up(readings, source, measure, sport)
+}
+
+// Makes each step from one reading to the next a link, a fault or a pause.
+fn link_up(readings: [Reading], source: Recording, measure: Measure, sport: Sport) -> Series {
+  proved require readings.size > 0 and are_in_order(readings)
+  claim result.measure == measure
+  claim every link in result.links {
+    any i in 1..readings.size { joins(link, readings[i - 1], readings[i]) }
+  }
 
   silence = longest_silence(readings.map(reading => reading.at))
-  var series = Series { measure, links: [], faults: [] }, changed_at = readings[0].at
-  series.note_silence(Span { from: source.span().from, to: readings[0].at }, silence)
+  var links = List<Link>(), faults = List<Fault>(), changed_at = readings[0].at
+  note_silence(edit faults, Span { from: source.span().from, to: readings[0].at }, silence)
   for i in 1..readings.size {
+    invariant every link in links { link.span.to <= readings[i - 1].at }
+    invariant every fault in faults { fault.span.to <= readings[i - 1].at }
+
     before = readings[i - 1]
     after = readings[i]
     link = Link {
@@ -78,41 +138,73 @@ pub fn from_recording(source: Recording, measure: Measure, sport: Sport) -> Seri
     is_restart = measure == :distance and is_lower(after, before)
 
     if is_broken and not is_pause(source, before, after, silence) {
-      series.note(:dropout, link.span)
+      note(edit faults, :dropout, link.span)
     }
 
-    if is_restart { series.note(:restart, link.span) }
+    if is_restart { note(edit faults, :restart, link.span) }
     if not is_broken and not is_restart {
       if measure is :position | :distance and is_jump(link, before.at - changed_at, sport) {
-        series.note(:jump, link.span)
+        note(edit faults, :jump, link.span)
       } else {
-        series.links.push(link)
+        links.push(link)
       }
     }
 
     if after.value != before.value { changed_at = after.at }
   }
 
-  series.note_silence(Span { from: readings[readings.size - 1].at, to: source.span().to }, silence)
-  series
+  note_silence(
+    edit faults,
+    Span { from: readings[readings.size - 1].at, to: source.span().to },
+    silence,
+  )
+  Series(measure, links, faults)
 }
 
-fn Series.note(edit self, kind: FaultKind, span: Span) {
-  if edit @faults.last() is some(last) and last.kind == kind and last.span.to == span.from {
-    last.span.to = span.to
-  } else {
-    @faults.push(Fault { kind, span })
+spec fn joins(link: Link, before: Reading, after: Reading) -> Bool {
+  before.leg == after.leg
+    and after.at - before.at <= 60
+    and link.span.from == before.at
+    and identical(link.first, before.value)
+    and link.span.to == after.at
+    and identical(link.last, after.value)
+}
+
+spec fn are_in_order(readings: [Reading]) -> Bool {
+  every j in 0..readings.size {
+    every i in 0..j {
+      readings[i].at < readings[j].at and readings[i].leg <= readings[j].leg
+    }
   }
 }
 
-fn Series.note_silence(edit self, span: Span, longest: Int) {
-  if span.seconds() > longest { @note(:dropout, span) }
+fn note(edit faults: List<Fault>, kind: FaultKind, span: Span) {
+  if edit faults.last() is some(last) and last.kind == kind and last.span.to == span.from {
+    last.span.to = span.to
+  } else {
+    faults.push(Fault { kind, span })
+  }
+}
+
+fn note_silence(edit faults: List<Fault>, span: Span, longest: Int) {
+  if span.seconds() > longest { note(edit faults, :dropout, span) }
 }
 
 fn readings_of(source: Recording, measure: Measure) -> List<Reading> {
+  claim are_in_order(result)
+  claim every reading in result {
+    reading.leg < source.legs.size
+      and reads(source.legs[reading.leg], measure, reading.at, reading.value)
+  }
+
   var readings = List<Reading>()
   for index, leg in source.legs {
-    for sample in leg.samples {
+    for i, sample in leg.samples {
+      invariant every reading in readings {
+        reading.leg <= index
+          and if i == 0 { reading.at < leg.span.from } else { reading.at <= leg.samples[i - 1].at }
+      }
+
       if sample.get(measure) is some(value) {
         readings.push(Reading { at: sample.at, value, leg: index })
       }
@@ -124,6 +216,12 @@ fn readings_of(source: Recording, measure: Measure) -> List<Reading> {
 
 // If a dip were taken for a restart, the climb back out of it would be counted a second time.
 fn without_dips(readings: [Reading]) -> List<Reading> {
+  proved require are_in_order(readings)
+  claim are_in_order(result)
+  claim every kept in result {
+    any reading in readings { identical(kept, reading) }
+  }
+
   var kept = List<Reading>()
   for i, reading in readings {
     if kept.last() is some(top) and is_lower(reading, top) and recovers(readings[i..], top) {
