@@ -1,7 +1,7 @@
 // Finds readings that froze. A runner who waits at a crossing has a steady reading too, so most
 // measures only count as frozen when something else shows that they should have moved.
 import ./measure { Measure, Value, difference, per_unit }
-import ./series { Fault, Link, Series, are_apart, is_in_order }
+import ./series { Fault, Link, Series, is_faulty, are_apart, is_in_order }
 import ./span { Span }
 
 // With no witness, a value also has to repeat this often, which matters if a device logs slowly.
@@ -32,6 +32,16 @@ pub fn cut_out(suspect: Series, witnesses: [Series]) -> Series {
     any link in suspect.links { identical(kept, link) }
   }
 
+  // What is cut out is reported, and no earlier fault is forgotten.
+  claim every link in suspect.links {
+    (any kept in result.links { identical(kept, link) })
+      or every second in link.span.from..link.span.to { is_faulty(result.faults, second) }
+  }
+
+  claim every second: Int {
+    if is_faulty(suspect.faults, second) { is_faulty(result.faults, second) }
+  }
+
   var faults = copy suspect.faults, links = List<Link>(), thawed_at = Int.min_value()
   var runs = steady_runs(suspect.links).filter(run => is_frozen(suspect, run, witnesses)).reversed()
   for i, link in suspect.links {
@@ -42,6 +52,19 @@ pub fn cut_out(suspect: Series, witnesses: [Series]) -> Series {
 
     invariant every fault in faults {
       fault.span.to <= thawed_at or any known in suspect.faults { known == fault }
+    }
+
+    invariant every run in runs { is_between(suspect.links, run.to) }
+    invariant is_between(suspect.links, thawed_at)
+    invariant every j in i..suspect.links.size {
+      every second in suspect.links[j].span.from..thawed_at { is_faulty(faults, second) }
+    }
+
+    invariant every j in 0..i {
+      (any kept in links { identical(kept, suspect.links[j]) })
+        or every second in suspect.links[j].span.from..suspect.links[j].span.to {
+          is_faulty(faults, second)
+        }
     }
 
     if runs.last() is some(run) and run.from == link.span.from {
@@ -60,8 +83,16 @@ pub fn cut_out(suspect: Series, witnesses: [Series]) -> Series {
   Series(suspect.measure, links, faults.sorted_by(fault => fault.span.from))
 }
 
+// This time isn't inside any of the links.
+spec fn is_between(links: [Link], at: Int) -> Bool {
+  every link in links { at <= link.span.from or link.span.to <= at }
+}
+
 // The longest spans over which the value doesn't change.
 fn steady_runs(links: [Link]) -> List<Span> {
+  proved require is_in_order(links)
+  claim every run in result { is_between(links, run.to) }
+
   var runs = List<Span>()
   for link in links {
     if link.first != link.last { continue }
@@ -93,6 +124,8 @@ fn is_frozen(suspect: Series, run: Span, witnesses: [Series]) -> Bool {
 // When the reading can be trusted again. The step out of a freeze belongs to it: a counter makes
 // up all the ground there, which another device has already supplied.
 fn thaw(suspect: Series, run: Span) -> Int {
+  claim if is_between(suspect.links, run.to) { is_between(suspect.links, result) }
+
   next = suspect.links_in(Span { from: run.to, to: run.to + 1 }).first()
   next?.span.to else jump_after(suspect, run)?.to else run.to
 }

@@ -1,6 +1,6 @@
 // One measurement of one recording, divided into the times that can be trusted and those that
 // can't.
-import ./measure { Measure, Value, blend, difference, per_unit }
+import ./measure { Measure, Sample, Value, blend, difference, per_unit }
 import ./recording { Leg, Recording }
 import ./span { Span, longest_silence }
 import ./sport { Sport }
@@ -60,6 +60,31 @@ spec fn reads(leg: Leg, measure: Measure, at: Int, value: Value) -> Bool {
   }
 }
 
+// One leg has a reading on each side of this second. A counter's reading doesn't count within ten
+// seconds of a higher one, since it may be skipped as a dip.
+pub spec fn was_measuring(source: Recording, measure: Measure, second: Int) -> Bool {
+  any leg in source.legs {
+    (any sample in leg.samples { sample.at <= second and is_usable(source, measure, sample) })
+      and any sample in leg.samples { second < sample.at and is_usable(source, measure, sample) }
+  }
+}
+
+spec fn is_usable(source: Recording, measure: Measure, sample: Sample) -> Bool {
+  sample.get(measure) is some(value)
+    and not (measure == :distance and was_just_higher(source, sample.at, value))
+}
+
+spec fn was_just_higher(source: Recording, at: Int, counter: Value) -> Bool {
+  any leg in source.legs {
+    any sample in leg.samples {
+      at - 10 <= sample.at < at
+        and sample.get(:distance) is some(:amount(before))
+        and counter is :amount(now)
+        and now < before
+    }
+  }
+}
+
 data Reading { at: Int, value: Value, leg: Size }
 
 // A counter that is back at its old value within this many seconds only had a glitch.
@@ -105,8 +130,21 @@ pub fn from_recording(source: Recording, measure: Measure, sport: Sport) -> Seri
     found.measure == measure and every link in found.links { link.is_read_from(source, measure) }
   }
 
+  // Nothing that was measured is dropped without a fault to show for it.
+  claim every second: Int {
+    if was_measuring(source, measure, second) {
+      result is some(found) and (is_sound(found.links, second) or is_faulty(found.faults, second))
+    }
+  }
+
   var readings = readings_of(source, measure)
   if measure == :distance { readings = without_dips(readings) }
+  prove every index, leg in source.legs {
+    every sample in leg.samples {
+      if is_usable(source, measure, sample) { has_reading(readings, index, sample.at) }
+    }
+  }
+
   if readings.is_empty() { return none }
   link_up(readings, source, measure, sport)
 }
@@ -117,6 +155,12 @@ fn link_up(readings: [Reading], source: Recording, measure: Measure, sport: Spor
   claim result.measure == measure
   claim every link in result.links {
     any i in 1..readings.size { joins(link, readings[i - 1], readings[i]) }
+  }
+
+  claim every second: Int {
+    if is_within_leg(readings, second) {
+      is_sound(result.links, second) or is_faulty(result.faults, second)
+    }
   }
 
   silence = longest_silence(readings.map(reading => reading.at))
@@ -170,6 +214,16 @@ spec fn joins(link: Link, before: Reading, after: Reading) -> Bool {
     and identical(link.last, after.value)
 }
 
+spec fn is_within_leg(readings: [Reading], second: Int) -> Bool {
+  any a in readings {
+    any b in readings { a.leg == b.leg and a.at <= second < b.at }
+  }
+}
+
+spec fn has_reading(readings: [Reading], leg: Int, at: Int) -> Bool {
+  any reading in readings { reading.leg == leg and reading.at == at }
+}
+
 spec fn are_in_order(readings: [Reading]) -> Bool {
   every j in 0..readings.size {
     every i in 0..j {
@@ -197,6 +251,16 @@ fn readings_of(source: Recording, measure: Measure) -> List<Reading> {
       and reads(source.legs[reading.leg], measure, reading.at, reading.value)
   }
 
+  claim every index, leg in source.legs {
+    every sample in leg.samples {
+      if sample.get(measure) is some(value) {
+        any reading in result {
+          reading.leg == index and reading.at == sample.at and identical(reading.value, value)
+        }
+      }
+    }
+  }
+
   var readings = List<Reading>()
   for index, leg in source.legs {
     for i, sample in leg.samples {
@@ -220,6 +284,12 @@ fn without_dips(readings: [Reading]) -> List<Reading> {
   claim are_in_order(result)
   claim every kept in result {
     any reading in readings { identical(kept, reading) }
+  }
+
+  claim every reading in readings {
+    has_reading(result, reading.leg, reading.at) or any top in readings {
+      reading.at - 10 <= top.at < reading.at and is_lower(reading, top)
+    }
   }
 
   var kept = List<Reading>()
