@@ -2,7 +2,7 @@
 // can't.
 import ./measure { Measure, Sample, Value, blend, difference, per_unit }
 import ./recording { Leg, Recording }
-import ./span { Span, longest_silence }
+import ./span { Span, covers, longest_silence }
 import ./sport { Sport }
 
 pub table FaultKind | title: Str {
@@ -100,6 +100,14 @@ pub fn Series.new(measure: Measure, take links: List<Link>, take faults: List<Fa
 }
 
 pub fn Link.value_at(self, at: Int) -> Value {
+  // An amount is the device's own at each end, and in between it's never outside those two.
+  claim if @first is :amount(first) and @last is :amount(last) {
+    result is :amount(amount)
+      and min(first, last) <= amount <= max(first, last)
+      and (at != @span.from or amount == first)
+      and (at != @span.to or amount == last)
+  }
+
   blend(@first, @last, at - @span.from, @span.seconds())
 }
 
@@ -116,7 +124,25 @@ pub fn Link.change_in(self, step: Span) -> Int {
     - whole * (step.from - @span.from) / @span.seconds()
 }
 
-pub fn Series.sound(self) -> List<Span> { span.union(@links.map(link => link.span)) }
+pub fn Series.sound(self) -> List<Span> {
+  claim every second: Int { covers(result, second) == is_sound(@links, second) }
+  claim every span in result { span.from < span.to }
+  claim every j in 0..result.size {
+    every i in 0..j { result[i].to < result[j].from }
+  }
+
+  span.union(@links.map(link => link.span))
+}
+
+pub fn Series.link_over(self, second: Int) -> Link? {
+  claim (result is not none) == is_sound(@links, second)
+  claim if result is some(found) {
+    found.span.has(second) and any link in @links { identical(link, found) }
+  }
+
+  link = try @links.get(@links.partition_point(link => link.span.to <= second))
+  if link.span.has(second) { link } else { none }
+}
 
 // The links that share a second with `during`.
 pub fn Series.links_in(self, during: Span) -> [Link] {

@@ -4,8 +4,8 @@ import ./frozen
 import ./measure { Measure, Value }
 import ./odometer
 import ./recording { Recording }
-import ./selection { Candidate, Stretch }
-import ./series { Link, Series }
+import ./selection { Candidate, Stretch, follow_one_another, is_supplied }
+import ./series { Link, Series, is_faulty, is_sound, was_measuring }
 import ./span { Span }
 import ./sport { Sport }
 
@@ -16,14 +16,73 @@ const derived_penalty = 2
 // that was worked out from that recording's positions.
 pub data Source { recording: Size, series: Series, is_derived: Bool = false }
 
-// Each stretch names one of `sources`.
-pub data Supply { measure: Measure, sources: List<Source>, stretches: List<Stretch> }
+pub type Supply {
+  pub readonly measure: Measure,
+  pub readonly sources: List<Source>,
+  pub readonly stretches: List<Stretch>,
+}
+  // No second has two suppliers, and each is sound for as long as it supplies.
+  claim follow_one_another(@stretches)
+  claim every stretch in @stretches {
+    stretch.source < @sources.size and every second in stretch.span.from..stretch.span.to {
+      is_sound(@sources[stretch.source].series.links, second)
+    }
+  }
+  // A second has a supplier if any source is sound.
+  claim every source in @sources {
+    every second: Int {
+      if is_sound(source.series.links, second) { is_supplied(@stretches, second) }
+    }
+  }
+
+// Each source's links join readings that its own recording took.
+pub spec fn are_read_from(examined: [Source], recordings: [Recording]) -> Bool {
+  every source in examined {
+    not source.is_derived
+      and source.recording < recordings.size
+      and every link in source.series.links {
+        link.is_read_from(recordings[source.recording], source.series.measure)
+      }
+  }
+}
+
+// Each second that a recording measured is either sound or faulty in a source of that recording.
+pub spec fn account_for(examined: [Source], recordings: [Recording]) -> Bool {
+  every index, each in recordings {
+    every measure: Measure {
+      every second: Int {
+        if was_measuring(each, measure, second) {
+          any source in examined { source.judges(index, measure, second) }
+        }
+      }
+    }
+  }
+}
+
+spec fn Source.judges(self, recording: Int, measure: Measure, second: Int) -> Bool {
+  @recording == recording
+    and @series.measure == measure
+    and (is_sound(@series.links, second) or is_faulty(@series.faults, second))
+}
 
 // Every measurement of every recording, with its faults found.
 pub fn examine(recordings: [Recording], sport: Sport) -> List<Source> {
+  claim are_read_from(result, recordings) and account_for(result, recordings)
+
   var sources = List<Source>()
   for index, each in recordings {
-    for measure in Measure.all {
+    invariant are_read_from(sources, recordings) and account_for(sources, recordings[..index])
+
+    for done, measure in Measure.all {
+      invariant are_read_from(sources, recordings) and account_for(sources, recordings[..index])
+      invariant every earlier: Measure {
+        every second: Int {
+          if Int(earlier) < done and was_measuring(each, earlier, second) {
+            any source in sources { source.judges(index, earlier, second) }
+          }
+        }
+      }
+
       found = series.from_recording(each, measure, sport) else continue
       sources.push(Source { recording: index, series: found })
     }
@@ -36,7 +95,34 @@ pub fn examine(recordings: [Recording], sport: Sport) -> List<Source> {
   })
 }
 
+// The supply's sources are all of the examined ones that can give its measure, and no others.
+pub spec fn Supply.draws_on(self, examined: [Source]) -> Bool {
+  (every offer in @sources {
+    any source in examined { source.offers(@measure, offer) }
+  })
+    and every source in examined {
+      if source.series.measure == @measure or source.can_derive(@measure) {
+        any offer in @sources { source.offers(@measure, offer) }
+      }
+    }
+}
+
+spec fn Source.offers(self, measure: Measure, offer: Source) -> Bool {
+  if @series.measure == measure { return identical(offer, self) }
+  @can_derive(measure)
+    and offer.is_derived
+    and offer.recording == @recording
+    and offer.series.links.size == @series.links.size
+    and every i, link in @series.links { offer.series.links[i].span == link.span }
+}
+
+spec fn Source.can_derive(self, measure: Measure) -> Bool {
+  measure == :distance and @series.measure == :position
+}
+
 pub fn choose(measure: Measure, examined: [Source], recordings: [Recording]) -> Supply {
+  claim result.measure == measure and result.draws_on(examined)
+
   sources = examined.filter_map(source => source.offer(measure))
   candidates = sources.map(source => Candidate {
     rank: device.rank(measure, recordings[source.recording].device)
@@ -50,6 +136,9 @@ pub fn choose(measure: Measure, examined: [Source], recordings: [Recording]) -> 
 // This source as a supplier of the measure, if it can be one. Distance is derived from all of its
 // positions, so it doesn't depend on which stretches are chosen.
 fn Source.offer(self, measure: Measure) -> Source? {
+  claim (result is not none) == (@series.measure == measure or @can_derive(measure))
+  claim if result is some(offer) { @offers(measure, offer) }
+
   if @series.measure == measure { return self }
   if measure != :distance or @series.measure != :position { return none }
   Source { recording: @recording, series: odometer.from_positions(@series), is_derived: true }
@@ -59,6 +148,15 @@ pub fn Supply.has(self, second: Int) -> Bool { @link_over(second) is not none }
 
 // At a switch, the value is the new source's.
 pub fn Supply.value_at(self, at: Int) -> Value? {
+  claim (result is not none) == (is_supplied(@stretches, at) or is_supplied(@stretches, at - 1))
+  claim if result is some(value) {
+    any source in @sources {
+      any link in source.series.links {
+        link.span.from <= at <= link.span.to and identical(value, link.value_at(at))
+      }
+    }
+  }
+
   link = try (@link_over(at) else @link_over(at - 1))
   link.value_at(at)
 }
@@ -72,7 +170,15 @@ pub fn Supply.travel(self, step: Span) -> Size {
 }
 
 fn Supply.link_over(self, second: Int) -> Link? {
+  claim (result is not none) == is_supplied(@stretches, second)
+  claim if result is some(found) {
+    found.span.has(second) and any stretch in @stretches {
+      stretch.span.has(second)
+        and any link in @sources[stretch.source].series.links { identical(link, found) }
+    }
+  }
+
   stretch = try @stretches.get(@stretches.partition_point(each => each.span.to <= second))
   if not stretch.span.has(second) { return none }
-  @sources[stretch.source].series.links_in(Span { from: second, to: second + 1 })[0]
+  @sources[stretch.source].series.link_over(second)
 }

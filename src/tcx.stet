@@ -45,7 +45,7 @@ fn add_lap(edit out: Text, spliced: Workout, lap: Lap) {
 
 fn add_point(edit out: Text, spliced: Workout, mark: Mark) {
   out.add("    <Trackpoint><Time>{format.timestamp(mark.at)}</Time>")
-  if spliced.supply(:position).value_at(mark.at) is some(:place(place)) {
+  if spliced.value_at(:position, mark.at) is some(:place(place)) {
     out.add("<Position><LatitudeDegrees>{place.latitude.to_fixed(7)}</LatitudeDegrees>")
     out.add("<LongitudeDegrees>{place.longitude.to_fixed(7)}</LongitudeDegrees></Position>")
   }
@@ -54,7 +54,7 @@ fn add_point(edit out: Text, spliced: Workout, mark: Mark) {
     out.add("<AltitudeMeters>{format.exact(altitude)}</AltitudeMeters>")
   }
 
-  if spliced.supply(:distance).value_at(mark.at) is not none {
+  if spliced.value_at(:distance, mark.at) is not none {
     out.add("<DistanceMeters>{format.exact(mark.millimeters)}</DistanceMeters>")
   }
 
@@ -84,7 +84,7 @@ fn add_point(edit out: Text, spliced: Workout, mark: Mark) {
 }
 
 fn amount(spliced: Workout, kind: Measure, mark: Mark) -> Int? {
-  if spliced.supply(kind).value_at(mark.at) is some(:amount(number)) { number } else { none }
+  if spliced.value_at(kind, mark.at) is some(:amount(number)) { number } else { none }
 }
 
 fn heart_rate(element: Str, beats: Int) -> Text {

@@ -2,11 +2,12 @@
 import ./format
 import ./grouping
 import ./laps { Lap }
-import ./measure { Measure }
+import ./measure { Measure, Value }
 import ./recording { Recording }
+import ./series { is_faulty, was_measuring }
 import ./span { Span, covers }
 import ./sport { Sport }
-import ./supply { Source, Supply }
+import ./supply { Source, Supply, account_for, are_read_from }
 import ./timeline { Timeline, keeps_time, takes_in }
 
 pub type Workout {
@@ -15,6 +16,16 @@ pub type Workout {
   pub readonly sources: List<Source>,
   pub readonly supplies: List<Supply>,  // one for each measure, in the order of Measure.all
   pub readonly timeline: Timeline,
+}
+  claim are_read_from(@sources, @recordings) and account_for(@sources, @recordings)
+  claim @supplies.size == 6
+  claim every i, each in @supplies { Int(each.measure) == i and each.draws_on(@sources) }
+
+// Some device was recording during this second.
+spec fn is_recorded(recordings: [Recording], second: Int) -> Bool {
+  any each in recordings {
+    any leg in each.legs { leg.span.from <= second < leg.span.to }
+  }
 }
 
 // The timeline has a mark wherever some device took a sample, and nowhere else.
@@ -32,6 +43,44 @@ pub fn splice(recordings: [Recording]) -> Workout {
 }
 
 pub fn Workout.supply(self, measure: Measure) -> read Supply { @supplies[Int(measure)] }
+
+// The reading that the workout has for this time. A distance is the chosen source's own total, so
+// the workout's is on its timeline instead.
+pub fn Workout.value_at(self, measure: Measure, at: Int) -> Value? {
+  // A gap has no readings.
+  claim if result is not none {
+    is_recorded(@recordings, at) or is_recorded(@recordings, at - 1)
+  }
+
+  // A reading is blended from two that one device took, and it had no fault between them.
+  claim if measure != :distance and result is some(value) {
+    any source in @sources {
+      source.series.measure == measure and any link in source.series.links {
+        link.span.from <= at <= link.span.to
+          and identical(value, link.value_at(at))
+          and link.is_read_from(@recordings[source.recording], measure)
+          and every second in link.span.from..link.span.to {
+            not is_faulty(source.series.faults, second)
+          }
+      }
+    }
+  }
+
+  // A reading is only missing if each device that was measuring has a fault to show for it.
+  claim every index, each in @recordings {
+    every second in at - 1..=at {
+      if result is none and was_measuring(each, measure, second) {
+        any source in @sources {
+          source.recording == index
+            and source.series.measure == measure
+            and is_faulty(source.series.faults, second)
+        }
+      }
+    }
+  }
+
+  @supply(measure).value_at(at)
+}
 
 pub fn Workout.headline(self) -> Text {
   whole = @timeline.span()
@@ -71,11 +120,7 @@ pub fn Workout.heart_rate(self, lap: Lap) -> HeartRate? {
 }
 
 fn leg_spans(recordings: [Recording]) -> List<Span> {
-  claim every second: Int {
-    covers(result, second) == any each in recordings {
-      any leg in each.legs { leg.span.has(second) }
-    }
-  }
+  claim every second: Int { covers(result, second) == is_recorded(recordings, second) }
 
   recordings.flat_map(each => each.legs.map(leg => leg.span))
 }
