@@ -1,7 +1,7 @@
 // Works out distance from positions. A receiver that stands still wanders, so the steps between its
 // fixes can't just be added up. Only getting further from a base fix counts.
 import ./measure { difference, per_unit }
-import ./series { Link, Series }
+import ./series { Link, Series, advance }
 
 // A fix that is this many millimeters from the base becomes the new base.
 const base_radius = 10 * per_unit
@@ -53,11 +53,6 @@ pub fn from_positions(route: Series) -> Series {
 
 fn follows_break(steps: [Link], index: Int) -> Bool {
   index > 0 and steps[index - 1].span.to != steps[index].span.from
-}
-
-// The millimeters that a counter goes forward over this link, or -1 if it isn't a counter's.
-spec fn advance(link: Link) -> Int {
-  if link.first is :amount(before) and link.last is :amount(after) { after - before } else { -1 }
 }
 
 // steps[from..to] begin a stretch and are unbroken, and every fix is under 10 m from the first.

@@ -23,6 +23,11 @@ pub type Series {
   pub readonly faults: List<Fault>,
 }
   claim is_in_order(@links) and are_apart(@links, @faults)
+  claim @measure != :distance or every link in @links { not goes_down(link) }
+
+pub spec fn goes_down(link: Link) -> Bool {
+  link.first is :amount(before) and link.last is :amount(after) and after < before
+}
 
 pub spec fn is_in_order(links: [Link]) -> Bool {
   every j in 0..links.size {
@@ -95,6 +100,7 @@ pub const longest_repeat = 15
 
 pub fn Series.new(measure: Measure, take links: List<Link>, take faults: List<Fault>) -> Series {
   proved require is_in_order(links) and are_apart(links, faults)
+  proved require measure != :distance or every link in links { not goes_down(link) }
 
   Series { measure, links, faults }
 }
@@ -113,15 +119,26 @@ pub fn Link.value_at(self, at: Int) -> Value {
 
 pub fn Link.change(self) -> Size { difference(@first, @last) }
 
-// The part of the change that falls in `step`, at an even pace. The rounding is from the link's
-// start, so that its steps add up to exactly the whole change.
-pub fn Link.change_in(self, step: Span) -> Int {
-  require @span.from <= step.from <= step.to <= @span.to
-  claim result >= 0
+// The millimeters that a counter goes forward over this link, or -1 if it isn't a counter's.
+pub spec fn advance(link: Link) -> Int {
+  if link.first is :amount(before) and link.last is :amount(after) { after - before } else { -1 }
+}
 
-  whole = @change()
-  whole * (step.to - @span.from) / @span.seconds()
-    - whole * (step.from - @span.from) / @span.seconds()
+// How far a counter has gone along its link by the time `at`, at an even pace. The rounding is from
+// the link's start, so that its seconds add up to exactly its whole advance.
+pub spec fn progress(link: Link, at: Int) -> Int {
+  advance(link) * (at - link.span.from) / (link.span.to - link.span.from)
+}
+
+// The millimeters that a counter goes forward in one of this link's seconds.
+pub fn Link.advance_in(self, second: Int) -> Size {
+  require @span.has(second)
+  proved require not goes_down(self)
+  claim result == progress(self, second + 1) - progress(self, second)
+
+  (:amount(before), :amount(after)) = (@first, @last) else panic("a place was taken for a counter")
+  elapsed = second - @span.from
+  (after - before) * (elapsed + 1) / @span.seconds() - (after - before) * elapsed / @span.seconds()
 }
 
 pub fn Series.sound(self) -> List<Span> {

@@ -1,11 +1,13 @@
 // Puts the pieces together for one measurement: who could supply it, who does, and what they read.
+part proofs/supply
+
 import ./device
 import ./frozen
 import ./measure { Measure, Value }
 import ./odometer
 import ./recording { Recording }
 import ./selection { Candidate, Stretch, follow_one_another, is_supplied }
-import ./series { Link, Series, is_faulty, is_sound, was_measuring }
+import ./series { Link, Series, is_faulty, is_sound, progress, was_measuring }
 import ./span { Span }
 import ./sport { Sport }
 
@@ -21,6 +23,7 @@ pub type Supply {
   pub readonly sources: List<Source>,
   pub readonly stretches: List<Stretch>,
 }
+  claim every source in @sources { source.series.measure == @measure }
   // No second has two suppliers, and each is sound for as long as it supplies.
   claim follow_one_another(@stretches)
   claim every stretch in @stretches {
@@ -110,6 +113,7 @@ pub spec fn Supply.draws_on(self, examined: [Source]) -> Bool {
 spec fn Source.offers(self, measure: Measure, offer: Source) -> Bool {
   if @series.measure == measure { return identical(offer, self) }
   @can_derive(measure)
+    and offer.series.measure == :distance
     and offer.is_derived
     and offer.recording == @recording
     and offer.series.links.size == @series.links.size
@@ -161,12 +165,39 @@ pub fn Supply.value_at(self, at: Int) -> Value? {
   link.value_at(at)
 }
 
-// The millimeters covered in `step`, which has no device's sample inside it. Only the chosen
-// source's progress is used, and never its total, so the devices needn't agree on how far they've
-// come.
+// Which of the sources supplies this second.
+pub spec fn Supply.supplier(self, second: Int) -> Size? {
+  @stretches.first_where(stretch => stretch.span.from <= second < stretch.span.to)?.source
+}
+
+// How far the one source that supplies this second went in it, or 0 if none does.
+pub spec fn Supply.gain(self, second: Int) -> Int {
+  source = @supplier(second) else return 0
+  links = @sources[source].series.links
+  link = links.first_where(each => each.span.from <= second < each.span.to) else return 0
+  progress(link, second + 1) - progress(link, second)
+}
+
+pub spec fn Supply.gain_between(self, from: Int, to: Int) -> Int {
+  decreases max(to - from, 0)
+
+  if to <= from { 0 } else { @gain_between(from, to - 1) + @gain(to - 1) }
+}
+
+// The millimeters covered in `step`. Only the chosen source's progress is used, and never its
+// total, so the devices needn't agree on how far they've come.
 pub fn Supply.travel(self, step: Span) -> Size {
-  link = @link_over(step.from) else return 0
-  link.change_in(step)
+  require @measure == :distance
+  claim result == @gain_between(step.from, step.to)
+
+  var total = 0
+  for second in step.from..step.to {
+    invariant total == @gain_between(step.from, second)
+
+    if @link_over(second) is some(link) { total += link.advance_in(second) }
+  }
+
+  total
 }
 
 fn Supply.link_over(self, second: Int) -> Link? {

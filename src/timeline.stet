@@ -41,12 +41,27 @@ pub spec fn takes_in(marks: [Mark], legs: [Span]) -> Bool {
   }
 }
 
+// A step that counts was recorded throughout, and one that is a gap wasn't recorded at all.
+pub spec fn is_all_or_nothing(before: Mark, after: Mark, legs: [Span]) -> Bool {
+  every second in before.at..after.at { covers(legs, second) == (after.seconds != before.seconds) }
+}
+
 // Makes a mark at each edge of the time that `legs` cover, and at each of the sorted `times` that
 // is inside it. `travel` gives the millimeters between two marks, and is never asked about a gap.
 pub fn Timeline.new(legs: [Span], times: [Int], travel: fn(Span) -> Size) -> Timeline {
   require legs.any(leg => leg.from < leg.to)
   claim keeps_time(result.marks, legs) and takes_in(result.marks, legs)
   claim result.marks.size >= 2
+  claim every i in 1..result.marks.size {
+    is_all_or_nothing(result.marks[i - 1], result.marks[i], legs)
+  }
+
+  claim every i in 1..result.marks.size {
+    result.follows_gap(i)
+      or (answer(travel, Span { from: result.marks[i - 1].at, to: result.marks[i].at })
+          is some(millimeters)
+        and result.marks[i].millimeters == result.marks[i - 1].millimeters + millimeters)
+  }
 
   recorded = span.union(legs)
   start = recorded[0].from
@@ -61,7 +76,6 @@ pub fn Timeline.new(legs: [Span], times: [Int], travel: fn(Span) -> Size) -> Tim
 
     edges = cut(part, times)
     for i in 1..edges.size {
-      invariant timeline.marks[0].at == start and keeps_time(timeline.marks, legs)
       invariant timeline.last().at == edges[i - 1]
 
       proof count_run(legs, start, edges[i - 1], edges[i], true)
@@ -71,6 +85,9 @@ pub fn Timeline.new(legs: [Span], times: [Int], travel: fn(Span) -> Size) -> Tim
 
   timeline
 }
+
+// To a proof this is none if `travel` panics, so a claim can say that the call returned.
+fn answer(travel: fn(Span) -> Size, step: Span) -> Size? { travel(step) }
 
 pub fn Timeline.last(self) -> Mark { @marks[@marks.size - 1] }
 

@@ -1,14 +1,17 @@
 // One workout, spliced from its recordings.
+part proofs/workout
+
 import ./format
 import ./grouping
 import ./laps { Lap }
 import ./measure { Measure, Value }
 import ./recording { Recording }
+import ./selection { is_supplied }
 import ./series { is_faulty, was_measuring }
 import ./span { Span, covers }
 import ./sport { Sport }
 import ./supply { Source, Supply, account_for, are_read_from }
-import ./timeline { Timeline, keeps_time, takes_in }
+import ./timeline { Timeline, is_all_or_nothing, keeps_time, takes_in }
 
 pub type Workout {
   pub readonly recordings: List<Recording>,
@@ -20,6 +23,11 @@ pub type Workout {
   claim are_read_from(@sources, @recordings) and account_for(@sources, @recordings)
   claim @supplies.size == 6
   claim every i, each in @supplies { Int(each.measure) == i and each.draws_on(@sources) }
+  // The distance is what each second's one supplier went in it, so no ground is counted twice.
+  claim every mark in @timeline.marks {
+    mark.millimeters
+      == @supplies[Int(Measure.distance)].gain_between(@timeline.marks[0].at, mark.at)
+  }
 
 // Some device was recording during this second.
 spec fn is_recorded(recordings: [Recording], second: Int) -> Bool {
@@ -39,6 +47,19 @@ pub fn splice(recordings: [Recording]) -> Workout {
   distance = supplies[Int(Measure.distance)]
   timeline =
     Timeline(leg_spans(recordings), sample_times(recordings), step => distance.travel(step))
+  prove every second: Int {
+    if is_supplied(distance.stretches, second) { covers(leg_spans(recordings), second) }
+  } by {
+    only_supplies_recorded(distance, sources, recordings, second)
+  }
+
+  prove every i in 0..timeline.marks.size {
+    timeline.marks[i].millimeters
+      == distance.gain_between(timeline.marks[0].at, timeline.marks[i].at)
+  } by {
+    add_steps(timeline, distance, leg_spans(recordings), i)
+  }
+
   Workout { recordings, sport, sources, supplies, timeline }
 }
 
