@@ -47,18 +47,25 @@ fn follows_break(steps: [Link], index: Int) -> Bool {
   index > 0 and steps[index - 1].span.to != steps[index].span.from
 }
 
+// All that is claimed of `from_positions`.
+pub spec fn is_counter_for(counter: [Link], steps: [Link]) -> Bool {
+  opaque
+
+  has_same_spans(counter, steps) and follows_rule(counter, steps) and keeps_bounds(counter, steps)
+}
+
 pub spec fn has_same_spans(counter: [Link], steps: [Link]) -> Bool {
   counter.size == steps.size and every i in 0..steps.size { counter[i].span == steps[i].span }
 }
 
 // Each step adds just what the rule says, so real movement is counted.
-pub spec fn follows_rule(counter: [Link], steps: [Link]) -> Bool {
+spec fn follows_rule(counter: [Link], steps: [Link]) -> Bool {
   counter.size == steps.size and every i in 0..steps.size { advance(counter[i]) == due(steps, i) }
 }
 
 // Whatever the rule is, no step adds more than its straight line or less than nothing, and standing
 // still adds under 10 m.
-pub spec fn keeps_bounds(counter: [Link], steps: [Link]) -> Bool {
+spec fn keeps_bounds(counter: [Link], steps: [Link]) -> Bool {
   counter.size == steps.size
     and (every i in 0..steps.size {
       0 <= advance(counter[i]) <= line(steps[i].first, steps[i].last)

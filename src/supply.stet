@@ -7,8 +7,8 @@ import ./measure { Measure, Value }
 import ./odometer
 import ./recording { Recording }
 import ./selection { Candidate, Stretch, follow_one_another, is_supplied }
-import ./series { Link, Series, is_faulty, is_sound, progress, was_measuring }
-import ./span { Span }
+import ./series { Link, Series, advance, is_faulty, is_sound, progress, was_measuring }
+import ./span { Span, covers }
 import ./sport { Sport }
 
 // Distance that is worked out from positions is this many ranks worse than the device's counter.
@@ -100,6 +100,8 @@ pub fn examine(recordings: [Recording], sport: Sport) -> List<Source> {
 
 // The supply's sources are all of the examined ones that can give its measure, and no others.
 pub spec fn Supply.draws_on(self, examined: [Source]) -> Bool {
+  opaque
+
   (every offer in @sources {
     any source in examined { source.offers(@measure, offer) }
   })
@@ -116,8 +118,8 @@ spec fn Source.offers(self, measure: Measure, offer: Source) -> Bool {
     and offer.series.measure == :distance
     and offer.is_derived
     and offer.recording == @recording
-    and offer.series.links.size == @series.links.size
-    and every i, link in @series.links { offer.series.links[i].span == link.span }
+    and odometer.has_same_spans(offer.series.links, @series.links)
+    and odometer.is_counter_for(offer.series.links, @series.links)
 }
 
 spec fn Source.can_derive(self, measure: Measure) -> Bool {
@@ -134,7 +136,24 @@ pub fn choose(measure: Measure, examined: [Source], recordings: [Recording]) -> 
     sound: source.series.sound(),
   })
 
-  Supply { measure, sources, stretches: selection.choose(candidates) }
+  stretches = selection.choose(candidates)
+
+  // A candidate is sound at just the seconds when its source is.
+  prove every i, source in sources {
+    every second: Int {
+      covers(candidates[i].sound, second) == is_sound(source.series.links, second)
+    }
+  }
+
+  prove every i, source in sources {
+    every second: Int {
+      if is_sound(source.series.links, second) { is_supplied(stretches, second) }
+    }
+  } by {
+    prove covers(candidates[i].sound, second) == is_sound(source.series.links, second)
+  }
+
+  Supply { measure, sources, stretches }
 }
 
 // This source as a supplier of the measure, if it can be one. Distance is derived from all of its
@@ -182,6 +201,44 @@ pub spec fn Supply.gain_between(self, from: Int, to: Int) -> Int {
   decreases max(to - from, 0)
 
   if to <= from { 0 } else { @gain_between(from, to - 1) + @gain(to - 1) }
+}
+
+// The part of `gain_between` that comes from one of the sources.
+pub spec fn Supply.taken_from(self, source: Int, from: Int, to: Int) -> Int {
+  decreases max(to - from, 0)
+
+  if to <= from { return 0 }
+  @taken_from(source, from, to - 1) + (if @is_supplier(source, to - 1) { @gain(to - 1) } else { 0 })
+}
+
+pub spec fn Supply.is_supplier(self, source: Int, second: Int) -> Bool {
+  @supplier(second) is some(chosen) and chosen == source
+}
+
+// What is taken from this source keeps the rules for distance from the positions in `steps`.
+pub spec fn Supply.follows_fixes(self, source: Int, steps: [Link]) -> Bool {
+  // No step adds more than its straight line, or less than nothing.
+  is_bounded = every step in steps {
+    0 <= @taken_from(source, step.span.from, step.span.to) <= odometer.line(step.first, step.last)
+  }
+
+  // Standing still adds under 10 m.
+  stands = every to in 0..=steps.size {
+    every from in 0..to {
+      if odometer.stands_still(steps, from, to) {
+        @taken_from(source, steps[from].span.from, steps[to - 1].span.to) < 10_000
+      }
+    }
+  }
+
+  // A step that this source supplies throughout adds all that it's due.
+  is_counted = every i, step in steps {
+    if (every second in step.span.from..step.span.to { @is_supplier(source, second) }) {
+      @gain_between(step.span.from, step.span.to) == odometer.due(steps, i)
+    }
+  }
+
+  is_bounded and stands and is_counted
 }
 
 // The millimeters covered in `step`. Only the chosen source's progress is used, and never its

@@ -5,6 +5,7 @@ import ./format
 import ./grouping
 import ./laps { Lap }
 import ./measure { Measure, Value }
+import ./odometer
 import ./recording { Recording }
 import ./selection { is_supplied }
 import ./series { is_faulty, was_measuring }
@@ -43,15 +44,10 @@ pub fn splice(recordings: [Recording]) -> Workout {
 
   sport = grouping.sport_of(recordings)
   sources = supply.examine(recordings, sport)
-  supplies = Measure.all.map(measure => supply.choose(measure, sources, recordings))
+  supplies = choose_supplies(sources, recordings)
   distance = supplies[Int(Measure.distance)]
   timeline =
     Timeline(leg_spans(recordings), sample_times(recordings), step => distance.travel(step))
-  prove every second: Int {
-    if is_supplied(distance.stretches, second) { covers(leg_spans(recordings), second) }
-  } by {
-    only_supplies_recorded(distance, sources, recordings, second)
-  }
 
   prove every i in 0..timeline.marks.size {
     timeline.marks[i].millimeters
@@ -103,6 +99,28 @@ pub fn Workout.value_at(self, measure: Measure, at: Int) -> Value? {
   @supply(measure).value_at(at)
 }
 
+// The rules for distance from positions hold of the workout's own distance, whichever seconds of a
+// recording's route were chosen.
+pub proof fn Workout.keeps_rules_for_positions(self, index: Int) {
+  spec distance = @supplies[Int(Measure.distance)]
+
+  require 0 <= index < distance.sources.size and distance.sources[index].is_derived
+
+  claim any route in @sources {
+    route.recording == distance.sources[index].recording
+      and route.series.measure == :position
+      and distance.follows_fixes(index, route.series.links)
+  }
+
+  prove every route in @sources {
+    if odometer.is_counter_for(distance.sources[index].series.links, route.series.links) {
+      distance.follows_fixes(index, route.series.links)
+    }
+  } by {
+    distance.carries_counter(index, route.series.links)
+  }
+}
+
 pub fn Workout.headline(self) -> Text {
   whole = @timeline.span()
   totals = @timeline.last()
@@ -138,6 +156,16 @@ pub fn Workout.heart_rate(self, lap: Lap) -> HeartRate? {
   } else {
     HeartRate { average: doubled_total / (2 * seconds), highest }
   }
+}
+
+fn choose_supplies(examined: [Source], recordings: [Recording]) -> List<Supply> {
+  claim result.size == 6
+  claim every i, each in result { Int(each.measure) == i and each.draws_on(examined) }
+
+  var supplies = List<Supply>()
+  for measure in Measure.all { supplies.push(supply.choose(measure, examined, recordings)) }
+
+  supplies
 }
 
 fn leg_spans(recordings: [Recording]) -> List<Span> {

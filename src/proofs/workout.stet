@@ -1,16 +1,6 @@
 // Lemmas for the claims about a workout.
 part of workout
 
-proof fn only_supplies_recorded(
-  chosen: Supply,
-  examined: [Source],
-  recordings: [Recording],
-  second: Int,
-) {
-  require are_read_from(examined, recordings) and chosen.draws_on(examined)
-  claim if is_supplied(chosen.stretches, second) { is_recorded(recordings, second) }
-}
-
 // The distance at the mark `last` is the sum of the steps before it, in which a gap gains nothing.
 proof fn add_steps(timeline: Timeline, distance: Supply, legs: [Span], last: Int) {
   require 0 <= last < timeline.marks.size
