@@ -33,6 +33,35 @@ test "two people who set out together and then part are apart" {
   expect names([routed("a", 0, 1000), friend]) == "a b"
 }
 
+test "200 m is still together, and 201 m is apart" {
+  expect names([routed("a", 0, 100), routed("b", 0, 100, 200)]) == "a+b"
+  expect names([routed("a", 0, 100), routed("b", 0, 100, 201)]) == "a b"
+}
+
+test "a quarter of the time is still together, and a second more is apart" {
+  from = each(1, 400, 750)
+  (seconds, expected) = each((250, "a+b"), (251, "a b"))
+  var friend = routed("b", 0, 1000, 190)
+  alter(edit friend, :position, from, from + seconds - 1, at => north(3 * at + 210))
+  expect names([routed("a", 0, 1000), friend]) == expected
+}
+
+test "across a break, it's 200 m plus what the slower sport's top speed allows" {
+  // The nearest fixes are at 100 and 161, and the runner's own pace accounts for 183 m.
+  (first, second, top_speed) = each(
+    (Sport.running, Sport.running, 15),
+    (Sport.running, Sport.other, 15),
+    (Sport.biking, Sport.other, 40),
+  )
+
+  (over, expected) = each((-1, "a+b"), (1, "a b"))
+  meters_off = 200 + top_speed * 61 - 183 + over
+  expect names([
+    Recording { ..routed("a", 99, 100), sport: first },
+    Recording { ..routed("b", 160, 161, meters_off), sport: second },
+  ]) == expected
+}
+
 test "a strap joins the run that it overlaps most, and doesn't bridge two" {
   expect names([routed("a", 0, 100), routed("b", 5, 200, 900), strap(10, 200)]) == "a b+strap"
 }
