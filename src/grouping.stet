@@ -13,7 +13,8 @@ const same_place_meters = 200
 // Fixes are compared if they're within this many seconds of being the closest in time.
 const comparable_seconds = 10
 
-data Fix { at: Int, place: Value }
+// A fix stands for the `seconds` since the one before it.
+data Fix { at: Int, seconds: Int, place: Value }
 data Pair { a: Size, b: Size, closeness: Int }
 
 // Returns the workouts in the order in which they began, and the same for each one's recordings.
@@ -83,7 +84,12 @@ fn closeness(a: Recording, b: Recording) -> Int {
 fn is_conflict(a: Sport, b: Sport, route_a: [Fix], route_b: [Fix], closeness: Int) -> Bool {
   sports_differ = a != b and a != :other and b != :other
   if route_a.is_empty() or route_b.is_empty() { return sports_differ }
-  were_apart(route_a, route_b, min(a.top_speed, b.top_speed)) or (sports_differ and closeness <= 0)
+
+  // Either route may be the one that shows it, since the two can be logged at different rates.
+  top_speed = min(a.top_speed, b.top_speed)
+  were_apart(route_a, route_b, top_speed)
+    or were_apart(route_b, route_a, top_speed)
+    or (sports_differ and closeness <= 0)
 }
 
 // Only fixes that have moved, and not by a jump, are evidence. A frozen one would seem to be apart.
@@ -91,20 +97,21 @@ fn fixes(source: Recording) -> List<Fix> {
   route = series.from_recording(source, :position, :other) else return []
   route.links
     .filter(link => link.first != link.last)
-    .map(link => Fix { at: link.span.to, place: link.last })
+    .map(link => Fix { at: link.span.to, seconds: link.span.seconds(), place: link.last })
 }
 
-// Whether over a quarter of the comparable fixes are too far apart for one person to have made
-// both.
+// Whether over a quarter of a's comparable fixes, by number or by time, are too far from b's for
+// one person to have made both.
 fn were_apart(a: [Fix], b: [Fix], top_speed: Int) -> Bool {
   pairs = a.map(fix => (fix, nearest_in_time(b, fix.at)))
   least_wait = pairs.map(((x, y)) => (x.at - y.at).abs()).min() else return false
   compared = pairs.filter(((x, y)) => (x.at - y.at).abs() <= least_wait + comparable_seconds)
-  far = compared.count(((x, y)) => {
+  far = compared.filter(((x, y)) => {
     difference(x.place, y.place) > (same_place_meters + top_speed * (x.at - y.at).abs()) * per_unit
   })
 
-  4 * far > compared.size
+  4 * far.size > compared.size
+    or 4 * far.sum(((x, _)) => x.seconds) > compared.sum(((x, _)) => x.seconds)
 }
 
 fn nearest_in_time(route: [Fix], at: Int) -> Fix {

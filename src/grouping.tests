@@ -62,6 +62,55 @@ test "across a break, it's 200 m plus what the slower sport's top speed allows" 
   ]) == expected
 }
 
+// A run from 0 to 1000, which has a position only at the times when `is_logged` says so.
+fn logged(name: Str, sport: Sport, is_logged: fn(Int) -> Bool) -> Recording {
+  var source = Recording { ..routed(name, 0, 1000), sport }
+  alter(edit source, :position, 0, 1000, at => if is_logged(at) { north(3 * at) } else { none })
+  source
+}
+
+test "logging less often while apart doesn't hide that it was half of the time" {
+  var friend = routed("b", 0, 1000)
+  alter(edit friend, :position, 501, 1000, at => north(3 * at + 5000))
+  expect names([logged("a", :running, at => at <= 500 or at % 10 == 0), friend]) == "a b"
+}
+
+test "a device that logs slowly is seen to be apart, whichever recording comes first" {
+  name = each("a", "c")
+  other = Recording { ..routed("b", 0, 1000, 250), sport: :other }
+  expect into_workouts([logged(name, :other, at => at % 30 == 0), other]).size == 2
+}
+
+table Pace     | interval: Int {
+  every_second | 1
+  brisk        | 2
+  steady       | 5
+  sparing      | 10
+}
+
+type Tens = Int where 26 <= it <= 100
+
+test "over a quarter of the time beyond 200 m is apart, however often the fixes come" (
+  together: Pace,
+  parted: Pace,
+  tens_apart: Tens,
+  start: u8,
+  margin: u8,
+  sport: Sport,
+  is_first: Bool,
+) {
+  from = 10 * (Int(start) % (101 - tens_apart))
+  to = from + 10 * tens_apart
+  mine = logged(if is_first { "a" } else { "c" }, sport, at => {
+    at % (if from < at <= to { parted.interval } else { together.interval }) == 0
+  })
+
+  var friend = Recording { ..routed("b", 0, 1000, 200 - Int(margin)), sport }
+  expect into_workouts([mine, friend]).size == 1
+  alter(edit friend, :position, from + 1, to, at => north(3 * at + 201 + margin))
+  expect into_workouts([mine, friend]).size == 2
+}
+
 test "a strap joins the run that it overlaps most, and doesn't bridge two" {
   expect names([routed("a", 0, 100), routed("b", 5, 200, 900), strap(10, 200)]) == "a b+strap"
 }
