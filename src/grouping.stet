@@ -22,11 +22,86 @@ data Pair { a: Size, b: Size, closeness: Int }
 // The closest recordings are joined first, and never across a conflict. So a chest strap, which
 // doesn't know where it was, can't tie together two people who ran at the same time.
 pub fn into_workouts(take recordings: List<Recording>) -> List<List<Recording>> {
+  // No two recordings of one workout conflict.
+  claim every group in result {
+    every b in 0..group.size {
+      every a in 0..b { conflict(group[a], group[b]) == false }
+    }
+  }
+
+  // Each recording is in a workout, and none is added.
+  claim result.sum(group => group.size) == (old recordings).size
+  claim every source in old recordings {
+    any group in result {
+      any member in group { identical(member, source) }
+    }
+  }
+
   recordings.sort_by(source => (source.span().from, source.name[..]))
+  (neighbors, conflicts) = compare(recordings)
+  labels = label(recordings.size, neighbors.sorted_by(pair => -pair.closeness), conflicts)
+  spec sorted = recordings
+  prove every b in 0..sorted.size {
+    every a in 0..b {
+      if labels[a] == labels[b] { conflict(sorted[a], sorted[b]) == false }
+    }
+  }
+
+  var workouts = Map<Int, List<Recording>>()
+  for i, source in take recordings {
+    invariant workouts.values().sum(group => group.size) == i
+    invariant every j in 0..i {
+      workouts.get(labels[j]) is some(group)
+        and any member in group { identical(member, sorted[j]) }
+    }
+
+    invariant every number, group in workouts {
+      every member in group {
+        any j in 0..i { labels[j] == number and identical(member, sorted[j]) }
+      }
+    }
+
+    invariant every _, group in workouts {
+      every b in 0..group.size {
+        every a in 0..b { conflict(group[a], group[b]) == false }
+      }
+    }
+
+    workouts.get_or_insert(labels[i], []).push(source)
+  }
+
+  workouts.values()
+}
+
+// What `compare` finds of two recordings. To a proof it's none if working that out panics.
+fn conflict(a: Recording, b: Recording) -> Bool? {
+  is_conflict(a.sport, b.sport, fixes(a), fixes(b), closeness(a, b))
+}
+
+// The two recordings don't conflict, or else they're listed in `conflicts`.
+spec fn is_judged(recordings: [Recording], conflicts: [Pair], a: Int, b: Int) -> Bool {
+  0 <= a < b < recordings.size
+    and (conflict(recordings[a], recordings[b]) == false
+      or any pair in conflicts { pair.a == a and pair.b == b })
+}
+
+// Returns the pairs that are close enough in time to be joined, and those that conflict.
+fn compare(recordings: [Recording]) -> (List<Pair>, List<Pair>) {
+  claim every pair in result.1 { pair.a < pair.b < recordings.size }
+  claim every b in 0..recordings.size {
+    every a in 0..b { is_judged(recordings, result.1, a, b) }
+  }
+
   routes = recordings.map(fixes)
   var neighbors = List<Pair>(), conflicts = List<Pair>()
   for b in 0..recordings.size {
     for a in 0..b {
+      invariant every j in 0..b {
+        every i in 0..j { is_judged(recordings, conflicts, i, j) }
+      }
+
+      invariant every i in 0..a { is_judged(recordings, conflicts, i, b) }
+
       pair = Pair { a, b, closeness: closeness(recordings[a], recordings[b]) }
       if is_conflict(
         recordings[a].sport,
@@ -42,10 +117,7 @@ pub fn into_workouts(take recordings: List<Recording>) -> List<List<Recording>> 
     }
   }
 
-  labels = label(recordings.size, neighbors.sorted_by(pair => -pair.closeness), conflicts)
-  var workouts = Map<Int, List<Recording>>()
-  for i, source in take recordings { workouts.get_or_insert(labels[i], []).push(source) }
-  workouts.values()
+  (neighbors, conflicts)
 }
 
 // The sport of the longest recording that names one.
@@ -55,12 +127,15 @@ pub fn sport_of(recordings: [Recording]) -> Sport {
 
 // Gives each recording a number, which is the same for those of one workout.
 fn label(count: Size, neighbors: [Pair], conflicts: [Pair]) -> List<Int> {
+  proved require every pair in conflicts { pair.a < pair.b < count }
+  claim result.size == count and every pair in conflicts { result[pair.a] != result[pair.b] }
+
   var labels: List<Int> = List.filled_by(count, i => i)
   for pair in neighbors {
     kept = labels[pair.a]
     dropped = labels[pair.b]
     joined = labels.map(number => if number == dropped { kept } else { number })
-    if conflicts.all(conflict => joined[conflict.a] != joined[conflict.b]) { labels = joined }
+    if conflicts.all(clash => joined[clash.a] != joined[clash.b]) { labels = joined }
   }
 
   labels

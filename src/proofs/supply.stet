@@ -30,10 +30,7 @@ proof fn Supply.takes_from_link(self, source: Int, index: Int, to: Int) {
 
   decreases to - link.span.from
 
-  if link.span.from < to {
-    @takes_from_link(source, index, to - 1)
-    prove progress(link, to - 1) <= progress(link, to)
-  }
+  if link.span.from < to { @takes_from_link(source, index, to - 1) }
 }
 
 // No more is taken from an unbroken run of a source's links than they add up to.
