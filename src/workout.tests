@@ -1,6 +1,7 @@
 import ./device { Device }
 import ./fixtures { alter, amount, record, span, spot, true_value }
-import ./measure { Value, difference }
+import ./measure { difference }
+import ./outing { Outing }
 
 fn Workout.meters(self) -> Int { (@timeline.last().millimeters + 500) / 1000 }
 
@@ -78,6 +79,42 @@ test "faulty devices give the true run, over just the seconds that one of them g
   workout = splice(recordings)
   expect workout.timeline.last().seconds == recorded.size
   expect workout.meters() == 3 * sound.size
+}
+
+test "every reading is from a device that had it right, and none is missing while one did" (
+  wearings: [outing.Wearing; 3],
+) {
+  run = Outing(wearings)
+  workout = splice(run.recordings())
+  for kind in Measure.all.filter(kind => kind != :distance) {
+    for at in -1..=workout.timeline.last().at + 1 {
+      right = run.right_values(kind, at)
+      match workout.value_at(kind, at) {
+        some(value) => expect right.any(each => difference(each, value) == 0)
+        none => expect right.is_empty()
+      }
+    }
+  }
+}
+
+test "each device is found sound for just the seconds that it had right, and the rest is reported" (
+  wearings: [outing.Wearing; 3],
+) {
+  run = Outing(wearings)
+  for source in splice(run.recordings()).sources {
+    worn = run.worn[source.recording]
+    sound = source.series.sound()
+    faults = source.series.faults
+    for second in worn.recording.span().from..worn.recording.span().to {
+      is_right = worn.is_sound(source.series.measure, second)
+      expect sound.any(part => part.has(second)) == is_right
+
+      // A pause is neither sound nor a fault.
+      is_paused = worn.recording.legs.any(leg => leg.follows_pause)
+        and not worn.recording.legs.any(leg => leg.span.has(second))
+      expect faults.any(fault => fault.span.has(second)) == not (is_right or is_paused)
+    }
+  }
 }
 
 data Fix { at: Int, place: Value }
