@@ -1,5 +1,8 @@
 import server/scenarios { CommandResult, read_file, run_command, write_file }
+import ./files { Format, SavedLap, SavedPoint }
 import ./format
+import ./measure { Measure, difference }
+import ./outing { Outing, Wearing }
 
 // A GPX track that heads north at 3 meters a second, with a fix every 5 seconds.
 fn track(from: Int, to: Int) -> Text {
@@ -319,4 +322,101 @@ test "a counter is believed, however little the fixes move" with scenarios {
           1  0:01:00  0.024 km
       """)
   })
+}
+
+type LapLength = Int where 1 <= it <= 700
+
+test "the saved workout keeps the rules, for any devices, faults and stops" (
+  wearings: [Wearing; 3],
+  formats: [Format; 3],
+  lap: LapLength,
+) with scenarios {
+  scenarios.run(main, autostart: false, () => {
+    made_up = Outing(wearings)
+    sent = made_up.worn.map(each => {
+      kind = formats[each.number % 3]
+      ("{each.recording.name}.{kind.name}", files.text_of(each.recording, kind))
+    })
+
+    for (name, text) in sent { write_file(name, text) }
+    result = run_command("{sent.map(file => file.0).join(" ")} --out . --lap {lap}")
+    expect result.exit_code == 0 and result.stderr == ""
+    for (name, text) in sent { expect read_file(name) == text }
+
+    saved = files.laps_in(read_file("workout.tcx") else panic("nothing was written"))
+    points = saved.flat_map(each => each.points)
+    check_times(points, made_up)
+    check_readings(points, made_up)
+    check_laps(saved, check_distances(points, made_up), made_up, 1000 * lap)
+  })
+}
+
+// There's one point for each time that was sampled, and a new track for each gap and nothing else.
+fn check_times(points: [SavedPoint], made_up: Outing) {
+  expect points.map(point => point.sample.at) == made_up.times()
+  for i, point in points {
+    expect point.follows_gap == (i > 0 and not made_up.is_recorded(point.sample.at - 1))
+  }
+}
+
+fn check_readings(points: [SavedPoint], made_up: Outing) {
+  for point in points {
+    for kind in Measure.all.filter(kind => kind != :distance) {
+      right = made_up.right_values(kind, point.sample.at)
+      match point.sample.get(kind) {
+        some(value) => expect right.any(each => difference(each, value) <= rounding(kind))
+        none => expect right.is_empty()
+      }
+    }
+  }
+}
+
+// A position is written to seven places of a degree, and the last three are whole numbers.
+table rounding(kind: Measure) -> Int {
+  :position                         => 7
+  :altitude or :distance            => 0
+  :heart_rate or :cadence or :power => 500
+}
+
+// Each second adds 3 m if some device measured it, and otherwise nothing. Returns the millimeters
+// so far at each point's time, including those that have no distance written.
+fn check_distances(points: [SavedPoint], made_up: Outing) -> Map<Int, Int> {
+  var totals = Map<Int, Int>(), total = 0, previous = points[0].sample.at
+  for point in points {
+    at = point.sample.at
+    written = point.sample.amount(:distance)
+    expect (written is not none) == (made_up.has_distance(at - 1) or made_up.has_distance(at))
+
+    // Distance from positions is rounded to a millimeter.
+    added = (written else total) - total
+    if made_up.has_distance(at - 1) {
+      expect (added - 3000 * (at - previous)).abs() <= 1
+    } else {
+      expect added == 0
+    }
+
+    total += added
+    totals[at] = total
+    previous = at
+  }
+
+  totals
+}
+
+// Each lap starts where the last one ended, and has the totals of its own points.
+fn check_laps(saved: [SavedLap], totals: Map<Int, Int>, made_up: Outing, length: Int) {
+  var start = made_up.times()[0]
+  for i, lap in saved {
+    end = lap.points[lap.points.size - 1].sample.at
+    seconds = List.filled_by(end - start, passed => start + passed)
+    expect lap.start == start
+      and lap.seconds == seconds.count(second => made_up.is_recorded(second))
+    expect lap.millimeters == totals[end] - totals[start]
+    expect i == saved.size - 1 or totals[end] / length > totals[start] / length
+
+    has_beats = seconds.any(second => made_up.is_measured(:heart_rate, second))
+    expect (lap.average_beats is not none) == has_beats
+    expect (lap.highest_beats is not none) == has_beats
+    start = end
+  }
 }
