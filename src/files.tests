@@ -5,8 +5,8 @@ import ./measure { Measure, Position, Sample, Value, thousandths }
 import ./recording { Recording }
 
 pub table Format | pause: Str {
-  tcx | "</Track><Track>"
-  gpx | "</trkseg><trkseg>"
+  tcx            | "</Track><Track>"
+  gpx            | "</trkseg><trkseg>"
 }
 
 pub fn text_of(source: Recording, kind: Format) -> Text {
@@ -14,7 +14,10 @@ pub fn text_of(source: Recording, kind: Format) -> Text {
   for leg in source.legs {
     if leg.follows_pause { points.add(kind.pause) }
     for sample in leg.samples {
-      points.add(match kind { :tcx => tcx_point(sample); :gpx => gpx_point(sample) })
+      points.add(match kind {
+        :tcx => tcx_point(sample)
+        :gpx => gpx_point(sample)
+      })
     }
   }
 
@@ -40,7 +43,8 @@ fn tcx_point(sample: Sample) -> Text {
 }
 
 fn gpx_point(sample: Sample) -> Text {
-  position = place_of(sample).map(place => " lat='{place.latitude}' lon='{place.longitude}'") else ""
+  position =
+    place_of(sample).map(place => " lat='{place.latitude}' lon='{place.longitude}'") else ""
   "<trkpt{position}><time>{format.timestamp(sample.at)}</time>{element("ele", sample, :altitude)}"
     + "<extensions>{element("distance", sample, :distance)}{element("power", sample, :power)}"
     + "<TrackPointExtension>{element("hr", sample, :heart_rate)}{element("cad", sample, :cadence)}"

@@ -31,6 +31,10 @@ Options is cli.Cli {
 
 type Refusal { message: Text }
 
+// The saves in `run`, and making their folder, are the only ways in which any file is changed.
+claim never uses files except [files.read, io.make_folders, io.save]
+claim never uses io.save except [run]
+
 fn main() -> u8 {
   options = cli.read<Options>("splice") catch e { return cli.report(e) }
   run(options) catch e {
@@ -44,7 +48,10 @@ fn main() -> u8 {
 }
 
 fn run(options: Options) {
-  claim before io.save(saved, _, _) { refuse_to_overwrite(output: saved) returned _ }
+  // An output is only saved once it's been found to be none of the inputs.
+  claim before io.save(saved, _, _) {
+    every file in options.files { io.is_same_file(file.path(), saved) returned false }
+  }
 
   workout_path: Path = "{options.out.path()}/workout.tcx"
   chart_path: Path = "{options.out.path()}/sources.svg"

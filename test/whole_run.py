@@ -56,3 +56,14 @@ for repeats in (1, 32):
 
 # Splicing the result again changes nothing that was checked.
 check(splice(["out/workout.tcx"], "again")[1], repeats)
+
+# An input is never overwritten, under any of its names.
+original = pathlib.Path("out/workout.tcx").read_bytes()
+os.symlink("out", "alias")
+os.symlink("out/workout.tcx", "soft.tcx")
+os.link("out/workout.tcx", "hard.tcx")
+for file, out in [("out/workout.tcx", "alias"), ("soft.tcx", "out"), ("hard.tcx", "out")]:
+    refused = subprocess.run([os.environ["PROGRAM"], file, "--out", out], capture_output=True, text=True)
+    assert refused.returncode == 1
+    assert refused.stderr == f"splice: {file} would be overwritten, so choose another --out\n"
+    assert pathlib.Path(file).read_bytes() == original
