@@ -75,6 +75,20 @@ test "logging less often while apart doesn't hide that it was half of the time" 
   expect names([logged("a", :running, at => at <= 500 or at % 10 == 0), friend]) == "a b"
 }
 
+test "over a quarter of the fixes is apart, even if they stand for less of the time" {
+  var friend = routed("b", 0, 1000)
+  alter(edit friend, :position, 901, 1000, at => north(3 * at + 250))
+  expect names([logged("a", :running, at => at > 900 or at % 10 == 0), friend]) == "a b"
+}
+
+test "the fixes that count are those of the shared time, and of ten seconds beyond it" {
+  // Each has 110 of them, from 91 to 200 or from 101 to 210.
+  (seconds, expected) = each((27, "a+b"), (28, "a b"))
+  var friend = routed("b", 100, 300, 190)
+  alter(edit friend, :position, 130, 129 + seconds, at => north(3 * at + 210))
+  expect names([routed("a", 0, 200), friend]) == expected
+}
+
 test "a device that logs slowly is seen to be apart, whichever recording comes first" {
   name = each("a", "c")
   other = Recording { ..routed("b", 0, 1000, 250), sport: :other }

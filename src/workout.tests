@@ -40,6 +40,14 @@ test "a lap's heart rate is weighted by time, and leaves out gaps" {
     == HeartRate { average: 120_000, highest: 170_000 }
 }
 
+test "a lap's highest heart rate may be its first or its last" {
+  var strap = record(:strap, [:heart_rate], [(0, 10)])
+  peak = each(0, 10)
+  alter(edit strap, :heart_rate, peak, peak, _ => amount(180))
+  workout = splice([strap])
+  expect workout.heart_rate(laps.divide(workout.timeline, 1000)[0])?.highest == 180_000
+}
+
 type Trouble = nothing | goes_silent | freezes | restarts
 data Wearing { device: Device, start: u8, length: u8, trouble: Trouble, trouble_at: u8 }
 
