@@ -39,6 +39,7 @@ spec fn is_recorded(recordings: [Recording], second: Int) -> Bool {
 
 // The timeline has a mark wherever some device took a sample, and nowhere else.
 pub fn splice(recordings: [Recording]) -> Workout {
+  claim identical(result.recordings, recordings)
   claim keeps_time(result.timeline.marks, leg_spans(recordings))
   claim takes_in(result.timeline.marks, leg_spans(recordings))
 
