@@ -28,20 +28,47 @@ A receiver's fixes wander while it stands still. So where distance comes from po
 A device's own distance counter is taken as it reads.
 
 ## What's proved
-- The workout's clock counts each second that any of its recordings covers exactly once, and no other second. Working out what a recording covers, from its points, is only tested.
-- A gap adds no time and no distance.
-- The distance never goes down, at a join or anywhere else.
+The proofs are about the workout as it's computed, in a run that finishes. They start from each recording's points, once their times and values have been read, and stop before anything is written as text. The numbers are those of the rules in NOTES.md.
+
+**Time (1, 4)**
+- A recording covers every second between two points of one track that are at most 10 s apart. It never covers a pause between tracks, or a silence of over a minute. Where the limit falls between those two is only tested.
+- Each unbroken leg of a recording runs from its first sample to its last.
+- The workout's clock counts each second that any of its recordings covers exactly once, and no other second.
+- A gap adds no time and no distance, and has no readings inside it.
+
+**Laps (2)**
 - The laps follow one another from the start to the end, and their times and distances add up exactly to the workout's.
+- Each lap's time and distance are what the workout gained from its first point to its last.
+- Each lap but the last ends at the first point that reaches the next multiple of its length and has no gap after it.
 
-These are about the workout as it's computed. Writing it out as TCX is only tested.
+**Readings (4, 5)**
+- For each measurement, a second has exactly one source if any is sound then, and that one is sound.
+- Every reading other than distance is blended from two that one device took, in one leg and at most a minute apart, with none of its reported faults between them. An amount never lies outside those two. Blending positions is only tested.
+- If a measurement is missing, each device with readings on both sides of that time, in one leg, has a fault reported for it. This leaves out a counter's readings within 10 s after a higher one, which may be skipped as a dip.
 
-Two more are proved of the distance that's worked out from one recording's positions:
-- An unbroken stretch of fixes that all lie less than 10 m from its first adds less than 10 m, however long it lasts.
-- No step adds more than the straight line between its two fixes, or less than nothing.
+That the right things are called faults, and that the best source is chosen, are only tested.
 
-Both go by the program's own measure of a straight line, to the nearest millimeter. That measure, finding where a stretch breaks, that real movement is counted, and spreading a step over the workout's seconds are only tested.
+**Distance (3, 8, 9)**
+- The distance never goes down, at a join or anywhere else.
+- It's exactly the sum of what each second's one source went in that second. So no second's ground comes from two sources, and none is left out while a source is sound.
+- An unbroken stretch of one recording's fixes that all lie less than 10 m from its first adds less than 10 m to the workout, however long it lasts and whichever of its seconds are used. If two devices take turns during a stop, each can add that much.
+- No step between two fixes adds more to the workout than their straight line, or less than nothing.
+- A step whose seconds are all used adds exactly what the base-fix rule says.
 
-It's also proved that each output is saved only after passing the check that it isn't one of the inputs. That check is only tested.
+The last three go by the program's own measure of a straight line, to the nearest millimeter. That measure is only tested, and so is finding the faults that end a stretch.
+
+**Grouping (6)**
+- Each recording is in one of the workouts, and no workout has two that the program finds to conflict. Whether two conflict, and that those which belong together are joined, are only tested.
+
+**Your files (7)**
+- An output is saved only after the system has said, of every input, that it's a different file. Nothing else changes a file, apart from making the output's folder. It doesn't cover another program that moves the files in the meantime.
 
 ## What's only tested
-Reading the XML, grouping the files, finding faults, the values and the amount of distance that are taken from each source, where laps are cut, the summary and the chart. The choice of sources is compared with a search of every possible plan, and distance from positions with a plain model of its rule, on drawn routes. The built program is run on a simulated day of faulty recordings, and its output is checked with another XML parser. It hasn't been tried on files from real devices.
+Besides what's named above: reading the XML, with its times, values and pauses, which values a sample keeps, which times get a point, a lap's heart rate, writing the TCX, the summary and the chart.
+
+- The command is run on drawn TCX and GPX files from three or more devices, with drawn logging rates, faults and stops, at a steady pace. Each time, the saved workout's points, gaps, readings, distances and laps are compared with the true run.
+- The choice of sources is compared with a search of every possible plan, and distance from positions with a plain model of its rule, on drawn routes.
+- Grouping is tried on each side of the 200 m, the quarter and the top speed, and with drawn logging rates.
+- The built program is run on a simulated day of faulty recordings, and its output is checked with another XML parser.
+
+It hasn't been tried on files from real devices.
