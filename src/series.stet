@@ -131,9 +131,10 @@ pub spec fn progress(link: Link, at: Int) -> Int {
 }
 
 // The millimeters that a counter goes forward in one of this link's seconds.
-pub fn Link.advance_in(self, second: Int) -> Size {
+pub fn Link.advance_in(self, second: Int) -> Int {
   require @span.has(second)
   proved require not goes_down(self)
+  claim result >= 0
   claim result == progress(self, second + 1) - progress(self, second)
 
   (:amount(before), :amount(after)) = (@first, @last) else panic("a place was taken for a counter")
