@@ -50,18 +50,15 @@ test "a silence inside a track isn't a pause" {
 test "the legs cover just the seconds between close points of one track" (drawn: List<List<u8>>) {
   tracks = drawn.map(track => track.map(second => Int(second)))
   silence = longest_silence(Set.of(tracks.flatten()).keys().sorted())
-  var recorded = Set<Int>()
-  for track in tracks {
-    for from in track {
-      for to in track.filter(to => to - from <= silence) {
-        for second in from..to { recorded.add(second) }
-      }
-    }
-  }
-
   legs = from_activity("a", Activity { points: in_tracks(tracks) })?.legs else []
   for second in 0..256 {
-    expect legs.any(leg => leg.span.has(second)) == recorded.has(second)
+    is_between_points = tracks.any(track => {
+      before = track.filter(stamp => stamp <= second).max() else return false
+      after = track.filter(stamp => stamp > second).min() else return false
+      after - before <= silence
+    })
+
+    expect legs.any(leg => leg.span.has(second)) == is_between_points
   }
 }
 
