@@ -26,6 +26,14 @@ test "a counter that ran on through a gap adds nothing for it" {
   expect workout.timeline.last().seconds == 200 and workout.meters() == 600
 }
 
+test "a device that comes back with its old value doesn't add the ground of its dropout" {
+  kind = each(Measure.position, Measure.distance)
+  var watch = record(:watch, [kind], [(0, 100), (160, 400)])
+  alter(edit watch, kind, 160, 160, _ => true_value(kind, 100))
+  expect splice([watch, record(:phone, [:position], [(0, 400)])]).meters() == 1200
+  expect splice([watch]).meters() == 3 * (100 + 239)
+}
+
 test "a lap's heart rate is weighted by time, and leaves out gaps" {
   var strap = record(:strap, [:heart_rate], [(0, 10), (100, 102)])
   alter(edit strap, :heart_rate, 0, 10, at => if at % 10 == 0 {
