@@ -1,5 +1,5 @@
 import ./device { Device }
-import ./fixtures { alter, amount, record, span, spot, true_value }
+import ./fixtures { alter, amount, north, record, span, spot, true_value }
 import ./measure { difference }
 import ./outing { Outing }
 
@@ -32,6 +32,47 @@ test "a device that comes back with its old value doesn't add the ground of its 
   alter(edit watch, kind, 160, 160, _ => true_value(kind, 100))
   expect splice([watch, record(:phone, [:position], [(0, 400)])]).meters() == 1200
   expect splice([watch]).meters() == 3 * (100 + 239)
+}
+
+type Hitch = runs | repeats(seconds: u8) | leaps(meters: u8) | goes_silent(u8) | restarts
+
+// A watch that takes a sample each second, and whose readings of one measure go through `hitches`.
+fn watch_with(kind: Measure, hitches: [Hitch]) -> Recording {
+  var meters = Map<Int, Int>(), at = 0, total = 0
+  meters[0] = 0
+  for hitch in [Hitch.runs] + hitches {
+    match hitch {
+      :runs => total += 3
+      :repeats(seconds) => for _ in 0..seconds % 20 {
+        at += 1
+        meters[at] = total
+      }
+      :leaps(ground) => total += ground
+      :goes_silent(seconds) => at += seconds % 70
+      :restarts => total = 0
+    }
+
+    at += 1
+    meters[at] = total
+  }
+
+  var watch = record(:watch, [], [(0, at)])
+  alter(edit watch, kind, 0, at, second => {
+    meters.get(second).map(so_far => if kind == :position { north(so_far) } else { amount(so_far) })
+  })
+
+  watch
+}
+
+test "no more ground is counted than can be run since the device's last break" (
+  hitches: List<Hitch>,
+) {
+  workout = splice([watch_with(each(Measure.position, Measure.distance), hitches)])
+  for stretch in workout.supply(:distance).stretches {
+    for at in stretch.span.from..=stretch.span.to {
+      expect workout.added(stretch.span.from, at) <= 15_000 * (at - stretch.span.from)
+    }
+  }
 }
 
 test "a lap's heart rate is weighted by time, and leaves out gaps" {
