@@ -238,7 +238,8 @@ fn link_up(readings: [Reading], source: Recording, measure: Measure, sport: Spor
       }
     }
 
-    if after.value != before.value { changed_at = after.at }
+    // The ground of a break is never made up, so a value isn't counted as repeated across one.
+    if is_broken or after.value != before.value { changed_at = after.at }
   }
 
   note_silence(
