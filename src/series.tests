@@ -51,6 +51,14 @@ test "a counter that dips and recovers counts nothing twice" {
   expect counter.faults.is_empty() and counter.meters() == 300
 }
 
+test "a dip is skipped when the counter is only logged every ten seconds" {
+  var watch = record(:watch, [:distance], [(0, 400)])
+  alter(edit watch, :distance, 0, 400, at => if at % 10 == 0 { amount(3 * at) } else { none })
+  alter(edit watch, :distance, 200, 200, _ => amount(490))
+  counter = series_of(watch, :distance)
+  expect counter.meters() == 1200 and counter.faults.is_empty()
+}
+
 test "a GPS spike is cut out" {
   var phone = record(:phone, [:position], [(0, 100)])
   alter(edit phone, :position, 50, 50, _ => north(900))
