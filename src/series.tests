@@ -59,6 +59,42 @@ test "a dip is skipped when the counter is only logged every ten seconds" {
   expect counter.meters() == 1200 and counter.faults.is_empty()
 }
 
+type Interval = Int where 1 <= it <= 10
+
+// A counter that is logged every `interval` seconds. From 200 s on, its first readings are `lows`.
+fn dipping(legs: [(Int, Int)], interval: Int, lows: [Int]) -> Series {
+  var watch = record(:watch, [:distance], legs)
+  alter(edit watch, :distance, 0, 400, at => {
+    if (at - 200) % interval != 0 { return none }
+    amount(lows.get((at - 200) / interval) else (3 * at))
+  })
+
+  series_of(watch, :distance)
+}
+
+test "a counter that's back within ten seconds of going down reads as if it never had" (
+  interval: Interval,
+  drawn: [u8; 11],
+  count: u8,
+) {
+  lows = drawn.map(depth => 560 - 2 * Int(depth))
+  longest = 10 / interval
+  whole = dipping([(0, 400)], interval, [])
+  dipped = dipping([(0, 400)], interval, lows[..1 + count % longest])
+  expect dipped.faults.is_empty() and dipped.sound() == whole.sound()
+  expect dipped.meters() == whole.meters()
+
+  // Straight after a break, it only costs the time until it's back.
+  legs = [(0, 150), (200, 400)]
+  expect dipping(legs, interval, [400]).meters()
+    == dipping(legs, interval, []).meters() - 3 * interval
+
+  too_long = dipping([(0, 400)], interval, lows[..=longest])
+  expect too_long.faults.first() is some(first)
+    and first.kind == :restart
+    and first.span.from == 200 - interval
+}
+
 test "a GPS spike is cut out" {
   var phone = record(:phone, [:position], [(0, 100)])
   alter(edit phone, :position, 50, 50, _ => north(900))
