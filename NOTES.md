@@ -37,7 +37,7 @@ Grouping
 Faults
 - A dropout is a silence of over three times the usual interval, but at least 10 s and at most 60 s. Shorter ones are bridged in a straight line. A pause that the file marks is never bridged, and isn't a fault.
 - A pause is the time between two of a file's tracks, in whatever order they're written. Tracks that overlap, or meet in the same second, have no pause between them.
-- A counter has restarted if it goes down and isn't back within 10 s. A dip that recovers is skipped without a report.
+- A counter has restarted if it goes down and isn't back within 10 s of its first low reading. A dip that recovers is skipped without a report.
 - A jump is a step of position or distance above the top speed. A value that was repeated may make up the ground of up to 15 of those seconds at once. The seconds of a dropout or a pause, and those before it, don't count.
 - A heart rate is frozen after 60 s and five repeats without a change.
 - Position and distance are frozen after 15 s, if any position or counter moves over 30 m meanwhile, or if a jump follows. Altitude is frozen after 60 s, if another device's changes by over 10 m. Cadence and power are frozen after 120 s, if another device differs by over 10 or 50 W.

@@ -44,7 +44,7 @@ The proofs are about the workout as it's computed, in a run that finishes. They 
 **Readings (4, 5)**
 - For each measurement, a second has exactly one source if any is sound then, and that one is sound.
 - Every reading other than distance is blended from two that one device took, in one leg and at most a minute apart, with none of its reported faults between them. An amount never lies outside those two. Blending positions is only tested.
-- If a measurement is missing, each device with readings on both sides of that time, in one leg, has a fault reported for it. This leaves out a counter's readings within 10 s after a higher one, which may be skipped as a dip.
+- If a measurement is missing, each device with readings on both sides of that time, in one leg, has a fault reported for it. This leaves out a counter's readings in the first 10 s after it goes down, which may be skipped as a dip.
 
 That the right things are called faults, and that the best source is chosen, are only tested.
 

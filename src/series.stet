@@ -66,7 +66,7 @@ spec fn reads(leg: Leg, measure: Measure, at: Int, value: Value) -> Bool {
 }
 
 // One leg has a reading on each side of this second. A counter's reading doesn't count within ten
-// seconds of a higher one, since it may be skipped as a dip.
+// seconds of when it went down, since it may be skipped as a dip.
 pub spec fn was_measuring(source: Recording, measure: Measure, second: Int) -> Bool {
   any leg in source.legs {
     (any sample in leg.samples { sample.at <= second and is_usable(source, measure, sample) })
@@ -76,23 +76,33 @@ pub spec fn was_measuring(source: Recording, measure: Measure, second: Int) -> B
 
 spec fn is_usable(source: Recording, measure: Measure, sample: Sample) -> Bool {
   sample.get(measure) is some(value)
-    and not (measure == :distance and was_just_higher(source, sample.at, value))
+    and not (measure == :distance and has_just_fallen(source, sample.at, value))
 }
 
-spec fn was_just_higher(source: Recording, at: Int, counter: Value) -> Bool {
+// The counter was higher, and has had no reading since but in the last ten seconds.
+spec fn has_just_fallen(source: Recording, at: Int, counter: Value) -> Bool {
   any leg in source.legs {
-    any sample in leg.samples {
-      at - 10 <= sample.at < at
-        and sample.get(:distance) is some(:amount(before))
+    any top in leg.samples {
+      top.at < at
+        and top.get(:distance) is some(:amount(before))
         and counter is :amount(now)
         and now < before
+        and not has_counted_between(source, top.at, at - 10)
+    }
+  }
+}
+
+spec fn has_counted_between(source: Recording, after: Int, before: Int) -> Bool {
+  any leg in source.legs {
+    any sample in leg.samples {
+      after < sample.at < before and sample.get(:distance) is not none
     }
   }
 }
 
 data Reading { at: Int, value: Value, leg: Size }
 
-// A counter that is back at its old value within this many seconds only had a glitch.
+// A counter that is back this many seconds after its first low reading only had a glitch.
 const longest_dip = 10
 
 // Some devices repeat a value for up to this many seconds, and then make up the ground at once.
@@ -182,6 +192,7 @@ pub fn from_recording(source: Recording, measure: Measure, sport: Sport) -> Seri
   }
 
   var readings = readings_of(source, measure)
+  times = readings.map(reading => reading.at)
   if measure == :distance { readings = without_dips(readings) }
   prove every index, leg in source.legs {
     every sample in leg.samples {
@@ -190,11 +201,18 @@ pub fn from_recording(source: Recording, measure: Measure, sport: Sport) -> Seri
   }
 
   if readings.is_empty() { return none }
-  link_up(readings, source, measure, sport)
+  link_up(readings, times, source, measure, sport)
 }
 
-// Makes each step from one reading to the next a link, a fault or a pause.
-fn link_up(readings: [Reading], source: Recording, measure: Measure, sport: Sport) -> Series {
+// Makes each step from one reading to the next a link, a fault or a pause. `times` are those of all
+// the readings that were taken, since a dip that was skipped isn't a silence.
+fn link_up(
+  readings: [Reading],
+  times: [Int],
+  source: Recording,
+  measure: Measure,
+  sport: Sport,
+) -> Series {
   proved require readings.size > 0 and are_in_order(readings)
   claim result.measure == measure
   claim every link in result.links {
@@ -207,7 +225,7 @@ fn link_up(readings: [Reading], source: Recording, measure: Measure, sport: Spor
     }
   }
 
-  silence = longest_silence(readings.map(reading => reading.at))
+  silence = longest_silence(times)
   var links = List<Link>(), faults = List<Fault>(), changed_at = readings[0].at
   note_silence(edit faults, Span { from: source.span().from, to: readings[0].at }, silence)
   for i in 1..readings.size {
@@ -222,7 +240,7 @@ fn link_up(readings: [Reading], source: Recording, measure: Measure, sport: Spor
       last: after.value,
     }
 
-    is_broken = before.leg != after.leg or link.span.seconds() > silence
+    is_broken = before.leg != after.leg or not can_bridge(link.span, times, silence)
     is_restart = measure == :distance and is_lower(after, before)
 
     if is_broken and not is_pause(source, before, after, silence) {
@@ -248,6 +266,19 @@ fn link_up(readings: [Reading], source: Recording, measure: Measure, sport: Spor
     silence,
   )
   Series(measure, links, faults)
+}
+
+// Whether the span is at most a minute long, and has no silence of over `longest` seconds.
+fn can_bridge(span: Span, times: [Int], longest: Int) -> Bool {
+  if span.seconds() > 60 { return false }
+  if span.seconds() <= longest { return true }
+  for i in times.partition_point(at => at <= span.from)..times.partition_point(
+    at => at <= span.to
+  ) {
+    if times[i] - times[i - 1] > longest { return false }
+  }
+
+  true
 }
 
 spec fn joins(link: Link, before: Reading, after: Reading) -> Bool {
@@ -333,24 +364,28 @@ fn without_dips(readings: [Reading]) -> List<Reading> {
 
   claim every reading in readings {
     has_reading(result, reading.leg, reading.at) or any top in readings {
-      reading.at - 10 <= top.at < reading.at and is_lower(reading, top)
+      top.at < reading.at
+        and is_lower(reading, top)
+        and every other in readings { not (top.at < other.at < reading.at - 10) }
     }
   }
 
-  var kept = List<Reading>()
+  var kept = List<Reading>(), top = 0
   for i, reading in readings {
-    if kept.last() is some(top) and is_lower(reading, top) and recovers(readings[i..], top) {
+    if is_lower(reading, readings[top])
+        and recovers(readings[i..], readings[top], readings[top + 1].at + longest_dip) {
       continue
     }
 
     kept.push(reading)
+    top = i
   }
 
   kept
 }
 
-fn recovers(later: [Reading], top: Reading) -> Bool {
-  soon = later[..later.partition_point(reading => reading.at - top.at <= longest_dip)]
+fn recovers(later: [Reading], top: Reading, deadline: Int) -> Bool {
+  soon = later[..later.partition_point(reading => reading.at <= deadline)]
   soon.any(reading => not is_lower(reading, top))
 }
 
