@@ -2,6 +2,7 @@ import ./device { Device }
 import ./fixtures { alter, amount, north, record, span, spot, true_value }
 import ./measure { difference }
 import ./outing { Outing }
+import ./series
 
 fn Workout.meters(self) -> Int { (@timeline.last().millimeters + 500) / 1000 }
 
@@ -73,6 +74,30 @@ test "no more ground is counted than can be run since the device's last break" (
       expect workout.added(stretch.span.from, at) <= 15_000 * (at - stretch.span.from)
     }
   }
+}
+
+// A device that reads right, while the runner stands still from 200 s to 400 s.
+fn with_a_stop(device: Device, kind: Measure) -> Recording {
+  var source = record(device, [kind], [(0, 600)])
+  alter(edit source, kind, 200, 600, at => true_value(kind, max(200, at - 200)))
+  source
+}
+
+fn Workout.faults_of(self, index: Int) -> List<series.Fault> {
+  @sources.filter(source => source.recording == index).flat_map(source => source.series.faults)
+}
+
+test "a phone that jumps, or thaws, during a stop doesn't make the watch frozen" {
+  var phone = with_a_stop(:phone, :position)
+  if each(true, false) {
+    alter(edit phone, :position, 300, 301, _ => north(1500))
+  } else {
+    alter(edit phone, :position, 160, 299, _ => north(480))
+  }
+
+  workout = splice([with_a_stop(:watch, :position), phone])
+  expect workout.faults_of(0) == []
+  expect [250, 300].all(at => workout.value_at(:position, at) == north(600))
 }
 
 test "a lap's heart rate is weighted by time, and leaves out gaps" {
