@@ -100,6 +100,33 @@ test "a phone that jumps, or thaws, during a stop doesn't make the watch frozen"
   expect [250, 300].all(at => workout.value_at(:position, at) == north(600))
 }
 
+type Failing = sticks | strays | falls_silent
+
+test "a device that reads right has no faults, whatever the other is found to get wrong" (
+  failing: Failing,
+  start: u8,
+  length: u8,
+) {
+  kind = each(Measure.all.filter(kind => kind != :heart_rate))
+  from = 2 * Int(start)
+  var phone = with_a_stop(:phone, kind)
+  match failing {
+    // It sticks early enough, and for long enough, for the watch to show that it has.
+    :sticks => {
+      stuck_at = from % 130
+      value = if kind is :cadence | :power { amount(0) } else { true_value(kind, stuck_at) }
+      alter(edit phone, kind, stuck_at, 250 + Int(length), _ => value)
+    }
+    :strays => if kind is :position | :distance {
+      alter(edit phone, kind, from, from + length % 40, at => true_value(kind, 2000 + at % 2))
+    }
+    :falls_silent => alter(edit phone, kind, from, from + length, _ => none)
+  }
+
+  workout = splice([with_a_stop(:watch, kind), phone])
+  expect workout.faults_of(0) == []
+}
+
 test "a lap's heart rate is weighted by time, and leaves out gaps" {
   var strap = record(:strap, [:heart_rate], [(0, 10), (100, 102)])
   alter(edit strap, :heart_rate, 0, 10, at => if at % 10 == 0 {
