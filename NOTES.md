@@ -41,6 +41,7 @@ Faults
 - A jump is a step of position or distance above the top speed. A value that was repeated may make up the ground of up to 15 of those seconds at once. The seconds of a dropout or a pause, and those before it, don't count.
 - A heart rate is frozen after 60 s and five repeats without a change.
 - Position and distance are frozen after 15 s, if any position or counter moves over 30 m meanwhile, or if a jump follows. Altitude is frozen after 60 s, if another device's changes by over 10 m. Cadence and power are frozen after 120 s, if another device differs by over 10 or 50 W.
+- Another device's jump or freeze doesn't show that a reading is frozen. But two steady readings that only contradict each other are both frozen.
 - The step out of a freeze is faulty too. Where no device is sound, the measurement is left out, and the time still counts.
 
 Choosing

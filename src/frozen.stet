@@ -24,8 +24,15 @@ table telling_change(measure: Measure) -> Int? {
   :power                 => 50
 }
 
-// Moves the frozen times of `suspect` from its links to its faults. `witnesses` are all the series
-// of the workout, from every device.
+// All the series of a workout, without the freezes that are shown by readings which nobody
+// suspects. Those can't testify against another device. But where two steady readings only
+// contradict each other, neither is cut out here, so both are found frozen in the end.
+pub fn witnesses_among(everything: [Series]) -> List<Series> {
+  unsuspected = everything.map(each => cut_out(each, everything))
+  everything.map(each => cut_out(each, unsuspected))
+}
+
+// Moves the frozen times of `suspect` from its links to its faults.
 pub fn cut_out(suspect: Series, witnesses: [Series]) -> Series {
   claim result.measure == suspect.measure
   claim every kept in result.links {
@@ -145,5 +152,15 @@ fn movement(witness: Series, run: Span, origin: Value?) -> Int {
   inside =
     witness.links_in(run).filter(link => run.from <= link.span.from and link.span.to <= run.to)
   if witness.measure == :distance { return inside.sum(link => link.change()) }
-  inside.map(link => difference(origin else inside[0].first, link.last)).max() else 0
+  if witness.measure != :position { return reach(inside, origin) }
+
+  // The ground that a fault leaps over wasn't travelled, so the pieces between faults have to show
+  // the movement too. A dropout is only a silence.
+  leaps = witness.faults.filter(fault => fault.kind != :dropout)
+  pieces = inside.chunks_by(link => leaps.partition_point(leap => leap.span.to <= link.span.from))
+  min(reach(inside), pieces.sum(piece => reach(piece)))
+}
+
+fn reach(links: [Link], origin: Value? = none) -> Int {
+  links.map(link => difference(origin else links[0].first, link.last)).max() else 0
 }

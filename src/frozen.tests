@@ -3,13 +3,13 @@ import ./recording { Recording }
 
 // The first recording's series for `measure`, judged with all the recordings as witnesses.
 fn judged(measure: Measure, recordings: [Recording]) -> Series {
-  witnesses = recordings.flat_map(source => {
+  everything = recordings.flat_map(source => {
     Measure.all.filter_map(kind => series.from_recording(source, kind, :running))
   })
 
   cut_out(
     series.from_recording(recordings[0], measure, :running) else panic("no readings"),
-    witnesses,
+    witnesses_among(everything),
   )
 }
 
@@ -74,6 +74,20 @@ test "a cadence that is stuck at zero is frozen, though the other device's is st
   alter(edit watch, :cadence, 0, 400, _ => amount(0))
   expect judged(:cadence, [watch, record(:strap, [:cadence], [(0, 400)])]).faults
     == [frozen(0, 400)]
+}
+
+test "two steady cadences that contradict each other are both frozen" {
+  var dead = record(:phone, [:cadence], [(0, 400)])
+  alter(edit dead, :cadence, 0, 400, _ => amount(0))
+  steady = stuck(:cadence, 0, 400)
+  expect judged(:cadence, each([dead, steady], [steady, dead])).faults == [frozen(0, 400)]
+}
+
+test "a witness still shows a freeze on both sides of its own spike or dropout" {
+  var phone = record(:phone, [:position], [(0, 400)])
+  (from, to, value) = each((110, 110, some(north(900))), (102, 118, none))
+  alter(edit phone, :position, from, to, _ => value)
+  expect judged(:distance, [stuck(:distance, 100, 120), phone]).faults == [frozen(100, 121)]
 }
 
 test "a heart rate that is logged slowly may repeat a few times" {

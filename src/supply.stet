@@ -91,7 +91,7 @@ pub fn examine(recordings: [Recording], sport: Sport) -> List<Source> {
     }
   }
 
-  witnesses = sources.map(source => source.series)
+  witnesses = frozen.witnesses_among(sources.map(source => source.series))
   sources.map(source => Source {
     recording: source.recording,
     series: frozen.cut_out(source.series, witnesses),
