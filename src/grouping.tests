@@ -95,6 +95,32 @@ test "a device that logs slowly is seen to be apart, whichever recording comes f
   expect into_workouts([logged(name, :other, at => at % 30 == 0), other]).size == 2
 }
 
+// Moves the fixes after `from` 50 km away.
+fn leave(edit source: Recording, from: Int) {
+  places = Set.of(
+    source.legs[0].samples
+      .filter(sample => sample.get(:position) is not none)
+      .map(sample => sample.at)
+  )
+  alter(edit source, :position, from + 1, 1000, at => if places.has(at) {
+    north(3 * at + 50_000)
+  } else {
+    none
+  })
+}
+
+test "somebody far away stays out if their fixes are over a minute apart" {
+  var stranger = logged("b", :running, at => at % 120 == 0)
+  leave(edit stranger, -1)
+  expect names([routed("a", 0, 1000), stranger]) == "a b"
+}
+
+test "somebody who leaves stays out if their fixes then fall halfway between mine" {
+  var friend = logged("b", :running, at => at % 30 == if at <= 300 { 0 } else { 15 })
+  leave(edit friend, 300)
+  expect names([logged("a", :running, at => at % 30 == 0), friend]) == "a b"
+}
+
 table Pace     | interval: Int {
   every_second | 1
   brisk        | 2
