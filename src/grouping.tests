@@ -151,6 +151,21 @@ test "over a quarter of the time beyond 200 m is apart, however often the fixes 
   expect into_workouts([mine, friend]).size == 2
 }
 
+type Interval = Int where 1 <= it <= 120
+
+test "somebody who is far away for most of the time stays out, whenever the fixes come" (
+  mine: Interval,
+  theirs: Interval,
+  shift: u8,
+  sport: Sport,
+) {
+  me = logged(each("a", "c"), sport, at => at % mine == 0)
+  var friend = logged("b", sport, at => (if at <= 300 { at } else { at + shift }) % theirs == 0)
+  expect into_workouts([me, friend]).size == 1
+  leave(edit friend, 300)
+  expect into_workouts([me, friend]).size == 2
+}
+
 test "a strap joins the run that it overlaps most, and doesn't bridge two" {
   expect names([routed("a", 0, 100), routed("b", 5, 200, 900), strap(10, 200)]) == "a b+strap"
 }
