@@ -13,7 +13,7 @@ const same_place_meters = 200
 // Fixes are compared if they're within this many seconds of being the closest in time.
 const comparable_seconds = 10
 
-// A fix stands for the `seconds` since the one before it.
+// A fix stands for the `seconds` since the one before it, or after a break, just for its own.
 data Fix { at: Int, seconds: Int, place: Value }
 data Pair { a: Size, b: Size, closeness: Int }
 
@@ -170,23 +170,42 @@ fn is_conflict(a: Sport, b: Sport, route_a: [Fix], route_b: [Fix], closeness: In
 // Only fixes that have moved, and not by a jump, are evidence. A frozen one would seem to be apart.
 fn fixes(source: Recording) -> List<Fix> {
   route = series.from_recording(source, :position, :other) else return []
-  route.links
-    .filter(link => link.first != link.last)
-    .map(link => Fix { at: link.span.to, seconds: link.span.seconds(), place: link.last })
+  taken = source.legs.flat_map(leg => leg.samples.filter_map(sample => {
+    Fix { at: sample.at, seconds: 1, place: try sample.get(:position) }
+  }))
+
+  var moved = List<Fix>()
+  for i in 1..taken.size {
+    (before, fix) = (taken[i - 1], taken[i])
+    if fix.place == before.place { continue }
+    wait = fix.at - before.at
+    if route.link_over(before.at) is not none {
+      moved.push(Fix { ..fix, seconds: wait })
+    } else if difference(before.place, fix.place) <= Sport.other.top_speed * wait * per_unit {
+      moved.push(fix)
+    }
+  }
+
+  moved
 }
 
-// Whether over a quarter of a's comparable fixes, by number or by time, are too far from b's for
-// one person to have made both.
+// Whether a's fixes are too far from b's for one person to have made both. Those that are closest
+// in time show it best, but they may all be from one part of the time that the two routes share.
 fn were_apart(a: [Fix], b: [Fix], top_speed: Int) -> Bool {
   pairs = a.map(fix => (fix, nearest_in_time(b, fix.at)))
-  least_wait = pairs.map(((x, y)) => (x.at - y.at).abs()).min() else return false
-  compared = pairs.filter(((x, y)) => (x.at - y.at).abs() <= least_wait + comparable_seconds)
-  far = compared.filter(((x, y)) => {
+  least_wait = pairs.map(((x, y)) => (x.at - y.at).abs()).min() else panic("a route has a fix")
+  closest = pairs.filter(((x, y)) => (x.at - y.at).abs() <= least_wait + comparable_seconds)
+  meanwhile = pairs.filter(((x, _)) => b[0].at <= x.at <= b[b.size - 1].at)
+  are_often_far(closest, top_speed) or are_often_far(meanwhile, top_speed)
+}
+
+// Whether over a quarter of the pairs are too far apart, by number or by their first fixes' time.
+fn are_often_far(pairs: [(Fix, Fix)], top_speed: Int) -> Bool {
+  far = pairs.filter(((x, y)) => {
     difference(x.place, y.place) > (same_place_meters + top_speed * (x.at - y.at).abs()) * per_unit
   })
 
-  4 * far.size > compared.size
-    or 4 * far.sum(((x, _)) => x.seconds) > compared.sum(((x, _)) => x.seconds)
+  4 * far.size > pairs.size or 4 * far.sum(((x, _)) => x.seconds) > pairs.sum(((x, _)) => x.seconds)
 }
 
 fn nearest_in_time(route: [Fix], at: Int) -> Fix {

@@ -81,12 +81,19 @@ test "over a quarter of the fixes is apart, even if they stand for less of the t
   expect names([logged("a", :running, at => at > 900 or at % 10 == 0), friend]) == "a b"
 }
 
-test "the fixes that count are those of the shared time, and of ten seconds beyond it" {
-  // Each has 110 of them, from 91 to 200 or from 101 to 210.
-  (seconds, expected) = each((27, "a+b"), (28, "a b"))
+test "where two only partly overlap, it's a quarter of the time that they share" {
+  (seconds, expected) = each((25, "a+b"), (26, "a b"))
   var friend = routed("b", 100, 300, 190)
   alter(edit friend, :position, 130, 129 + seconds, at => north(3 * at + 210))
   expect names([routed("a", 0, 200), friend]) == expected
+}
+
+test "across a break, the fixes that count are those of the nearest ten seconds" {
+  // Those are from 90 to 100, less the one that jumps back.
+  (last_far, expected) = each((91, "a+b"), (92, "a b"))
+  var first = routed("a", 0, 100)
+  alter(edit first, :position, 80, last_far, at => north(3 * at + 5000))
+  expect names([first, routed("b", 160, 300)]) == expected
 }
 
 test "a device that logs slowly is seen to be apart, whichever recording comes first" {
