@@ -177,6 +177,15 @@ test "a strap joins the run that it overlaps most, and doesn't bridge two" {
   expect names([routed("a", 0, 100), routed("b", 5, 200, 900), strap(10, 200)]) == "a b+strap"
 }
 
+test "two people's straps don't go together because they overlap each other most" {
+  expect names([
+    routed("ann", 0, 900),
+    Recording { ..strap(0, 1100), name: "hers" },
+    routed("bob", 300, 1200, 9000),
+    Recording { ..strap(100, 1200), name: "his" },
+  ]) == "ann+hers his+bob"
+}
+
 test "a frozen position isn't taken for being somewhere else" {
   var watch = routed("a", 0, 1000)
   alter(edit watch, :position, 50, 1000, _ => north(150))
