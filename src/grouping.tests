@@ -186,6 +186,26 @@ test "two people's straps don't go together because they overlap each other most
   ]) == "ann+hers his+bob"
 }
 
+test "each strap goes with the run that it overlaps most, whatever other straps there are" (
+  drawn: List<(u8, u8)>,
+) {
+  runs = [routed("a", 20, 200), routed("b", 90, 300, 9000)]
+  var straps = List<Recording>()
+  for i, (from, length) in drawn.first_items(4) {
+    straps.push(Recording { ..strap(from, Int(from) + 21 + length), name: "{i}" })
+  }
+
+  workouts = into_workouts(runs + straps)
+  expect workouts.size == 2
+  for worn in straps {
+    shared = runs.map(run => run.span().overlap(worn.span()))
+    owner = if shared[0] >= shared[1] { "a" } else { "b" }
+    expect workouts.any(
+      group => [owner, worn.name].all(name => group.any(each => each.name == name))
+    )
+  }
+}
+
 test "a frozen position isn't taken for being somewhere else" {
   var watch = routed("a", 0, 1000)
   alter(edit watch, :position, 50, 1000, _ => north(150))
