@@ -30,7 +30,7 @@ Grouping
 - Recordings are one workout if they overlap or come within 15 minutes, unless that would join two that conflict.
 - Two conflict if over a quarter of either one's comparable fixes are further from the other's nearest in time than 200 m plus what the top speed allows. The quarter is by number or by time, where a fix stands for the seconds since the one before it, or after a dropout or a pause, for one. Two different sports conflict too, unless they share a route at the same time.
 - A fix is comparable if it has moved, at no more than 40 m/s whatever the sport, or made up repeated ground. The quarter is judged twice, and either is enough: of the fixes that are within 10 s of being as close in time to the other recording as any is, and of all those between the other's first and last.
-- A chest strap's file has no position. When two people ran at once, it goes with the recording that it overlaps most, and with the earlier one in a tie.
+- A chest strap's file has no position. When two people ran at once, it goes with the recording that it overlaps most, other than a strap's, and with the earlier one in a tie.
 - If the files hold several workouts, one is written, and the rest are listed as left out.
 - The top speed is 15 m/s for running, and otherwise 40 m/s. A workout's sport is that of its longest recording that names one.
 

@@ -39,7 +39,7 @@ pub fn into_workouts(take recordings: List<Recording>) -> List<List<Recording>> 
 
   recordings.sort_by(source => (source.span().from, source.name[..]))
   (neighbors, conflicts) = compare(recordings)
-  labels = label(recordings.size, neighbors.sorted_by(pair => -pair.closeness), conflicts)
+  labels = label(recordings.size, neighbors.sorted_by(pair => turn(pair, recordings)), conflicts)
   spec sorted = recordings
   prove every b in 0..sorted.size {
     every a in 0..b {
@@ -71,6 +71,13 @@ pub fn into_workouts(take recordings: List<Recording>) -> List<List<Recording>> 
   }
 
   workouts.values()
+}
+
+// Pairs are joined in this order. That two straps overlap says nothing of whose they are, so they
+// wait until each has joined the run that it overlaps most.
+fn turn(pair: Pair, recordings: [Recording]) -> (Bool, Int) {
+  are_straps = recordings[pair.a].device == :strap and recordings[pair.b].device == :strap
+  (are_straps or pair.closeness <= 0, -pair.closeness)
 }
 
 // What `compare` finds of two recordings. To a proof it's none if working that out panics.
