@@ -74,6 +74,20 @@ test "a file that is cut short or has no points gets a warning" with scenarios {
   })
 }
 
+test "a file that is cut inside a letter, or before its first track, is only cut short"
+    with scenarios {
+  with_files(() => {
+    write_file("letter.gpx", concat(["<gpx>{track(0, 200)}<trk><name>Caf", "é".bytes[..1]]))
+    write_file("early.gpx", "<gpx><metadata><name>Morning")
+    expect run_command("letter.gpx --out o").stderr
+      == "splice: letter.gpx is cut short, and was read up to the cut\n"
+    expect lap_seconds("o/workout.tcx") == [200]
+    expect run_command("watch.gpx early.gpx --out o").stderr
+      == "splice: early.gpx is cut short, and was read up to the cut\nsplice: early.gpx has no recorded time\n"
+    expect lap_seconds("o/workout.tcx") == [100]
+  })
+}
+
 test "nothing is written if a file can't be read, or there is nothing in any" with scenarios {
   with_files(() => {
     write_file("page.xml", "<html/>")
