@@ -75,6 +75,29 @@ test "a file that is cut anywhere keeps its whole points" {
   }
 }
 
+const ornate = """
+  <?xml version="1.0" encoding="UTF-8"?>
+  <gpx creator="Café"><!-- 🏃 --><?note é?><metadata><name>朝 &amp; &#233;</name></metadata>
+  <trk><name><![CDATA[é🏃]]></name><type>走る</type><trkseg>
+  <trkpt lat="é"><time>🏃</time><é/></trkpt><trkpt><time>2</time></trkpt></trkseg></trk></gpx>
+  """
+
+test "once its root has begun, any file may be cut at any byte, whatever it has there" {
+  (text, root_end, point_end) = each(
+    (tcx, `"urn:extension">`, "</Trackpoint>"),
+    (gpx, `"urn:extension">`, "</trkpt>"),
+    (ornate, `"Café">`, "</trkpt>"),
+  )
+
+  for size in (text.find_bytes(root_end) else panic("no root")) + root_end.size..text.size {
+    kept = text.bytes[..size]
+    document = XmlFile.parse(concat([kept, List.filled(size % 3, u8(0))]))
+    expect document.is_cut_short
+    expect document.activities.sum(activity => activity.points.size)
+      == kept.utf8_lossy().count(point_end)
+  }
+}
+
 test "Latin-1 is read" {
   source =
     concat([`<?xml version="1.0" encoding="ISO-8859-1"?><gpx creator="`, [0xe9], `"><trk/></gpx>`])
