@@ -20,7 +20,7 @@ The thresholds here are accepted as they are, though they weren't tuned on real 
 Reading
 - It reads TCX and GPX.
 - Each activity or track in a file is a recording of its own, named as in `a.tcx#2`.
-- A file that is cut short is read up to the cut, and one with no recorded time is skipped. Both get a warning. Any other bad XML stops the command before it writes anything.
+- A file that is cut short is read up to the cut, and one with no recorded time is skipped. Both get a warning. Any other bad XML stops the command before it writes anything, and so does a file that ends before it shows whether it's TCX or GPX.
 - Files may be in UTF-8 or Latin-1. Times are whole seconds, are in UTC unless they give a zone, and are shown in UTC.
 - If two devices' clocks disagree, their times are taken as written.
 - These are ignored, and counted in the summary: a point with no time or no neighbor in time, a position of 0, 0 or off the globe, and a value outside its range. The ranges are -1,000 to 10,000 m of altitude, 0 to 40,000 km, 20 to 250 bpm, 0 to 254 for cadence and 0 to 5,000 W.

@@ -80,7 +80,7 @@ test "a file that is cut inside a letter, or before its first track, is only cut
     write_file("letter.gpx", concat(["<gpx>{track(0, 200)}<trk><name>Caf", "é".bytes[..1]]))
     write_file("early.gpx", "<gpx><metadata><name>Morning")
     expect run_command("letter.gpx --out o").stderr
-      == "splice: letter.gpx is cut short, and was read up to the cut\n"
+      == "splice: letter.gpx is cut short, and was read up to the cut\nsplice: letter.gpx#2 has no recorded time\n"
     expect lap_seconds("o/workout.tcx") == [200]
     expect run_command("watch.gpx early.gpx --out o").stderr
       == "splice: early.gpx is cut short, and was read up to the cut\nsplice: early.gpx has no recorded time\n"

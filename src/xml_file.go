@@ -9,6 +9,7 @@ import (
 	"fmt"
 	"io"
 	"strings"
+	"unicode/utf8"
 )
 
 // The tags name no namespace, since each maker puts the same extensions in a different one.
@@ -40,20 +41,32 @@ type reader struct {
 	decoder    *xml.Decoder
 	activities []Activity
 	creator    string // the device that a GPX file names for all of its tracks
+	hasRoot    bool   // whether the file has shown itself to be TCX or GPX
 	hasTrack   bool   // whether this TCX lap has had a track already
 	isPaused   bool
 }
 
 func Parse(source []byte) (Document, error) {
 	// A device that loses power can leave zeros in the part of its file that it never wrote.
-	r := reader{decoder: xml.NewDecoder(bytes.NewReader(bytes.TrimRight(source, "\x00")))}
+	written := withoutPartialChar(bytes.TrimRight(source, "\x00"))
+	r := reader{decoder: xml.NewDecoder(bytes.NewReader(written))}
 	r.decoder.CharsetReader = fromCharset
 	err := r.document()
 
-	if isCutShort(err) && len(r.activities) > 0 {
+	if isCutShort(err) && r.hasRoot {
 		return Document{Activities: r.activities, IsCutShort: true}, nil
 	}
 	return Document{Activities: r.activities}, err
+}
+
+// encoding/xml would take a character that is cut in two for bad UTF-8.
+func withoutPartialChar(text []byte) []byte {
+	for start := len(text) - 1; start >= max(len(text)-utf8.UTFMax, 0); start-- {
+		if !utf8.FullRune(text[start:]) {
+			return text[:start]
+		}
+	}
+	return text
 }
 
 // encoding/xml has no error value for a document that ends too soon, only this wording.
@@ -63,19 +76,18 @@ func isCutShort(err error) bool {
 }
 
 func (r *reader) document() error {
-	isRecording := false
 	err := r.children(func(root xml.StartElement) error {
 		if root.Name.Local != "TrainingCenterDatabase" && root.Name.Local != "gpx" {
 			return fmt.Errorf("it holds <%s>, which is neither TCX nor GPX", root.Name.Local)
 		}
-		isRecording = true
+		r.hasRoot = true
 		r.creator = attribute(root, "creator")
 		return r.element("", root)
 	})
 	if err != io.EOF {
 		return err
 	}
-	if !isRecording {
+	if !r.hasRoot {
 		return errors.New("it isn't XML")
 	}
 	return nil
