@@ -63,6 +63,15 @@ test "of workouts with as many recordings, the longest is written" with scenario
   })
 }
 
+test "a workout's length is that of all its recordings together" with scenarios {
+  with_files(() => {
+    write_file("halves.gpx", "<gpx>{track(0, 100)}{track(100, 200)}</gpx>")
+    write_file("twins.gpx", "<gpx>{track(9000, 9120)}{track(9000, 9120)}</gpx>")
+    expect run_command("halves.gpx twins.gpx --out o").exit_code == 0
+    expect lap_seconds("o/workout.tcx") == [200]
+  })
+}
+
 test "a file that is cut short or has no points gets a warning" with scenarios {
   with_files(() => {
     write_file("cut.gpx", "<gpx>{track(0, 100)}".trim_suffix("pt></trkseg></trk>"))
