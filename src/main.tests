@@ -1,5 +1,6 @@
 import server/scenarios { CommandResult, read_file, run_command, write_file }
 import ./files { Format, SavedLap, SavedPoint }
+import ./fixtures { record }
 import ./format
 import ./measure { Measure, difference }
 import ./outing { Outing, Wearing }
@@ -70,6 +71,17 @@ test "a workout's length is that of all its recordings together" with scenarios 
     expect run_command("halves.gpx twins.gpx --out o").exit_code == 0
     expect lap_seconds("o/workout.tcx") == [200]
   })
+}
+
+test "no workout with as many recordings comes out longer than the one that's chosen" (
+  drawn: [[(u8, u8); 2]; 3],
+) {
+  workouts = drawn.map(
+    group => group.map(((from, length)) => record(:watch, [], [(from, Int(from) + 1 + length)]))
+  )
+
+  lengths = workouts.map(group => workout.splice(group).timeline.last().seconds)
+  expect lengths[choose(workouts, none)] == lengths.max()
 }
 
 test "a file that is cut short or has no points gets a warning" with scenarios {
