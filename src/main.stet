@@ -91,9 +91,8 @@ fn read_recordings(files: [cli.File]) -> List<Recording> {
 
 // Unless the user says, this is the workout with the most recordings, and then the longest one.
 fn choose(workouts: [List<Recording>], asked: Ordinal?) -> Int {
-  likeliest = workouts.find_max_by(
-    group => (group.size, group.map(each => each.seconds()).max() else 0)
-  ) else fail Refusal { message: "there is nothing to splice" }
+  likeliest = workouts.find_max_by(group => (group.size, workout.duration(group)))
+    else fail Refusal { message: "there is nothing to splice" }
   number = asked else return likeliest
   if number > workouts.size {
     fail Refusal { message: "the files hold only {workouts.size.with_noun("workout", "workouts")}" }

@@ -60,6 +60,11 @@ pub fn splice(recordings: [Recording]) -> Workout {
   Workout { recordings, sport, sources, supplies, timeline }
 }
 
+// The seconds that a workout of these recordings would have.
+pub fn duration(recordings: [Recording]) -> Int {
+  span.union(leg_spans(recordings)).sum(part => part.seconds())
+}
+
 pub fn Workout.supply(self, measure: Measure) -> read Supply { @supplies[Int(measure)] }
 
 // The reading that the workout has for this time. A distance is the chosen source's own total, so
