@@ -110,3 +110,9 @@ test "a device is known by its file's name, or else its own, or else what it mea
   expect load([beat, Point { ..at(1), distance: "3" }]).device == :watch
   expect load([at(0), Point { ..at(1), distance: "3" }]).device == :phone
 }
+
+test "staff can correct a device's kind by adding a word to a name that has a brand in it" {
+  activity = Activity { points: [at(0), at(1)] }
+  expect from_activity("coros-phone.tcx", activity)?.device == :phone
+  expect from_activity("hrm-watch.tcx", activity)?.device == :watch
+}
