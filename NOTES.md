@@ -24,7 +24,7 @@ Reading
 - Files may be in UTF-8 or Latin-1. Times are whole seconds, are in UTC unless they give a zone, and are shown in UTC.
 - If two devices' clocks disagree, their times are taken as written.
 - These are ignored, and counted in the summary: a point with no time or no neighbor in time, a position of 0, 0 or off the globe, and a value outside its range. The ranges are -1,000 to 10,000 m of altitude, 0 to 40,000 km, 20 to 250 bpm, 0 to 254 for cadence and 0 to 5,000 W.
-- A device's kind comes from its file's name, or else its own name. Failing that, it's a phone if it has no heart rate, a watch if it also has a position or a distance, and otherwise a strap.
+- A device's kind comes from its file's name, or else its own name. In either, the word watch, phone or strap outweighs a brand or a model. Failing that, it's a phone if it has no heart rate, a watch if it also has a position or a distance, and otherwise a strap.
 
 Grouping
 - Recordings are one workout if they overlap or come within 15 minutes, unless that would join two that conflict.

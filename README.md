@@ -18,7 +18,7 @@ It prints each recording's faults, the sources that it chose, the gaps, the laps
 | `--lap METERS` | The length of a lap, 1000 by default. |
 | `--workout N` | Which workout to write, if the files hold several. The summary numbers the ones that were left out. By default it's the one with the most recordings, and then the longest. |
 
-If it takes a file for the wrong kind of device, put `watch`, `phone` or `strap` in the file's name. It exits with 1 if it can't read or write a file or finds nothing to splice, and with 2 for a wrong command line. Keep the folder main.foreign beside the program. NOTES.md has the thresholds and the other rules.
+If it takes a file for the wrong kind of device, put `watch`, `phone` or `strap` in the file's name, as a word of its own. It exits with 1 if it can't read or write a file or finds nothing to splice, and with 2 for a wrong command line. Keep the folder main.foreign beside the program. NOTES.md has the thresholds and the other rules.
 
 ## Distance from positions
 A receiver's fixes wander while it stands still. So where distance comes from positions, only getting further from a base fix counts, and the base moves up once a fix is 10 m or more from it. A slow, straight walk keeps all of its distance. Fixes can't always tell wandering from walking, so there are two limits:

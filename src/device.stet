@@ -18,20 +18,18 @@ pub table rank(measure: Measure, device: Device) -> Size {
 }
 
 table hints(device: Device) -> Str {
-  :strap => "strap chest hrm tickr"
-  :watch => "watch forerunner fenix vivoactive vantage suunto coros"
-  :phone => "phone iphone android ios mobile"
+  :strap => "chest hrm tickr"
+  :watch => "forerunner fenix vivoactive vantage suunto coros"
+  :phone => "iphone android ios mobile"
 }
 
-// Finds the kind that a file's or a device's name gives away. "Watch for iOS" is a watch.
+// Finds the kind that a file's or a device's name gives away. A kind's own word comes before any
+// hint, so "Watch for iOS" is a watch.
 pub fn named_in(name: Str) -> Device? {
   lower = name.lower_ascii()
   words = lower.split_in(not_a_letter).list()
-  for device in Device.all {
-    if hints(device).words().any(hint => words.has(hint)) { return device }
-  }
-
-  none
+  Device.all.first_where(device => words.has(device.name))
+    else Device.all.first_where(device => hints(device).words().any(hint => words.has(hint)))
 }
 
 const not_a_letter = ascii_set_where(c => c is not 'a'..='z')
