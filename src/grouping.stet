@@ -1,7 +1,7 @@
 // Decides which recordings are of the same workout.
 import ./measure { Value, difference, per_unit }
 import ./recording { Recording }
-import ./series
+import ./series { Series }
 import ./sport { Sport }
 
 // A recording may start this many seconds after another ends, as when a watch has been restarted.
@@ -174,13 +174,19 @@ fn is_conflict(a: Sport, b: Sport, route_a: [Fix], route_b: [Fix], closeness: In
     or (sports_differ and closeness <= 0)
 }
 
-// Only fixes that have moved, and not by a jump, are evidence. A frozen one would seem to be apart.
 fn fixes(source: Recording) -> List<Fix> {
   route = series.from_recording(source, :position, :other) else return []
-  taken = source.legs.flat_map(leg => leg.samples.filter_map(sample => {
+  only_moved(positions(source), route)
+}
+
+fn positions(source: Recording) -> List<Fix> {
+  source.legs.flat_map(leg => leg.samples.filter_map(sample => {
     Fix { at: sample.at, seconds: 1, place: try sample.get(:position) }
   }))
+}
 
+// Only fixes that have moved, and not by a jump, are evidence. A frozen one would seem to be apart.
+fn only_moved(taken: [Fix], route: Series) -> List<Fix> {
   var moved = List<Fix>()
   for i in 1..taken.size {
     (before, fix) = (taken[i - 1], taken[i])
