@@ -1,7 +1,11 @@
 # Notes
 
 ## Open questions
-None.
+1. **Should rule 8 cover a stop in the middle of a run?** It covers a stretch from its start, which is a recording's first fix or the first after a pause or a fault. At a later stop, the base is wherever the run left it, so fixes that swing 9 m to each side of the spot can add 2 km in ten minutes. Two devices that take turns during a stop can also each add under 10 m. Closing either means changing the base-fix rule, say to a wider radius, which cuts turns shorter.
+2. **Should a device that's late be put back in time?** One that repeats a value for up to 15 s is taken as it reads. If it takes over just before it catches up, that ground is counted twice: 42 m in one trial. If it catches up during a stop, the other device is called frozen. The alternative is to spread the ground back over the repeated seconds, which changes what a counter read.
+3. **Should the readings beside a fault be distrusted too?** Only the steps are faulty. So if no better device is sound, two wrong fixes between two jumps are written, and so is the first reading of a freeze: a strap that sticks at 220 bpm gives its lap that maximum. A counter that falls for over 10 s has restarted, and its climb back counts if it's short enough not to be a jump: 108 m too much in one trial. The alternative drops some good readings with the bad.
+4. **Is the time between two TCX laps ever a pause?** It's taken as recorded, unless it's long enough to be a dropout. The laps' own times could show a short pause there, and aren't read.
+5. **Should more of the makers' elements be read?** In GPX, heart rate and cadence come only from a TrackPointExtension, so `gpxdata:hr` is passed over without a warning. So is the Transition of a multisport TCX.
 
 ## Rules that must always hold
 1. No second of my run is counted twice, or lost, however the recordings overlap.
@@ -36,7 +40,7 @@ Grouping
 
 Faults
 - A dropout is a silence of over three times the usual interval, but at least 10 s and at most 60 s. Shorter ones are bridged in a straight line. A pause that the file marks is never bridged, and isn't a fault.
-- A pause is the time between two of a file's tracks, in whatever order they're written. Tracks that overlap, or meet in the same second, have no pause between them.
+- A pause is the time between two of a file's tracks, in whatever order they're written. Tracks that overlap, or meet in the same second, have no pause between them, and a new TCX lap carries on the last one's track.
 - A counter has restarted if it goes down and isn't back within 10 s of its first low reading. A dip that recovers is skipped without a report.
 - A jump is a step of position or distance above the top speed. A value that was repeated may make up the ground of up to 15 of those seconds at once. The seconds of a dropout or a pause, and those before it, don't count.
 - A heart rate is frozen after 60 s and five repeats without a change.
@@ -63,4 +67,4 @@ Writing
 - It writes TCX, since GPX has no laps.
 - There's a point wherever some device took a sample. A gap is a new track.
 - The devices' own laps are dropped. A lap ends at the first point that reaches the next multiple of its length, or if a gap follows that point, where recording resumes. A workout with no distance is one lap.
-- Calories are written as 0. An earlier workout.tcx and sources.svg in the folder are replaced.
+- Calories are written as 0. An earlier workout.tcx and sources.svg in the folder are replaced, in that order. If only the chart can't be saved, the new workout stays, and the command exits with 1.

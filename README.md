@@ -50,8 +50,8 @@ That the right things are called faults, and that the best source is chosen, are
 
 **Distance (3, 8, 9)**
 - The distance never goes down, at a join or anywhere else.
-- It's exactly the sum of what each second's one source went in that second. So no second's ground comes from two sources, and none is left out while a source is sound.
-- An unbroken stretch of one recording's fixes that all lie less than 10 m from its first adds less than 10 m to the workout, however long it lasts and whichever of its seconds are used. If two devices take turns during a stop, each can add that much.
+- It's exactly the sum of what each second's one source went in that second. So no second comes from two sources, and none is left out while a source is sound. That a source reports its ground in the right second isn't proved, and one that's late can repeat a little at a switch.
+- An unbroken stretch of one recording's fixes that all lie less than 10 m from its first adds less than 10 m to the workout, however long it lasts and whichever of its seconds are used. A stretch begins at the recording's first fix, or after a pause or a fault, so this doesn't cover a stop in the middle of one. If two devices take turns during a stop, each can add that much.
 - No step between two fixes adds more to the workout than their straight line, or less than nothing.
 - A step whose seconds are all used adds exactly what the base-fix rule says.
 
@@ -64,11 +64,13 @@ The last three go by the program's own measure of a straight line, to the neares
 - An output is saved only after the system has said, of every input, that it's a different file. Nothing else changes a file, apart from making the output's folder. It doesn't cover another program that moves the files in the meantime.
 
 ## What's only tested
-Besides what's named above: reading the XML, with its times, values and pauses, which values a sample keeps, which times get a point, a lap's heart rate, writing the TCX, the summary and the chart.
+Besides what's named above: reading the XML, with its times, values and pauses, which values a sample keeps, each device's kind, which workout is written, which times get a point, a lap's heart rate, writing the TCX, the summary and the chart.
 
 - The command is run on drawn TCX and GPX files from three or more devices, with drawn logging rates, faults and stops, at a steady pace. Each time, the saved workout's points, gaps, readings, distances and laps are compared with the true run.
 - The choice of sources is compared with a search of every possible plan, and distance from positions with a plain model of its rule, on drawn routes.
-- Grouping is tried on each side of the 200 m, the quarter and the top speed, and with drawn logging rates.
+- Finding faults is tried on drawn dips, on drawn repeats and leaps around breaks, and on a stop during which another device fails.
+- Grouping is tried on each side of the 200 m, the quarter and the top speed, with drawn logging rates of up to two minutes, and with several straps.
+- Sample files are cut at every byte after their root begins.
 - The built program is run on a simulated day of faulty recordings, and its output is checked with another XML parser.
 
 It hasn't been tried on files from real devices.
