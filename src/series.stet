@@ -272,9 +272,9 @@ fn link_up(
 fn can_bridge(span: Span, times: [Int], longest: Int) -> Bool {
   if span.seconds() > 60 { return false }
   if span.seconds() <= longest { return true }
-  for i in times.partition_point(at => at <= span.from)..times.partition_point(
-    at => at <= span.to
-  ) {
+  first = times.partition_point(at => at <= span.from)
+  end = times.partition_point(at => at <= span.to)
+  for i in first..end {
     if times[i] - times[i - 1] > longest { return false }
   }
 
