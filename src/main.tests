@@ -164,15 +164,15 @@ fn circling(north: Int, turn: Int, count: Size) -> List<(Int, Int)> {
   List.filled_by(count, i => around[(turn + i) % 4])
 }
 
-// Each segment has its first second, and then a fix every 5 seconds.
-fn write_phone(segments: [(Int, List<(Int, Int)>)]) {
+// Each segment has its first second, and then a fix every `interval` seconds.
+fn write_phone(segments: [(Int, List<(Int, Int)>)], interval: Int = 5) {
   var text = "<gpx creator=''><trk><type>running</type>"
   for (start, fixes) in segments {
     text.add("<trkseg>")
     for i, fix in fixes {
       (latitude, longitude) = degrees(fix)
       text.add(
-        "<trkpt lat='{latitude}' lon='{longitude}'><time>{morning(start + 5 * i)}</time></trkpt>"
+        "<trkpt lat='{latitude}' lon='{longitude}'><time>{morning(start + interval * i)}</time></trkpt>"
       )
     }
 
@@ -182,11 +182,11 @@ fn write_phone(segments: [(Int, List<(Int, Int)>)]) {
   write_file("phone.gpx", "{text}</trk></gpx>")
 }
 
-fn watch_point(second: Int, fix: (Int, Int), meters: Int) -> Text {
+fn watch_point(second: Int, fix: (Int, Int), meters: Int? = none) -> Text {
   (latitude, longitude) = degrees(fix)
+  counter = meters.map(so_far => "<DistanceMeters>{so_far}</DistanceMeters>") else ""
   "<Trackpoint><Time>{morning(second)}</Time><Position><LatitudeDegrees>{latitude}</LatitudeDegrees>"
-    + "<LongitudeDegrees>{longitude}</LongitudeDegrees></Position>"
-    + "<DistanceMeters>{meters}</DistanceMeters></Trackpoint>"
+    + "<LongitudeDegrees>{longitude}</LongitudeDegrees></Position>{counter}</Trackpoint>"
 }
 
 fn write_watch(tracks: [List<Text>]) {
@@ -355,6 +355,73 @@ test "a counter is believed, however little the fixes move" with scenarios {
 
       Laps
           1  0:01:00  0.024 km
+      """)
+  })
+}
+
+test "the phone supplies the time between a watch's jump and its jump back" with scenarios {
+  scenarios.run(main, autostart: false, () => {
+    write_watch([
+      List.filled_by(43, i => watch_point(10 * i, (30 * i, if i is 10..=18 { 900 } else { 0 }))),
+    ])
+
+    write_phone([(0, northward(List.filled_by(43, i => 30 * i)))], interval: 10)
+    expect run_command("watch.tcx phone.gpx --out out") == printed("""
+      Running, 2027-01-05 07:00:00-07:07:00 UTC: 1.260 km in 0:07:00
+
+      Recordings
+        phone.gpx (phone), 07:00:00-07:07:00
+        watch.tcx (watch), 07:00:00-07:07:00
+          07:01:30-07:03:10  impossible jump: position
+
+      Sources
+        position
+          07:00:00-07:01:30  watch.tcx
+          07:01:30-07:03:10  phone.gpx
+          07:03:10-07:07:00  watch.tcx
+        distance
+          07:00:00-07:01:30  watch.tcx, from positions
+          07:01:30-07:03:10  phone.gpx, from positions
+          07:03:10-07:07:00  watch.tcx, from positions
+
+      Laps
+          1  0:05:40  1.020 km
+          2  0:01:20  0.240 km
+      """)
+
+    expect read_file("out/workout.tcx")?.count("<LongitudeDegrees>13.0000000<") == 43
+  })
+}
+
+test "a jump is undone after 120 s but not after 130 s, and the counter is still used"
+    with scenarios {
+  scenarios.run(main, autostart: false, () => {
+    write_watch([
+      List.filled_by(33, i => {
+        watch_point(10 * i, (30 * i, if i is 3..=13 | 18..=29 { 900 } else { 0 }), 30 * i)
+      }),
+    ])
+
+    expect run_command("watch.tcx --out out") == printed("""
+      Running, 2027-01-05 07:00:00-07:05:20 UTC: 0.960 km in 0:05:20
+
+      Recordings
+        watch.tcx (watch), 07:00:00-07:05:20
+          07:00:20-07:02:20  impossible jump: position
+          07:02:50-07:03:00  impossible jump: position
+          07:04:50-07:05:00  impossible jump: position
+
+      Sources
+        position
+          07:00:00-07:00:20  watch.tcx
+          07:02:20-07:02:50  watch.tcx
+          07:03:00-07:04:50  watch.tcx
+          07:05:00-07:05:20  watch.tcx
+        distance
+          07:00:00-07:05:20  watch.tcx
+
+      Laps
+          1  0:05:20  0.960 km
       """)
   })
 }
