@@ -1,0 +1,160 @@
+import ./fixtures { alter, north, record, span, spot, true_value }
+import ./measure { Measure, Value, difference }
+import ./recording { Recording }
+import ./series { FaultKind }
+import ./span as spans { Span }
+import ./workout { Workout }
+
+// The times for which the first recording has this kind of fault.
+fn Workout.times_of(self, fault_kind: FaultKind, kind: Measure) -> List<Span> {
+  faults = @sources
+    .filter(source => source.recording == 0 and source.series.measure == kind)
+    .flat_map(source => source.series.faults)
+  spans.union(faults.filter(fault => fault.kind == fault_kind).map(fault => fault.span))
+}
+
+// A watch that has a reading of one measure every `interval` seconds, from 0 to 600.
+fn logging(kind: Measure, interval: Int, value: fn(Int) -> Value) -> Recording {
+  var watch = record(:watch, [], [(0, 600)])
+  alter(edit watch, kind, 0, 600, at => if at % interval == 0 { value(at) } else { none })
+  watch
+}
+
+type Interval = Int where 1 <= it <= 6
+
+// What a receiver does while it's off.
+type Astray = keeps_pace | sticks | drifts_back | leaps_on
+
+test "no fix is used from a time astray of up to 120 s, and every other one is" (
+  interval: Interval,
+  length: u8,
+  astray: Astray,
+  is_west: Bool,
+  has_phone: Bool,
+) {
+  end = 180 + interval * (2 + length % (120 / interval - 1))
+  watch = logging(:position, interval, at => {
+    if not (180 < at < end) { return north(3 * at) }
+    (northward, off) = match astray {
+      :keeps_pace => (3 * at, 900)
+      :sticks => (540, 900)
+      :drifts_back => (3 * at, 1100 - at)
+      :leaps_on => (3 * at, 900 * (1 + (at - 180) / 20))
+    }
+
+    spot(1000 * northward, (if is_west { -1000 } else { 1000 }) * off)
+  })
+
+  phones = [record(:phone, [:position], [(0, 600)])].filter(_ => has_phone)
+  spliced = workout.splice([watch] + phones)
+  expect spliced.sources[0].series.faults.map(fault => (fault.kind, fault.span))
+    == [(FaultKind.jump, span(180, end))]
+  for at in 0..=600 {
+    place = spliced.value_at(:position, at)
+    expect (place is none) == (180 < at < end and not has_phone)
+    if place is some(written) { expect difference(written, true_value(:position, at)) == 0 }
+  }
+
+  meters = (spliced.timeline.last().millimeters + 500) / 1000
+  expect meters == 3 * (if has_phone { 600 } else { 600 - (end - 180) })
+}
+
+test "a jump back may end 120 s after the origin, and no later" {
+  (end, expected): (Int, List<Span>) =
+    each((300, [span(180, 300)]), (301, [span(180, 181), span(300, 301)]))
+  watch = logging(:position, 1, at => spot(3000 * at, if 180 < at < end { 900_000 } else { 0 }))
+  expect workout.splice([watch]).times_of(:jump, :position) == expected
+}
+
+// A reading, and whether a pause or a dropout came just before it.
+data Logged { at: Int, value: Value, follows_break: Bool = false }
+
+// A device's readings come every 10 s. `shifts` puts them off by one of a few amounts, until the
+// next time.
+type Event = runs(u8) | shifts(u8) | breaks(is_marked: Bool)
+
+// `value` gives the reading for a time, the latest shift and the time of that shift.
+fn after_events(
+  kind: Measure,
+  events: [Event],
+  value: fn(Int, Int, Int) -> Value,
+) -> (Recording, List<Logged>) {
+  var logged: List<Logged> = [Logged { at: 0, value: value(0, 0, 0) }]
+  var legs = List<(Int, Int)>(), leg_from = 0, at = 0, shift = 0, shifted_at = 0
+  for event in [Event.runs(0)] + events.first_items(20) {
+    waits: List<Int> = match event {
+      :runs(count) => List.filled(1 + count % 8, 10)
+      :shifts(number) => {
+        (shift, shifted_at) = (Int(number), at + 10)
+        [10]
+      }
+      :breaks(is_marked) => if is_marked {
+        legs.push((leg_from, at))
+        leg_from = at + 10
+        [10, 10]
+      } else {
+        [70, 10]
+      }
+    }
+
+    for i, wait in waits {
+      at += wait
+      follows_break = event is :breaks(_) and i == 0
+      logged.push(Logged { at, value: value(at, shift, shifted_at), follows_break })
+    }
+  }
+
+  var watch = record(:watch, [], legs + [(leg_from, at)])
+  for edit leg in watch.legs { leg.follows_pause = leg.span.from > 0 }
+  alter(edit watch, kind, 0, at, second => logged.first_where(each => each.at == second)?.value)
+  (watch, logged)
+}
+
+// The step from logged[from] to logged[to] takes at most 120 s, and has no break.
+fn is_soon(logged: [Logged], from: Int, to: Int) -> Bool {
+  logged[to].at - logged[from].at <= 120
+    and not logged[from + 1..=to].any(each => each.follows_break)
+}
+
+// What should be reported as jumps of position, worked out from the list of all the jumps.
+fn model_jumps(logged: [Logged]) -> List<Span> {
+  var left = List.filled_by(logged.size - 1, i => i).filter(i => {
+    not logged[i + 1].follows_break and difference(logged[i].value, logged[i + 1].value) > 150_000
+  })
+
+  var reported = List<Span>()
+  while left.first() is some(origin) {
+    away = logged.map(each => difference(logged[origin].value, each.value))
+    back = left[1..].first_where(i => away[i + 1] < away[i] and is_soon(logged, origin, i + 1))
+    end = (back else origin) + 1
+    reported.push(span(logged[origin].at, logged[end].at))
+    left = left.filter(i => i >= end)
+  }
+
+  spans.union(reported)
+}
+
+// The time that's left between readings, once the breaks and `faulty` are taken out.
+fn sound_times(logged: [Logged], faulty: [Span]) -> List<Span> {
+  var steps = List<Span>()
+  for i in 1..logged.size {
+    step = span(logged[i - 1].at, logged[i].at)
+    if not logged[i].follows_break and not faulty.any(each => each.has(step.from)) {
+      steps.push(step)
+    }
+  }
+
+  spans.union(steps)
+}
+
+test "any jumps, pauses and dropouts of position are judged as the model judges them" (
+  events: List<Event>,
+) {
+  (watch, logged) = after_events(:position, events, (at, shift, _) => {
+    spot(3000 * at, 900_000 * [0, 1, 2, -1][shift % 4])
+  })
+
+  spliced = workout.splice([watch])
+  expect spliced.times_of(:jump, :position) == model_jumps(logged)
+  expect spliced.sources[0].series.sound() == sound_times(logged, model_jumps(logged))
+}
