@@ -102,6 +102,10 @@ spec fn has_counted_between(source: Recording, after: Int, before: Int) -> Bool 
 
 data Reading { at: Int, value: Value, leg: Size }
 
+// The time from one reading to the next, judged by itself. A pause or a dropout breaks it, and only
+// a counter falls.
+data Step { link: Link, is_broken: Bool, is_fall: Bool, is_jump: Bool }
+
 // A counter that is back this many seconds after its first low reading only had a glitch.
 const longest_dip = 10
 
@@ -226,12 +230,52 @@ fn link_up(
   }
 
   silence = longest_silence(times)
-  var links = List<Link>(), faults = List<Fault>(), changed_at = readings[0].at
+  steps = steps_between(readings, times, silence, measure, sport)
+  var links = List<Link>(), faults = List<Fault>()
   note_silence(edit faults, Span { from: source.span().from, to: readings[0].at }, silence)
-  for i in 1..readings.size {
-    invariant every link in links { link.span.to <= readings[i - 1].at }
-    invariant every fault in faults { fault.span.to <= readings[i - 1].at }
+  for i, step in steps {
+    invariant every link in links { link.span.to <= readings[i].at }
+    invariant every fault in faults { fault.span.to <= readings[i].at }
 
+    if step.is_broken and not is_pause(source, readings[i], readings[i + 1], silence) {
+      note(edit faults, :dropout, step.link.span)
+    }
+
+    if step.is_fall {
+      note(edit faults, :restart, step.link.span)
+    } else if step.is_jump {
+      note(edit faults, :jump, step.link.span)
+    } else if not step.is_broken {
+      links.push(step.link)
+    }
+  }
+
+  note_silence(
+    edit faults,
+    Span { from: readings[readings.size - 1].at, to: source.span().to },
+    silence,
+  )
+  Series(measure, links, faults)
+}
+
+fn steps_between(
+  readings: [Reading],
+  times: [Int],
+  silence: Int,
+  measure: Measure,
+  sport: Sport,
+) -> List<Step> {
+  proved require readings.size > 0 and are_in_order(readings)
+  claim result.size == readings.size - 1
+  claim every i, step in result {
+    step.link.span.from == readings[i].at
+      and step.link.span.to == readings[i + 1].at
+      and (step.is_broken or joins(step.link, readings[i], readings[i + 1]))
+      and step.is_fall == (measure == :distance and goes_down(step.link))
+  }
+
+  var steps = List<Step>(), changed_at = readings[0].at
+  for i in 1..readings.size {
     before = readings[i - 1]
     after = readings[i]
     link = Link {
@@ -241,31 +285,16 @@ fn link_up(
     }
 
     is_broken = before.leg != after.leg or not can_bridge(link.span, times, silence)
-    is_restart = measure == :distance and is_lower(after, before)
-
-    if is_broken and not is_pause(source, before, after, silence) {
-      note(edit faults, :dropout, link.span)
-    }
-
-    if is_restart { note(edit faults, :restart, link.span) }
-    if not is_broken and not is_restart {
-      if measure is :position | :distance and is_jump(link, before.at - changed_at, sport) {
-        note(edit faults, :jump, link.span)
-      } else {
-        links.push(link)
-      }
-    }
+    is_fall = measure == :distance and is_lower(after, before)
+    can_jump = measure is :position | :distance and not is_broken and not is_fall
+    is_jump = can_jump and is_too_fast(link, before.at - changed_at, sport)
+    steps.push(Step { link, is_broken, is_fall, is_jump })
 
     // The ground of a break is never made up, so a value isn't counted as repeated across one.
     if is_broken or after.value != before.value { changed_at = after.at }
   }
 
-  note_silence(
-    edit faults,
-    Span { from: readings[readings.size - 1].at, to: source.span().to },
-    silence,
-  )
-  Series(measure, links, faults)
+  steps
 }
 
 // Whether the span is at most a minute long, and has no silence of over `longest` seconds.
@@ -403,6 +432,6 @@ fn is_pause(source: Recording, before: Reading, after: Reading, silence: Int) ->
 }
 
 // `repeated` is how many seconds the link's first value had already stood.
-fn is_jump(link: Link, repeated: Int, sport: Sport) -> Bool {
+fn is_too_fast(link: Link, repeated: Int, sport: Sport) -> Bool {
   link.change() > sport.top_speed * per_unit * (link.span.seconds() + min(repeated, longest_repeat))
 }
