@@ -132,7 +132,7 @@ fn Canvas.lane(edit self, source: Source, name: Str) {
     @box(sound, 7, color_of(source.recording), "sound", is_pale: source.is_derived)
   }
 
-  for fault in source.series.faults {
+  for fault in source.series.reported() {
     @box(fault.span, 7, fault_color(fault.kind), fault.kind.title, is_outlined: true)
   }
 

@@ -129,16 +129,18 @@ fn is_frozen(suspect: Series, run: Span, witnesses: [Series]) -> Bool {
 }
 
 // When the reading can be trusted again. The step out of a freeze belongs to it: a counter makes
-// up all the ground there, which another device has already supplied.
+// up all the ground there, which another device has already supplied. A jump that was undone
+// stays a fault of its own.
 fn thaw(suspect: Series, run: Span) -> Int {
   claim if is_between(suspect.links, run.to) { is_between(suspect.links, result) }
 
   next = suspect.links_in(Span { from: run.to, to: run.to + 1 }).first()
-  next?.span.to else jump_after(suspect, run)?.to else run.to
+  if next is some(link) { return link.span.to }
+  if jump_after(suspect, run) is some(jump) and not jump.is_undone { jump.span.to } else { run.to }
 }
 
-fn jump_after(suspect: Series, run: Span) -> Span? {
-  suspect.faults.first_where(fault => fault.kind == :jump and fault.span.from == run.to)?.span
+fn jump_after(suspect: Series, run: Span) -> Fault? {
+  suspect.faults.first_where(fault => fault.kind == :jump and fault.span.from == run.to)
 }
 
 fn can_testify(witness: Measure, suspect: Measure) -> Bool {

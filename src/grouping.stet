@@ -174,8 +174,9 @@ fn is_conflict(a: Sport, b: Sport, route_a: [Fix], route_b: [Fix], closeness: In
     or (sports_differ and closeness <= 0)
 }
 
+// The fixes between a jump and what undoes it still count here, each for its own seconds.
 fn fixes(source: Recording) -> List<Fix> {
-  route = series.from_recording(source, :position, :other) else return []
+  route = series.from_recording(source, :position, :other, looks_ahead: false) else return []
   only_moved(positions(source), route)
 }
 

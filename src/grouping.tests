@@ -212,6 +212,19 @@ test "a frozen position isn't taken for being somewhere else" {
   expect names([watch, routed("b", 0, 1000)]) == "a+b"
 }
 
+test "fixes between a jump and the jump back are apart for all of their seconds" {
+  var friend = routed("b", 0, 300)
+  alter(edit friend, :position, 101, 209, at => if at % 10 == 0 {
+    north(3 * at + 900)
+  } else {
+    none
+  })
+
+  var mine = routed("a", 0, 300)
+  alter(edit mine, :position, 101, 209, at => if at % 10 == 0 { north(3 * at) } else { none })
+  expect names([mine, friend]) == "a b"
+}
+
 test "another sport is another workout, unless the route shows that its label is wrong" {
   expect names([routed("a", 0, 100), Recording { ..routed("b", 110, 200), sport: :biking }])
     == "a b"

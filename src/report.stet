@@ -48,7 +48,7 @@ fn fault_lines(spliced: Workout, index: Int) -> List<Text> {
   var affected = Map<(Int, Int, Text), List<Text>>()
   for source in spliced.sources {
     if source.recording != index { continue }
-    for fault in source.series.faults {
+    for fault in source.series.reported() {
       key = (fault.span.from, fault.span.to, "{fault.kind.title}")
       affected.get_or_insert(key, []).push(source.series.measure.title)
     }

@@ -4,6 +4,7 @@ import ./measure { Measure, Sample, Value, blend, difference, per_unit }
 import ./recording { Leg, Recording }
 import ./span { Span, covers, longest_silence }
 import ./sport { Sport }
+import ./undone
 
 pub table FaultKind | title: Str {
   dropout           | "dropout"
@@ -12,7 +13,8 @@ pub table FaultKind | title: Str {
   jump              | "impossible jump"
 }
 
-pub data Fault { kind: FaultKind, span: Span } where span.from < span.to
+// A jump that `is_undone` lasts until the step that undid it is over.
+pub data Fault { kind: FaultKind, span: Span, is_undone: Bool = false } where span.from < span.to
 
 // The time between two consecutive readings that are both sound.
 pub data Link { span: Span, first: Value, last: Value } where span.from < span.to
@@ -104,7 +106,7 @@ data Reading { at: Int, value: Value, leg: Size }
 
 // The time from one reading to the next, judged by itself. A pause or a dropout breaks it, and only
 // a counter falls.
-data Step { link: Link, is_broken: Bool, is_fall: Bool, is_jump: Bool }
+pub data Step { link: Link, is_broken: Bool, is_fall: Bool, is_jump: Bool }
 
 // A counter that is back this many seconds after its first low reading only had a glitch.
 const longest_dip = 10
@@ -182,8 +184,24 @@ pub fn Series.links_in(self, during: Span) -> [Link] {
   rest[..rest.partition_point(link => link.span.from < during.to)]
 }
 
-// Returns none if the recording has no reading of this measure.
-pub fn from_recording(source: Recording, measure: Measure, sport: Sport) -> Series? {
+// The faults as a user sees them, where jumps that touch are one, whether or not they were undone.
+pub fn Series.reported(self) -> List<Fault> {
+  var shown = List<Fault>()
+  for fault in @faults {
+    if fault.kind == :jump { note(edit shown, :jump, fault.span) } else { shown.push(fault) }
+  }
+
+  shown
+}
+
+// Returns none if the recording has no reading of this measure. Unless it `looks_ahead` for what
+// undoes a step, each is judged by itself.
+pub fn from_recording(
+  source: Recording,
+  measure: Measure,
+  sport: Sport,
+  looks_ahead: Bool = true,
+) -> Series? {
   claim if result is some(found) {
     found.measure == measure and every link in found.links { link.is_read_from(source, measure) }
   }
@@ -205,7 +223,7 @@ pub fn from_recording(source: Recording, measure: Measure, sport: Sport) -> Seri
   }
 
   if readings.is_empty() { return none }
-  link_up(readings, times, source, measure, sport)
+  link_up(readings, times, source, measure, sport, looks_ahead)
 }
 
 // Makes each step from one reading to the next a link, a fault or a pause. `times` are those of all
@@ -216,6 +234,7 @@ fn link_up(
   source: Recording,
   measure: Measure,
   sport: Sport,
+  looks_ahead: Bool,
 ) -> Series {
   proved require readings.size > 0 and are_in_order(readings)
   claim result.measure == measure
@@ -231,6 +250,7 @@ fn link_up(
 
   silence = longest_silence(times)
   steps = steps_between(readings, times, silence, measure, sport)
+  is_astray = if looks_ahead { undone.among(steps, measure) } else { steps.map(_ => false) }
   var links = List<Link>(), faults = List<Fault>()
   note_silence(edit faults, Span { from: source.span().from, to: readings[0].at }, silence)
   for i, step in steps {
@@ -241,7 +261,9 @@ fn link_up(
       note(edit faults, :dropout, step.link.span)
     }
 
-    if step.is_fall {
+    if is_astray[i] {
+      note(edit faults, :jump, step.link.span, is_undone: true)
+    } else if step.is_fall {
       note(edit faults, :restart, step.link.span)
     } else if step.is_jump {
       note(edit faults, :jump, step.link.span)
@@ -337,11 +359,14 @@ spec fn are_in_order(readings: [Reading]) -> Bool {
   }
 }
 
-fn note(edit faults: List<Fault>, kind: FaultKind, span: Span) {
-  if edit faults.last() is some(last) and last.kind == kind and last.span.to == span.from {
+fn note(edit faults: List<Fault>, kind: FaultKind, span: Span, is_undone: Bool = false) {
+  if edit faults.last() is some(last)
+      and last.kind == kind
+      and last.is_undone == is_undone
+      and last.span.to == span.from {
     last.span.to = span.to
   } else {
-    faults.push(Fault { kind, span })
+    faults.push(Fault { kind, span, is_undone })
   }
 }
 

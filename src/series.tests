@@ -99,7 +99,7 @@ test "a GPS spike is cut out" {
   var phone = record(:phone, [:position], [(0, 100)])
   alter(edit phone, :position, 50, 50, _ => north(900))
   route = series_of(phone, :position)
-  expect route.faults == [fault(:jump, 49, 51)] and route.meters() == 294
+  expect route.reported() == [fault(:jump, 49, 51)] and route.meters() == 294
 }
 
 test "a fix that is only renewed every ten seconds doesn't jump" {

@@ -9,8 +9,8 @@ import ./workout { Workout }
 fn Workout.times_of(self, fault_kind: FaultKind, kind: Measure) -> List<Span> {
   faults = @sources
     .filter(source => source.recording == 0 and source.series.measure == kind)
-    .flat_map(source => source.series.faults)
-  spans.union(faults.filter(fault => fault.kind == fault_kind).map(fault => fault.span))
+    .flat_map(source => source.series.reported())
+  faults.filter(fault => fault.kind == fault_kind).map(fault => fault.span)
 }
 
 // A watch that has a reading of one measure every `interval` seconds, from 0 to 600.
@@ -64,6 +64,30 @@ test "a jump back may end 120 s after the origin, and no later" {
     each((300, [span(180, 300)]), (301, [span(180, 181), span(300, 301)]))
   watch = logging(:position, 1, at => spot(3000 * at, if 180 < at < end { 900_000 } else { 0 }))
   expect workout.splice([watch]).times_of(:jump, :position) == expected
+}
+
+test "a freeze takes in the jump out of it, unless that's undone" {
+  // The fix stands still from 100 s to 200 s, and then it's 900 m off until `end`.
+  (end, thawed_at, jumps): (Int, Int, List<Span>) =
+    each((240, 200, [span(200, 240)]), (400, 201, [span(399, 400)]))
+  spliced = workout.splice([
+    logging(:position, 1, at => {
+      spot(
+        3000 * (if 100 <= at <= 200 { 100 } else { at }),
+        if 200 < at < end { 900_000 } else { 0 },
+      )
+    }),
+  ])
+
+  expect spliced.times_of(:frozen, :position) == [span(100, thawed_at)]
+  expect spliced.times_of(:jump, :position) == jumps
+}
+
+test "a time astray doesn't show that another device is frozen" {
+  var watch = record(:watch, [:position], [(0, 600)])
+  alter(edit watch, :position, 0, 600, _ => north(0))
+  phone = logging(:position, 1, at => north(if 180 < at < 280 { 3 * at + 900 } else { at % 2 }))
+  expect workout.splice([watch, phone]).sources[0].series.faults == []
 }
 
 // A reading, and whether a pause or a dropout came just before it.
