@@ -426,6 +426,48 @@ test "a jump is undone after 120 s but not after 130 s, and the counter is still
   })
 }
 
+test "heart rate and cadence are read from gpxdata, unless a TrackPointExtension has them"
+    with scenarios {
+  scenarios.run(main, autostart: false, () => {
+    points = List.filled_by(5, i => {
+      garmin = "<gpxtpx:TrackPointExtension><gpxtpx:hr>162</gpxtpx:hr></gpxtpx:TrackPointExtension>"
+      "<trkpt lat='{degrees((15 * i, 0)).0}' lon='13.0'><time>{morning(5 * i)}</time><extensions>"
+        + "<gpxdata:hr>{140 + i}</gpxdata:hr><gpxdata:cadence>85</gpxdata:cadence>"
+        + "{if i == 2 { garmin } else { "" }}</extensions></trkpt>"
+    })
+
+    write_file(
+      "run.gpx",
+      """
+        <gpx xmlns="http://www.topografix.com/GPX/1/1"
+          xmlns:gpxdata="http://www.cluetrust.com/XML/GPXDATA/1/0"
+          xmlns:gpxtpx="http://www.garmin.com/xmlschemas/TrackPointExtension/v1">
+        <trk><type>running</type><trkseg>{points.join("")}</trkseg></trk></gpx>
+        """,
+    )
+
+    expect run_command("run.gpx --out out") == printed("""
+      Running, 2027-01-05 07:00:00-07:00:20 UTC: 0.060 km in 0:00:20
+
+      Recordings
+        run.gpx (watch), 07:00:00-07:00:20
+
+      Sources
+        position
+          07:00:00-07:00:20  run.gpx
+        distance
+          07:00:00-07:00:20  run.gpx, from positions
+        heart rate
+          07:00:00-07:00:20  run.gpx
+        cadence
+          07:00:00-07:00:20  run.gpx
+
+      Laps
+          1  0:00:20  0.060 km  147 bpm
+      """)
+  })
+}
+
 type LapLength = Int where 1 <= it <= 700
 
 test "the saved workout keeps the rules, for any devices, faults and stops" (
