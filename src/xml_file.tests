@@ -66,6 +66,44 @@ test "GPX gives each track, and no planned route" {
   ]
 }
 
+// What an element holds, if it's there. Go passes on a value that's out of range like any other.
+table Given    | text: Str? | is_value: Bool {
+  absent       | none       | false
+  empty        | ""         | false
+  blank        | " "        | false
+  usual        | "90"       | true
+  out_of_range | "999"      | true
+}
+
+fn Given.element(self, name: Str) -> Text { @text.map(text => "<{name}>{text}</{name}>") else "" }
+
+test "a GPX point's heart rate and cadence are each its TrackPointExtension's, or else its own" (
+  nested_beats: Given,
+  nested_cadence: Given,
+  has_beats: Bool,
+  has_cadence: Bool,
+  is_nested_first: Bool,
+) {
+  prefix = each("", "gpxdata:", "undeclared:")
+  own = (if has_beats { "<{prefix}hr>140</{prefix}hr>" } else { "" })
+    + (if has_cadence { "<{prefix}cadence>85</{prefix}cadence>" } else { "" })
+    + "<other><hr>1</hr><cadence>2</cadence></other>"
+  nested = "<g:TrackPointExtension>{nested_beats.element("g:hr")}"
+    + "{nested_cadence.element("g:cad")}</g:TrackPointExtension>"
+  point = XmlFile.parse("""
+    <gpx xmlns="urn:gpx" xmlns:g="urn:garmin" xmlns:gpxdata="urn:gpxdata"><trk><trkseg><trkpt>
+    <extensions>{if is_nested_first { nested + own } else { own + nested }}</extensions>
+    </trkpt></trkseg></trk></gpx>
+    """).activities[0].points[0]
+
+  for (found, given, has_own, own_text) in [
+    (point.heart_rate, nested_beats, has_beats, "140"),
+    (point.cadence, nested_cadence, has_cadence, "85"),
+  ] {
+    expect found.trim() == if given.is_value { given.text } else if has_own { own_text } else { "" }
+  }
+}
+
 test "a file that is cut anywhere keeps its whole points" {
   first_end = (tcx.find_bytes("</Trackpoint>") else panic("no point")) + "</Trackpoint>".size
   for size in first_end..tcx.size {
