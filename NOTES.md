@@ -5,7 +5,7 @@
 2. **Should a device that's late be put back in time?** One that repeats a value for up to 15 s is taken as it reads. If it takes over just before it catches up, that ground is counted twice: 42 m in one trial. If it catches up during a stop, the other device is called frozen. The alternative is to spread the ground back over the repeated seconds, which changes what a counter read.
 3. **Should the readings beside a fault be distrusted too?** Only the steps are faulty. So if no better device is sound, the first reading of a freeze is written: a strap that sticks at 220 bpm gives its lap that maximum. A counter that falls for over 10 s has restarted, and its climb back counts if it's short enough not to be a jump: 108 m too much in one trial. The alternative drops some good readings with the bad.
 4. **Is the time between two TCX laps ever a pause?** It's taken as recorded, unless it's long enough to be a dropout. The laps' own times could show a short pause there, and aren't read.
-5. **Should more of the makers' elements be read?** In GPX, heart rate and cadence come only from a TrackPointExtension, so `gpxdata:hr` is passed over without a warning. So is the Transition of a multisport TCX.
+5. **Should more of the makers' elements be read?** The Transition of a multisport TCX is passed over without a warning.
 
 ## Rules that must always hold
 1. No second of my run is counted twice, or lost, however the recordings overlap.
@@ -24,6 +24,7 @@ The thresholds here are accepted as they are, though they weren't tuned on real 
 
 Reading
 - It reads TCX and GPX.
+- A GPX point's heart rate and cadence come from its TrackPointExtension, or else from `hr` and `cadence` directly inside its extensions, in any namespace. A value in the TrackPointExtension wins even if it's out of range, but a blank element doesn't.
 - Each activity or track in a file is a recording of its own, named as in `a.tcx#2`.
 - A file that is cut short is read up to the cut, and one with no recorded time is skipped. Both get a warning. Any other bad XML stops the command before it writes anything, and so does a file that ends before it shows whether it's TCX or GPX.
 - Files may be in UTF-8 or Latin-1. Times are whole seconds, are in UTC unless they give a zone, and are shown in UTC.

@@ -26,14 +26,16 @@ type tcxPoint struct {
 }
 
 type gpxPoint struct {
-	Time      string `xml:"time"`
-	Latitude  string `xml:"lat,attr"`
-	Longitude string `xml:"lon,attr"`
-	Altitude  string `xml:"ele"`
-	Distance  string `xml:"extensions>distance"`
-	HeartRate string `xml:"extensions>TrackPointExtension>hr"`
-	Cadence   string `xml:"extensions>TrackPointExtension>cad"`
-	Power     string `xml:"extensions>power"`
+	Time            string `xml:"time"`
+	Latitude        string `xml:"lat,attr"`
+	Longitude       string `xml:"lon,attr"`
+	Altitude        string `xml:"ele"`
+	Distance        string `xml:"extensions>distance"`
+	HeartRate       string `xml:"extensions>hr"`
+	Cadence         string `xml:"extensions>cadence"`
+	Power           string `xml:"extensions>power"`
+	NestedHeartRate string `xml:"extensions>TrackPointExtension>hr"`
+	NestedCadence   string `xml:"extensions>TrackPointExtension>cad"`
 }
 
 // A reader decodes one point at a time, so that it keeps what came before a cut.
@@ -163,9 +165,18 @@ func (r *reader) gpxPoint(start xml.StartElement) error {
 	}
 	r.add(Point{
 		Time: p.Time, Latitude: p.Latitude, Longitude: p.Longitude, Altitude: p.Altitude,
-		Distance: p.Distance, HeartRate: p.HeartRate, Cadence: p.Cadence, Power: p.Power,
+		Distance: p.Distance, HeartRate: unlessBlank(p.NestedHeartRate, p.HeartRate),
+		Cadence: unlessBlank(p.NestedCadence, p.Cadence), Power: p.Power,
 	})
 	return nil
+}
+
+// An element that holds only XML's white space gives no measurement.
+func unlessBlank(preferred, other string) string {
+	if strings.Trim(preferred, " \t\r\n") == "" {
+		return other
+	}
+	return preferred
 }
 
 func (r *reader) current() *Activity { return &r.activities[len(r.activities)-1] }
