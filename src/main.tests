@@ -189,13 +189,12 @@ fn watch_point(second: Int, fix: (Int, Int), meters: Int? = none) -> Text {
     + "<LongitudeDegrees>{longitude}</LongitudeDegrees></Position>{counter}</Trackpoint>"
 }
 
-fn write_watch(tracks: [List<Text>]) {
+fn tcx_run(tracks: [List<Text>]) -> Text {
   lap = tracks.map(points => "<Track>{points.join("")}</Track>").join("")
-  write_file(
-    "watch.tcx",
-    "<TrainingCenterDatabase><Activities><Activity Sport='Running'><Lap>{lap}</Lap></Activity></Activities></TrainingCenterDatabase>",
-  )
+  "<TrainingCenterDatabase><Activities><Activity Sport='Running'><Lap>{lap}</Lap></Activity></Activities></TrainingCenterDatabase>"
 }
+
+fn write_watch(tracks: [List<Text>]) { write_file("watch.tcx", tcx_run(tracks)) }
 
 fn printed(summary: Str) -> CommandResult { CommandResult { exit_code: 0, stdout: "{summary}\n" } }
 
@@ -465,6 +464,39 @@ test "heart rate and cadence are read from gpxdata, unless a TrackPointExtension
       Laps
           1  0:00:20  0.060 km  147 bpm
       """)
+  })
+}
+
+test "a strap that sticks at 220 bpm has none of that written, or counted in its lap"
+    with scenarios {
+  scenarios.run(main, autostart: false, () => {
+    beats = [140, 142, 140, 220, 220, 220, 220, 220, 220, 220, 220, 142, 140, 142]
+    points = List.filled_by(beats.size, i => {
+      "<Trackpoint><Time>{morning(10 * i)}</Time>"
+        + "<HeartRateBpm><Value>{beats[i]}</Value></HeartRateBpm></Trackpoint>"
+    })
+
+    write_file("strap.tcx", tcx_run([points]))
+    expect run_command("strap.tcx --out out") == printed("""
+      Running, 2027-01-05 07:00:00-07:02:10 UTC: 0.000 km in 0:02:10
+
+      Recordings
+        strap.tcx (chest strap), 07:00:00-07:02:10
+          07:00:20-07:01:50  frozen: heart rate
+
+      Sources
+        heart rate
+          07:00:00-07:00:20  strap.tcx
+          07:01:50-07:02:10  strap.tcx
+
+      Laps
+          1  0:02:10  0.000 km  141 bpm
+      """)
+
+    [lap] = files.laps_in(read_file("out/workout.tcx") else "") else panic("there isn't one lap")
+    expect lap.highest_beats == 142_000 and lap.average_beats == 141_000
+    expect lap.points.filter_map(point => point.sample.amount(:heart_rate))
+      == [140_000, 142_000, 140_000, 142_000, 140_000, 142_000]
   })
 }
 
