@@ -135,7 +135,8 @@ fn Wearing.spoiled(self, kind: Measure) -> Span {
   match @trouble(kind) {
     :nothing | :absent => span(bad, bad)
     :goes_silent => span(bad, bad + 40)
-    :freezes => span(bad, bad + 130)
+    :freezes if kind is :position | :distance => span(bad, bad + 130)
+    :freezes => span(bad - @pace.interval, bad + 130)
     :spikes => span(bad - @pace.interval, bad + @pace.interval)
     :restarts => span(bad - @pace.interval, bad)
   }

@@ -127,6 +127,45 @@ test "a device that reads right has no faults, whatever the other is found to ge
   expect workout.faults_of(0) == []
 }
 
+type Interval = Int where 1 <= it <= 10
+type Lead = is_sound | is_absent | drops_out | pauses | froze_too
+
+test "a freeze leaves the same readings and laps as if the device had taken none meanwhile" (
+  interval: Interval,
+  lead: Lead,
+  length: u8,
+  is_high: Bool,
+) {
+  kind = each(Measure.altitude, Measure.heart_rate, Measure.cadence, Measure.power)
+  wrong = amount(if not is_high { 20 } else if kind == :heart_rate { 220 } else { 900 })
+  end = 340 + Int(length)
+  legs: List<(Int, Int)> = match lead {
+    :is_absent => [(200, 500)]
+    :pauses => [(0, 195), (200, 500)]
+    else => [(0, 500)]
+  }
+
+  // The phone only shows each freeze up, and is gone at both ends of it.
+  phone = record(:phone, [kind], [(90, 140), (230, 280)])
+  [stuck, silent] = [true, false].map(is_logged => {
+    var watch = record(:watch, [:position], legs)
+    for edit leg in watch.legs { leg.follows_pause = true }
+    alter(edit watch, kind, 0, 500, at => {
+      if at % interval != 0 or (lead == :drops_out and 130 < at < 200) { return none }
+      is_first_freeze = lead == :froze_too and 50 <= at < 200
+      if not is_first_freeze and not (200 <= at <= end) { return :amount(150_000 + at) }
+      if not is_logged { none } else if is_first_freeze { amount(25) } else { wrong }
+    })
+
+    splice([watch, phone])
+  }) else panic("there are two")
+
+  for at in 0..=500 { expect stuck.value_at(kind, at) == silent.value_at(kind, at) }
+  for lap in laps.divide(stuck.timeline, 200_000) {
+    expect stuck.heart_rate(lap) == silent.heart_rate(lap)
+  }
+}
+
 test "a lap's heart rate is weighted by time, and leaves out gaps" {
   var strap = record(:strap, [:heart_rate], [(0, 10), (100, 102)])
   alter(edit strap, :heart_rate, 0, 10, at => if at % 10 == 0 {
