@@ -3,7 +3,7 @@
 ## Open questions
 1. **Should rule 8 cover a stop in the middle of a run?** It covers a stretch from its start, which is a recording's first fix or the first after a pause or a fault. At a later stop, the base is wherever the run left it, so fixes that swing 9 m to each side of the spot can add 2 km in ten minutes. Two devices that take turns during a stop can also each add under 10 m. Closing either means changing the base-fix rule, say to a wider radius, which cuts turns shorter.
 2. **Should a device that's late be put back in time?** One that repeats a value for up to 15 s is taken as it reads. If it takes over just before it catches up, that ground is counted twice: 42 m in one trial. If it catches up during a stop, the other device is called frozen. The alternative is to spread the ground back over the repeated seconds, which changes what a counter read.
-3. **Should the readings beside a fault be distrusted too?** Only the steps are faulty. So if no better device is sound, the first reading of a freeze is written: a strap that sticks at 220 bpm gives its lap that maximum. A counter that falls for over 10 s has restarted, and its climb back counts if it's short enough not to be a jump: 108 m too much in one trial. The alternative drops some good readings with the bad.
+3. **Should the readings beside a fault be distrusted too?** Only the steps are faulty. A counter that falls for over 10 s has restarted, and its climb back counts if it's short enough not to be a jump: 108 m too much in one trial. The alternative drops some good readings with the bad.
 4. **Is the time between two TCX laps ever a pause?** It's taken as recorded, unless it's long enough to be a dropout. The laps' own times could show a short pause there, and aren't read.
 5. **Should more of the makers' elements be read?** The Transition of a multisport TCX is passed over without a warning.
 
@@ -18,6 +18,7 @@
 8. An unbroken stretch of fixes that all lie less than 10 m from its first adds less than 10 m, however long I stand there.
 9. No step adds more than the straight line between its two fixes, or less than nothing.
 10. Readings between a jump and what undoes it never reach my workout.
+11. No reading of a frozen altitude, heart rate, cadence or power is written, or counts toward a lap.
 
 ## Other rules
 The thresholds here are accepted as they are, though they weren't tuned on real recordings.
@@ -50,7 +51,7 @@ Faults
 - A heart rate is frozen after 60 s and five repeats without a change.
 - Position and distance are frozen after 15 s, if any position or counter moves over 30 m meanwhile, or if a jump follows. Altitude is frozen after 60 s, if another device's changes by over 10 m. Cadence and power are frozen after 120 s, if another device differs by over 10 or 50 W.
 - Another device's jump or freeze doesn't show that a reading is frozen. But two steady readings that only contradict each other are both frozen.
-- The step out of a freeze is part of it, unless it's a jump that is undone. Where no device is sound, the measurement is left out, and the time still counts.
+- The step out of a freeze is part of it, unless it's a jump that is undone. For altitude, heart rate, cadence and power, so is an otherwise sound step into it, though that step has no bearing on what counts as frozen. Where no device is sound, the measurement is left out, and the time still counts.
 
 Choosing
 - Heart rate prefers a strap, then a watch, then a phone. The rest prefer a watch, then a phone, then a strap. Distance from positions is two ranks below that device's counter.

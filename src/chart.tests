@@ -13,7 +13,7 @@ fn has_box(chart: Str, tip: Str, parts: [Str]) -> Bool {
 
 test "each stretch, fault and gap is drawn where it happened, in its own color" {
   var strap = record(:strap, [:heart_rate], [(0, 300)])
-  alter(edit strap, :heart_rate, 100, 199, _ => amount(90))
+  alter(edit strap, :heart_rate, 101, 199, _ => amount(90))
   chart = chart_of([record(:watch, [:heart_rate], [(0, 300), (800, 810)]), strap])
 
   expect has_box(chart, "00:00:00-00:01:40 heart rate from strap", [

@@ -32,8 +32,29 @@ pub fn witnesses_among(everything: [Series]) -> List<Series> {
   everything.map(each => cut_out(each, unsuspected))
 }
 
+// Cuts out the freezes of `suspect`, and the step into each. That step ends on the first stuck
+// reading, which may be far from the truth. A position or a counter sticks where it really was.
+//
+// Witnesses keep those steps, so that they have no bearing on what counts as frozen.
+pub fn judge(suspect: Series, witnesses: [Series]) -> Series {
+  cut = cut_out(suspect, witnesses)
+  if suspect.measure is :position | :distance { return cut }
+
+  starts = Set.of(cut.faults.filter(fault => fault.kind == :frozen).map(fault => fault.span.from))
+  links = cut.links.filter(link => not starts.has(link.span.to))
+  faults = cut.faults.map(fault => {
+    if fault.kind == :frozen and cut.link_over(fault.span.from - 1) is some(step_in) {
+      Fault { ..fault, span: Span { from: step_in.span.from, to: fault.span.to } }
+    } else {
+      fault
+    }
+  })
+
+  Series(cut.measure, links, faults)
+}
+
 // Moves the frozen times of `suspect` from its links to its faults.
-pub fn cut_out(suspect: Series, witnesses: [Series]) -> Series {
+fn cut_out(suspect: Series, witnesses: [Series]) -> Series {
   claim result.measure == suspect.measure
   claim every kept in result.links {
     any link in suspect.links { identical(kept, link) }

@@ -7,7 +7,7 @@ fn judged(measure: Measure, recordings: [Recording]) -> Series {
     Measure.all.filter_map(kind => series.from_recording(source, kind, :running))
   })
 
-  cut_out(
+  judge(
     series.from_recording(recordings[0], measure, :running) else panic("no readings"),
     witnesses_among(everything),
   )
@@ -24,15 +24,15 @@ fn frozen(from: Int, to: Int) -> Fault { Fault { kind: :frozen, span: span(from,
 test "a heart rate is frozen after a minute, with no witness" {
   expect judged(:heart_rate, [stuck(:heart_rate, 100, 159)]).faults.is_empty()
   beats = judged(:heart_rate, [stuck(:heart_rate, 100, 160)])
-  expect beats.faults == [frozen(100, 161)]
-  expect beats.links_in(span(100, 161)).is_empty() and beats.links.size == 400 - 61
+  expect beats.faults == [frozen(99, 161)]
+  expect beats.links_in(span(99, 161)).is_empty() and beats.links.size == 400 - 62
 }
 
 test "a freeze may last to the end, and another may follow it at once" {
   var watch = stuck(:heart_rate, 100, 200)
   alter(edit watch, :heart_rate, 201, 400, _ => amount(99))
   beats = judged(:heart_rate, [watch])
-  expect beats.faults == [frozen(100, 201), frozen(201, 400)] and beats.links.size == 100
+  expect beats.faults == [frozen(99, 201), frozen(201, 400)] and beats.links.size == 99
 }
 
 test "a counter or a position is frozen while another device moves" {
@@ -58,7 +58,7 @@ test "a flat altitude is frozen only if another device climbs" {
   watch = stuck(:altitude, 100, 300)
   expect judged(:altitude, [watch, record(:phone, [:position], [(0, 400)])]).faults.is_empty()
   expect judged(:altitude, [watch, record(:phone, [:altitude], [(0, 400)])]).faults
-    == [frozen(100, 301)]
+    == [frozen(99, 301)]
 }
 
 test "steady cadence and power are frozen only if another device's change" {
@@ -66,7 +66,7 @@ test "steady cadence and power are frozen only if another device's change" {
   var phone = record(:phone, [measure], [(0, 400)])
   expect judged(measure, [stuck(measure, 100, 299), phone]).faults.is_empty()
   alter(edit phone, measure, 200, 220, _ => amount(0))
-  expect judged(measure, [stuck(measure, 100, 299), phone]).faults == [frozen(100, 300)]
+  expect judged(measure, [stuck(measure, 100, 299), phone]).faults == [frozen(99, 300)]
 }
 
 test "a cadence that is stuck at zero is frozen, though the other device's is steady" {
@@ -81,6 +81,15 @@ test "two steady cadences that contradict each other are both frozen" {
   alter(edit dead, :cadence, 0, 400, _ => amount(0))
   steady = stuck(:cadence, 0, 400)
   expect judged(:cadence, each([dead, steady], [steady, dead])).faults == [frozen(0, 400)]
+}
+
+test "the step into a witness's own freeze still shows that another reading is frozen" {
+  var phone = record(:phone, [:altitude], [(0, 400)])
+  alter(edit phone, :altitude, 100, 149, at => amount(125 + at % 2))
+  alter(edit phone, :altitude, 150, 300, _ => amount(500))
+  watch = stuck(:altitude, 100, 200)
+  expect judged(:altitude, [phone, watch]).faults == [frozen(149, 301)]
+  expect judged(:altitude, [watch, phone]).faults == [frozen(99, 201)]
 }
 
 test "a witness still shows a freeze on both sides of its own spike or dropout" {

@@ -15,7 +15,7 @@ test "the summary has each fault, source, gap and lap" {
         00:01:39-00:01:40  counter restarted: distance
         00:03:20-00:05:00  dropout: position, distance
       strap (chest strap), 00:00:00-00:04:10
-        00:02:30-00:04:10  frozen: heart rate
+        00:02:29-00:04:10  frozen: heart rate
         1 unusable value ignored
 
     Sources
@@ -28,7 +28,7 @@ test "the summary has each fault, source, gap and lap" {
         00:01:40-00:03:20  watch
         00:05:00-00:06:40  watch
       heart rate
-        00:00:00-00:02:30  strap
+        00:00:00-00:02:29  strap
 
     Gaps
       00:04:10-00:05:00

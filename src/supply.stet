@@ -94,7 +94,7 @@ pub fn examine(recordings: [Recording], sport: Sport) -> List<Source> {
   witnesses = frozen.witnesses_among(sources.map(source => source.series))
   sources.map(source => Source {
     recording: source.recording,
-    series: frozen.cut_out(source.series, witnesses),
+    series: frozen.judge(source.series, witnesses),
   })
 }
 

@@ -20,7 +20,7 @@ test "heart rate comes from the strap, and from the watch while the strap is fro
   alter(edit strap, :heart_rate, 100, 200, _ => amount(90))
   recordings = [record(:watch, [:heart_rate], [(0, 400)]), strap]
   expect plan_of(:heart_rate, recordings)
-    == "0-100 strap heart_rate, 100-201 watch heart_rate, 201-400 strap heart_rate"
+    == "0-99 strap heart_rate, 99-201 watch heart_rate, 201-400 strap heart_rate"
   expect supply_of(:heart_rate, recordings).value_at(150) == amount(143)
 }
 
