@@ -500,6 +500,60 @@ test "a strap that sticks at 220 bpm has none of that written, or counted in its
   })
 }
 
+test "a counter that reads 0 for 14 s doesn't have its climb back counted" with scenarios {
+  scenarios.run(main, autostart: false, () => {
+    write_watch([
+      List.filled_by(41, i => watch_point(2 * i, (6 * i, 0), if i is 20..=26 { 0 } else { 6 * i })),
+    ])
+
+    expect run_command("watch.tcx --out out") == printed("""
+      Running, 2027-01-05 07:00:00-07:01:20 UTC: 0.240 km in 0:01:20
+
+      Recordings
+        watch.tcx (watch), 07:00:00-07:01:20
+          07:00:38-07:00:54  impossible jump: distance
+
+      Sources
+        position
+          07:00:00-07:01:20  watch.tcx
+        distance
+          07:00:00-07:00:38  watch.tcx
+          07:00:38-07:00:54  watch.tcx, from positions
+          07:00:54-07:01:20  watch.tcx
+
+      Laps
+          1  0:01:20  0.240 km
+      """)
+  })
+}
+
+test "a counter that passes its old total at a runner's pace has restarted" with scenarios {
+  scenarios.run(main, autostart: false, () => {
+    write_watch([
+      List.filled_by(21, i => {
+        "<Trackpoint><Time>{morning(5 * i)}</Time>"
+          + "<DistanceMeters>{15 * (if i < 8 { i } else { i - 8 })}</DistanceMeters></Trackpoint>"
+      }),
+    ])
+
+    expect run_command("watch.tcx --out out") == printed("""
+      Running, 2027-01-05 07:00:00-07:01:40 UTC: 0.285 km in 0:01:40
+
+      Recordings
+        watch.tcx (watch), 07:00:00-07:01:40
+          07:00:35-07:00:40  counter restarted: distance
+
+      Sources
+        distance
+          07:00:00-07:00:35  watch.tcx
+          07:00:40-07:01:40  watch.tcx
+
+      Laps
+          1  0:01:40  0.285 km
+      """)
+  })
+}
+
 type LapLength = Int where 1 <= it <= 700
 
 test "the saved workout keeps the rules, for any devices, faults and stops" (
