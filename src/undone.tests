@@ -1,4 +1,4 @@
-import ./fixtures { alter, north, record, span, spot, true_value }
+import ./fixtures { alter, amount, north, record, span, spot, true_value }
 import ./measure { Measure, Value, difference }
 import ./recording { Recording }
 import ./series { FaultKind }
@@ -90,6 +90,65 @@ test "a time astray doesn't show that another device is frozen" {
   expect workout.splice([watch, phone]).sources[0].series.faults == []
 }
 
+// What a counter does while it's low.
+type Low = keeps_counting | stands | falls_on
+
+test "no ground is counted twice when a counter is low for up to 120 s" (
+  interval: Interval,
+  length: u8,
+  depth: u8,
+  low: Low,
+  has_phone: Bool,
+) {
+  // It's low for too long to be a dip, and even if it counts on, it stays under its old total.
+  shortest = 10 / interval + 2
+  end = 180 + interval * (shortest + length % (120 / interval - shortest + 1))
+  watch = logging(:distance, interval, at => {
+    if not (180 < at < end) { return amount(3 * at) }
+    amount(match low {
+      :keeps_counting => 3 * (at - 180) + depth / 2
+      :stands => 539 - 2 * Int(depth)
+      :falls_on => 539 - Int(depth) - (at - 180)
+    })
+  })
+
+  phones = [record(:phone, [:distance], [(0, 600)])].filter(_ => has_phone)
+  spliced = workout.splice([watch] + phones)
+  expect spliced.timeline.last().millimeters
+    == 3000 * (if has_phone { 600 } else { 600 - (end - 180) })
+  expect spliced.sources[0].series.reported().map(fault => (fault.kind, fault.span))
+    == [(FaultKind.jump, span(180, end))]
+}
+
+test "a climb back may end 120 s after the last reading before the fall, and no later" {
+  (end, restarts): (Int, List<Span>) = each((300, []), (301, [span(180, 181)]))
+  watch = logging(:distance, 1, at => amount(3 * at - (if 180 < at < end { 500 } else { 0 })))
+  expect workout.splice([watch]).times_of(:restart, :distance) == restarts
+}
+
+test "the first step that's back has to gain as much as the counter fell, to the millimeter" {
+  // It falls by 9 m, to 531 m. It's back at 540 m at 200 s, and leaps at 220 s.
+  (last_low, jumps): (Int, List<Span>) =
+    each((531_000, [span(180, 200), span(219, 220)]), (531_001, [span(219, 220)]))
+  watch = logging(:distance, 1, at => {
+    if at <= 180 or at >= 220 { return amount(3 * at) }
+    if at < 200 {
+      :amount(if at < 190 { 531_000 } else { last_low })
+    } else {
+      amount(340 + at)
+    }
+  })
+
+  expect workout.splice([watch]).times_of(:jump, :distance) == jumps
+}
+
+test "a fall that's undone doesn't show that a standing counter was frozen" {
+  watch = logging(:distance, 1, at => amount(if 200 < at < 230 { 0 } else { 3 * min(at, 100) }))
+  spliced = workout.splice([watch])
+  expect spliced.times_of(:frozen, :distance) == []
+  expect spliced.sources[0].series.sound() == [span(0, 200), span(230, 600)]
+}
+
 // A reading, and whether a pause or a dropout came just before it.
 data Logged { at: Int, value: Value, follows_break: Bool = false }
 
@@ -97,19 +156,19 @@ data Logged { at: Int, value: Value, follows_break: Bool = false }
 // next time.
 type Event = runs(u8) | shifts(u8) | breaks(is_marked: Bool)
 
-// `value` gives the reading for a time, the latest shift and the time of that shift.
+// `value` gives the reading for a time and the latest shift.
 fn after_events(
   kind: Measure,
   events: [Event],
-  value: fn(Int, Int, Int) -> Value,
+  value: fn(Int, Int) -> Value,
 ) -> (Recording, List<Logged>) {
-  var logged: List<Logged> = [Logged { at: 0, value: value(0, 0, 0) }]
-  var legs = List<(Int, Int)>(), leg_from = 0, at = 0, shift = 0, shifted_at = 0
+  var logged: List<Logged> = [Logged { at: 0, value: value(0, 0) }]
+  var legs = List<(Int, Int)>(), leg_from = 0, at = 0, shift = 0
   for event in [Event.runs(0)] + events.first_items(20) {
     waits: List<Int> = match event {
       :runs(count) => List.filled(1 + count % 8, 10)
       :shifts(number) => {
-        (shift, shifted_at) = (Int(number), at + 10)
+        shift = number
         [10]
       }
       :breaks(is_marked) => if is_marked {
@@ -124,7 +183,7 @@ fn after_events(
     for i, wait in waits {
       at += wait
       follows_break = event is :breaks(_) and i == 0
-      logged.push(Logged { at, value: value(at, shift, shifted_at), follows_break })
+      logged.push(Logged { at, value: value(at, shift), follows_break })
     }
   }
 
@@ -174,11 +233,50 @@ fn sound_times(logged: [Logged], faulty: [Span]) -> List<Span> {
 test "any jumps, pauses and dropouts of position are judged as the model judges them" (
   events: List<Event>,
 ) {
-  (watch, logged) = after_events(:position, events, (at, shift, _) => {
+  (watch, logged) = after_events(:position, events, (at, shift) => {
     spot(3000 * at, 900_000 * [0, 1, 2, -1][shift % 4])
   })
 
   spliced = workout.splice([watch])
   expect spliced.times_of(:jump, :position) == model_jumps(logged)
   expect spliced.sources[0].series.sound() == sound_times(logged, model_jumps(logged))
+}
+
+// What should be reported as jumps of distance, and as restarts, if no fall is a dip.
+fn model_falls(logged: [Logged]) -> (List<Span>, List<Span>) {
+  counts = logged.map(each => difference(amount(0), each.value))
+  var jumps = List<Span>(), restarts = List<Span>(), undone_until = 0
+  for i in 1..logged.size {
+    step = span(logged[i - 1].at, logged[i].at)
+    fell = counts[i - 1] - counts[i]
+    if step.from < undone_until { continue }
+    if fell <= 0 {
+      if -fell > 150_000 and not logged[i].follows_break { jumps.push(step) }
+    } else if counts[i..].find_where(count => count >= counts[i - 1]).map(n => i + n) is some(back)
+        and counts[back] - counts[back - 1] >= fell
+        and is_soon(logged, i - 1, back) {
+      undone_until = logged[back].at
+      jumps.push(span(step.from, undone_until))
+    } else {
+      restarts.push(step)
+    }
+  }
+
+  (spans.union(jumps), spans.union(restarts))
+}
+
+test "any falls, pauses and dropouts of a counter are judged as the model judges them" (
+  drawn: List<Event>,
+) {
+  // Each shift lasts for two readings at least, so that it isn't a dip.
+  events = drawn.flat_map(event => [event] + [Event.runs(0)].filter(_ => event is :shifts(_)))
+  (watch, logged) = after_events(:distance, events, (at, shift) => {
+    amount(1000 + 3 * at - [0, 70, 170, 500, 1000][shift % 5])
+  })
+
+  spliced = workout.splice([watch])
+  (jumps, restarts) = model_falls(logged)
+  expect spliced.times_of(:jump, :distance) == jumps
+  expect spliced.times_of(:restart, :distance) == restarts
+  expect spliced.sources[0].series.sound() == sound_times(logged, jumps + restarts)
 }
