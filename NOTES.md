@@ -3,9 +3,8 @@
 ## Open questions
 1. **Should rule 8 cover a stop in the middle of a run?** It covers a stretch from its start, which is a recording's first fix or the first after a pause or a fault. At a later stop, the base is wherever the run left it, so fixes that swing 9 m to each side of the spot can add 2 km in ten minutes. Two devices that take turns during a stop can also each add under 10 m. Closing either means changing the base-fix rule, say to a wider radius, which cuts turns shorter.
 2. **Should a device that's late be put back in time?** One that repeats a value for up to 15 s is taken as it reads. If it takes over just before it catches up, that ground is counted twice: 42 m in one trial. If it catches up during a stop, the other device is called frozen. The alternative is to spread the ground back over the repeated seconds, which changes what a counter read.
-3. **Should the readings beside a fault be distrusted too?** Only the steps are faulty. A counter that falls for over 10 s has restarted, and its climb back counts if it's short enough not to be a jump: 108 m too much in one trial. The alternative drops some good readings with the bad.
-4. **Is the time between two TCX laps ever a pause?** It's taken as recorded, unless it's long enough to be a dropout. The laps' own times could show a short pause there, and aren't read.
-5. **Should more of the makers' elements be read?** The Transition of a multisport TCX is passed over without a warning.
+3. **Is the time between two TCX laps ever a pause?** It's taken as recorded, unless it's long enough to be a dropout. The laps' own times could show a short pause there, and aren't read.
+4. **Should more of the makers' elements be read?** The Transition of a multisport TCX is passed over without a warning.
 
 ## Rules that must always hold
 1. No second of my run is counted twice, or lost, however the recordings overlap.
@@ -17,7 +16,7 @@
 7. The recordings that I sent in are never changed.
 8. An unbroken stretch of fixes that all lie less than 10 m from its first adds less than 10 m, however long I stand there.
 9. No step adds more than the straight line between its two fixes, or less than nothing.
-10. Readings between a jump and what undoes it never reach my workout.
+10. Readings between a jump or a fall and what undoes it never reach my workout.
 11. No reading of a frozen altitude, heart rate, cadence or power is written, or counts toward a lap.
 
 ## Other rules
@@ -44,12 +43,13 @@ Grouping
 Faults
 - A dropout is a silence of over three times the usual interval, but at least 10 s and at most 60 s. Shorter ones are bridged in a straight line. A pause that the file marks is never bridged, and isn't a fault.
 - A pause is the time between two of a file's tracks, in whatever order they're written. Tracks that overlap, or meet in the same second, have no pause between them, and a new TCX lap carries on the last one's track.
-- A counter has restarted if it goes down and isn't back within 10 s of its first low reading. A dip that recovers is skipped without a report.
+- A counter that goes down and is back within 10 s of its first low reading had a dip, which is skipped without a report.
+- After any other fall, take the first step that's back at or above the last reading before it. That undoes the fall if it gains at least as much as the counter fell, and ends at most 120 s after that reading, with no pause or dropout between. All from that reading to that end is one jump. Any other fall is a restart. Dips are skipped first, and then each step down is a fall of its own.
 - A jump is a step of position or distance above the top speed. A value that was repeated may make up the ground of up to 15 of those seconds at once. The seconds of a dropout or a pause, and those before it, don't count.
 - A recording's jumps of position are taken in time order, and the fix that one leaves is its origin. It's undone by the first later jump that ends nearer to the origin than it starts, and at most 120 s after the origin, with no pause or dropout between. All from the origin to that end is one jump, whatever else went wrong meanwhile, and the search goes on from that end. Grouping still compares the fixes between.
 - Jumps that touch are reported as one.
 - A heart rate is frozen after 60 s and five repeats without a change.
-- Position and distance are frozen after 15 s, if any position or counter moves over 30 m meanwhile, or if a jump follows. Altitude is frozen after 60 s, if another device's changes by over 10 m. Cadence and power are frozen after 120 s, if another device differs by over 10 or 50 W.
+- Position and distance are frozen after 15 s, if any position or counter moves over 30 m meanwhile, or if a jump follows, other than a fall that is undone. Altitude is frozen after 60 s, if another device's changes by over 10 m. Cadence and power are frozen after 120 s, if another device differs by over 10 or 50 W.
 - Another device's jump or freeze doesn't show that a reading is frozen. But two steady readings that only contradict each other are both frozen.
 - The step out of a freeze is part of it, unless it's a jump that is undone. For altitude, heart rate, cadence and power, so is an otherwise sound step into it, though that step has no bearing on what counts as frozen. Where no device is sound, the measurement is left out, and the time still counts.
 

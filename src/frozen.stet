@@ -143,7 +143,10 @@ fn is_frozen(suspect: Series, run: Span, witnesses: [Series]) -> Bool {
   // steady 85. Their altitudes and positions can differ all along.
   origin: Value? = if suspect.measure is :cadence | :power { steady[0].first } else { none }
 
-  jump_after(suspect, run) is not none or witnesses.any(witness => {
+  // A counter that falls isn't making up ground, even if that's undone and so reported as a jump.
+  leaps =
+    jump_after(suspect, run) is some(jump) and not (jump.is_undone and suspect.measure == :distance)
+  leaps or witnesses.any(witness => {
     can_testify(witness.measure, suspect.measure)
       and movement(witness, run, origin) > enough * per_unit
   })

@@ -13,7 +13,7 @@ pub table FaultKind | title: Str {
   jump              | "impossible jump"
 }
 
-// A jump that `is_undone` lasts until the step that undid it is over.
+// A jump that `is_undone` lasts until the step that undid it is over. A counter's began as a fall.
 pub data Fault { kind: FaultKind, span: Span, is_undone: Bool = false } where span.from < span.to
 
 // The time between two consecutive readings that are both sound.

@@ -89,9 +89,12 @@ test "a counter that's back within ten seconds of going down reads as if it neve
   expect dipping(legs, interval, [400]).meters()
     == dipping(legs, interval, []).meters() - 3 * interval
 
+  // Any later, it has fallen. It climbs back from its highest low reading, as the rest are dips.
   too_long = dipping([(0, 400)], interval, lows[..=longest])
+  fell = 3 * (200 - interval) - lows[0]
+  gain = 3 * (200 + (longest + 1) * interval) - (lows[..=longest].max() else panic("no lows"))
   expect too_long.faults.first() is some(first)
-    and first.kind == :restart
+    and first.kind == (if gain >= fell { :jump } else { :restart })
     and first.span.from == 200 - interval
 }
 
