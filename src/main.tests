@@ -554,6 +554,42 @@ test "a counter that passes its old total at a runner's pace has restarted" with
   })
 }
 
+test "a phone that wanders between its spikes doesn't make a standing watch frozen" with scenarios {
+  scenarios.run(main, autostart: false, () => {
+    write_watch([
+      List.filled_by(18, i => {
+        meters = 30 * (min(i, 2) + max(i - 15, 0))
+        watch_point(10 * i, (meters, 0), meters)
+      }),
+    ])
+
+    // Each wander is 13 m, so together they're over the 30 m that would show a freeze.
+    wander = northward([56, 69])
+    spiking = List.filled(3, wander + [(60, 900)]).flatten()
+    fixes = northward([0, 30, 60]) + spiking + wander + northward([60, 60, 90, 120])
+    write_phone([(0, fixes)], interval: 10)
+    expect run_command("watch.tcx phone.gpx --out out") == printed("""
+      Running, 2027-01-05 07:00:00-07:02:50 UTC: 0.120 km in 0:02:50
+
+      Recordings
+        phone.gpx (phone), 07:00:00-07:02:50
+          07:00:40-07:01:00  impossible jump: position
+          07:01:10-07:01:30  impossible jump: position
+          07:01:40-07:02:00  impossible jump: position
+        watch.tcx (watch), 07:00:00-07:02:50
+
+      Sources
+        position
+          07:00:00-07:02:50  watch.tcx
+        distance
+          07:00:00-07:02:50  watch.tcx
+
+      Laps
+          1  0:02:50  0.120 km
+      """)
+  })
+}
+
 type LapLength = Int where 1 <= it <= 700
 
 test "the saved workout keeps the rules, for any devices, faults and stops" (

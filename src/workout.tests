@@ -100,6 +100,18 @@ test "a phone that jumps, or thaws, during a stop doesn't make the watch frozen"
   expect [250, 300].all(at => workout.value_at(:position, at) == north(600))
 }
 
+test "a phone that jumps during a stop, and stays off, doesn't make the watch frozen" {
+  var phone = with_a_stop(:phone, :position)
+  alter(
+    edit phone,
+    :position,
+    201,
+    600,
+    at => north(600 + at % 2 + (if at > 300 { 900 } else { 0 })),
+  )
+  expect splice([with_a_stop(:watch, :position), phone]).faults_of(0) == []
+}
+
 type Failing = sticks | strays | falls_silent
 
 test "a device that reads right has no faults, whatever the other is found to get wrong" (
