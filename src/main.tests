@@ -164,22 +164,23 @@ fn circling(north: Int, turn: Int, count: Size) -> List<(Int, Int)> {
   List.filled_by(count, i => around[(turn + i) % 4])
 }
 
+fn phone_point(second: Int, fix: (Int, Int)) -> Text {
+  (latitude, longitude) = degrees(fix)
+  "<trkpt lat='{latitude}' lon='{longitude}'><time>{morning(second)}</time></trkpt>"
+}
+
+fn gpx_run(segments: [List<Text>]) -> Text {
+  track_text = segments.map(points => "<trkseg>{points.join("")}</trkseg>").join("")
+  "<gpx creator=''><trk><type>running</type>{track_text}</trk></gpx>"
+}
+
 // Each segment has its first second, and then a fix every `interval` seconds.
 fn write_phone(segments: [(Int, List<(Int, Int)>)], interval: Int = 5) {
-  var text = "<gpx creator=''><trk><type>running</type>"
-  for (start, fixes) in segments {
-    text.add("<trkseg>")
-    for i, fix in fixes {
-      (latitude, longitude) = degrees(fix)
-      text.add(
-        "<trkpt lat='{latitude}' lon='{longitude}'><time>{morning(start + interval * i)}</time></trkpt>"
-      )
-    }
+  points = segments.map(((start, fixes)) => {
+    List.filled_by(fixes.size, i => phone_point(start + interval * i, fixes[i]))
+  })
 
-    text.add("</trkseg>")
-  }
-
-  write_file("phone.gpx", "{text}</trk></gpx>")
+  write_file("phone.gpx", gpx_run(points))
 }
 
 fn watch_point(second: Int, fix: (Int, Int), meters: Int? = none) -> Text {
@@ -586,6 +587,35 @@ test "a phone that wanders between its spikes doesn't make a standing watch froz
 
       Laps
           1  0:02:50  0.120 km
+      """)
+  })
+}
+
+test "one bad fix after a long dropout doesn't get my own phone left out" with scenarios {
+  scenarios.run(main, autostart: false, () => {
+    write_watch([List.filled_by(31, i => watch_point(10 * i, (30 * i, 0), 30 * i))])
+    points = List.filled_by(31, i => i).filter(i => i is not 9..=21).map(i => {
+      phone_point(10 * i, (30 * i, if i == 22 { 300 } else { 0 }))
+    })
+
+    write_file("phone.gpx", gpx_run([points]))
+    expect run_command("watch.tcx phone.gpx --out out") == printed("""
+      Running, 2027-01-05 07:00:00-07:05:00 UTC: 0.900 km in 0:05:00
+
+      Recordings
+        phone.gpx (phone), 07:00:00-07:05:00
+          07:01:20-07:03:40  dropout: position
+          07:03:40-07:03:50  impossible jump: position
+        watch.tcx (watch), 07:00:00-07:05:00
+
+      Sources
+        position
+          07:00:00-07:05:00  watch.tcx
+        distance
+          07:00:00-07:05:00  watch.tcx
+
+      Laps
+          1  0:05:00  0.900 km
       """)
   })
 }
