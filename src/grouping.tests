@@ -220,8 +220,9 @@ test "fixes between a jump and the jump back are apart for all of their seconds"
     none
   })
 
+  // Mine come after dropouts meanwhile, so only the friend's can make up a quarter of the time.
   var mine = routed("a", 0, 300)
-  alter(edit mine, :position, 101, 209, at => if at % 10 == 0 { north(3 * at) } else { none })
+  alter(edit mine, :position, 101, 209, at => if at % 20 == 0 { north(3 * at) } else { none })
   expect names([mine, friend]) == "a b"
 }
 
