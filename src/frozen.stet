@@ -37,41 +37,65 @@ pub fn witnesses_among(everything: [Series]) -> List<Series> {
 //
 // Witnesses keep those steps, so that they have no bearing on what counts as frozen.
 pub fn judge(suspect: Series, witnesses: [Series]) -> Series {
+  claim is_cut_from(result, suspect)
+
+  // No link that's left has a frozen reading, at either end.
+  claim if suspect.measure is not :position | :distance {
+    every run in frozen_runs(suspect, witnesses) {
+      every kept in result.links { kept.span.to < run.from or run.to < kept.span.from }
+    }
+  }
+
   cut = cut_out(suspect, witnesses)
-  if suspect.measure is :position | :distance { return cut }
+  if suspect.measure is :position | :distance { cut } else { without_steps_in(cut) }
+}
+
+fn without_steps_in(cut: Series) -> Series {
+  claim is_cut_from(result, cut)
+  claim every fault in cut.faults {
+    every kept in result.links { fault.kind != :frozen or kept.span.to != fault.span.from }
+  }
 
   starts = Set.of(cut.faults.filter(fault => fault.kind == :frozen).map(fault => fault.span.from))
   links = cut.links.filter(link => not starts.has(link.span.to))
-  faults = cut.faults.map(fault => {
-    if fault.kind == :frozen and cut.link_over(fault.span.from - 1) is some(step_in) {
-      Fault { ..fault, span: Span { from: step_in.span.from, to: fault.span.to } }
-    } else {
-      fault
-    }
-  })
-
+  faults = cut.faults.map(fault => with_step_in(fault, cut))
   Series(cut.measure, links, faults)
+}
+
+fn with_step_in(fault: Fault, cut: Series) -> Fault {
+  step_in = cut.link_over(fault.span.from - 1) else return fault
+  if fault.kind != :frozen { return fault }
+  Fault { ..fault, span: Span { from: step_in.span.from, to: fault.span.to } }
+}
+
+// No link is added, what is cut out is reported, and no earlier fault is forgotten.
+spec fn is_cut_from(cut: Series, suspect: Series) -> Bool {
+  cut.measure == suspect.measure
+    and (every kept in cut.links {
+      any link in suspect.links { identical(kept, link) }
+    })
+    and (every link in suspect.links {
+      (any kept in cut.links { identical(kept, link) })
+        or every second in link.span.from..link.span.to { is_faulty(cut.faults, second) }
+    })
+    and every second: Int {
+      if is_faulty(suspect.faults, second) { is_faulty(cut.faults, second) }
+    }
+}
+
+// A freeze is reported from the start of `run`, and no link begins within it or at its end.
+spec fn is_cut(run: Span, links: [Link], faults: [Fault]) -> Bool {
+  (any fault in faults { fault.kind == :frozen and fault.span.from == run.from })
+    and every link in links { link.span.to <= run.from or run.to < link.span.from }
 }
 
 // Moves the frozen times of `suspect` from its links to its faults.
 fn cut_out(suspect: Series, witnesses: [Series]) -> Series {
-  claim result.measure == suspect.measure
-  claim every kept in result.links {
-    any link in suspect.links { identical(kept, link) }
-  }
+  claim is_cut_from(result, suspect)
+  claim every run in frozen_runs(suspect, witnesses) { is_cut(run, result.links, result.faults) }
 
-  // What is cut out is reported, and no earlier fault is forgotten.
-  claim every link in suspect.links {
-    (any kept in result.links { identical(kept, link) })
-      or every second in link.span.from..link.span.to { is_faulty(result.faults, second) }
-  }
-
-  claim every second: Int {
-    if is_faulty(suspect.faults, second) { is_faulty(result.faults, second) }
-  }
-
-  var faults = copy suspect.faults, links = List<Link>(), thawed_at = Int.min_value()
-  var runs = steady_runs(suspect.links).filter(run => is_frozen(suspect, run, witnesses)).reversed()
+  var faults = copy suspect.faults, links = List<Link>(), thawed_at = Int.min_value(), done = 0
+  runs = frozen_runs(suspect, witnesses)
   for i, link in suspect.links {
     invariant is_in_order(links) and are_apart(links, faults)
     invariant every kept in links {
@@ -82,7 +106,17 @@ fn cut_out(suspect: Series, witnesses: [Series]) -> Series {
       fault.span.to <= thawed_at or any known in suspect.faults { known == fault }
     }
 
-    invariant every run in runs { is_between(suspect.links, run.to) }
+    invariant 0 <= done <= runs.size
+    invariant every k in done..runs.size {
+      any j in i..suspect.links.size { suspect.links[j].span.from == runs[k].from }
+    }
+
+    invariant every k in 0..done {
+      is_cut(runs[k], links, faults) and every later in suspect.links {
+        later.span.from < thawed_at or runs[k].to < later.span.from
+      }
+    }
+
     invariant is_between(suspect.links, thawed_at)
     invariant every j in i..suspect.links.size {
       every second in suspect.links[j].span.from..thawed_at { is_faulty(faults, second) }
@@ -95,14 +129,14 @@ fn cut_out(suspect: Series, witnesses: [Series]) -> Series {
         }
     }
 
-    if runs.last() is some(run) and run.from == link.span.from {
+    if runs.get(done) is some(run) and run.from == link.span.from {
       freeze = Span { from: run.from, to: thaw(suspect, run) }
       faults.retain(
         fault => not (fault.kind == :jump and fault.span == Span { from: run.to, to: freeze.to })
       )
       faults.push(Fault { kind: :frozen, span: freeze })
       thawed_at = max(thawed_at, freeze.to)
-      _ = runs.pop()
+      done += 1
     }
 
     if link.span.from >= thawed_at { links.push(link) }
@@ -116,10 +150,27 @@ spec fn is_between(links: [Link], at: Int) -> Bool {
   every link in links { at <= link.span.from or link.span.to <= at }
 }
 
+// Each run begins with one of the links, and doesn't end inside one. They begin one after another.
+spec fn are_runs_of(runs: [Span], links: [Link]) -> Bool {
+  (every run in runs {
+    is_between(links, run.to) and any link in links { link.span.from == run.from }
+  })
+    and every j in 0..runs.size {
+      every i in 0..j { runs[i].from < runs[j].from }
+    }
+}
+
+// The times from the first reading of each freeze to its last.
+fn frozen_runs(suspect: Series, witnesses: [Series]) -> List<Span> {
+  claim are_runs_of(result, suspect.links)
+
+  steady_runs(suspect.links).filter(run => is_frozen(suspect, run, witnesses))
+}
+
 // The longest spans over which the value doesn't change.
 fn steady_runs(links: [Link]) -> List<Span> {
   proved require is_in_order(links)
-  claim every run in result { is_between(links, run.to) }
+  claim are_runs_of(result, links)
 
   var runs = List<Span>()
   for link in links {
@@ -157,6 +208,7 @@ fn is_frozen(suspect: Series, run: Span, witnesses: [Series]) -> Bool {
 // stays a fault of its own.
 fn thaw(suspect: Series, run: Span) -> Int {
   claim if is_between(suspect.links, run.to) { is_between(suspect.links, result) }
+  claim every link in suspect.links { link.span.from < result or run.to < link.span.from }
 
   next = suspect.links_in(Span { from: run.to, to: run.to + 1 }).first()
   if next is some(link) { return link.span.to }
