@@ -248,6 +248,14 @@ fn link_up(
     }
   }
 
+  // No second of a time astray is sound.
+  spec judged = steps_between(readings, times, longest_silence(times), measure, sport)
+  claim every i, step in judged {
+    if looks_ahead and undone.among(judged, measure)[i] {
+      every second in step.link.span.from..step.link.span.to { not is_sound(result.links, second) }
+    }
+  }
+
   silence = longest_silence(times)
   steps = steps_between(readings, times, silence, measure, sport)
   is_astray = if looks_ahead { undone.among(steps, measure) } else { steps.map(_ => false) }
@@ -256,6 +264,11 @@ fn link_up(
   for i, step in steps {
     invariant every link in links { link.span.to <= readings[i].at }
     invariant every fault in faults { fault.span.to <= readings[i].at }
+    invariant every j in 0..i {
+      every link in links {
+        not is_astray[j] or link.span.to <= readings[j].at or readings[j + 1].at <= link.span.from
+      }
+    }
 
     if step.is_broken and not is_pause(source, readings[i], readings[i + 1], silence) {
       note(edit faults, :dropout, step.link.span)
