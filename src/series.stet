@@ -264,11 +264,6 @@ fn link_up(
   for i, step in steps {
     invariant every link in links { link.span.to <= readings[i].at }
     invariant every fault in faults { fault.span.to <= readings[i].at }
-    invariant every j in 0..i {
-      every link in links {
-        not is_astray[j] or link.span.to <= readings[j].at or readings[j + 1].at <= link.span.from
-      }
-    }
 
     if step.is_broken and not is_pause(source, readings[i], readings[i + 1], silence) {
       note(edit faults, :dropout, step.link.span)

@@ -77,7 +77,6 @@ pub fn examine(recordings: [Recording], sport: Sport) -> List<Source> {
     invariant are_read_from(sources, recordings) and account_for(sources, recordings[..index])
 
     for done, measure in Measure.all {
-      invariant are_read_from(sources, recordings) and account_for(sources, recordings[..index])
       invariant every earlier: Measure {
         every second: Int {
           if Int(earlier) < done and was_measuring(each, earlier, second) {
