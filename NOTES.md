@@ -1,10 +1,7 @@
 # Notes
 
 ## Open questions
-1. **Should rule 8 cover a stop in the middle of a run?** It covers a stretch from its start, which is a recording's first fix or the first after a pause or a fault. At a later stop, the base is wherever the run left it, so fixes that swing 9 m to each side of the spot can add 2 km in ten minutes. Two devices that take turns during a stop can also each add under 10 m. Closing either means changing the base-fix rule, say to a wider radius, which cuts turns shorter.
-2. **Should a device that's late be put back in time?** One that repeats a value for up to 15 s is taken as it reads. If it takes over just before it catches up, that ground is counted twice: 42 m in one trial. If it catches up during a stop, the other device is called frozen. The alternative is to spread the ground back over the repeated seconds, which changes what a counter read.
-3. **Is the time between two TCX laps ever a pause?** It's taken as recorded, unless it's long enough to be a dropout. The laps' own times could show a short pause there, and aren't read.
-4. **Should more of the makers' elements be read?** The Transition of a multisport TCX is passed over without a warning.
+1. **Should the step into a freeze stop counting against other devices?** It's part of the freeze, and a freeze doesn't show that another reading is frozen. But what counts as frozen was to stay unchanged, so this one step still does. If a phone's cadence drops to 0 and sticks while a watch reads exactly 85 for over two minutes, the watch is called frozen and the phone's zeros are written. Without that step, both would be frozen.
 
 ## Rules that must always hold
 1. No second of my run is counted twice, or lost, however the recordings overlap.
@@ -26,6 +23,7 @@ Reading
 - It reads TCX and GPX.
 - A GPX point's heart rate and cadence come from its TrackPointExtension, or else from `hr` and `cadence` directly inside its extensions, in any namespace. A value in the TrackPointExtension wins even if it's out of range, but a blank element doesn't.
 - Each activity or track in a file is a recording of its own, named as in `a.tcx#2`.
+- The Transition of a multisport TCX is skipped, without a warning.
 - A file that is cut short is read up to the cut, and one with no recorded time is skipped. Both get a warning. Any other bad XML stops the command before it writes anything, and so does a file that ends before it shows whether it's TCX or GPX.
 - Files may be in UTF-8 or Latin-1. Times are whole seconds, are in UTC unless they give a zone, and are shown in UTC.
 - If two devices' clocks disagree, their times are taken as written.
@@ -43,9 +41,11 @@ Grouping
 Faults
 - A dropout is a silence of over three times the usual interval, but at least 10 s and at most 60 s. Shorter ones are bridged in a straight line. A pause that the file marks is never bridged, and isn't a fault.
 - A pause is the time between two of a file's tracks, in whatever order they're written. Tracks that overlap, or meet in the same second, have no pause between them, and a new TCX lap carries on the last one's track.
+- The time between two TCX laps is taken as recorded, unless it's long enough to be a dropout. The laps' own times aren't read.
 - A counter that goes down and is back within 10 s of its first low reading had a dip, which is skipped without a report.
 - After any other fall, take the first step that's back at or above the last reading before it. That undoes the fall if it gains at least as much as the counter fell, and ends at most 120 s after that reading, with no pause or dropout between. All from that reading to that end is one jump. Any other fall is a restart. Dips are skipped first, and then each step down is a fall of its own.
 - A jump is a step of position or distance above the top speed. A value that was repeated may make up the ground of up to 15 of those seconds at once. The seconds of a dropout or a pause, and those before it, don't count.
+- A device that's late is taken as it reads, and its ground isn't spread back over the seconds that it repeated.
 - A recording's jumps of position are taken in time order, and the fix that one leaves is its origin. It's undone by the first later jump that ends nearer to the origin than it starts, and at most 120 s after the origin, with no pause or dropout between. All from the origin to that end is one jump, whatever else went wrong meanwhile, and the search goes on from that end. Grouping still compares the fixes between.
 - Jumps that touch are reported as one.
 - A heart rate is frozen after 60 s and five repeats without a change.
@@ -61,6 +61,7 @@ Choosing
 Distance from positions
 - It's measured from a base fix. The first fix of each unbroken stretch of a recording's sound positions is a base. A pause, dropout, freeze or jump ends a stretch.
 - A step adds only as much as it takes the device further from the base, in a straight line, than it has yet been. That is spread evenly over its seconds. A fix that is 10 m or more from the base then becomes the new base.
+- A stop in the middle of a stretch doesn't begin a new one, so rule 8 doesn't cover it. The base stays wherever the run left it, and each device has its own.
 - The base follows the recording's own fixes, also while another source supplies the distance.
 - Every length is rounded to a millimeter before it's compared, in rules 8 and 9 too. Where rounding would have a step add a millimeter more than its own length, rule 9 wins.
 

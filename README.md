@@ -27,6 +27,22 @@ A receiver's fixes wander while it stands still. So where distance comes from po
 
 A device's own distance counter is taken as it reads.
 
+## Limits
+**A jump that is undone.** If a position jumps, and a later jump takes it back toward where it was within 120 s, none of the fixes between are used. This is a guess:
+- Wrong fixes are still used if the jump back ends over 120 s after the last good fix, or a pause or a dropout comes first. So are those that drift away or drift back, and those at the very start or end of a recording.
+- It takes the fix before the first jump to be right. If that one was wrong or frozen, a later spike can pass for the jump back, and up to 120 s of good fixes are dropped. With no other source, their distance is lost too.
+
+**A fall that is undone.** If a counter falls, and within 120 s is back at its old total in a step as large as the fall, it supplies nothing for that time. This is a guess too:
+- If it's back later, after a pause or a dropout, or in several smaller steps, the fall is a restart. The climb back is then counted again, unless it's fast enough to be a jump.
+- A real restart that loses no more than one step's distance can pass for it. So can the fall from one spike, if a second follows. Up to 120 s of good readings are then dropped.
+
+**Others**
+- A stop in the middle of a run can add distance from positions. Fixes that swing 9 m to each side of the spot can add 2 km in ten minutes, and two devices that take turns can each add under 10 m.
+- A device that reports up to 15 s late is taken as it reads. If it takes over just before it catches up, that ground is counted twice: 42 m in one trial. If it catches up during a stop, the other device is called frozen.
+- A pause between two TCX laps counts as recorded time, unless it's long enough to be a dropout.
+- The Transition of a multisport TCX is skipped, without a warning.
+- A reading that sticks too briefly to count as frozen is used, and so is a stuck altitude, cadence or power that no other device shows up.
+
 ## What's proved
 The proofs are about the workout as it's computed, in a run that finishes. They start from each recording's points, once their times and values have been read, and stop before anything is written as text. The numbers are those of the rules in NOTES.md.
 
@@ -47,6 +63,12 @@ The proofs are about the workout as it's computed, in a run that finishes. They 
 - If a measurement is missing, each device with readings on both sides of that time, in one leg, has a fault reported for it. This leaves out a counter's readings in the first 10 s after it goes down, which may be skipped as a dip.
 
 That the right things are called faults, and that the best source is chosen, are only tested.
+
+**Beside a fault (10, 11)**
+- No second from a jump of position or a counter's fall to the end of what undoes it is sound, and that rule takes no other seconds. This leaves out one that begins within such a time or just as it ends, where how the search goes on is only tested. So is telling which steps are jumps, dips, pauses or dropouts.
+- Once an altitude, heart rate, cadence or power is found frozen, no sound step begins or ends on any of its stuck readings.
+
+Each is proved of the stage that finds that fault. That the workout is then built from what that stage left, and that a lap's heart rate is too, are only tested.
 
 **Distance (3, 8, 9)**
 - The distance never goes down, at a join or anywhere else.
@@ -69,6 +91,7 @@ Besides what's named above: reading the XML, with its times, values and pauses, 
 - The command is run on drawn TCX and GPX files from three or more devices, with drawn logging rates, faults and stops, at a steady pace. Each time, the saved workout's points, gaps, readings, distances and laps are compared with the true run.
 - The choice of sources is compared with a search of every possible plan, and distance from positions with a plain model of its rule, on drawn routes.
 - Finding faults is tried on drawn dips, on drawn repeats and leaps around breaks, and on a stop during which another device fails.
+- Jumps and falls that are undone are compared with plain models of their rules, among drawn pauses and dropouts. A drawn freeze has to give the same readings and laps as a silence.
 - Grouping is tried on each side of the 200 m, the quarter and the top speed, with drawn logging rates of up to two minutes, and with several straps.
 - Sample files are cut at every byte after their root begins.
 - The built program is run on a simulated day of faulty recordings, and its output is checked with another XML parser.
