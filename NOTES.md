@@ -1,7 +1,7 @@
 # Notes
 
 ## Open questions
-1. **Should the step into a freeze stop counting against other devices?** It's part of the freeze, and a freeze doesn't show that another reading is frozen. But what counts as frozen was to stay unchanged, so this one step still does. If a phone's cadence drops to 0 and sticks while a watch reads exactly 85 for over two minutes, the watch is called frozen and the phone's zeros are written. Without that step, both would be frozen.
+None.
 
 ## Rules that must always hold
 1. No second of my run is counted twice, or lost, however the recordings overlap.
@@ -15,6 +15,9 @@
 9. No step adds more than the straight line between its two fixes, or less than nothing.
 10. Readings between a jump or a fall and what undoes it never reach my workout.
 11. No reading of a frozen altitude, heart rate, cadence or power is written, or counts toward a lap.
+12. Every recorded second is either in my workout or listed as cut, never both, and a cut second adds no time or distance.
+13. Rules 1 to 11 hold of what's kept.
+14. If nothing is cut, the summary and both saved files are just what they are without the options that cut.
 
 ## Other rules
 The thresholds here are accepted as they are, though they weren't tuned on real recordings.
@@ -51,7 +54,7 @@ Faults
 - A heart rate is frozen after 60 s and five repeats without a change.
 - Position and distance are frozen after 15 s, if any position or counter moves over 30 m meanwhile, or if a jump follows, other than a fall that is undone. Altitude is frozen after 60 s, if another device's changes by over 10 m. Cadence and power are frozen after 120 s, if another device differs by over 10 or 50 W.
 - Another device's jump or freeze doesn't show that a reading is frozen. But two steady readings that only contradict each other are both frozen.
-- The step out of a freeze is part of it, unless it's a jump that is undone. For altitude, heart rate, cadence and power, so is an otherwise sound step into it, though that step has no bearing on what counts as frozen. Where no device is sound, the measurement is left out, and the time still counts.
+- The step out of a freeze is part of it, unless it's a jump that is undone. For altitude, heart rate, cadence and power, so is an otherwise sound step into it. That step has no bearing on what counts as frozen, so it can still show that another device's reading is. Where no device is sound, the measurement is left out, and the time still counts.
 
 Choosing
 - Heart rate prefers a strap, then a watch, then a phone. The rest prefer a watch, then a phone, then a strap. Distance from positions is two ranks below that device's counter.
@@ -62,15 +65,28 @@ Distance from positions
 - It's measured from a base fix. The first fix of each unbroken stretch of a recording's sound positions is a base. A pause, dropout, freeze or jump ends a stretch.
 - A step adds only as much as it takes the device further from the base, in a straight line, than it has yet been. That is spread evenly over its seconds. A fix that is 10 m or more from the base then becomes the new base.
 - A stop in the middle of a stretch doesn't begin a new one, so rule 8 doesn't cover it. The base stays wherever the run left it, and each device has its own.
-- The base follows the recording's own fixes, also while another source supplies the distance.
+- The base follows the recording's own fixes, also while another source supplies the distance, and through a cut. So a cut doesn't end a stretch.
 - Every length is rounded to a millimeter before it's compared, in rules 8 and 9 too. Where rounding would have a step add a millimeter more than its own length, rule 9 wins.
 
 Gaps
 - A gap isn't part of the duration. The workout and its laps count only the seconds that some device recorded.
 - Distance that a counter ran up during a gap is left out, so the total can be less than the watch showed.
 
+Cutting
+- A second is cut if any of `--from`, `--to`, `--cut` and `--pauses` cuts it. Only recorded seconds count as cut, so an option that covers just a gap cuts nothing.
+- A time is exactly HH:MM:SS, from 00:00:00 to 23:59:59, in UTC. It means its first occurrence at or after the uncut workout's start. That workout's start, its end and its gaps are all inside it. Any other WHEN is a NAME.
+- A NAME is one of the chosen workout's recordings, spelled as in the summary. If two have the same name, it's the first.
+- `--pauses` cuts from the last point of one track to the first of the next, between the recording's start and end. A silence inside a track is never cut, even if only a lone point parts it from a pause.
+- Grouping, the choice of workout, its sport and the faults come from the whole recordings.
+- For choosing sources, for laps and in the saved workout, a cut acts as a gap does. The distance starts at 0, and a step that's partly cut adds its kept seconds' distance.
+- The headline, Sources and Laps describe what's kept. Gaps lists only unrecorded time, between the new start and end.
+- Cut comes just before Laps, and has a line for each unbroken stretch of recorded seconds that were cut, in time order. Its distance is what the uncut workout gained there, from the sources that it would have chosen.
+- The chart spans the uncut workout, with all of its gaps. Those stretches are shaded, and the measurements' thick bars are empty there. A lap's box runs across a cut, as across a gap. The legend only has "cut" if something was.
+- With or without these options, each of the workout's recordings whose pauses hold kept seconds gets a warning with their total, in the order of the summary.
+- A `--cut` that isn't two times exits with 2. An unknown NAME, a time outside the uncut workout, a `--cut` that doesn't end after it begins, and cuts that leave no recorded second exit with 1, and write nothing.
+
 Writing
 - It writes TCX, since GPX has no laps.
-- There's a point wherever some device took a sample. A gap is a new track.
-- The devices' own laps are dropped. A lap ends at the first point that reaches the next multiple of its length, or if a gap follows that point, where recording resumes. A workout with no distance is one lap.
+- There's a point wherever some device took a sample, except inside a cut, and at each end of every unbroken kept stretch. There its readings come from the sources of the kept second beside it. A gap or a cut is a new track.
+- The devices' own laps are dropped. A lap ends at the first point that reaches the next multiple of its length, or if a gap or a cut follows that point, where the workout resumes. A workout with no distance is one lap.
 - Calories are written as 0. An earlier workout.tcx and sources.svg in the folder are replaced, in that order. If only the chart can't be saved, the new workout stays, and the command exits with 1.

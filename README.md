@@ -42,6 +42,7 @@ A device's own distance counter is taken as it reads.
 - A pause between two TCX laps counts as recorded time, unless it's long enough to be a dropout.
 - The Transition of a multisport TCX is skipped, without a warning.
 - A reading that sticks too briefly to count as frozen is used, and so is a stuck altitude, cadence or power that no other device shows up.
+- The step into one device's freeze can still make another device look frozen. If a phone's cadence drops to 0 and sticks while a watch reads exactly 85 for over two minutes, the watch is called frozen and the phone's zeros are written.
 
 ## What's proved
 The proofs are about the workout as it's computed, in a run that finishes. They start from each recording's points, once their times and values have been read, and stop before anything is written as text. The numbers are those of the rules in NOTES.md.
