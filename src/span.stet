@@ -41,6 +41,64 @@ pub fn union(spans: [Span]) -> List<Span> {
   merged
 }
 
+// The seconds of `spans` that aren't in `holes`, in the same form as a union.
+pub fn without(spans: [Span], holes: [Span]) -> List<Span> {
+  claim every second: Int {
+    covers(result, second) == (covers(spans, second) and not covers(holes, second))
+  }
+
+  claim are_separate(result)
+
+  removed = union(holes)
+  merged = union(spans)
+  var left = List<Span>()
+  for at, span in merged {
+    invariant every second: Int {
+      covers(left, second) == (covers(merged[..at], second) and not covers(removed, second))
+    }
+
+    left.append(span.pieces_between(removed))
+  }
+
+  union(left)
+}
+
+// The seconds that are in both, in the same form as a union.
+pub fn common(spans: [Span], others: [Span]) -> List<Span> {
+  claim every second: Int {
+    covers(result, second) == (covers(spans, second) and covers(others, second))
+  }
+
+  claim are_separate(result)
+
+  without(spans, without(spans, others))
+}
+
+// No span is empty, and each is over at least a second before the next begins.
+pub spec fn are_separate(spans: [Span]) -> Bool {
+  (every span in spans { span.from < span.to }) and every j in 0..spans.size {
+    every i in 0..j { spans[i].to < spans[j].from }
+  }
+}
+
+// Some of the pieces may be empty.
+fn Span.pieces_between(self, holes: [Span]) -> List<Span> {
+  proved require are_separate(holes)
+  claim every second: Int {
+    covers(result, second) == (@has(second) and not covers(holes, second))
+  }
+
+  var pieces = List<Span>(), start = @from
+  for i in holes.partition_point(hole => hole.to <= @from)..holes.size {
+    if holes[i].from >= @to { break }
+    pieces.push(Span { from: start, to: holes[i].from })
+    start = holes[i].to
+  }
+
+  pieces.push(Span { from: start, to: @to })
+  pieces
+}
+
 // The longest silence between readings at these times that doesn't count as a dropout. It depends
 // on how often the device usually logs, but is never so long that a real gap could pass for that.
 pub fn longest_silence(times: [Int]) -> Int {
