@@ -22,6 +22,7 @@ pub type Supply {
   pub readonly measure: Measure,
   pub readonly sources: List<Source>,
   pub readonly stretches: List<Stretch>,
+  pub readonly cuts: List<Span>,
 }
   claim every source in @sources { source.series.measure == @measure }
   // No second has two suppliers, and each is sound for as long as it supplies.
@@ -31,11 +32,16 @@ pub type Supply {
       is_sound(@sources[stretch.source].series.links, second)
     }
   }
-  // A second has a supplier if any source is sound.
+  // A second has a supplier if any source is sound, unless it's cut.
   claim every source in @sources {
     every second: Int {
-      if is_sound(source.series.links, second) { is_supplied(@stretches, second) }
+      if is_sound(source.series.links, second) and not covers(@cuts, second) {
+        is_supplied(@stretches, second)
+      }
     }
+  }
+  claim every second: Int {
+    if covers(@cuts, second) { not is_supplied(@stretches, second) }
   }
 
 // Each source's links join readings that its own recording took.
@@ -125,34 +131,44 @@ spec fn Source.can_derive(self, measure: Measure) -> Bool {
   measure == :distance and @series.measure == :position
 }
 
-pub fn choose(measure: Measure, examined: [Source], recordings: [Recording]) -> Supply {
-  claim result.measure == measure and result.draws_on(examined)
+// The sources stay whole, but none is a candidate during the `cuts`, just as none is in a gap.
+pub fn choose(
+  measure: Measure,
+  examined: [Source],
+  recordings: [Recording],
+  cuts: [Span],
+) -> Supply {
+  claim result.measure == measure and result.draws_on(examined) and result.cuts == cuts
 
   sources = examined.filter_map(source => source.offer(measure))
   candidates = sources.map(source => Candidate {
     rank: device.rank(measure, recordings[source.recording].device)
       + (if source.is_derived { derived_penalty } else { 0 }),
-    sound: source.series.sound(),
+    sound: span.without(source.series.sound(), cuts),
   })
 
   stretches = selection.choose(candidates)
 
-  // A candidate is sound at just the seconds when its source is.
+  // A candidate is sound at just the kept seconds when its source is.
   prove every i, source in sources {
     every second: Int {
-      covers(candidates[i].sound, second) == is_sound(source.series.links, second)
+      covers(candidates[i].sound, second)
+        == (is_sound(source.series.links, second) and not covers(cuts, second))
     }
   }
 
   prove every i, source in sources {
     every second: Int {
-      if is_sound(source.series.links, second) { is_supplied(stretches, second) }
+      if is_sound(source.series.links, second) and not covers(cuts, second) {
+        is_supplied(stretches, second)
+      }
     }
   } by {
-    prove covers(candidates[i].sound, second) == is_sound(source.series.links, second)
+    prove covers(candidates[i].sound, second)
+      == (is_sound(source.series.links, second) and not covers(cuts, second))
   }
 
-  Supply { measure, sources, stretches }
+  Supply { measure, sources, stretches, cuts }
 }
 
 // This source as a supplier of the measure, if it can be one. Distance is derived from all of its

@@ -1,7 +1,7 @@
 import ./fixtures { alter, amount, record, span }
 
 fn supply_of(measure: Measure, recordings: [Recording]) -> Supply {
-  choose(measure, examine(recordings, :running), recordings)
+  choose(measure, examine(recordings, :running), recordings, [])
 }
 
 fn plan_of(measure: Measure, recordings: [Recording]) -> Text {

@@ -93,7 +93,7 @@ pub fn Timeline.last(self) -> Mark { @marks[@marks.size - 1] }
 
 pub fn Timeline.span(self) -> Span { Span { from: @marks[0].at, to: @last().at } }
 
-// Whether the time just before this mark was recorded by nobody.
+// Whether the time just before this mark doesn't count. To a timeline, a cut is a gap too.
 pub fn Timeline.follows_gap(self, index: Int) -> Bool {
   index > 0 and @marks[index].seconds == @marks[index - 1].seconds
 }

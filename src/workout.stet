@@ -20,10 +20,13 @@ pub type Workout {
   pub readonly sources: List<Source>,
   pub readonly supplies: List<Supply>,  // one for each measure, in the order of Measure.all
   pub readonly timeline: Timeline,
+  pub readonly cuts: List<Span>,  // each unbroken stretch of recorded seconds that were cut
 }
   claim are_read_from(@sources, @recordings) and account_for(@sources, @recordings)
   claim @supplies.size == 6
-  claim every i, each in @supplies { Int(each.measure) == i and each.draws_on(@sources) }
+  claim every i, each in @supplies {
+    Int(each.measure) == i and each.draws_on(@sources) and each.cuts == @cuts
+  }
   // The distance is what each second's one supplier went in it, so no ground is counted twice.
   claim every mark in @timeline.marks {
     mark.millimeters
@@ -37,27 +40,39 @@ spec fn is_recorded(recordings: [Recording], second: Int) -> Bool {
   }
 }
 
-// The timeline has a mark wherever some device took a sample, and nowhere else.
-pub fn splice(recordings: [Recording]) -> Workout {
+// The sport and the faults come from the whole recordings, and the rest from the seconds that
+// aren't `unwanted`, of which there has to be one. The timeline has a mark at each end of a kept
+// stretch, and in it wherever some device took a sample.
+pub fn splice(recordings: [Recording], unwanted: [Span] = []) -> Workout {
   claim identical(result.recordings, recordings)
-  claim keeps_time(result.timeline.marks, leg_spans(recordings))
-  claim takes_in(result.timeline.marks, leg_spans(recordings))
+  claim keeps_time(result.timeline.marks, kept_spans(recordings, unwanted))
+  claim takes_in(result.timeline.marks, kept_spans(recordings, unwanted))
 
   sport = grouping.sport_of(recordings)
   sources = supply.examine(recordings, sport)
-  supplies = choose_supplies(sources, recordings)
+  kept = kept_spans(recordings, unwanted)
+  cuts = span.common(leg_spans(recordings), unwanted)
+  supplies = choose_supplies(sources, recordings, cuts)
   distance = supplies[Int(Measure.distance)]
-  timeline =
-    Timeline(leg_spans(recordings), sample_times(recordings), step => distance.travel(step))
+  timeline = Timeline(kept, sample_times(recordings), step => distance.travel(step))
 
   prove every i in 0..timeline.marks.size {
     timeline.marks[i].millimeters
       == distance.gain_between(timeline.marks[0].at, timeline.marks[i].at)
   } by {
-    add_steps(timeline, distance, leg_spans(recordings), i)
+    add_steps(timeline, distance, kept, i)
   }
 
-  Workout { recordings, sport, sources, supplies, timeline }
+  Workout { recordings, sport, sources, supplies, timeline, cuts }
+}
+
+// The recorded time that isn't `unwanted`.
+pub fn kept_spans(recordings: [Recording], unwanted: [Span]) -> List<Span> {
+  claim every second: Int {
+    covers(result, second) == (is_recorded(recordings, second) and not covers(unwanted, second))
+  }
+
+  span.without(leg_spans(recordings), unwanted)
 }
 
 // The seconds that a workout of these recordings would have.
@@ -89,10 +104,11 @@ pub fn Workout.value_at(self, measure: Measure, at: Int) -> Value? {
     }
   }
 
-  // A reading is only missing if each device that was measuring has a fault to show for it.
+  // Beside a kept second, a reading is only missing if each device that was measuring has a fault
+  // to show for it.
   claim every index, each in @recordings {
     every second in at - 1..=at {
-      if result is none and was_measuring(each, measure, second) {
+      if result is none and was_measuring(each, measure, second) and not covers(@cuts, second) {
         any source in @sources {
           source.recording == index
             and source.series.measure == measure
@@ -164,12 +180,16 @@ pub fn Workout.heart_rate(self, lap: Lap) -> HeartRate? {
   }
 }
 
-fn choose_supplies(examined: [Source], recordings: [Recording]) -> List<Supply> {
+fn choose_supplies(examined: [Source], recordings: [Recording], cuts: [Span]) -> List<Supply> {
   claim result.size == 6
-  claim every i, each in result { Int(each.measure) == i and each.draws_on(examined) }
+  claim every i, each in result {
+    Int(each.measure) == i and each.draws_on(examined) and each.cuts == cuts
+  }
 
   var supplies = List<Supply>()
-  for measure in Measure.all { supplies.push(supply.choose(measure, examined, recordings)) }
+  for measure in Measure.all {
+    supplies.push(supply.choose(measure, examined, recordings, cuts))
+  }
 
   supplies
 }

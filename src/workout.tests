@@ -439,3 +439,69 @@ test "each second that comes from positions adds its share of what the model's s
     }
   }
 }
+
+test "a cut adds no time or distance, and only its recorded seconds are listed" {
+  watch = record(:watch, [:distance], [(0, 100), (200, 300)])
+  workout = splice([watch], [span(250, 260), span(-50, 10), span(90, 210), span(260, 270)])
+  expect workout.cuts == [span(0, 10), span(90, 100), span(200, 210), span(250, 270)]
+  expect workout.timeline.span() == span(10, 300)
+  expect workout.timeline.last().seconds == 150 and workout.meters() == 450
+}
+
+test "each end of a cut has a point, which is blended from the kept side's source" {
+  var strap = record(:strap, [:heart_rate], [(0, 200)])
+  alter(edit strap, :heart_rate, 0, 200, at => if at % 10 == 0 and at <= 100 {
+    amount(50 + at)
+  } else {
+    none
+  })
+
+  var watch = record(:watch, [:heart_rate], [(0, 200)])
+  alter(edit watch, :heart_rate, 0, 200, at => amount(20 + at))
+  workout = splice([strap, watch], [span(95, 100), span(150, 151)])
+  expect [95, 96, 99, 100].map(at => workout.value_at(:heart_rate, at))
+    == [amount(145), none, none, amount(120)]
+
+  // With no source on the kept side, there's no reading, though the cut side had one.
+  expect splice([strap], [span(95, 100)]).value_at(:heart_rate, 100) is none
+}
+
+test "the base fix still moves through a cut" {
+  // The phone gets 6 m from its base during the cut, and goes on to 8 m after it.
+  fixes = List.filled_by(41, at => Fix {
+    at,
+    place: spot(
+      if at % 2 == 0 { 0 } else if at < 10 { 1000 } else if at < 20 { 6000 } else { 8000 },
+      0,
+    ),
+  })
+
+  expect splice([phone_with(fixes)], [span(10, 20)]).timeline.last().millimeters == 1000 + 2000
+}
+
+test "the sources are chosen as if nobody had recorded during the cuts" (
+  devices: [(Device, u8, u8); 3],
+  drawn: List<(u8, u8)>,
+) {
+  // The last seconds are never cut.
+  unwanted = drawn.map(((from, length)) => span(from, Int(from) + length % 60))
+  worn = devices
+      .map(((device, from, length)) => (device, span(from, Int(from) + 1 + length)))
+      .list()
+    + [(Device.phone, span(0, 400))]
+  whole = worn.map(((device, part)) => record(device, [:heart_rate], [(part.from, part.to)]))
+  var gapped = List<Recording>()
+  for (device, part) in worn {
+    legs = span.without([part], unwanted).map(leg => (leg.from, leg.to))
+    if not legs.is_empty() { gapped.push(record(device, [:heart_rate], legs)) }
+  }
+
+  [cut, silent] = [splice(whole, unwanted), splice(gapped)].map(workout => {
+    beats = workout.supply(:heart_rate)
+    beats.stretches.map(
+      stretch => (stretch.span, workout.source_name(beats.sources[stretch.source]))
+    )
+  }) else panic("there are two")
+
+  expect cut == silent
+}
