@@ -9,7 +9,8 @@ pub fn summary(spliced: Workout, all_laps: [Lap]) -> Text {
   "{spliced.headline()}\n"
     + section("Recordings", recording_lines(spliced))
     + section("Sources", source_lines(spliced))
-    + section("Gaps", spliced.timeline.gaps().map(gap => format.times(gap)))
+    + section("Gaps", spliced.gaps_in(spliced.timeline.span()).map(gap => format.times(gap)))
+    + section("Cut", cut_lines(spliced))
     + section("Laps", lap_lines(spliced, all_laps))
 }
 
@@ -68,6 +69,18 @@ fn source_lines(spliced: Workout) -> List<Text> {
       name = spliced.source_name(supply.sources[stretch.source])
       lines.push("  {format.times(stretch.span)}  {name}")
     }
+  }
+
+  lines
+}
+
+fn cut_lines(spliced: Workout) -> List<Text> {
+  var lines = List<Text>()
+  for i, millimeters in spliced.distances_cut() {
+    cut = spliced.cuts[i]
+    lines.push(
+      "{format.times(cut)}  {format.duration(cut.seconds())}  {format.kilometers(millimeters)}"
+    )
   }
 
   lines

@@ -1,4 +1,4 @@
-import ./fixtures { alter, amount, record }
+import ./fixtures { alter, amount, record, span }
 
 test "the summary has each fault, source, gap and lap" {
   var watch = record(:watch, [:position, :distance], [(0, 200), (300, 400)])
@@ -36,6 +36,42 @@ test "the summary has each fault, source, gap and lap" {
     Laps
         1  0:02:30  0.450 km  143 bpm
         2  0:03:20  0.450 km
+
+    """
+}
+
+test "a cut has the distance of the source that the uncut workout would have used" {
+  // Uncut, the watch's 90 s are worth switching to. What's kept of them isn't.
+  var watch = record(:watch, [:distance], [(100, 190)])
+  alter(edit watch, :distance, 100, 190, at => amount(5 * at))
+  phone = record(:phone, [:distance], [(0, 300), (400, 500), (600, 700)])
+  spliced = workout.splice([phone, watch], [span(110, 180), span(450, 650), span(650, 700)])
+
+  expect summary(spliced, laps.divide(spliced.timeline, 1_000_000)) == """
+    Running, 1970-01-01 00:00:00-00:07:30 UTC: 0.840 km in 0:04:40
+
+    Recordings
+      phone (phone), 00:00:00-00:11:40
+        00:05:00-00:06:40  dropout: distance
+        00:08:20-00:10:00  dropout: distance
+      watch (watch), 00:01:40-00:03:10
+
+    Sources
+      distance
+        00:00:00-00:01:50  phone
+        00:03:00-00:05:00  phone
+        00:06:40-00:07:30  phone
+
+    Gaps
+      00:05:00-00:06:40
+
+    Cut
+      00:01:50-00:03:00  0:01:10  0.350 km
+      00:07:30-00:08:20  0:00:50  0.150 km
+      00:10:00-00:11:40  0:01:40  0.300 km
+
+    Laps
+        1  0:04:40  0.840 km
 
     """
 }

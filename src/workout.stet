@@ -80,6 +80,19 @@ pub fn duration(recordings: [Recording]) -> Int {
   span.union(leg_spans(recordings)).sum(part => part.seconds())
 }
 
+// The time within `during` that nobody recorded, whether or not it was asked to be cut.
+pub fn Workout.gaps_in(self, during: Span) -> List<Span> {
+  span.without([during], leg_spans(@recordings))
+}
+
+// The millimeters that the uncut workout gained in each cut, from the sources that it would have
+// chosen.
+pub fn Workout.distances_cut(self) -> List<Size> {
+  if @cuts.is_empty() { return [] }
+  uncut = supply.choose(:distance, @sources, @recordings, [])
+  @cuts.map(cut => uncut.travel(cut))
+}
+
 pub fn Workout.supply(self, measure: Measure) -> read Supply { @supplies[Int(measure)] }
 
 // The reading that the workout has for this time. A distance is the chosen source's own total, so
