@@ -17,6 +17,7 @@ const lane_height = 15
 const longest_label = 34
 const narrowest_box = 1.5  // so that a fault of one second still shows
 const gap_color = "#dcdcdc"
+const cut_color = "#fbf0a8"
 
 // These suit color-blind readers. After the last, they repeat.
 const device_colors: [Str; 6] = ["#0072b2", "#e69f00", "#009e73", "#cc79a7", "#56b4e9", "#8c6d31"]
@@ -32,7 +33,7 @@ table fault_color(kind: FaultKind) -> Str {
 type Canvas { whole: Span, y: Int = 50, shapes: List<Html> = [] }
 
 pub fn draw(spliced: Workout, all_laps: [Lap]) -> Text {
-  var canvas = Canvas { whole: spliced.timeline.span() }
+  var canvas = Canvas { whole: workout.uncut_span(spliced.recordings) }
   canvas.legend(spliced)
   canvas.time_axis()
   top = canvas.y
@@ -41,7 +42,7 @@ pub fn draw(spliced: Workout, all_laps: [Lap]) -> Text {
     if not supplied.sources.is_empty() { canvas.measurement(spliced, supplied) }
   }
 
-  canvas.gaps(spliced, top)
+  canvas.gaps_and_cuts(spliced, top)
   height = canvas.y + margin
   image: Html = """
     <svg xmlns="http://www.w3.org/2000/svg" width="{width}" height="{height}" viewBox="0 0 {width} {height}" font-family="sans-serif" font-size="12" fill="#222">
@@ -61,6 +62,10 @@ fn Canvas.legend(edit self, spliced: Workout) {
 
   for i, kind in FaultKind.all { @key(margin + 170 * i, fault_color(kind), kind.title) }
   @key(margin + 170 * FaultKind.all.size, gap_color, "nobody recorded")
+  if not spliced.cuts.is_empty() {
+    @key(margin + 170 * (FaultKind.all.size + 1), cut_color, "cut")
+  }
+
   @y += 2 * row_height
 }
 
@@ -139,10 +144,11 @@ fn Canvas.lane(edit self, source: Source, name: Str) {
   @y += lane_height
 }
 
-// The gaps go behind everything else, from `top` down.
-fn Canvas.gaps(edit self, spliced: Workout, top: Int) {
+// These go behind everything else, from `top` down.
+fn Canvas.gaps_and_cuts(edit self, spliced: Workout, top: Int) {
   var behind = Canvas { whole: @whole, y: top }
-  for gap in spliced.timeline.gaps() { behind.box(gap, @y - top, gap_color, "nobody recorded") }
+  for gap in spliced.gaps_in(@whole) { behind.box(gap, @y - top, gap_color, "nobody recorded") }
+  for cut in spliced.cuts { behind.box(cut, @y - top, cut_color, "cut") }
   @shapes = behind.shapes + @shapes
 }
 

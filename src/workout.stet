@@ -80,6 +80,12 @@ pub fn duration(recordings: [Recording]) -> Int {
   span.union(leg_spans(recordings)).sum(part => part.seconds())
 }
 
+// From the start of an uncut workout of these recordings to its end.
+pub fn uncut_span(recordings: [Recording]) -> Span {
+  recorded = span.union(leg_spans(recordings))
+  Span { from: recorded[0].from, to: recorded[recorded.size - 1].to }
+}
+
 // The time within `during` that nobody recorded, whether or not it was asked to be cut.
 pub fn Workout.gaps_in(self, during: Span) -> List<Span> {
   span.without([during], leg_spans(@recordings))
