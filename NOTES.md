@@ -74,6 +74,7 @@ Gaps
 
 Cutting
 - A second is cut if any of `--from`, `--to`, `--cut` and `--pauses` cuts it. Only recorded seconds count as cut, so an option that covers just a gap cuts nothing.
+- If `--from` or `--to` is given twice, the last is used, as with `--lap`.
 - A time is exactly HH:MM:SS, from 00:00:00 to 23:59:59, in UTC. It means its first occurrence at or after the uncut workout's start. That workout's start, its end and its gaps are all inside it. Any other WHEN is a NAME.
 - A NAME is one of the chosen workout's recordings, spelled as in the summary. If two have the same name, it's the first.
 - `--pauses` cuts from the last point of one track to the first of the next, between the recording's start and end. A silence inside a track is never cut, even if only a lone point parts it from a pause.

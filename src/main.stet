@@ -1,9 +1,11 @@
 // splice FILE... --out FOLDER [--lap METERS] [--workout N]
+//   [--from WHEN] [--to WHEN] [--cut HH:MM:SS-HH:MM:SS]...
 import cli
 import io
 import printf
 import system
 import ./chart
+import ./cutting
 import ./grouping
 import ./inputs { Inputs }
 import ./laps
@@ -16,9 +18,12 @@ import ./workout
 // Combines TCX and GPX recordings of one workout into one.
 data Options {
   files: Files,
-  out: cli.File,          // the folder to write to
+  out: cli.File,  // the folder to write to
   lap: LapMeters = 1000,  // the length of a lap
-  workout: Ordinal?,      // which workout to write, if the files hold several
+  workout: Ordinal?,  // which workout to write, if the files hold several
+  from: Text?,  // cut all before this time (HH:MM:SS in UTC), or this recording's start
+  to: Text?,  // cut all after this time, or this recording's end
+  cut: List<cutting.Times>,  // cut the time between these two
 }
 
 type Files = List<cli.File> where it.size > 0
@@ -26,7 +31,13 @@ type LapMeters = Int where 1 <= it <= 40_000_000
 type Ordinal = Int where it >= 1
 
 Options is cli.Cli {
-  files as "FILE", out as "-o --out FOLDER", lap as "--lap METERS", workout as "--workout N"
+  files as "FILE",
+  out as "-o --out FOLDER",
+  lap as "--lap METERS",
+  workout as "--workout N",
+  from as "--from WHEN",
+  to as "--to WHEN",
+  cut as "--cut HH:MM:SS-HH:MM:SS"
 }
 
 type Refusal { message: Text }
@@ -60,7 +71,9 @@ fn run(options: Options) {
 
   workouts = grouping.into_workouts(read_recordings(options.files))
   chosen = choose(workouts, options.workout)
-  spliced = workout.splice(workouts[chosen])
+  request = cutting.Request { from: options.from, to: options.to, cuts: options.cut }
+  unwanted = request.unwanted(workouts[chosen]) catch e { fail Refusal { message: e.message } }
+  spliced = workout.splice(workouts[chosen], unwanted)
   all_laps = laps.divide(spliced.timeline, options.lap * per_unit)
 
   io.make_folders(options.out.path())

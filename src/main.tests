@@ -140,6 +140,11 @@ test "a wrong command line exits with 2" with scenarios {
       "watch.gpx",
       "watch.gpx --out o --lap 0",
       "watch.gpx --out o --workout 0",
+      "watch.gpx --out o --cut 00:00:10",
+      "watch.gpx --out o --cut 00:00:10-",
+      "watch.gpx --out o --cut 00:00:10-24:00:00",
+      "watch.gpx --out o --cut 00:00:10-watch.gpx",
+      "watch.gpx --out o --cut 00:00:10-00:00:20-00:00:30",
     ] {
       expect run_command(arguments).exit_code == 2
     }
@@ -617,6 +622,196 @@ test "one bad fix after a long dropout doesn't get my own phone left out" with s
       Laps
           1  0:05:00  0.900 km
       """)
+  })
+}
+
+fn reading_point(at: Int, meters: Int?, beats: Int? = none) -> Text {
+  counter = meters.map(so_far => "<DistanceMeters>{so_far}</DistanceMeters>") else ""
+  pulse = beats.map(rate => "<HeartRateBpm><Value>{rate}</Value></HeartRateBpm>") else ""
+  "<Trackpoint><Time>{format.timestamp(seven_o_clock + at)}</Time>{counter}{pulse}</Trackpoint>"
+}
+
+const seven_o_clock = 1_799_132_400  // on 2027-01-05
+
+fn saved_points() -> List<SavedPoint> {
+  files.laps_in(read_file("out/workout.tcx") else panic("nothing was written"))
+    .flat_map(lap => lap.points)
+}
+
+test "a step that's partly cut adds its kept seconds, and each end has a point" with scenarios {
+  scenarios.run(main, autostart: false, () => {
+    write_watch([List.filled_by(7, i => reading_point(10 * i, 30 * i, 120 + 5 * i))])
+    write_phone(
+      [(0, northward(List.filled_by(19, i => 30 * i + 90 * max(i - 12, 0))))],
+      interval: 10,
+    )
+    expect run_command("watch.tcx phone.gpx --out out --from 07:00:04 --to 07:01:55 --lap 200")
+      == printed("""
+        Running, 2027-01-05 07:00:04-07:01:55 UTC: 0.333 km in 0:01:51
+
+        Recordings
+          phone.gpx (phone), 07:00:00-07:03:00
+          watch.tcx (watch), 07:00:00-07:01:00
+
+        Sources
+          position
+            07:00:04-07:01:55  phone.gpx
+          distance
+            07:00:04-07:01:00  watch.tcx
+            07:01:00-07:01:55  phone.gpx, from positions
+          heart rate
+            07:00:04-07:01:00  watch.tcx
+
+        Cut
+          07:00:00-07:00:04  0:00:04  0.012 km
+          07:01:55-07:03:00  0:01:05  0.735 km
+
+        Laps
+            1  0:01:16  0.228 km  136 bpm
+            2  0:00:35  0.105 km
+        """)
+
+    [first, .., last] = saved_points().map(point => point.sample) else panic("there are two ends")
+    expect first.at == seven_o_clock + 4 and last.at == seven_o_clock + 115
+    expect first.amount(:distance) == 0 and first.amount(:heart_rate) == 122_000
+    expect last.amount(:distance).map(format.rounded) == 333
+  })
+}
+
+test "cuts that touch are one, and a gap divides one" with scenarios {
+  scenarios.run(main, autostart: false, () => {
+    logged = List.filled_by(27, i => i).filter(i => i is not 3..=6 | 14..=17)
+    write_watch([logged.map(i => reading_point(10 * i, 30 * i))])
+    cuts = "--cut 07:03:10-07:03:20 --cut 07:01:50-07:03:10 --cut 07:01:40-07:02:00"
+    expect run_command("watch.tcx --out out {cuts} --from 07:00:30 --cut 07:04:00-07:04:01")
+      == printed("""
+        Running, 2027-01-05 07:01:10-07:04:20 UTC: 0.267 km in 0:01:29
+
+        Recordings
+          watch.tcx (watch), 07:00:00-07:04:20
+            07:00:20-07:01:10  dropout: distance
+            07:02:10-07:03:00  dropout: distance
+
+        Sources
+          distance
+            07:01:10-07:01:40  watch.tcx
+            07:03:20-07:04:00  watch.tcx
+            07:04:01-07:04:20  watch.tcx
+
+        Gaps
+          07:02:10-07:03:00
+
+        Cut
+          07:00:00-07:00:20  0:00:20  0.060 km
+          07:01:40-07:02:10  0:00:30  0.090 km
+          07:03:00-07:03:20  0:00:20  0.060 km
+          07:04:00-07:04:01  0:00:01  0.003 km
+
+        Laps
+            1  0:01:29  0.267 km
+        """)
+
+    expect saved_points().filter(point => point.follows_gap).map(point => point.sample.at)
+      == [seven_o_clock + 200, seven_o_clock + 241]
+  })
+}
+
+test "what's left of a freeze is still frozen" with scenarios {
+  scenarios.run(main, autostart: false, () => {
+    write_watch([List.filled_by(13, i => reading_point(10 * i, 30 * i, 140 + 2 * (i % 2)))])
+    strap = List.filled_by(
+      13,
+      i => reading_point(10 * i, none, if i is 3..=10 { 220 } else { 150 + 2 * (i % 2) }),
+    )
+    write_file("strap.tcx", tcx_run([strap]))
+    expect run_command("watch.tcx strap.tcx --out out --to 07:01:00") == printed("""
+      Running, 2027-01-05 07:00:00-07:01:00 UTC: 0.180 km in 0:01:00
+
+      Recordings
+        strap.tcx (chest strap), 07:00:00-07:02:00
+          07:00:20-07:01:50  frozen: heart rate
+        watch.tcx (watch), 07:00:00-07:02:00
+
+      Sources
+        distance
+          07:00:00-07:01:00  watch.tcx
+        heart rate
+          07:00:00-07:01:00  watch.tcx
+
+      Cut
+        07:01:00-07:02:00  0:01:00  0.180 km
+
+      Laps
+          1  0:01:00  0.180 km  141 bpm
+      """)
+  })
+}
+
+test "a cut can cross midnight" with scenarios {
+  scenarios.run(main, autostart: false, () => {
+    write_watch([List.filled_by(13, i => reading_point(17 * 3600 - 60 + 10 * i, 30 * i))])
+    expect run_command("watch.tcx --out out --cut 23:59:45-00:00:15 --to 00:01:00") == printed("""
+      Running, 2027-01-05 23:59:00-00:01:00 UTC: 0.270 km in 0:01:30
+
+      Recordings
+        watch.tcx (watch), 23:59:00-00:01:00
+
+      Sources
+        distance
+          23:59:00-23:59:45  watch.tcx
+          00:00:15-00:01:00  watch.tcx
+
+      Cut
+        23:59:45-00:00:15  0:00:30  0.090 km
+
+      Laps
+          1  0:01:30  0.270 km
+      """)
+  })
+}
+
+test "a cut that can't be made is refused, and nothing is written" with scenarios {
+  scenarios.run(main, autostart: false, () => {
+    write_watch([List.filled_by(7, i => reading_point(10 * i, 30 * i))])
+    write_file("later.gpx", gpx_run([[phone_point(3000, (0, 0)), phone_point(3005, (15, 0))]]))
+    outside = "is outside the workout, 07:00:00-07:01:00 UTC"
+    unknown = "isn't one of this workout's recordings: watch.tcx"
+    for (options, message) in [
+      ("--from 06:59:59", "06:59:59 {outside}"),
+      ("--to 07:01:01", "07:01:01 {outside}"),
+      ("--cut 06:59:00-07:00:10", "06:59:00 {outside}"),
+      ("--cut 07:00:10-07:01:01", "07:01:01 {outside}"),
+      ("--from later.gpx", "later.gpx {unknown}"),
+      ("--to 7:00:30", "7:00:30 {unknown}"),
+      ("--cut 07:00:20-07:00:10", "--cut 07:00:20-07:00:10 doesn't end after it begins"),
+      ("--cut 07:00:20-07:00:20", "--cut 07:00:20-07:00:20 doesn't end after it begins"),
+      ("--from 07:01:00", "the cuts leave no recorded second"),
+      ("--from 07:00:40 --to 07:00:20", "the cuts leave no recorded second"),
+      ("--to 07:00:20 --cut 07:00:00-07:00:20", "the cuts leave no recorded second"),
+    ] {
+      expect run_command("watch.tcx later.gpx --out out {options}") == refusal(message)
+      expect read_file("out/workout.tcx") is none and read_file("out/sources.svg") is none
+    }
+  })
+}
+
+test "cuts that leave only a gap are refused" with scenarios {
+  with_files(() => {
+    write_file("two.gpx", "<gpx>{track(0, 100)}{track(200, 300)}</gpx>")
+    expect run_command("two.gpx --out o --to two.gpx#1 --from two.gpx#2")
+      == refusal("the cuts leave no recorded second")
+    expect run_command("two.gpx --out o --from 00:01:40 --to 00:03:20")
+      == refusal("the cuts leave no recorded second")
+    expect run_command("two.gpx --out o --from 00:01:40 --to 00:03:21").exit_code == 0
+    expect lap_seconds("o/workout.tcx") == [1]
+  })
+}
+
+test "the last --from or --to is the one that counts, as with --lap" with scenarios {
+  with_files(() => {
+    twice = "--from 00:00:20 --from 00:00:10 --to 00:00:30 --to 00:00:40"
+    expect run_command("watch.gpx --out o {twice}").exit_code == 0
+    expect lap_seconds("o/workout.tcx") == [30]
   })
 }
 

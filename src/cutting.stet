@@ -1,0 +1,95 @@
+// Works out which time the command line asks to cut from a workout.
+import printf
+import time
+import ./format
+import ./recording { Recording }
+import ./span { Span }
+import ./workout
+
+const seconds_per_day = 86_400
+
+// The seconds since midnight, in UTC.
+pub type DayTime = Int where 0 <= it < seconds_per_day
+
+// The two times of a --cut.
+pub data Times { from: DayTime, to: DayTime }
+
+pub Times is Shown {
+  fn text(self) -> Text { format.times(Span { from: @from, to: @to }) }
+}
+
+pub Times is FromText {
+  misfit = "must be two times, as in 07:10:00-07:12:30"
+
+  fn read(text: Str) -> Times? {
+    (from, to) = text.cut('-')
+    Times { from: try parse_time(from), to: try parse_time(try to) }
+  }
+}
+
+// `from` and `to` are each a time, or else a recording's name.
+pub data Request { from: Text? = none, to: Text? = none, cuts: List<Times> = [] }
+
+pub data BadRequest { message: Text }
+
+// The time to cut from the workout of these recordings. The spans may overlap, and take in gaps.
+pub fn Request.unwanted(self, recordings: [Recording]) -> List<Span> {
+  whole = workout.uncut_span(recordings)
+  var spans = List<Span>()
+  if @from is some(when) {
+    spans.push(Span { from: whole.from, to: span_of(when, recordings, whole).from })
+  }
+
+  if @to is some(when) {
+    spans.push(Span { from: span_of(when, recordings, whole).to, to: whole.to })
+  }
+
+  for times in @cuts {
+    cut = Span { from: moment_in(whole, times.from), to: moment_in(whole, times.to) }
+    if cut.to <= cut.from {
+      fail BadRequest { message: "--cut {times} doesn't end after it begins" }
+    }
+
+    spans.push(cut)
+  }
+
+  if workout.kept_spans(recordings, spans).is_empty() {
+    fail BadRequest { message: "the cuts leave no recorded second" }
+  }
+
+  spans
+}
+
+// A time starts and ends at its one moment, and a name at its recording's two ends.
+fn span_of(when: Str, recordings: [Recording], whole: Span) -> Span {
+  day_time = parse_time(when) else return recordings[find_named(when, recordings)].span()
+  at = moment_in(whole, day_time)
+  Span { from: at, to: at }
+}
+
+// The first occurrence of this time at or after the start of `whole`.
+fn moment_in(whole: Span, day_time: DayTime) -> Int {
+  at = whole.from + (day_time - whole.from).floor_mod(seconds_per_day)
+  if at > whole.to {
+    fail BadRequest {
+      message: "{format.clock(day_time)} is outside the workout, {format.times(whole)} UTC",
+    }
+  }
+
+  at
+}
+
+// A recording's name has had its control characters replaced, so this one's are too.
+fn find_named(name: Str, recordings: [Recording]) -> Int {
+  shown = printf.replace_control_chars(name)
+  recordings.find_where(each => each.name == shown) else {
+    names = recordings.map(each => each.name).join(", ")
+    fail BadRequest { message: "{shown} isn't one of this workout's recordings: {names}" }
+  }
+}
+
+// Reads exactly HH:MM:SS.
+fn parse_time(text: Str) -> DayTime? {
+  seconds = (try time.TimeOfDay.parse(text)).ms_since_midnight() / 1000
+  if format.clock(seconds) == text { DayTime.of(seconds) } else { none }
+}
