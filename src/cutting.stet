@@ -27,8 +27,13 @@ pub Times is FromText {
   }
 }
 
-// `from` and `to` are each a time, or else a recording's name.
-pub data Request { from: Text? = none, to: Text? = none, cuts: List<Times> = [] }
+// `from` and `to` are each a time, or else a recording's name. `pauses` holds names.
+pub data Request {
+  from: Text? = none,
+  to: Text? = none,
+  cuts: List<Times> = [],
+  pauses: List<Text> = [],
+}
 
 pub data BadRequest { message: Text }
 
@@ -51,6 +56,10 @@ pub fn Request.unwanted(self, recordings: [Recording]) -> List<Span> {
     }
 
     spans.push(cut)
+  }
+
+  for name in @pauses {
+    spans.extend(recordings[find_named(name, recordings)].pauses)
   }
 
   if workout.kept_spans(recordings, spans).is_empty() {

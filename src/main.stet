@@ -1,5 +1,5 @@
 // splice FILE... --out FOLDER [--lap METERS] [--workout N]
-//   [--from WHEN] [--to WHEN] [--cut HH:MM:SS-HH:MM:SS]...
+//   [--from WHEN] [--to WHEN] [--cut HH:MM:SS-HH:MM:SS]... [--pauses NAME]...
 import cli
 import io
 import printf
@@ -24,6 +24,7 @@ data Options {
   from: Text?,  // cut all before this time (HH:MM:SS in UTC), or this recording's start
   to: Text?,  // cut all after this time, or this recording's end
   cut: List<cutting.Times>,  // cut the time between these two
+  pauses: List<Text>,  // cut the pauses that this recording marks
 }
 
 type Files = List<cli.File> where it.size > 0
@@ -37,7 +38,8 @@ Options is cli.Cli {
   workout as "--workout N",
   from as "--from WHEN",
   to as "--to WHEN",
-  cut as "--cut HH:MM:SS-HH:MM:SS"
+  cut as "--cut HH:MM:SS-HH:MM:SS",
+  pauses as "--pauses NAME"
 }
 
 type Refusal { message: Text }
@@ -71,7 +73,13 @@ fn run(options: Options) {
 
   workouts = grouping.into_workouts(read_recordings(options.files))
   chosen = choose(workouts, options.workout)
-  request = cutting.Request { from: options.from, to: options.to, cuts: options.cut }
+  request = cutting.Request {
+    from: options.from,
+    to: options.to,
+    cuts: options.cut,
+    pauses: options.pauses,
+  }
+
   unwanted = request.unwanted(workouts[chosen]) catch e { fail Refusal { message: e.message } }
   spliced = workout.splice(workouts[chosen], unwanted)
   all_laps = laps.divide(spliced.timeline, options.lap * per_unit)

@@ -638,6 +638,98 @@ fn saved_points() -> List<SavedPoint> {
     .flat_map(lap => lap.points)
 }
 
+// The watch is paused for 40 s. The strap goes on a minute early, and stays on for 30 s after.
+fn write_paused_run() {
+  write_watch([
+    List.filled_by(9, i => reading_point(10 * i, 30 * i)),
+    List.filled_by(9, i => reading_point(120 + 10 * i, 240 + 30 * i)),
+  ])
+
+  strap = List.filled_by(30, i => {
+    level = match i {
+      0..=5 => 90
+      6..=14 => 140
+      15..=17 => 110
+      18..=26 => 150
+      else => 100
+    }
+
+    reading_point(10 * i - 60, none, level + 2 * (i % 2))
+  })
+
+  write_file("strap.tcx", tcx_run([strap]))
+}
+
+test "a workout can be cut to just what the watch recorded" with scenarios {
+  scenarios.run(main, autostart: false, () => {
+    write_paused_run()
+    cuts = "--from watch.tcx --to watch.tcx --pauses watch.tcx"
+    expect run_command("watch.tcx strap.tcx --out out --lap 240 {cuts}") == printed("""
+      Running, 2027-01-05 07:00:00-07:03:20 UTC: 0.480 km in 0:02:40
+
+      Recordings
+        strap.tcx (chest strap), 06:59:00-07:03:50
+        watch.tcx (watch), 07:00:00-07:03:20
+
+      Sources
+        distance
+          07:00:00-07:01:20  watch.tcx
+          07:02:00-07:03:20  watch.tcx
+        heart rate
+          07:00:00-07:01:20  strap.tcx
+          07:02:00-07:03:20  strap.tcx
+
+      Cut
+        06:59:00-07:00:00  0:01:00  0.000 km
+        07:01:20-07:02:00  0:00:40  0.000 km
+        07:03:20-07:03:50  0:00:30  0.000 km
+
+      Laps
+          1  0:01:20  0.240 km  141 bpm
+          2  0:01:20  0.240 km  151 bpm
+      """)
+  })
+}
+
+test "a dropout isn't cut with the pauses, and no switch is made to cover them" with scenarios {
+  scenarios.run(main, autostart: false, () => {
+    // These are the tens of seconds that the runner has been moving for.
+    moved = List.filled_by(35, i => i - (i - 7).clamp(0, 3) - (i - 12).clamp(0, 3))
+    tracks: List<List<Int>> = [
+      [0, 1, 2, 3, 4, 5, 6, 7],
+      [10, 11, 12],
+      List.filled_by(20, i => 15 + i).filter(i => i is not 23..=26),
+    ]
+    write_watch(tracks.map(logged => logged.map(i => reading_point(10 * i, 30 * moved[i]))))
+    write_file("phone.tcx", tcx_run([
+      List.filled_by(35, i => reading_point(10 * i, 33 * moved[i])),
+    ]))
+    expect run_command("watch.tcx phone.tcx --out out --pauses watch.tcx") == printed("""
+      Running, 2027-01-05 07:00:00-07:05:40 UTC: 0.855 km in 0:04:40
+
+      Recordings
+        phone.tcx (phone), 07:00:00-07:05:40
+        watch.tcx (watch), 07:00:00-07:05:40
+          07:03:40-07:04:30  dropout: distance
+
+      Sources
+        distance
+          07:00:00-07:01:10  watch.tcx
+          07:01:40-07:02:00  watch.tcx
+          07:02:30-07:03:40  watch.tcx
+          07:03:40-07:04:30  phone.tcx
+          07:04:30-07:05:40  watch.tcx
+
+      Cut
+        07:01:10-07:01:40  0:00:30  0.000 km
+        07:02:00-07:02:30  0:00:30  0.000 km
+
+      Laps
+          1  0:04:40  0.855 km
+      """)
+  })
+}
+
 test "a step that's partly cut adds its kept seconds, and each end has a point" with scenarios {
   scenarios.run(main, autostart: false, () => {
     write_watch([List.filled_by(7, i => reading_point(10 * i, 30 * i, 120 + 5 * i))])
@@ -782,6 +874,8 @@ test "a cut that can't be made is refused, and nothing is written" with scenario
       ("--cut 06:59:00-07:00:10", "06:59:00 {outside}"),
       ("--cut 07:00:10-07:01:01", "07:01:01 {outside}"),
       ("--from later.gpx", "later.gpx {unknown}"),
+      ("--pauses watch.tcx --pauses watch", "watch {unknown}"),
+      ("--pauses 07:00:30", "07:00:30 {unknown}"),
       ("--to 7:00:30", "7:00:30 {unknown}"),
       ("--cut 07:00:20-07:00:10", "--cut 07:00:20-07:00:10 doesn't end after it begins"),
       ("--cut 07:00:20-07:00:20", "--cut 07:00:20-07:00:20 doesn't end after it begins"),

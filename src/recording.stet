@@ -36,6 +36,7 @@ pub data Recording {
   device: Device,
   sport: Sport,
   legs: List<Leg>,
+  pauses: List<Span> = [],  // the times between its start and end that are in none of its tracks
   ignored: Int = 0,  // values that were impossible, and points that couldn't be placed in a leg
 } where legs.size > 0 and every i in 1..legs.size { legs[i - 1].span.to < legs[i].span.from }
 
@@ -69,7 +70,9 @@ pub fn from_activity(name: Str, activity: xml_file.Activity) -> Recording? {
   legs = split_into_legs(points, edit ignored)
   if legs.is_empty() { return none }
   kind = identify(name, activity.device, legs)
-  Recording { name, device: kind, sport: sport.parse(activity.sport), legs, ignored }
+  whole = Span { from: legs[0].span.from, to: legs[legs.size - 1].span.to }
+  pauses = span.without([whole], track_spans(points))
+  Recording { name, device: kind, sport: sport.parse(activity.sport), legs, pauses, ignored }
 }
 
 // The file's name comes first, so that staff can correct a wrong guess by renaming the file.
@@ -183,7 +186,7 @@ fn split_into_legs(points: [TimedPoint], edit ignored: Int) -> List<Leg> {
 
   samples = one_per_second(points.map(point => point.sample))
   silence = longest_silence(samples.map(sample => sample.at))
-  starts = track_starts(points)
+  starts = Set.of(track_spans(points).map(track => track.from))
   var legs = List<Leg>()
   prove every point in points { has_time(samples, point.sample.at) }
   spans = recorded_spans(points, silence)
@@ -265,13 +268,14 @@ fn recorded_spans(points: [TimedPoint], silence: Int) -> List<Span> {
   span.union(steps)
 }
 
-// The earliest time of each track.
-fn track_starts(points: [TimedPoint]) -> Set<Int> {
-  var starts = Map<Size, Int>()
+// From each track's earliest time to its latest, whatever silences it has.
+fn track_spans(points: [TimedPoint]) -> List<Span> {
+  var tracks = Map<Size, Span>()
   for point in points {
-    edit start = starts.get_or_insert(point.track, point.sample.at)
-    start = min(start, point.sample.at)
+    at = point.sample.at
+    edit track = tracks.get_or_insert(point.track, Span { from: at, to: at })
+    track = Span { from: min(track.from, at), to: max(track.to, at) }
   }
 
-  Set.of(starts.values())
+  tracks.values()
 }

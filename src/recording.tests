@@ -47,6 +47,36 @@ test "a silence inside a track isn't a pause" {
   expect legs[1..].map(leg => leg.follows_pause) == [false, true]
 }
 
+fn pause_times(tracks: [List<Int>]) -> List<(Int, Int)> {
+  load(in_tracks(tracks)).pauses.map(pause => (pause.from, pause.to))
+}
+
+test "a pause is the time between two tracks, in any order, and never a silence inside one" {
+  expect pause_times([[99, 100], [0, 1, 2, 50, 51], [101, 102]]) == [(51, 99), (100, 101)]
+  expect pause_times([[0, 1, 2], [2, 3, 4]]) == []
+  expect pause_times([[0, 1, 2, 100, 101], [50, 51]]) == []
+}
+
+test "a lone point parts a dropout from a pause, but makes no pause outside the recording" {
+  expect pause_times([[0, 1, 2, 50], [60, 61]]) == [(50, 60)]
+  expect pause_times([[0, 1, 2], [10, 60, 61]]) == [(2, 10)]
+  expect pause_times([[0], [100, 101, 102, 103], [200]]) == []
+}
+
+test "a second is paused if some track is over, another is to come, and none is under way" (
+  drawn: List<List<u8>>,
+) {
+  tracks = drawn.map(track => track.map(second => Int(second)))
+  found = from_activity("a", Activity { points: in_tracks(tracks) }) else return
+  for second in 0..256 {
+    is_in_track = tracks.any(
+      track => track.any(stamp => stamp <= second) and track.any(stamp => stamp > second)
+    )
+    expect found.pauses.any(pause => pause.has(second))
+      == (found.span().has(second) and not is_in_track)
+  }
+}
+
 test "the legs cover just the seconds between close points of one track" (drawn: List<List<u8>>) {
   tracks = drawn.map(track => track.map(second => Int(second)))
   silence = longest_silence(Set.of(tracks.flatten()).keys().sorted())
