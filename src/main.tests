@@ -4,6 +4,7 @@ import ./fixtures { record }
 import ./format
 import ./measure { Measure, difference }
 import ./outing { Outing, Wearing }
+import ./span { Span }
 
 // A GPX track that heads north at 3 meters a second, with a fix every 5 seconds.
 fn track(from: Int, to: Int) -> Text {
@@ -202,7 +203,9 @@ fn tcx_run(tracks: [List<Text>]) -> Text {
 
 fn write_watch(tracks: [List<Text>]) { write_file("watch.tcx", tcx_run(tracks)) }
 
-fn printed(summary: Str) -> CommandResult { CommandResult { exit_code: 0, stdout: "{summary}\n" } }
+fn printed(summary: Str, warnings: Str = "") -> CommandResult {
+  CommandResult { exit_code: 0, stdout: "{summary}\n", stderr: warnings }
+}
 
 // The summary of an unbroken recording by the phone alone, which ends at `end` past seven.
 fn phone_summary(end: Str, kilometers: Str, lap_lines: Str) -> CommandResult {
@@ -233,26 +236,29 @@ test "a stop with the watch paused adds only as far as the phone's fixes stray" 
     there = northward(List.filled_by(13, i => 15 * i))
     onward = northward(List.filled_by(13, i => 180 + 15 * i))
     write_phone([(0, there + circling(180, 1, 59) + onward)])
-    expect run_command("watch.tcx phone.gpx --out out") == printed("""
-      Running, 2027-01-05 07:00:00-07:07:00 UTC: 0.363 km in 0:07:00
+    expect run_command("watch.tcx phone.gpx --out out") == printed(
+      """
+        Running, 2027-01-05 07:00:00-07:07:00 UTC: 0.363 km in 0:07:00
 
-      Recordings
-        phone.gpx (phone), 07:00:00-07:07:00
-        watch.tcx (watch), 07:00:00-07:07:00
+        Recordings
+          phone.gpx (phone), 07:00:00-07:07:00
+          watch.tcx (watch), 07:00:00-07:07:00
 
-      Sources
-        position
-          07:00:00-07:01:00  watch.tcx
-          07:01:00-07:06:00  phone.gpx
-          07:06:00-07:07:00  watch.tcx
-        distance
-          07:00:00-07:01:00  watch.tcx
-          07:01:00-07:06:00  phone.gpx, from positions
-          07:06:00-07:07:00  watch.tcx
+        Sources
+          position
+            07:00:00-07:01:00  watch.tcx
+            07:01:00-07:06:00  phone.gpx
+            07:06:00-07:07:00  watch.tcx
+          distance
+            07:00:00-07:01:00  watch.tcx
+            07:01:00-07:06:00  phone.gpx, from positions
+            07:06:00-07:07:00  watch.tcx
 
-      Laps
-          1  0:07:00  0.363 km
-      """)
+        Laps
+            1  0:07:00  0.363 km
+        """,
+      warnings: "splice: watch.tcx was paused for 0:05:00 that still counts\n",
+    )
 
     // The lap and its last point have the same distance, and the points still wander.
     saved = read_file("out/workout.tcx") else panic("nothing was written")
@@ -691,6 +697,34 @@ test "a workout can be cut to just what the watch recorded" with scenarios {
   })
 }
 
+test "without any cuts it all still counts, and the pause gets a warning" with scenarios {
+  scenarios.run(main, autostart: false, () => {
+    write_paused_run()
+    expect run_command("watch.tcx strap.tcx --out out --lap 240") == printed(
+      """
+        Running, 2027-01-05 06:59:00-07:03:50 UTC: 0.480 km in 0:04:50
+
+        Recordings
+          strap.tcx (chest strap), 06:59:00-07:03:50
+          watch.tcx (watch), 07:00:00-07:03:20
+
+        Sources
+          distance
+            07:00:00-07:01:20  watch.tcx
+            07:02:00-07:03:20  watch.tcx
+          heart rate
+            06:59:00-07:03:50  strap.tcx
+
+        Laps
+            1  0:02:20  0.240 km  121 bpm
+            2  0:02:00  0.240 km  141 bpm
+            3  0:00:30  0.000 km  109 bpm
+        """,
+      warnings: "splice: watch.tcx was paused for 0:00:40 that still counts\n",
+    )
+  })
+}
+
 test "a dropout isn't cut with the pauses, and no switch is made to cover them" with scenarios {
   scenarios.run(main, autostart: false, () => {
     // These are the tens of seconds that the runner has been moving for.
@@ -925,7 +959,8 @@ test "the saved workout keeps the rules, for any devices, faults and stops" (
 
     for (name, text) in sent { write_file(name, text) }
     result = run_command("{sent.map(file => file.0).join(" ")} --out . --lap {lap}")
-    expect result.exit_code == 0 and result.stderr == ""
+    expect result.exit_code == 0
+    expect result.stderr == pause_warnings(made_up, sent.map(file => file.0))
     for (name, text) in sent { expect read_file(name) == text }
 
     saved = files.laps_in(read_file("workout.tcx") else panic("nothing was written"))
@@ -934,6 +969,21 @@ test "the saved workout keeps the rules, for any devices, faults and stops" (
     check_readings(points, made_up)
     check_laps(saved, check_distances(points, made_up), made_up, 1000 * lap)
   })
+}
+
+fn pause_warnings(made_up: Outing, names: [Text]) -> Text {
+  as_listed = made_up.worn.sorted_by(each => (each.recording.span().from, each.recording.name[..]))
+  as_listed
+    .filter_map(each => {
+      counted = seconds_in(try each.pause()).count(second => made_up.is_recorded(second))
+      if counted == 0 { return none }
+      "splice: {names[each.number]} was paused for {format.duration(counted)} that still counts\n"
+    })
+    .join("")
+}
+
+fn seconds_in(during: Span) -> List<Int> {
+  List.filled_by(during.seconds(), passed => during.from + passed)
 }
 
 // There's one point for each time that was sampled, and a new track for each gap and nothing else.

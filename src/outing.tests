@@ -83,6 +83,11 @@ pub fn Worn.is_sound(self, kind: Measure, second: Int) -> Bool {
   @sound[Int(kind)].any(part => part.from <= second < part.to)
 }
 
+pub fn Worn.pause(self) -> Span? {
+  [first, second] = @recording.legs else return none
+  if second.follows_pause { span(first.span.to, second.span.from) } else { none }
+}
+
 // An amount is on the straight line between the device's samples. So is the true position.
 fn Worn.value_at(self, kind: Measure, at: Int) -> Value {
   leg = @recording.legs.last_where(each => each.span.from <= at) else panic("it wasn't recording")

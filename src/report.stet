@@ -27,6 +27,16 @@ pub fn left_out(workouts: [List<Recording>], chosen: Int) -> Text {
   section("Left out", lines)
 }
 
+// A warning for each recording that was paused during seconds that the workout still counts.
+pub fn pause_warnings(spliced: Workout) -> List<Text> {
+  kept = spliced.kept()
+  spliced.recordings.filter_map(each => {
+    seconds = span.common(each.pauses, kept).sum(part => part.seconds())
+    if seconds == 0 { return none }
+    "{each.name} was paused for {format.duration(seconds)} that still counts"
+  })
+}
+
 fn section(title: Str, lines: [Text]) -> Text {
   if lines.is_empty() { "" } else { "\n{title}\n" + lines.map(line => "  {line}\n").join("") }
 }

@@ -75,3 +75,20 @@ test "a cut has the distance of the source that the uncut workout would have use
 
     """
 }
+
+test "each recording's warning totals the seconds of its pauses that are recorded and kept" {
+  watch = Recording {
+    ..record(:watch, [], [(0, 10), (40, 50), (200, 210)]),
+    pauses: [span(10, 40), span(50, 200)],
+  }
+
+  phone = Recording { ..record(:phone, [], [(0, 45), (48, 100)]), pauses: [span(45, 48)] }
+  expect pause_warnings(workout.splice([watch])) == []
+  expect pause_warnings(workout.splice([watch, phone])) == [
+    "watch was paused for 0:01:20 that still counts",
+    "phone was paused for 0:00:03 that still counts",
+  ]
+
+  expect pause_warnings(workout.splice([watch, phone], [span(0, 15), span(45, 99)]))
+    == ["watch was paused for 0:00:26 that still counts"]
+}

@@ -86,6 +86,8 @@ pub fn uncut_span(recordings: [Recording]) -> Span {
   Span { from: recorded[0].from, to: recorded[recorded.size - 1].to }
 }
 
+pub fn Workout.kept(self) -> List<Span> { span.without([@timeline.span()], @timeline.gaps()) }
+
 // The time within `during` that nobody recorded, whether or not it was asked to be cut.
 pub fn Workout.gaps_in(self, during: Span) -> List<Span> {
   span.without([during], leg_spans(@recordings))
