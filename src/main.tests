@@ -952,30 +952,163 @@ test "the saved workout keeps the rules, for any devices, faults and stops" (
 ) with scenarios {
   scenarios.run(main, autostart: false, () => {
     made_up = Outing(wearings)
-    sent = made_up.worn.map(each => {
-      kind = formats[each.number % 3]
-      ("{each.recording.name}.{kind.name}", files.text_of(each.recording, kind))
+    sent = files_of(made_up, formats)
+    for (name, text) in sent { write_file(name, text) }
+    names = sent.map(file => file.0)
+    check_run(run_command("{names.join(" ")} --out . --lap {lap}"), made_up, names, lap)
+    for (name, text) in sent { expect read_file(name) == text }
+  })
+}
+
+type When = time(u16) | name(u8)
+data Cuts { from: When?, to: When?, times: List<(u16, u8)>, pauses: List<u8> }
+
+// The options that ask for these cuts, and the time that they should cut.
+fn Cuts.asked_of(self, made_up: Outing, names: [Text]) -> (Text, List<Span>) {
+  times = made_up.times()
+  (start, end) = (times[0], times[times.size - 1])
+  var options = "", unwanted = List<Span>()
+  for (option, drawn) in [("--from", @from), ("--to", @to)] {
+    (word, whole) = match (drawn else continue) {
+      :time(offset) => {
+        // Each is in its own half, so that something is usually left.
+        inward = offset % ((end - start) / 2 + 2)
+        at = if option == "--from" { start + inward } else { end - inward }
+        (format.clock(at), Span { from: at, to: at })
+      }
+      :name(number) =>
+        (names[number % names.size], made_up.worn[number % names.size].recording.span())
+    }
+
+    options.add(" {option} {word}")
+    unwanted.push(
+      if option == "--from" {
+        Span { from: start, to: whole.from }
+      } else {
+        Span { from: whole.to, to: end }
+      }
+    )
+  }
+
+  for (offset, length) in @times {
+    from = start + offset % (end - start)
+    cut = Span { from, to: min(from + 1 + length % 70, end) }
+    options.add(" --cut {format.times(cut)}")
+    unwanted.push(cut)
+  }
+
+  for number in @pauses {
+    options.add(" --pauses {names[number % names.size]}")
+    if made_up.worn[number % names.size].pause() is some(pause) { unwanted.push(pause) }
+  }
+
+  (options, unwanted)
+}
+
+test "what's kept keeps the rules and the rest is listed, for any cuts" (
+  wearings: [Wearing; 3],
+  formats: [Format; 3],
+  lap: LapLength,
+  cuts: Cuts,
+) with scenarios {
+  scenarios.run(main, autostart: false, () => {
+    uncut = Outing(wearings)
+    sent = files_of(uncut, formats)
+    for (name, text) in sent { write_file(name, text) }
+    names = sent.map(file => file.0)
+    (options, unwanted) = cuts.asked_of(uncut, names)
+    made_up = Outing { ..uncut, unwanted }
+    result = run_command("{names.join(" ")} --out . --lap {lap}{options}")
+    times = made_up.times()
+    if times.is_empty() {
+      expect result == refusal("the cuts leave no recorded second")
+      return
+    }
+
+    check_run(result, made_up, names, lap)
+    kept = Span { from: times[0], to: times[times.size - 1] }
+    expect section_of(result.stdout, "Gaps")
+      == stretches_in(kept, second => not uncut.is_recorded(second)).map(gap => format.times(gap))
+
+    cut = stretches_in(
+      Span { from: 0, to: 1000 },
+      second => uncut.is_recorded(second) and not made_up.is_kept(second),
+    )
+    expect section_of(result.stdout, "Cut") == cut.map(part => {
+      millimeters = 3000 * seconds_in(part).count(second => uncut.has_distance(second))
+      "{format.times(part)}  {format.duration(part.seconds())}  {format.kilometers(millimeters)}"
     })
 
-    for (name, text) in sent { write_file(name, text) }
-    result = run_command("{sent.map(file => file.0).join(" ")} --out . --lap {lap}")
-    expect result.exit_code == 0
-    expect result.stderr == pause_warnings(made_up, sent.map(file => file.0))
-    for (name, text) in sent { expect read_file(name) == text }
-
-    saved = files.laps_in(read_file("workout.tcx") else panic("nothing was written"))
-    points = saved.flat_map(each => each.points)
-    check_times(points, made_up)
-    check_readings(points, made_up)
-    check_laps(saved, check_distances(points, made_up), made_up, 1000 * lap)
+    plain = run_command("{names.join(" ")} --out plain --lap {lap}")
+    expect section_of(result.stdout, "Recordings") == section_of(plain.stdout, "Recordings")
+    if cut.is_empty() {
+      expect result == plain
+      for name in ["workout.tcx", "sources.svg"] {
+        expect read_file(name) == read_file("plain/{name}")
+      }
+    }
   })
+}
+
+test "options that cut no recorded second change nothing" with scenarios {
+  with_files(() => {
+    write_file("two.gpx", "<gpx>{track(0, 100)}{track(200, 300)}</gpx>".replace("</trk><trk>", ""))
+    plain = run_command("two.gpx --out plain")
+    options = each(
+      "--pauses two.gpx",
+      "--cut 00:01:40-00:03:20",
+      "--cut 00:02:00-00:02:01",
+      "--from two.gpx --to 00:05:00",
+    )
+    expect plain.exit_code == 0 and run_command("two.gpx --out o {options}") == plain
+    for name in ["workout.tcx", "sources.svg"] {
+      expect read_file("o/{name}") == read_file("plain/{name}")
+    }
+  })
+}
+
+// Each file's name and text.
+fn files_of(made_up: Outing, formats: [Format; 3]) -> List<(Text, Text)> {
+  made_up.worn.map(each => {
+    kind = formats[each.number % 3]
+    ("{each.recording.name}.{kind.name}", files.text_of(each.recording, kind))
+  })
+}
+
+fn section_of(summary: Str, title: Str) -> List<Text> {
+  rest = summary.cut_text("\n{title}\n").1 else return []
+  rest.cut_text("\n\n").0.lines().map(line => "{line.trim()}")
+}
+
+// Each unbroken stretch of the seconds that pass the test.
+fn stretches_in(during: Span, passes: fn(Int) -> Bool) -> List<Span> {
+  var found = List<Span>()
+  for second in during.from..during.to {
+    if not passes(second) { continue }
+    if edit found.last() is some(last) and last.to == second {
+      last.to += 1
+    } else {
+      found.push(Span { from: second, to: second + 1 })
+    }
+  }
+
+  found
+}
+
+fn check_run(result: CommandResult, made_up: Outing, names: [Text], lap: Int) {
+  expect result.exit_code == 0 and result.stderr == pause_warnings(made_up, names)
+  saved = files.laps_in(read_file("workout.tcx") else panic("nothing was written"))
+  points = saved.flat_map(each => each.points)
+  check_times(points, made_up)
+  check_readings(points, made_up)
+  check_laps(saved, check_distances(points, made_up), made_up, 1000 * lap)
 }
 
 fn pause_warnings(made_up: Outing, names: [Text]) -> Text {
   as_listed = made_up.worn.sorted_by(each => (each.recording.span().from, each.recording.name[..]))
   as_listed
     .filter_map(each => {
-      counted = seconds_in(try each.pause()).count(second => made_up.is_recorded(second))
+      counted = seconds_in(try each.pause()).count(second => made_up.is_kept(second))
       if counted == 0 { return none }
       "splice: {names[each.number]} was paused for {format.duration(counted)} that still counts\n"
     })
@@ -986,11 +1119,12 @@ fn seconds_in(during: Span) -> List<Int> {
   List.filled_by(during.seconds(), passed => during.from + passed)
 }
 
-// There's one point for each time that was sampled, and a new track for each gap and nothing else.
+// There's one point for each kept time that was sampled or that ends a cut, and a new track for
+// each gap or cut and nothing else.
 fn check_times(points: [SavedPoint], made_up: Outing) {
   expect points.map(point => point.sample.at) == made_up.times()
   for i, point in points {
-    expect point.follows_gap == (i > 0 and not made_up.is_recorded(point.sample.at - 1))
+    expect point.follows_gap == (i > 0 and not made_up.is_kept(point.sample.at - 1))
   }
 }
 
@@ -1044,8 +1178,7 @@ fn check_laps(saved: [SavedLap], totals: Map<Int, Int>, made_up: Outing, length:
   for i, lap in saved {
     end = lap.points[lap.points.size - 1].sample.at
     seconds = List.filled_by(end - start, passed => start + passed)
-    expect lap.start == start
-      and lap.seconds == seconds.count(second => made_up.is_recorded(second))
+    expect lap.start == start and lap.seconds == seconds.count(second => made_up.is_kept(second))
     expect lap.millimeters == totals[end] - totals[start]
     expect i == saved.size - 1 or totals[end] / length > totals[start] / length
 

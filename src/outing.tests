@@ -35,7 +35,7 @@ pub data Wearing {
 // `sound` has the spans in which each measure was right.
 pub data Worn { number: Int, interval: Int, recording: Recording, sound: List<List<Span>> }
 
-pub data Outing { worn: List<Worn> }
+pub data Outing { worn: List<Worn>, unwanted: List<Span> = [] }
 
 pub fn Outing.new(wearings: [Wearing]) -> Outing {
   var worn = List<Worn>()
@@ -58,14 +58,22 @@ pub fn Outing.is_recorded(self, second: Int) -> Bool {
   @worn.any(each => each.recording.legs.any(leg => leg.span.from <= second < leg.span.to))
 }
 
-// Each time at which some device took a sample, once and in order.
+pub fn Outing.is_kept(self, second: Int) -> Bool {
+  @is_recorded(second) and not @unwanted.any(part => part.from <= second < part.to)
+}
+
+// Each time at which some device took a sample or a cut ends, if it's beside a kept second. They're
+// in order, and each comes once.
 pub fn Outing.times(self) -> List<Int> {
   legs = @worn.flat_map(each => each.recording.legs)
-  Set.of(legs.flat_map(leg => leg.samples.map(sample => sample.at))).keys().sorted()
+  sampled = legs.flat_map(leg => leg.samples.map(sample => sample.at))
+  edges =
+    @unwanted.flat_map(part => [part.from, part.to]).filter(at => @is_kept(at - 1) != @is_kept(at))
+  Set.of(sampled + edges).keys().filter(at => @is_kept(at - 1) or @is_kept(at)).sorted()
 }
 
 pub fn Outing.is_measured(self, kind: Measure, second: Int) -> Bool {
-  @worn.any(each => each.is_sound(kind, second))
+  @is_kept(second) and @worn.any(each => each.is_sound(kind, second))
 }
 
 pub fn Outing.has_distance(self, second: Int) -> Bool {
@@ -76,6 +84,7 @@ pub fn Outing.has_distance(self, second: Int) -> Bool {
 // then on, or failing that, of those that were until then.
 pub fn Outing.right_values(self, kind: Measure, at: Int) -> List<Value> {
   second = if @is_measured(kind, at) { at } else { at - 1 }
+  if not @is_kept(second) { return [] }
   @worn.filter_map(each => if each.is_sound(kind, second) { each.value_at(kind, at) } else { none })
 }
 
