@@ -78,6 +78,16 @@ fn span_of(when: Str, recordings: [Recording], whole: Span) -> Span {
 
 // The first occurrence of this time at or after the start of `whole`.
 fn moment_in(whole: Span, day_time: DayTime) -> Int {
+  claim if succeeds {
+    whole.from <= result <= whole.to
+      and result < whole.from + 86_400
+      and result.floor_mod(86_400) == day_time
+  }
+
+  claim if fails {
+    every at in whole.from..=whole.to { at.floor_mod(86_400) != day_time }
+  }
+
   at = whole.from + (day_time - whole.from).floor_mod(seconds_per_day)
   if at > whole.to {
     fail BadRequest {

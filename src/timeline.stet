@@ -46,12 +46,21 @@ pub spec fn is_all_or_nothing(before: Mark, after: Mark, legs: [Span]) -> Bool {
   every second in before.at..after.at { covers(legs, second) == (after.seconds != before.seconds) }
 }
 
+// This second is in a step that the clock counts.
+pub spec fn counts(marks: [Mark], second: Int) -> Bool {
+  any i in 1..marks.size {
+    marks[i - 1].at <= second < marks[i].at and marks[i].seconds != marks[i - 1].seconds
+  }
+}
+
 // Makes a mark at each edge of the time that `legs` cover, and at each of the sorted `times` that
 // is inside it. `travel` gives the millimeters between two marks, and is never asked about a gap.
 pub fn Timeline.new(legs: [Span], times: [Int], travel: fn(Span) -> Size) -> Timeline {
   require legs.any(leg => leg.from < leg.to)
   claim keeps_time(result.marks, legs) and takes_in(result.marks, legs)
   claim result.marks.size >= 2
+  claim every second: Int { counts(result.marks, second) == covers(legs, second) }
+  claim every mark in result.marks { covers(legs, mark.at - 1) or covers(legs, mark.at) }
   claim every i in 1..result.marks.size {
     is_all_or_nothing(result.marks[i - 1], result.marks[i], legs)
   }
@@ -81,6 +90,12 @@ pub fn Timeline.new(legs: [Span], times: [Int], travel: fn(Span) -> Size) -> Tim
       proof count_run(legs, start, edges[i - 1], edges[i], true)
       timeline.run_to(edges[i], travel(Span { from: edges[i - 1], to: edges[i] }))
     }
+  }
+
+  prove every second: Int {
+    if covers(legs, second) { counts(timeline.marks, second) }
+  } by {
+    finds_step(timeline.marks, second, timeline.marks.size - 1)
   }
 
   timeline
@@ -159,4 +174,16 @@ proof fn count_run(legs: [Span], start: Int, from: Int, to: Int, is_covered: Boo
   decreases to - from
 
   if from < to { count_run(legs, start, from, to - 1, is_covered) }
+}
+
+// Each second between the first mark and the mark `last` is in some step.
+proof fn finds_step(marks: [Mark], second: Int, last: Int) {
+  require 0 <= last < marks.size
+  claim if marks[0].at <= second < marks[last].at {
+    any i in 1..=last { marks[i - 1].at <= second < marks[i].at }
+  }
+
+  decreases last
+
+  if last > 0 { finds_step(marks, second, last - 1) }
 }

@@ -9,10 +9,10 @@ import ./odometer
 import ./recording { Recording }
 import ./selection { is_supplied }
 import ./series { is_faulty, was_measuring }
-import ./span { Span, covers }
+import ./span { Span, are_separate, covers }
 import ./sport { Sport }
 import ./supply { Source, Supply, account_for, are_read_from }
-import ./timeline { Timeline, is_all_or_nothing, keeps_time, takes_in }
+import ./timeline { Timeline, counts, is_all_or_nothing, keeps_time, takes_in }
 
 pub type Workout {
   pub readonly recordings: List<Recording>,
@@ -32,6 +32,22 @@ pub type Workout {
     mark.millimeters
       == @supplies[Int(Measure.distance)].gain_between(@timeline.marks[0].at, mark.at)
   }
+  // Each recorded second is either counted or cut, never both, and no other second is either.
+  claim every second: Int {
+    if is_recorded(@recordings, second) {
+      counts(@timeline.marks, second) != covers(@cuts, second)
+    } else {
+      not counts(@timeline.marks, second) and not covers(@cuts, second)
+    }
+  }
+  claim are_separate(@cuts)
+  // A cut second adds no distance, and no point lies inside a cut.
+  claim every second: Int {
+    if covers(@cuts, second) { @supplies[Int(Measure.distance)].gain(second) == 0 }
+  }
+  claim every mark in @timeline.marks {
+    not (covers(@cuts, mark.at - 1) and covers(@cuts, mark.at))
+  }
 
 // Some device was recording during this second.
 spec fn is_recorded(recordings: [Recording], second: Int) -> Bool {
@@ -47,6 +63,9 @@ pub fn splice(recordings: [Recording], unwanted: [Span] = []) -> Workout {
   claim identical(result.recordings, recordings)
   claim keeps_time(result.timeline.marks, kept_spans(recordings, unwanted))
   claim takes_in(result.timeline.marks, kept_spans(recordings, unwanted))
+  claim every second: Int {
+    covers(result.cuts, second) == (is_recorded(recordings, second) and covers(unwanted, second))
+  }
 
   sport = grouping.sport_of(recordings)
   sources = supply.examine(recordings, sport)
@@ -55,6 +74,12 @@ pub fn splice(recordings: [Recording], unwanted: [Span] = []) -> Workout {
   supplies = choose_supplies(sources, recordings, cuts)
   distance = supplies[Int(Measure.distance)]
   timeline = Timeline(kept, sample_times(recordings), step => distance.travel(step))
+
+  prove every second: Int {
+    if is_supplied(distance.stretches, second) { covers(kept, second) }
+  } by {
+    supplied_is_kept(distance, sources, recordings, second)
+  }
 
   prove every i in 0..timeline.marks.size {
     timeline.marks[i].millimeters
@@ -106,9 +131,11 @@ pub fn Workout.supply(self, measure: Measure) -> read Supply { @supplies[Int(mea
 // The reading that the workout has for this time. A distance is the chosen source's own total, so
 // the workout's is on its timeline instead.
 pub fn Workout.value_at(self, measure: Measure, at: Int) -> Value? {
-  // A gap has no readings.
+  // A gap has no readings, and nor does a cut.
   claim if result is not none {
-    is_recorded(@recordings, at) or is_recorded(@recordings, at - 1)
+    any second in at - 1..=at {
+      is_recorded(@recordings, second) and not covers(@cuts, second)
+    }
   }
 
   // A reading is blended from two that one device took, and it had no fault between them.

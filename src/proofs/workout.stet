@@ -30,3 +30,11 @@ proof fn add_steps(timeline: Timeline, distance: Supply, legs: [Span], last: Int
     distance.gains_add_up(marks[0].at, marks[last - 1].at, marks[last].at)
   }
 }
+
+// A second that has a supplier was recorded, and isn't cut.
+proof fn supplied_is_kept(chosen: Supply, sources: [Source], recordings: [Recording], second: Int) {
+  require are_read_from(sources, recordings) and chosen.draws_on(sources)
+  claim if is_supplied(chosen.stretches, second) {
+    is_recorded(recordings, second) and not covers(chosen.cuts, second)
+  }
+}
