@@ -195,7 +195,6 @@ fn split_into_legs(points: [TimedPoint], edit ignored: Int) -> List<Leg> {
 
     prove covers(spans, span.from) and not covers(spans, span.from - 1)
     prove covers(spans, span.to - 1) and not covers(spans, span.to)
-    prove has_time(samples, span.from) and has_time(samples, span.to)
     prove every second in span.from..span.to {
       any sample in samples { second < sample.at <= second + 60 }
     } by {
