@@ -11,8 +11,8 @@ sys.dont_write_bytecode = True
 import simulate
 
 
-def splice(files, out):
-    command = [os.environ["PROGRAM"], *files, "--out", out]
+def splice(files, out, *options):
+    command = [os.environ["PROGRAM"], *files, "--out", out, *options]
     summary = subprocess.run(command, check=True, stdout=subprocess.PIPE, text=True).stdout
     xml.parse(f"{out}/sources.svg")
     return summary, xml.parse(f"{out}/workout.tcx")
@@ -26,14 +26,16 @@ def millimeters(element):
     return round(1000 * float(element.findtext("{*}DistanceMeters")))
 
 
-def check(workout, repeats):
+def check(workout, repeats, cut=()):
+    kept = {s for s in range(2700 * repeats) if not 1800 <= s % 2700 < 1920 and s not in cut}
     laps, points = workout.findall(".//{*}Lap"), workout.findall(".//{*}Trackpoint")
     seconds = [second_of(point) for point in points]
     distances = [millimeters(point) for point in points]
-    duration = (2700 - 120) * repeats
+    duration = len(kept)
 
-    assert seconds == [s for s in range(2700 * repeats + 1) if not 1800 < s % 2700 < 1920]
-    assert len(workout.findall(".//{*}Track")) == len(laps) + repeats, "each gap is a new track"
+    assert seconds == [s for s in range(2700 * repeats + 1) if s in kept or s - 1 in kept]
+    breaks = sum(s - 1 not in kept for s in kept) - 1
+    assert len(workout.findall(".//{*}Track")) == len(laps) + breaks, "each gap or cut is a new track"
     assert sum(int(lap.findtext("{*}TotalTimeSeconds")) for lap in laps) == duration
     assert sum(millimeters(lap) for lap in laps) == distances[-1]
     assert distances == sorted(distances)
@@ -56,6 +58,18 @@ for repeats in (1, 32):
 
 # Splicing the result again changes nothing that was checked.
 check(splice(["out/workout.tcx"], "again")[1], repeats)
+
+# The same 24 hours, with both ends cut off, and two minutes across each hour, midnight included.
+options = ["--from", "in/phone.gpx", "--to", "06:50:00"]
+cut = {*range(240), *range(85_800, 86_400)}
+for hour in range(1, 24):
+    options += ["--cut", f"{(6 + hour) % 24:02}:59:00-{(7 + hour) % 24:02}:01:00"]
+    cut.update(range(3600 * hour - 60, 3600 * hour + 60))
+summary, workout = splice(sorted(pathlib.Path("in").iterdir()), "cut", *options)
+check(workout, repeats, cut)
+lengths = [line.split()[1].split(":") for line in summary.split("\nCut\n")[1].split("\n\n")[0].splitlines()]
+listed = sum(3600 * int(hours) + 60 * int(minutes) + int(seconds) for hours, minutes, seconds in lengths)
+assert listed == sum(not 1800 <= s % 2700 < 1920 for s in cut)
 
 # An input is never overwritten, under any of its names.
 original = pathlib.Path("out/workout.tcx").read_bytes()
