@@ -9,16 +9,33 @@ Building needs Stet, Go 1.23 or later and a C compiler. To try it on a made-up r
     python3 test/simulate.py tmp/demo
     tmp/main tmp/demo/* --out tmp/spliced
 
-It prints each recording's faults, the sources that it chose, the gaps, the laps and the files that it left out. It saves two files in the `--out` folder:
+It prints each recording's faults, the sources that it chose, the gaps, the cuts, the laps and the files that it left out. It saves two files in the `--out` folder:
 - **workout.tcx** is the workout, with its new laps.
-- **sources.svg** is the chart. Each measurement has a thick bar in the color of the device that supplied it, over a thin lane for each device that shows its faults. A pale color is distance that was worked out from positions. Hover over a bar for its times.
+- **sources.svg** is the chart. Each measurement has a thick bar in the color of the device that supplied it, over a thin lane for each device that shows its faults. A pale color is distance that was worked out from positions. Gaps are shaded gray, and cuts yellow. Hover over a bar for its times.
 
 | Option | |
 |-|-|
 | `--lap METERS` | The length of a lap, 1000 by default. |
 | `--workout N` | Which workout to write, if the files hold several. The summary numbers the ones that were left out. By default it's the one with the most recordings, and then the longest. |
+| `--from WHEN` | Cuts everything before that moment. |
+| `--to WHEN` | Cuts everything after that moment. |
+| `--cut HH:MM:SS-HH:MM:SS` | Cuts the time between two moments. It may be repeated. |
+| `--pauses NAME` | Cuts the pauses that this recording marks, but not its dropouts. It may be repeated. |
 
-If it takes a file for the wrong kind of device, put `watch`, `phone` or `strap` in the file's name, as a word of its own. It exits with 1 if it can't read or write a file or finds nothing to splice, and with 2 for a wrong command line. Keep the folder main.foreign beside the program. NOTES.md has the thresholds and the other rules.
+If it takes a file for the wrong kind of device, put `watch`, `phone` or `strap` in the file's name, as a word of its own. It exits with 1 if it can't read or write a file, finds nothing to splice or can't make a cut, and with 2 for a wrong command line. Keep the folder main.foreign beside the program. NOTES.md has the thresholds and the other rules.
+
+## Cutting
+A strap that went on early, or a phone that stayed on for the drive home, adds time that wasn't the workout. To keep just the time when the watch was running:
+
+    tmp/main watch.tcx strap.tcx --out spliced --from watch.tcx --to watch.tcx --pauses watch.tcx
+
+NAME is one of the chosen workout's recordings, as the summary names it, with any folder and `#2`. WHEN is a time from 00:00:00 to 23:59:59, or else a NAME, which means that recording's start for `--from` and its end for `--to`. A time is in UTC, and means its first occurrence at or after the uncut workout's start. So a cut can cross midnight, but **times reach only the first 24 hours.**
+
+A second is cut if any option cuts it, and a cut then acts as a gap does. Faults are still found in the whole recordings. The summary's Cut section gives each cut's times, its length and the distance that the uncut workout gained there, so check that none was real running.
+
+With or without these options, a recording whose pauses still count gets a warning, such as `splice: watch.tcx was paused for 0:00:40 that still counts`.
+
+Nothing is written if a NAME is unknown, a time is outside the uncut workout, a `--cut` doesn't end after it begins, or no recorded second is left.
 
 ## Distance from positions
 A receiver's fixes wander while it stands still. So where distance comes from positions, only getting further from a base fix counts, and the base moves up once a fix is 10 m or more from it. A slow, straight walk keeps all of its distance. Fixes can't always tell wandering from walking, so there are two limits:
@@ -39,7 +56,8 @@ A device's own distance counter is taken as it reads.
 **Others**
 - A stop in the middle of a run can add distance from positions. Fixes that swing 9 m to each side of the spot can add 2 km in ten minutes, and two devices that take turns can each add under 10 m.
 - A device that reports up to 15 s late is taken as it reads. If it takes over just before it catches up, that ground is counted twice: 42 m in one trial. If it catches up during a stop, the other device is called frozen.
-- A pause between two TCX laps counts as recorded time, unless it's long enough to be a dropout.
+- A pause between two TCX laps counts as recorded time, unless it's long enough to be a dropout. Either way, `--pauses` doesn't cut it and there's no warning, so use `--cut`.
+- Sources are chosen afresh for what's kept. So where devices disagree, the kept distance and the cuts' distances needn't add up to the uncut workout's.
 - The Transition of a multisport TCX is skipped, without a warning.
 - A reading that sticks too briefly to count as frozen is used, and so is a stuck altitude, cadence or power that no other device shows up.
 - The step into one device's freeze can still make another device look frozen. If a phone's cadence drops to 0 and sticks while a watch reads exactly 85 for over two minutes, the watch is called frozen and the phone's zeros are written.
@@ -50,18 +68,27 @@ The proofs are about the workout as it's computed, in a run that finishes. They 
 **Time (1, 4)**
 - A recording covers every second between two points of one track that are at most 10 s apart. It never covers a pause between tracks, or a silence of over a minute. Where the limit falls between those two is only tested.
 - Each unbroken leg of a recording runs from its first sample to its last.
-- The workout's clock counts each second that any of its recordings covers exactly once, and no other second.
+- The workout's clock counts each second that any of its recordings covers exactly once, unless it's cut, and no other second.
 - A gap adds no time and no distance, and has no readings inside it.
+
+**Cuts (12, 13)**
+- Each recorded second is either counted or in the workout's list of cuts, never both, and no other second is in that list. It's there just if it's in the time that was to be cut.
+- The cuts are in time order, and no two touch.
+- A cut second adds no time and no distance. No point or reading lies inside a cut.
+- A time of day becomes its first occurrence between the start and end that it's given, and is refused only if it has none.
+- The other proofs here hold with any cuts.
+
+Reading the options, looking up names, finding the uncut start and end and a recording's pauses, and putting those together into the time to cut are only tested. So are a cut's distance, the warnings, and that nothing changes if nothing is cut (14).
 
 **Laps (2)**
 - The laps follow one another from the start to the end, and their times and distances add up exactly to the workout's.
 - Each lap's time and distance are what the workout gained from its first point to its last.
-- Each lap but the last ends at the first point that reaches the next multiple of its length and has no gap after it.
+- Each lap but the last ends at the first point that reaches the next multiple of its length and has no gap or cut after it.
 
 **Readings (4, 5)**
-- For each measurement, a second has exactly one source if any is sound then, and that one is sound.
+- For each measurement, a kept second has exactly one source if any is sound then, and that one is sound.
 - Every reading other than distance is blended from two that one device took, in one leg and at most a minute apart, with none of its reported faults between them. An amount never lies outside those two. Blending positions is only tested.
-- If a measurement is missing, each device with readings on both sides of that time, in one leg, has a fault reported for it. This leaves out a counter's readings in the first 10 s after it goes down, which may be skipped as a dip.
+- If a measurement is missing beside a kept second, each device with readings on both sides of that second, in one leg, has a fault reported for it. This leaves out a counter's readings in the first 10 s after it goes down, which may be skipped as a dip.
 
 That the right things are called faults, and that the best source is chosen, are only tested.
 
@@ -73,7 +100,7 @@ Each is proved of the stage that finds that fault. That the workout is then buil
 
 **Distance (3, 8, 9)**
 - The distance never goes down, at a join or anywhere else.
-- It's exactly the sum of what each second's one source went in that second. So no second comes from two sources, and none is left out while a source is sound. That a source reports its ground in the right second isn't proved, and one that's late can repeat a little at a switch.
+- It's exactly the sum of what each second's one source went in that second. So no second comes from two sources, and no kept one is left out while a source is sound. That a source reports its ground in the right second isn't proved, and one that's late can repeat a little at a switch.
 - An unbroken stretch of one recording's fixes that all lie less than 10 m from its first adds less than 10 m to the workout, however long it lasts and whichever of its seconds are used. A stretch begins at the recording's first fix, or after a pause or a fault, so this doesn't cover a stop in the middle of one. If two devices take turns during a stop, each can add that much.
 - No step between two fixes adds more to the workout than their straight line, or less than nothing.
 - A step whose seconds are all used adds exactly what the base-fix rule says.
@@ -89,12 +116,12 @@ The last three go by the program's own measure of a straight line, to the neares
 ## What's only tested
 Besides what's named above: reading the XML, with its times, values and pauses, which values a sample keeps, each device's kind, which workout is written, which times get a point, a lap's heart rate, writing the TCX, the summary and the chart.
 
-- The command is run on drawn TCX and GPX files from three or more devices, with drawn logging rates, faults and stops, at a steady pace. Each time, the saved workout's points, gaps, readings, distances and laps are compared with the true run.
-- The choice of sources is compared with a search of every possible plan, and distance from positions with a plain model of its rule, on drawn routes.
+- The command is run on drawn TCX and GPX files from three or more devices, with drawn logging rates, faults and stops, at a steady pace. Each time, the saved workout's points, gaps, readings, distances and laps are compared with the true run. That's done with drawn cuts too, where the Gaps and Cut sections and the warnings are also compared.
+- The choice of sources is compared with a search of every possible plan, and distance from positions with a plain model of its rule, on drawn routes. Drawn cuts have to give the same choice as gaps.
 - Finding faults is tried on drawn dips, on drawn repeats and leaps around breaks, and on a stop during which another device fails.
 - Jumps and falls that are undone are compared with plain models of their rules, among drawn pauses and dropouts. A drawn freeze has to give the same readings and laps as a silence.
 - Grouping is tried on each side of the 200 m, the quarter and the top speed, with drawn logging rates of up to two minutes, and with several straps.
 - Sample files are cut at every byte after their root begins.
-- The built program is run on a simulated day of faulty recordings, and its output is checked with another XML parser.
+- The built program is run on a simulated day of faulty recordings, with and without cuts, and its output is checked with another XML parser.
 
 It hasn't been tried on files from real devices.
