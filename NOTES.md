@@ -1,7 +1,7 @@
 # Notes
 
 ## Open questions
-None.
+- Should `--shift` be able to overrule rule 6? A shifted recording is meant to join the closest one's workout, but that may be somebody else's run. For now rule 6 wins: if their positions show that they were apart, it stays by itself, with a warning, and doesn't try the next closest.
 
 ## Rules that must always hold
 1. No second of my run is counted twice, or lost, however the recordings overlap.
@@ -18,6 +18,8 @@ None.
 12. Every recorded second is either in my workout or listed as cut, never both, and a cut second adds no time or distance.
 13. Rules 1 to 11 hold of what's kept.
 14. If nothing is cut, the summary and both saved files are just what they are without the options that cut.
+15. A shift moves all of one recording's times by the same amount, and changes none of its readings, nor any other recording.
+16. Without `--shift`, nothing is moved or joined by the rules for shifting, and the summary and both saved files show no sign of them.
 
 ## Other rules
 The thresholds here are accepted as they are, though they weren't tuned on real recordings.
@@ -29,15 +31,25 @@ Reading
 - The Transition of a multisport TCX is skipped, without a warning.
 - A file that is cut short is read up to the cut, and one with no recorded time is skipped. Both get a warning. Any other bad XML stops the command before it writes anything, and so does a file that ends before it shows whether it's TCX or GPX.
 - Files may be in UTF-8 or Latin-1. Times are whole seconds, are in UTC unless they give a zone, and are shown in UTC.
-- If two devices' clocks disagree, their times are taken as written.
+- If two devices' clocks disagree, their times are taken as written, unless `--shift` corrects them.
 - These are ignored, and counted in the summary: a point with no time or no neighbor in time, a position of 0, 0 or off the globe, and a value outside its range. The ranges are -1,000 to 10,000 m of altitude, 0 to 40,000 km, 20 to 250 bpm, 0 to 254 for cadence and 0 to 5,000 W.
 - A device's kind comes from its file's name, or else its own name. In either, the word watch, phone or strap outweighs a brand or a model. Failing that, it's a phone if it has no heart rate, a watch if it also has a position or a distance, and otherwise a strap.
+
+Shifting
+- A shift is exactly `NAME=+HH:MM:SS` or `NAME=-HH:MM:SS`, up to 23:59:59, where NAME runs up to the last `=`. Any other form exits with 2, and so does an empty NAME.
+- NAME is any recording in the files, spelled as in the summary. If two have the same name, it's the first in the order of the files. Of several shifts for one recording, the last is used.
+- An unknown NAME exits with 1, and writes nothing. So does a shift that takes a recording outside the years 0 to 9999, since its times couldn't be written.
+- Everything else goes by the corrected times, including the times that are given to the options that cut.
+- The recording's line under Recordings ends with its shift as it was given, even `-00:00:00`.
 
 Grouping
 - Recordings are one workout if they overlap or come within 15 minutes, unless that would join two that conflict.
 - Two conflict if over a quarter of either one's comparable fixes are further from the other's nearest in time than 200 m plus what the top speed allows. The quarter is by number or by time, where a fix stands for the seconds since the one before it, or after a dropout or a pause, for one. Two different sports conflict too, unless they share a route at the same time.
 - A fix is comparable if it has moved, at no more than 40 m/s whatever the sport, or made up repeated ground. The quarter is judged twice, and either is enough: of the fixes that are within 10 s of being as close in time to the other recording as any is, and of all those between the other's first and last.
 - A chest strap's file has no position. When two people ran at once, it goes with the recording that it overlaps most, other than a strap's, and with the earlier one in a tie.
+- After that, each shifted recording that's a workout by itself joins the workout of the closest recording, whatever their sports and however long the break. A shift of zero counts. They're taken in the order in which they start, and one that an earlier one has joined is no longer by itself.
+- The closest shares the most recorded seconds with it, or else has the shortest break from it. In a tie it's the one that starts first, and then the first by name.
+- It doesn't join if its fixes conflict with those of any recording in that workout, at the same time or across a break (rule 6). It then stays by itself, and gets a warning.
 - If the files hold several workouts, one is written, and the rest are listed as left out.
 - The top speed is 15 m/s for running, and otherwise 40 m/s. A workout's sport is that of its longest recording that names one.
 
