@@ -38,7 +38,15 @@ pub data Recording {
   legs: List<Leg>,
   pauses: List<Span> = [],  // the times between its start and end that are in none of its tracks
   ignored: Int = 0,  // values that were impossible, and points that couldn't be placed in a leg
+  shift: Shift? = none,  // what its times have been moved by
 } where legs.size > 0 and every i in 1..legs.size { legs[i - 1].span.to < legs[i].span.from }
+
+// A correction to a device's clock. The sign is kept apart, so that even zero is shown as given.
+pub data Shift { is_earlier: Bool, seconds: Size }
+
+pub fn Shift.offset(self) -> Int {
+  if @is_earlier { -@seconds } else { @seconds }
+}
 
 // `track` counts the pauses that the file marks before this point.
 data TimedPoint { sample: Sample, track: Size }
@@ -49,6 +57,20 @@ pub fn Recording.span(self) -> Span {
 }
 
 pub fn Recording.seconds(self) -> Int { @legs.sum(leg => leg.span.seconds()) }
+
+pub fn Recording.shifted(self, shift: Shift) -> Recording {
+  offset = shift.offset()
+  Recording {
+    ..self,
+    legs: @legs.map(leg => leg.moved(offset)),
+    pauses: @pauses.map(pause => Span { from: pause.from + offset, to: pause.to + offset }),
+    shift,
+  }
+}
+
+fn Leg.moved(self, offset: Int) -> Leg {
+  Leg(@samples.map(sample => Sample { ..sample, at: sample.at + offset }), @follows_pause)
+}
 
 pub fn Leg.measures(self, measure: Measure) -> Bool {
   @samples.any(sample => sample.get(measure) is not none)

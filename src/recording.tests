@@ -92,6 +92,22 @@ test "the legs cover just the seconds between close points of one track" (drawn:
   }
 }
 
+test "a shifted recording is what a clock that was right would have given" (
+  drawn: List<(u8, Point)>,
+  is_earlier: Bool,
+  seconds: u16,
+) {
+  stamped = drawn.map(((second, point)) => Point { ..point, time: at(second).time })
+  found = from_activity("a", Activity { points: stamped }) else return
+  corrected = drawn.map(((second, point)) => Point {
+    ..point,
+    time: at(if is_earlier { Int(second) - seconds } else { Int(second) + seconds }).time,
+  })
+
+  shift = Shift { is_earlier, seconds }
+  expect found.shifted(shift) == Recording { ..load(corrected), shift }
+}
+
 test "points are sorted, and those in one second are merged" {
   samples = load([
     Point { time: "1970-01-01T01:00:02+01:00" },
