@@ -99,16 +99,16 @@ fn moment_in(whole: Span, day_time: DayTime) -> Int {
 }
 
 // A recording's name has had its control characters replaced, so this one's are too.
-fn find_named(name: Str, recordings: [Recording]) -> Int {
+pub fn find_named(name: Str, recordings: [Recording], whose: Str = "this workout's") -> Int {
   shown = printf.replace_control_chars(name)
   recordings.find_where(each => each.name == shown) else {
     names = recordings.map(each => each.name).join(", ")
-    fail BadRequest { message: "{shown} isn't one of this workout's recordings: {names}" }
+    fail BadRequest { message: "{shown} isn't one of {whose} recordings: {names}" }
   }
 }
 
 // Reads exactly HH:MM:SS.
-fn parse_time(text: Str) -> DayTime? {
+pub fn parse_time(text: Str) -> DayTime? {
   seconds = (try time.TimeOfDay.parse(text)).ms_since_midnight() / 1000
   if format.clock(seconds) == text { DayTime.of(seconds) } else { none }
 }

@@ -1,4 +1,4 @@
-// splice FILE... --out FOLDER [--lap METERS] [--workout N]
+// splice FILE... --out FOLDER [--lap METERS] [--workout N] [--shift NAME=+HH:MM:SS]...
 //   [--from WHEN] [--to WHEN] [--cut HH:MM:SS-HH:MM:SS]... [--pauses NAME]...
 import cli
 import io
@@ -12,6 +12,7 @@ import ./laps
 import ./measure { per_unit }
 import ./recording { Recording }
 import ./report
+import ./shifting
 import ./tcx
 import ./workout
 
@@ -21,6 +22,7 @@ data Options {
   out: cli.File,  // the folder to write to
   lap: LapMeters = 1000,  // the length of a lap
   workout: Ordinal?,  // which workout to write, if the files hold several
+  shift: List<shifting.Correction>,  // move this recording's times later (+) or earlier (-)
   from: Text?,  // cut all before this time (HH:MM:SS in UTC), or this recording's start
   to: Text?,  // cut all after this time, or this recording's end
   cut: List<cutting.Times>,  // cut the time between these two
@@ -36,6 +38,7 @@ Options is cli.Cli {
   out as "-o --out FOLDER",
   lap as "--lap METERS",
   workout as "--workout N",
+  shift as "--shift NAME=+HH:MM:SS",
   from as "--from WHEN",
   to as "--to WHEN",
   cut as "--cut HH:MM:SS-HH:MM:SS",
@@ -53,6 +56,7 @@ fn main() -> u8 {
   run(options) catch e {
     return match e {
       Refusal(refusal) => io.report(1, "splice: {system.unquoted_line(refusal.message)}")
+      cutting.BadRequest(bad) => io.report(1, "splice: {system.unquoted_line(bad.message)}")
       io.Error(error) => io.report(1, "splice: {error}")
     }
   }
@@ -71,7 +75,8 @@ fn run(options: Options) {
   refuse_to_overwrite(options.files, workout_path)
   refuse_to_overwrite(options.files, chart_path)
 
-  workouts = grouping.into_workouts(read_recordings(options.files))
+  recordings = shifting.correct(read_recordings(options.files), options.shift)
+  workouts = grouping.into_workouts(recordings)
   chosen = choose(workouts, options.workout)
   request = cutting.Request {
     from: options.from,
@@ -80,7 +85,7 @@ fn run(options: Options) {
     pauses: options.pauses,
   }
 
-  unwanted = request.unwanted(workouts[chosen]) catch e { fail Refusal { message: e.message } }
+  unwanted = request.unwanted(workouts[chosen])
   spliced = workout.splice(workouts[chosen], unwanted)
   all_laps = laps.divide(spliced.timeline, options.lap * per_unit)
   for warning in report.pause_warnings(spliced) { io.print_error("splice: {warning}") }

@@ -943,6 +943,188 @@ test "the last --from or --to is the one that counts, as with --lap" with scenar
   })
 }
 
+// A watch that starts at `start` past seven and `meters` north, and logs after these tens of
+// seconds.
+fn watch_track(start: Int, tens: [Int], meters: Int = 0) -> List<Text> {
+  tens.map(i => {
+    north = meters + 30 * i
+    "<Trackpoint><Time>{format.timestamp(seven_o_clock + start + 10 * i)}</Time><Position>"
+      + "<LatitudeDegrees>{degrees((north, 0)).0}</LatitudeDegrees>"
+      + "<LongitudeDegrees>13.0</LongitudeDegrees></Position>"
+      + "<DistanceMeters>{30 * i}</DistanceMeters>"
+      + "<HeartRateBpm><Value>{140 + north / 30 % 5}</Value></HeartRateBpm></Trackpoint>"
+  })
+}
+
+fn up_to(last: Size) -> List<Int> { List.filled_by(last + 1, i => i) }
+
+// Three minutes of that route, with no sport.
+fn phone_file(start: Int, meters_east: Int = 0) -> Text {
+  points = up_to(18).map(i => {
+    (latitude, longitude) = degrees((30 * i, meters_east))
+    time = format.timestamp(seven_o_clock + start + 10 * i)
+    "<trkpt lat='{latitude}' lon='{longitude}'><time>{time}</time></trkpt>"
+  })
+
+  "<gpx creator=''><trk><trkseg>{points.join("")}</trkseg></trk></gpx>"
+}
+
+fn strap_file(start: Int, tens: Size, sport: Str = "Other", phase: Int = 0) -> Text {
+  tcx_run([up_to(tens).map(i => reading_point(start + 10 * i, none, 150 + (phase + i) % 5))])
+    .replace("Running", sport)
+}
+
+test "a phone that was 40 s fast adds no time or distance once it's shifted" with scenarios {
+  scenarios.run(main, autostart: false, () => {
+    write_watch([watch_track(0, up_to(12))])
+    write_file("phone.gpx", phone_file(40))
+    expect run_command("watch.tcx phone.gpx --out out --shift phone.gpx=-00:00:40") == printed("""
+      Running, 2027-01-05 07:00:00-07:03:00 UTC: 0.540 km in 0:03:00
+
+      Recordings
+        phone.gpx (phone), 07:00:00-07:03:00, shifted by -00:00:40
+        watch.tcx (watch), 07:00:00-07:02:00
+
+      Sources
+        position
+          07:00:00-07:02:00  watch.tcx
+          07:02:00-07:03:00  phone.gpx
+        distance
+          07:00:00-07:02:00  watch.tcx
+          07:02:00-07:03:00  phone.gpx, from positions
+        heart rate
+          07:00:00-07:02:00  watch.tcx
+
+      Laps
+          1  0:03:00  0.540 km  142 bpm
+      """)
+  })
+}
+
+test "a name runs up to the last =, and its last shift is the one that's used" with scenarios {
+  scenarios.run(main, autostart: false, () => {
+    write_watch([watch_track(0, up_to(12))])
+    write_file("id=7_phone.gpx", phone_file(3600))
+    write_file("strap.tcx", strap_file(-20, 18))
+    shifts = "--shift id=7_phone.gpx=+01:00:00 --shift strap.tcx=+00:00:20"
+      + " --shift id=7_phone.gpx=-01:00:00"
+    expect run_command("watch.tcx id=7_phone.gpx strap.tcx --out out {shifts}") == printed("""
+      Running, 2027-01-05 07:00:00-07:03:00 UTC: 0.540 km in 0:03:00
+
+      Recordings
+        id=7_phone.gpx (phone), 07:00:00-07:03:00, shifted by -01:00:00
+        strap.tcx (chest strap), 07:00:00-07:03:00, shifted by +00:00:20
+        watch.tcx (watch), 07:00:00-07:02:00
+
+      Sources
+        position
+          07:00:00-07:02:00  watch.tcx
+          07:02:00-07:03:00  id=7_phone.gpx
+        distance
+          07:00:00-07:02:00  watch.tcx
+          07:02:00-07:03:00  id=7_phone.gpx, from positions
+        heart rate
+          07:00:00-07:03:00  strap.tcx
+
+      Laps
+          1  0:03:00  0.540 km  152 bpm
+      """)
+  })
+}
+
+test "the options that cut go by the corrected times" with scenarios {
+  scenarios.run(main, autostart: false, () => {
+    resumed = List.filled_by(9, i => 6 + i)
+    write_watch([watch_track(300, up_to(6)), watch_track(340, resumed)])
+    write_file("strap.tcx", strap_file(-30, 24, phase: 2))
+    options = "--shift watch.tcx=-00:05:00 --from watch.tcx --to 07:02:50 --pauses watch.tcx"
+    expect run_command("watch.tcx strap.tcx --out out {options}") == printed("""
+      Running, 2027-01-05 07:00:00-07:02:50 UTC: 0.390 km in 0:02:10
+
+      Recordings
+        strap.tcx (chest strap), 06:59:30-07:03:30
+        watch.tcx (watch), 07:00:00-07:03:00, shifted by -00:05:00
+
+      Sources
+        position
+          07:00:00-07:01:00  watch.tcx
+          07:01:40-07:02:50  watch.tcx
+        distance
+          07:00:00-07:01:00  watch.tcx
+          07:01:40-07:02:50  watch.tcx
+        heart rate
+          07:00:00-07:01:00  strap.tcx
+          07:01:40-07:02:50  strap.tcx
+
+      Cut
+        06:59:30-07:00:00  0:00:30  0.000 km
+        07:01:00-07:01:40  0:00:40  0.000 km
+        07:02:50-07:03:30  0:00:40  0.030 km
+
+      Laps
+          1  0:02:10  0.390 km  152 bpm
+      """)
+  })
+}
+
+test "a shift can cross midnight, and takes the faults with it" with scenarios {
+  scenarios.run(main, autostart: false, () => {
+    write_watch([watch_track(0, up_to(18).filter(i => i is not 11..=13))])
+    expect run_command("watch.tcx --out out --shift watch.tcx=-07:01:00") == printed("""
+      Running, 2027-01-04 23:59:00-00:02:00 UTC: 0.420 km in 0:02:20
+
+      Recordings
+        watch.tcx (watch), 23:59:00-00:02:00, shifted by -07:01:00
+          00:00:40-00:01:20  dropout: position, distance, heart rate
+
+      Sources
+        position
+          23:59:00-00:00:40  watch.tcx
+          00:01:20-00:02:00  watch.tcx
+        distance
+          23:59:00-00:00:40  watch.tcx
+          00:01:20-00:02:00  watch.tcx
+        heart rate
+          23:59:00-00:00:40  watch.tcx
+          00:01:20-00:02:00  watch.tcx
+
+      Gaps
+        00:00:40-00:01:20
+
+      Laps
+          1  0:02:20  0.420 km  142 bpm
+      """)
+  })
+}
+
+test "a shift with no sign or an unknown name is refused, and nothing is written" with scenarios {
+  with_files(() => {
+    result = run_command("watch.gpx --out o --shift watch.gpx=00:00:40")
+    expect result.exit_code == 2 and result.stdout == ""
+    expect run_command("watch.gpx --out o --shift phone.gpx=+00:00:40")
+      == refusal("phone.gpx isn't one of the files' recordings: watch.gpx")
+    expect run_command("watch.gpx phone.gpx --out o --shift phone.gpx=+00:00:40") == refusal(
+      "phone.gpx isn't one of the files' recordings: watch.gpx, phone.gpx#1, phone.gpx#2"
+    )
+    expect read_file("o/workout.tcx") is none and read_file("o/sources.svg") is none
+  })
+}
+
+test "one of a file's recordings can be shifted, even from a workout that was left out"
+    with scenarios {
+  with_files(() => {
+    write_file("later.gpx", "<gpx>{track(9000, 9100)}</gpx>")
+    summary =
+      run_command("watch.gpx phone.gpx later.gpx --out o --shift phone.gpx#2=-00:00:05").stdout
+    expect section_of(summary, "Recordings") == [
+      "phone.gpx#2 (phone), 02:29:55-02:38:15, shifted by -00:00:05",
+      "later.gpx (phone), 02:30:00-02:31:40",
+    ]
+    expect section_of(summary, "Left out")
+      == ["workout 1, from 1970-01-01 00:00:00: watch.gpx, phone.gpx#1"]
+  })
+}
+
 type LapLength = Int where 1 <= it <= 700
 
 test "the saved workout keeps the rules, for any devices, faults and stops" (

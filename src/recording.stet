@@ -1,6 +1,7 @@
 // Turns the text that Go found into checked samples, in legs of unbroken recording.
 import time
 import ./device { Device }
+import ./format
 import ./measure { Measure, Position, Sample, Value, thousandths }
 import ./span { Span, covers, longest_silence }
 import ./sport { Sport }
@@ -43,6 +44,12 @@ pub data Recording {
 
 // A correction to a device's clock. The sign is kept apart, so that even zero is shown as given.
 pub data Shift { is_earlier: Bool, seconds: Size }
+
+pub Shift is Shown {
+  fn text(self) -> Text {
+    "{if @is_earlier { "-" } else { "+" }}{format.clock(@seconds)}"
+  }
+}
 
 pub fn Shift.offset(self) -> Int {
   if @is_earlier { -@seconds } else { @seconds }

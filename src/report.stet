@@ -44,7 +44,8 @@ fn section(title: Str, lines: [Text]) -> Text {
 fn recording_lines(spliced: Workout) -> List<Text> {
   var lines = List<Text>()
   for index, each in spliced.recordings {
-    lines.push("{each.name} ({each.device.title}), {format.times(each.span())}")
+    shifted = each.shift.map(shift => ", shifted by {shift}") else ""
+    lines.push("{each.name} ({each.device.title}), {format.times(each.span())}{shifted}")
     lines.append(fault_lines(spliced, index))
     if each.ignored > 0 {
       lines.push("  {each.ignored.with_noun("unusable value", "unusable values")} ignored")

@@ -1,0 +1,51 @@
+// Corrects the clocks of the recordings that the command line names.
+import ./cutting { BadRequest }
+import ./recording { Recording, Shift }
+
+// The times that can be read and written, which are those of the years 0 to 9999.
+const earliest = -62_167_219_200
+const latest = 253_402_300_799
+
+// One --shift.
+pub data Correction { name: Text, shift: Shift }
+
+pub Correction is Shown {
+  fn text(self) -> Text { "{@name}={@shift}" }
+}
+
+pub Correction is FromText {
+  misfit = "must be a name and a time with its sign, as in phone.gpx=-00:00:40"
+
+  fn read(text: Str) -> Correction? {
+    (name, amount) = text.cut_last('=')
+    if name.is_empty() { return none }
+    Correction { name, shift: try parse_shift(try amount) }
+  }
+}
+
+// Shifts each recording that's named, by the last correction that names it.
+pub fn correct(take recordings: List<Recording>, corrections: [Correction]) -> List<Recording> {
+  var shifts = List<Shift?>.filled(recordings.size, none)
+  for correction in corrections {
+    shifts[cutting.find_named(correction.name, recordings, whose: "the files'")] = correction.shift
+  }
+
+  for i, wanted in shifts {
+    shift = wanted else continue
+    recordings[i] = recordings[i].shifted(shift)
+    whole = recordings[i].span()
+    if whole.from < earliest or whole.to > latest {
+      fail BadRequest {
+        message: "--shift would take {recordings[i].name} outside the years 0 to 9999",
+      }
+    }
+  }
+
+  recordings
+}
+
+// Reads exactly +HH:MM:SS or -HH:MM:SS.
+fn parse_shift(text: Str) -> Shift? {
+  unsigned = try (text.strip_prefix("+") else text.strip_prefix("-"))
+  Shift { is_earlier: text.starts_with("-"), seconds: try cutting.parse_time(unsigned) }
+}
