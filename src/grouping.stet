@@ -15,17 +15,21 @@ const comparable_seconds = 10
 
 // A fix stands for the `seconds` since the one before it, or after a break, just for its own.
 data Fix { at: Int, seconds: Int, place: Value }
-data Pair { a: Size, b: Size, closeness: Int }
+data Pair { a: Size, b: Size, closeness: Int, verdict: Verdict }
+
+// Two recordings conflict unless they're compatible. A shift can overrule their sports, but not
+// positions that show that they were apart.
+type Verdict = compatible | sports_differ | apart
 
 // Returns the workouts in the order in which they began, and the same for each one's recordings.
 //
 // The closest recordings are joined first, and never across a conflict. So a chest strap, which
 // doesn't know where it was, can't tie together two people who ran at the same time.
 pub fn into_workouts(take recordings: List<Recording>) -> List<List<Recording>> {
-  // No two recordings of one workout conflict.
+  // No two recordings of one workout conflict, except in their sports if one of them was shifted.
   claim every group in result {
     every b in 0..group.size {
-      every a in 0..b { conflict(group[a], group[b]) == false }
+      every a in 0..b { can_share(group[a], group[b]) }
     }
   }
 
@@ -39,11 +43,13 @@ pub fn into_workouts(take recordings: List<Recording>) -> List<List<Recording>> 
 
   recordings.sort_by(source => (source.span().from, source.name[..]))
   (neighbors, conflicts) = compare(recordings)
-  labels = label(recordings.size, neighbors.sorted_by(pair => turn(pair, recordings)), conflicts)
+  var labels =
+    label(recordings.size, neighbors.sorted_by(pair => turn(pair, recordings)), conflicts)
+  join_shifted(edit labels, recordings, conflicts)
   spec sorted = recordings
   prove every b in 0..sorted.size {
     every a in 0..b {
-      if labels[a] == labels[b] { conflict(sorted[a], sorted[b]) == false }
+      if labels[a] == labels[b] { can_share(sorted[a], sorted[b]) }
     }
   }
 
@@ -63,7 +69,7 @@ pub fn into_workouts(take recordings: List<Recording>) -> List<List<Recording>> 
 
     invariant every _, group in workouts {
       every b in 0..group.size {
-        every a in 0..b { conflict(group[a], group[b]) == false }
+        every a in 0..b { can_share(group[a], group[b]) }
       }
     }
 
@@ -81,20 +87,29 @@ fn turn(pair: Pair, recordings: [Recording]) -> (Bool, Int) {
 }
 
 // What `compare` finds of two recordings. To a proof it's none if working that out panics.
-fn conflict(a: Recording, b: Recording) -> Bool? {
-  is_conflict(a.sport, b.sport, fixes(a), fixes(b), closeness(a, b))
+fn verdict_on(a: Recording, b: Recording) -> Verdict? {
+  judge(a.sport, b.sport, fixes(a), fixes(b), closeness(a, b))
+}
+
+spec fn can_share(a: Recording, b: Recording) -> Bool {
+  verdict_on(a, b) == :compatible
+    or (verdict_on(a, b) == :sports_differ and (a.shift is not none or b.shift is not none))
 }
 
 // The two recordings don't conflict, or else they're listed in `conflicts`.
 spec fn is_judged(recordings: [Recording], conflicts: [Pair], a: Int, b: Int) -> Bool {
   0 <= a < b < recordings.size
-    and (conflict(recordings[a], recordings[b]) == false
+    and (verdict_on(recordings[a], recordings[b]) == :compatible
       or any pair in conflicts { pair.a == a and pair.b == b })
 }
 
 // Returns the pairs that are close enough in time to be joined, and those that conflict.
 fn compare(recordings: [Recording]) -> (List<Pair>, List<Pair>) {
-  claim every pair in result.1 { pair.a < pair.b < recordings.size }
+  claim every pair in result.1 {
+    pair.a < pair.b < recordings.size
+      and verdict_on(recordings[pair.a], recordings[pair.b]) == pair.verdict
+  }
+
   claim every b in 0..recordings.size {
     every a in 0..b { is_judged(recordings, result.1, a, b) }
   }
@@ -109,14 +124,10 @@ fn compare(recordings: [Recording]) -> (List<Pair>, List<Pair>) {
 
       invariant every i in 0..a { is_judged(recordings, conflicts, i, b) }
 
-      pair = Pair { a, b, closeness: closeness(recordings[a], recordings[b]) }
-      if is_conflict(
-        recordings[a].sport,
-        recordings[b].sport,
-        routes[a],
-        routes[b],
-        pair.closeness,
-      ) {
+      close = closeness(recordings[a], recordings[b])
+      verdict = judge(recordings[a].sport, recordings[b].sport, routes[a], routes[b], close)
+      pair = Pair { a, b, closeness: close, verdict }
+      if verdict != :compatible {
         conflicts.push(pair)
       } else if pair.closeness >= -longest_break {
         neighbors.push(pair)
@@ -148,6 +159,36 @@ fn label(count: Size, neighbors: [Pair], conflicts: [Pair]) -> List<Int> {
   labels
 }
 
+// Gives each shifted recording that's still by itself the label of the closest one, unless it was
+// apart from any that has that label. The recordings are in the order in which they start.
+fn join_shifted(edit labels: List<Int>, recordings: [Recording], conflicts: [Pair]) {
+  for i, source in recordings {
+    own = labels[i]
+    if source.shift is none or labels.count(number => number == own) > 1 { continue }
+    closest = closest_to(i, recordings) else continue
+    var joined = copy labels
+    joined[i] = labels[closest]
+    if conflicts.all(clash => clash.verdict != :apart or joined[clash.a] != joined[clash.b]) {
+      labels = joined
+    }
+  }
+}
+
+// The other recording that's closest in time, and the first of them in a tie.
+fn closest_to(index: Int, recordings: [Recording]) -> Int? {
+  var closest: Int? = none, best = 0
+  for i, other in recordings {
+    if i == index { continue }
+    close = closeness(recordings[index], other)
+    if closest is none or close > best {
+      closest = i
+      best = close
+    }
+  }
+
+  closest
+}
+
 // The seconds that both recorded, or if there are none, minus the shortest time between them.
 fn closeness(a: Recording, b: Recording) -> Int {
   var shared = 0, nearest = Int.min_value()
@@ -163,15 +204,22 @@ fn closeness(a: Recording, b: Recording) -> Int {
 }
 
 // Two sports are two workouts, unless one route at one time shows that a label is just wrong.
-fn is_conflict(a: Sport, b: Sport, route_a: [Fix], route_b: [Fix], closeness: Int) -> Bool {
-  sports_differ = a != b and a != :other and b != :other
-  if route_a.is_empty() or route_b.is_empty() { return sports_differ }
+fn judge(a: Sport, b: Sport, route_a: [Fix], route_b: [Fix], closeness: Int) -> Verdict {
+  by_sport: Verdict = if a != b and a != :other and b != :other {
+    :sports_differ
+  } else {
+    :compatible
+  }
+
+  if route_a.is_empty() or route_b.is_empty() { return by_sport }
 
   // Either route may be the one that shows it, since the two can be logged at different rates.
   top_speed = min(a.top_speed, b.top_speed)
-  were_apart(route_a, route_b, top_speed)
-    or were_apart(route_b, route_a, top_speed)
-    or (sports_differ and closeness <= 0)
+  if were_apart(route_a, route_b, top_speed) or were_apart(route_b, route_a, top_speed) {
+    return :apart
+  }
+
+  if closeness > 0 { :compatible } else { by_sport }
 }
 
 // The fixes between a jump and what undoes it still count here, each for its own seconds.

@@ -1125,6 +1125,80 @@ test "one of a file's recordings can be shifted, even from a workout that was le
   })
 }
 
+test "a shift of zero joins two halves of a run, and the break stays a gap" with scenarios {
+  scenarios.run(main, autostart: false, () => {
+    write_file("monday_watch.tcx", tcx_run([watch_track(-86_400, up_to(20))]))
+    write_file("first_watch.tcx", tcx_run([watch_track(0, up_to(12))]))
+    write_file("second_watch.tcx", tcx_run([watch_track(1920, up_to(18), meters: 360)]))
+    names = "monday_watch.tcx first_watch.tcx second_watch.tcx"
+    expect run_command("{names} --out out --shift second_watch.tcx=+00:00:00") == printed("""
+      Running, 2027-01-05 07:00:00-07:35:00 UTC: 0.900 km in 0:05:00
+
+      Recordings
+        first_watch.tcx (watch), 07:00:00-07:02:00
+        second_watch.tcx (watch), 07:32:00-07:35:00, shifted by +00:00:00
+
+      Sources
+        position
+          07:00:00-07:02:00  first_watch.tcx
+          07:32:00-07:35:00  second_watch.tcx
+        distance
+          07:00:00-07:02:00  first_watch.tcx
+          07:32:00-07:35:00  second_watch.tcx
+        heart rate
+          07:00:00-07:02:00  first_watch.tcx
+          07:32:00-07:35:00  second_watch.tcx
+
+      Gaps
+        07:02:00-07:32:00
+
+      Laps
+          1  0:05:00  0.900 km  142 bpm
+
+      Left out
+        workout 1, from 2027-01-04 07:00:00: monday_watch.tcx
+      """)
+  })
+}
+
+test "a shifted strap joins the run, though it names another sport" with scenarios {
+  scenarios.run(main, autostart: false, () => {
+    write_watch([watch_track(0, up_to(12))])
+    write_file("strap.tcx", strap_file(3600, 10, sport: "Biking"))
+    expect run_command("watch.tcx strap.tcx --out out --shift strap.tcx=-01:00:00") == printed("""
+      Running, 2027-01-05 07:00:00-07:02:00 UTC: 0.360 km in 0:02:00
+
+      Recordings
+        strap.tcx (chest strap), 07:00:00-07:01:40, shifted by -01:00:00
+        watch.tcx (watch), 07:00:00-07:02:00
+
+      Sources
+        position
+          07:00:00-07:02:00  watch.tcx
+        distance
+          07:00:00-07:02:00  watch.tcx
+        heart rate
+          07:00:00-07:01:40  strap.tcx
+          07:01:40-07:02:00  watch.tcx
+
+      Laps
+          1  0:02:00  0.360 km  150 bpm
+      """)
+  })
+}
+
+test "a break of many years adds nothing to the workout" with scenarios {
+  scenarios.run(main, autostart: false, () => {
+    write_watch([watch_track(0, up_to(12))])
+    write_file("phone.gpx", phone_file(-seven_o_clock))
+    result = run_command("watch.tcx phone.gpx --out out --shift phone.gpx=-00:00:01")
+    expect result.stdout.starts_with(
+      "Running, 1969-12-31 23:59:59-07:02:00 UTC: 0.900 km in 0:05:00\n"
+    )
+    expect saved_points().size == 32
+  })
+}
+
 type LapLength = Int where 1 <= it <= 700
 
 test "the saved workout keeps the rules, for any devices, faults and stops" (
