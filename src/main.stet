@@ -88,7 +88,9 @@ fn run(options: Options) {
   unwanted = request.unwanted(workouts[chosen])
   spliced = workout.splice(workouts[chosen], unwanted)
   all_laps = laps.divide(spliced.timeline, options.lap * per_unit)
-  for warning in report.pause_warnings(spliced) { io.print_error("splice: {warning}") }
+  for warning in report.shift_warnings(workouts) + report.pause_warnings(spliced) {
+    io.print_error("splice: {warning}")
+  }
 
   io.make_folders(options.out.path())
   io.save(workout_path, tcx.document(spliced, all_laps))

@@ -1199,6 +1199,23 @@ test "a break of many years adds nothing to the workout" with scenarios {
   })
 }
 
+test "somebody else's run is still left out if it's shifted, and a warning says why"
+    with scenarios {
+  scenarios.run(main, autostart: false, () => {
+    write_watch([watch_track(0, up_to(20))])
+    write_file("phone.gpx", phone_file(3600, meters_east: 5000))
+    alone = run_command("watch.tcx --out alone")
+    expect run_command("watch.tcx phone.gpx --out out --shift phone.gpx=-01:00:00") == printed(
+      "{alone.stdout}\nLeft out\n  workout 1, from 2027-01-05 07:00:00: phone.gpx",
+      warnings: "splice: phone.gpx wasn't joined to the closest workout, since their positions are too far apart\n",
+    )
+
+    for name in ["workout.tcx", "sources.svg"] {
+      expect read_file("out/{name}") == read_file("alone/{name}")
+    }
+  })
+}
+
 type LapLength = Int where 1 <= it <= 700
 
 test "the saved workout keeps the rules, for any devices, faults and stops" (

@@ -27,6 +27,15 @@ pub fn left_out(workouts: [List<Recording>], chosen: Int) -> Text {
   section("Left out", lines)
 }
 
+// A warning for each shifted recording that's still a workout by itself. If there's any other to
+// join, only their positions can have kept it out.
+pub fn shift_warnings(workouts: [List<Recording>]) -> List<Text> {
+  workouts.filter_map(group => {
+    if workouts.size == 1 or group.size > 1 or group[0].shift is none { return none }
+    "{group[0].name} wasn't joined to the closest workout, since their positions are too far apart"
+  })
+}
+
 // A warning for each recording that was paused during seconds that the workout still counts.
 pub fn pause_warnings(spliced: Workout) -> List<Text> {
   kept = spliced.kept()
