@@ -9,11 +9,13 @@ pub table Format | pause: Str {
   gpx            | "</trkseg><trkseg>"
 }
 
-pub fn text_of(source: Recording, kind: Format) -> Text {
+// The device's clock is `fast_by` seconds ahead.
+pub fn text_of(source: Recording, kind: Format, fast_by: Int = 0) -> Text {
   var points = ""
   for leg in source.legs {
     if leg.follows_pause { points.add(kind.pause) }
-    for sample in leg.samples {
+    for taken in leg.samples {
+      sample = Sample { ..taken, at: taken.at + fast_by }
       points.add(match kind {
         :tcx => tcx_point(sample)
         :gpx => gpx_point(sample)

@@ -1323,6 +1323,37 @@ test "what's kept keeps the rules and the rest is listed, for any cuts" (
   })
 }
 
+type ClockError = Int where -86_399 <= it <= 86_399
+
+test "wrong clocks that are corrected give just what right ones do, for any faults and cuts" (
+  wearings: [Wearing; 3],
+  formats: [Format; 3],
+  errors: [ClockError?; 3],
+  cuts: Cuts,
+) with scenarios {
+  scenarios.run(main, autostart: false, () => {
+    made_up = Outing(wearings)
+    sent = files_of(made_up, formats)
+    for (name, text) in sent { write_file(name, text) }
+    names = sent.map(file => file.0)
+    command = "{names.join(" ")} --lap 300{cuts.asked_of(made_up, names).0}"
+    var expected = run_command("{command} --out right"), shifts = ""
+    for i, each in made_up.worn {
+      fast_by = errors[i % 3] else continue
+      write_file(names[i], files.text_of(each.recording, formats[i % 3], fast_by))
+      shift = "{if fast_by > 0 { "-" } else { "+" }}{format.clock(fast_by.abs())}"
+      shifts.add(" --shift {names[i]}={shift}")
+      line = "{names[i]} ({each.recording.device.title}), {format.times(each.recording.span())}"
+      expected.stdout = expected.stdout.replace(line, "{line}, shifted by {shift}")
+    }
+
+    expect run_command("{command} --out corrected{shifts}") == expected
+    for name in ["workout.tcx", "sources.svg"] {
+      expect read_file("corrected/{name}") == read_file("right/{name}")
+    }
+  })
+}
+
 test "options that cut no recorded second change nothing" with scenarios {
   with_files(() => {
     write_file("two.gpx", "<gpx>{track(0, 100)}{track(200, 300)}</gpx>".replace("</trk><trk>", ""))

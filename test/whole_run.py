@@ -2,6 +2,7 @@
 """Runs the built program on simulated recordings, and checks its files with another XML parser."""
 import os
 import pathlib
+import re
 import subprocess
 import sys
 import xml.etree.ElementTree as xml
@@ -20,6 +21,10 @@ def splice(files, out, *options):
 
 def second_of(point):
     return int((datetime.fromisoformat(point.findtext("{*}Time")) - simulate.START).total_seconds())
+
+
+def restamp(time, fast_by):
+    return simulate.stamp((datetime.fromisoformat(time) - simulate.START).total_seconds() + fast_by)
 
 
 def millimeters(element):
@@ -70,6 +75,17 @@ check(workout, repeats, cut)
 lengths = [line.split()[1].split(":") for line in summary.split("\nCut\n")[1].split("\n\n")[0].splitlines()]
 listed = sum(3600 * int(hours) + 60 * int(minutes) + int(seconds) for hours, minutes, seconds in lengths)
 assert listed == sum(not 1800 <= s % 2700 < 1920 for s in cut)
+
+# The same 24 hours again, from a watch that's all but a day slow and a phone that's 40 s fast.
+for name, fast_by in [("in/watch.tcx", -86_399), ("in/phone.gpx", 40)]:
+    file = pathlib.Path(name)
+    file.write_text(re.sub(r"[-\d]+T[:\d]+Z", lambda time: restamp(time[0], fast_by), file.read_text()))
+shifts = ["--shift", "in/watch.tcx=+23:59:59", "--shift", "in/phone.gpx=-00:00:40"]
+shifted, _ = splice(sorted(pathlib.Path("in").iterdir()), "shifted", *options, *shifts)
+assert shifted.replace(", shifted by +23:59:59", "", 1).replace(", shifted by -00:00:40", "", 1) == summary
+assert shifted.count("shifted by") == 2
+for name in ("workout.tcx", "sources.svg"):
+    assert pathlib.Path("shifted", name).read_bytes() == pathlib.Path("cut", name).read_bytes()
 
 # An input is never overwritten, under any of its names.
 original = pathlib.Path("out/workout.tcx").read_bytes()
