@@ -65,7 +65,32 @@ pub fn Recording.span(self) -> Span {
 
 pub fn Recording.seconds(self) -> Int { @legs.sum(leg => leg.span.seconds()) }
 
+// Every time in it has been moved by the shift, and it's otherwise as it was.
+pub spec fn Recording.is_shifted(self, before: Recording, shift: Shift) -> Bool {
+  offset = if shift.is_earlier { -shift.seconds } else { shift.seconds }
+  @shift == shift
+    and (@name, @device, @sport, @ignored)
+      == (before.name, before.device, before.sport, before.ignored)
+    and @legs.size == before.legs.size
+    and (every i, leg in @legs { leg.is_moved(before.legs[i], offset) })
+    and @pauses.size == before.pauses.size
+    and every i, pause in @pauses {
+      pause.from == before.pauses[i].from + offset and pause.to == before.pauses[i].to + offset
+    }
+}
+
+spec fn Leg.is_moved(self, before: Leg, offset: Int) -> Bool {
+  @follows_pause == before.follows_pause
+    and @samples.size == before.samples.size
+    and every i, sample in @samples {
+      sample.at == before.samples[i].at + offset
+        and identical(sample.values, before.samples[i].values)
+    }
+}
+
 pub fn Recording.shifted(self, shift: Shift) -> Recording {
+  claim result.is_shifted(self, shift)
+
   offset = shift.offset()
   Recording {
     ..self,
@@ -76,6 +101,8 @@ pub fn Recording.shifted(self, shift: Shift) -> Recording {
 }
 
 fn Leg.moved(self, offset: Int) -> Leg {
+  claim result.is_moved(self, offset)
+
   Leg(@samples.map(sample => Sample { ..sample, at: sample.at + offset }), @follows_pause)
 }
 

@@ -1,4 +1,5 @@
 // Corrects the clocks of the recordings that the command line names.
+import printf
 import ./cutting { BadRequest }
 import ./recording { Recording, Shift }
 
@@ -25,12 +26,33 @@ pub Correction is FromText {
 
 // Shifts each recording that's named, by the last correction that names it.
 pub fn correct(take recordings: List<Recording>, corrections: [Correction]) -> List<Recording> {
+  claim if succeeds {
+    result.size == (old recordings).size and every i, before in old recordings {
+      match last_for(i, old recordings, corrections) {
+        some(shift) => result[i].is_shifted(before, shift)
+        none => identical(result[i], before)
+      }
+    }
+  }
+
   var shifts = List<Shift?>.filled(recordings.size, none)
-  for correction in corrections {
+  for at, correction in corrections {
+    invariant shifts.size == recordings.size
+      and every i in 0..shifts.size { shifts[i] == last_for(i, recordings, corrections[..at]) }
+
     shifts[cutting.find_named(correction.name, recordings, whose: "the files'")] = correction.shift
   }
 
   for i, wanted in shifts {
+    invariant recordings.size == (old recordings).size
+    invariant every j, before in old recordings {
+      if j < i and shifts[j] is some(shift) {
+        recordings[j].is_shifted(before, shift)
+      } else {
+        identical(recordings[j], before)
+      }
+    }
+
     shift = wanted else continue
     recordings[i] = recordings[i].shifted(shift)
     whole = recordings[i].span()
@@ -42,6 +64,16 @@ pub fn correct(take recordings: List<Recording>, corrections: [Correction]) -> L
   }
 
   recordings
+}
+
+// The shift of the last correction that names this recording, if it's the first with its name.
+spec fn last_for(index: Int, recordings: [Recording], corrections: [Correction]) -> Shift? {
+  last = corrections.last() else return none
+  if recordings.find_where(each => each.name == printf.replace_control_chars(last.name)) == index {
+    last.shift
+  } else {
+    last_for(index, recordings, corrections[..corrections.size - 1])
+  }
 }
 
 // Reads exactly +HH:MM:SS or -HH:MM:SS.
