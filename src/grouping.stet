@@ -122,6 +122,7 @@ fn compare(recordings: [Recording]) -> (List<Pair>, List<Pair>) {
         every i in 0..j { is_judged(recordings, conflicts, i, j) }
       }
 
+      // Every earlier recording has been judged, and `b` has been against those before `a`.
       invariant every i in 0..a { is_judged(recordings, conflicts, i, b) }
 
       close = closeness(recordings[a], recordings[b])
@@ -183,7 +184,6 @@ fn join_shifted(edit labels: List<Int>, recordings: [Recording], conflicts: [Pai
   }
 
   for i, source in recordings {
-    invariant labels.size == recordings.size
     invariant every pair in conflicts {
       if pair.verdict == :apart { labels[pair.a] != labels[pair.b] }
     }
@@ -196,6 +196,7 @@ fn join_shifted(edit labels: List<Int>, recordings: [Recording], conflicts: [Pai
       if recordings[j].shift is none or has_company(old labels, j) { labels[j] == (old labels)[j] }
     }
 
+    // One that has had its turn keeps any company that it found.
     invariant every j in 0..i {
       recordings[j].shift is none
         or recordings.size == 1

@@ -44,7 +44,6 @@ pub fn correct(take recordings: List<Recording>, corrections: [Correction]) -> L
   }
 
   for i, wanted in shifts {
-    invariant recordings.size == (old recordings).size
     invariant every j, before in old recordings {
       if j < i and shifts[j] is some(shift) {
         recordings[j].is_shifted(before, shift)
