@@ -19,7 +19,6 @@
 13. Rules 1 to 11 hold of what's kept.
 14. If nothing is cut, the summary and both saved files are just what they are without the options that cut.
 15. A shift moves all of one recording's times by the same amount, and changes none of its readings, nor any other recording.
-16. Without `--shift`, nothing is moved or joined by the rules for shifting, and the summary and both saved files show no sign of them.
 
 ## Other rules
 The thresholds here are accepted as they are, though they weren't tuned on real recordings.

@@ -17,12 +17,29 @@ It prints each recording's faults, the sources that it chose, the gaps, the cuts
 |-|-|
 | `--lap METERS` | The length of a lap, 1000 by default. |
 | `--workout N` | Which workout to write, if the files hold several. The summary numbers the ones that were left out. By default it's the one with the most recordings, and then the longest. |
+| `--shift NAME=+HH:MM:SS` | Moves all of this recording's times later, or with `-`, earlier. It may be repeated. |
 | `--from WHEN` | Cuts everything before that moment. |
 | `--to WHEN` | Cuts everything after that moment. |
 | `--cut HH:MM:SS-HH:MM:SS` | Cuts the time between two moments. It may be repeated. |
 | `--pauses NAME` | Cuts the pauses that this recording marks, but not its dropouts. It may be repeated. |
 
-If it takes a file for the wrong kind of device, put `watch`, `phone` or `strap` in the file's name, as a word of its own. It exits with 1 if it can't read or write a file, finds nothing to splice or can't make a cut, and with 2 for a wrong command line. Keep the folder main.foreign beside the program. NOTES.md has the thresholds and the other rules.
+If it takes a file for the wrong kind of device, put `watch`, `phone` or `strap` in the file's name, as a word of its own. It exits with 1 if it can't read or write a file, finds nothing to splice or can't make a shift or a cut, and with 2 for a wrong command line. Keep the folder main.foreign beside the program. NOTES.md has the thresholds and the other rules.
+
+## Correcting a clock
+If a phone's clock was 40 s fast:
+
+    tmp/main watch.tcx phone.gpx --out spliced --shift phone.gpx=-00:00:40
+
+NAME is any recording in the files, as the summary names it, and runs up to the last `=`. The sign is required, and the most is 23:59:59. If a recording is named twice, the last shift is used. Everything goes by the corrected times, including the options that cut, and the recording's line in the summary ends with `shifted by -00:00:40`. Nothing is written if a NAME is unknown, or a time would leave the years 0 to 9999.
+
+A shifted recording that would be a workout by itself joins the workout of the recording that's closest in time, whatever their sports and however long the break. So `+00:00:00` joins two halves of a run, and the break stays a gap.
+
+**It isn't joined if positions show that it was apart** from a recording in that workout, either at the same time or by too far to have got there in the break. That looks like somebody else's run, so it stays by itself, with a warning. If it's the same person's, the shift is probably wrong.
+
+Check the summary afterward:
+- A wrong shift can put a recording before or after the run that it belongs in. It's then joined as a second half, and that ground is counted again.
+- A shifted recording that's already with another goes no further. So a shift doesn't join two halves that each have a watch and a strap.
+- The workout's sport is still that of its longest recording that names one, which may be the one that joined.
 
 ## Cutting
 A strap that went on early, or a phone that stayed on for the drive home, adds time that wasn't the workout. To keep just the time when the watch was running:
@@ -80,6 +97,11 @@ The proofs are about the workout as it's computed, in a run that finishes. They 
 
 Reading the options, looking up names, finding the uncut start and end and a recording's pauses, and putting those together into the time to cut are only tested. So are a cut's distance, the warnings, and that nothing changes if nothing is cut (14).
 
+**Shifts (15)**
+- A shift moves each of one recording's samples and pauses by just the amount asked for, and leaves its readings as they were. It's the last shift that names the recording, and a recording that none names is unchanged.
+
+Reading the option, that a shift is only refused when it should be, and that everything then goes by the corrected times are only tested.
+
 **Laps (2)**
 - The laps follow one another from the start to the end, and their times and distances add up exactly to the workout's.
 - Each lap's time and distance are what the workout gained from its first point to its last.
@@ -108,7 +130,10 @@ Each is proved of the stage that finds that fault. That the workout is then buil
 The last three go by the program's own measure of a straight line, to the nearest millimeter. That measure is only tested, and so is finding the faults that end a stretch.
 
 **Grouping (6)**
-- Each recording is in one of the workouts, and no workout has two that the program finds to conflict. Whether two conflict, and that those which belong together are joined, are only tested.
+- Each recording is in one of the workouts. No workout has two that the program finds to have been apart, even with shifts. Nor has it two whose sports it finds to conflict, unless one of those was shifted.
+- The stage that joins shifted recordings moves only one that was shifted and by itself. It leaves one by itself only if it's the only recording, or was found to be apart from another.
+
+Whether two conflict, that those which belong together are joined, and which workout a shifted recording joins or is kept out of are only tested.
 
 **Your files (7)**
 - An output is saved only after the system has said, of every input, that it's a different file. Nothing else changes a file, apart from making the output's folder. It doesn't cover another program that moves the files in the meantime.
@@ -120,8 +145,9 @@ Besides what's named above: reading the XML, with its times, values and pauses, 
 - The choice of sources is compared with a search of every possible plan, and distance from positions with a plain model of its rule, on drawn routes. Drawn cuts have to give the same choice as gaps.
 - Finding faults is tried on drawn dips, on drawn repeats and leaps around breaks, and on a stop during which another device fails.
 - Jumps and falls that are undone are compared with plain models of their rules, among drawn pauses and dropouts. A drawn freeze has to give the same readings and laps as a silence.
-- Grouping is tried on each side of the 200 m, the quarter and the top speed, with drawn logging rates of up to two minutes, and with several straps.
+- Grouping is tried on each side of the 200 m, the quarter and the top speed, with drawn logging rates of up to two minutes, and with several straps. Joining shifted recordings is compared with a plain model of its rule.
+- Drawn runs with wrong clocks, once they're corrected, have to give the same summary, warnings and saved files as with right ones, apart from `shifted by`.
 - Sample files are cut at every byte after their root begins.
-- The built program is run on a simulated day of faulty recordings, with and without cuts, and its output is checked with another XML parser.
+- The built program is run on a simulated day of faulty recordings, with and without cuts and shifts, and its output is checked with another XML parser.
 
 It hasn't been tried on files from real devices.
