@@ -80,63 +80,66 @@ A device's own distance counter is taken as it reads.
 - The step into one device's freeze can still make another device look frozen. If a phone's cadence drops to 0 and sticks while a watch reads exactly 85 for over two minutes, the watch is called frozen and the phone's zeros are written.
 
 ## What's proved
-The proofs are about the workout as it's computed, in a run that finishes. They start from each recording's points, once their times and values have been read, and stop before anything is written as text. The numbers are those of the rules in NOTES.md.
+The proofs are about the workout as it's computed, in a run that finishes. They start once each point's time and values have been read, and stop before anything is written as text. The numbers are those of the rules in NOTES.md.
+
+A second is *kept* if some device recorded it and it isn't cut. A source is *sound* between two of its readings if the program found no fault or pause there. **That the right things are called faults, and that the best source is chosen, are only tested.** So the proofs don't show that the workout matches the real run.
 
 **Time (1, 4)**
-- A recording covers every second between two points of one track that are at most 10 s apart. It never covers a pause between tracks, or a silence of over a minute. Where the limit falls between those two is only tested.
-- Each unbroken leg of a recording runs from its first sample to its last.
-- The workout's clock counts each second that any of its recordings covers exactly once, unless it's cut, and no other second.
+- A recording covers every second between two points of one track that are at most 10 s apart. It never covers a pause between tracks, or a silence of over a minute. What happens to a silence between 10 s and a minute is only tested.
+- The workout's clock counts each kept second exactly once, and no other second.
 - A gap adds no time and no distance, and has no readings inside it.
 
 **Cuts (12, 13)**
-- Each recorded second is either counted or in the workout's list of cuts, never both, and no other second is in that list. It's there just if it's in the time that was to be cut.
+- Each recorded second is either counted or listed as cut, never both. The list has just the recorded seconds of the time to cut.
 - The cuts are in time order, and no two touch.
 - A cut second adds no time and no distance. No point or reading lies inside a cut.
-- A time of day becomes its first occurrence between the start and end that it's given, and is refused only if it has none.
+- A time of day means its first occurrence in the uncut workout, and is refused only if it has none.
 - The other proofs here hold with any cuts.
 
-Reading the options, looking up names, finding the uncut start and end and a recording's pauses, and putting those together into the time to cut are only tested. So are a cut's distance, the warnings, and that nothing changes if nothing is cut (14).
+The rest of working out the time to cut is only tested: reading the options, looking up names, and finding the uncut start and end and a recording's pauses. So are a cut's distance, the warnings, and that nothing changes if nothing is cut (14).
 
 **Shifts (15)**
-- A shift moves each of one recording's samples and pauses by just the amount asked for, and leaves its readings as they were. It's the last shift that names the recording, and a recording that none names is unchanged.
+- A shift moves all of one recording's points and pauses by just the amount asked for, and leaves its readings as they were.
+- The last shift that names a recording is used, and every other recording is unchanged. If two have the same name, only the first is shifted.
 
 Reading the option, that a shift is only refused when it should be, and that everything then goes by the corrected times are only tested.
 
 **Laps (2)**
-- The laps follow one another from the start to the end, and their times and distances add up exactly to the workout's.
+- The laps follow one another from the start to the end, and their times and distances add up exactly to the workout's. The summary rounds each to a meter, so there they can be a few meters off.
 - Each lap's time and distance are what the workout gained from its first point to its last.
 - Each lap but the last ends at the first point that reaches the next multiple of its length and has no gap or cut after it.
 
 **Readings (4, 5)**
 - For each measurement, a kept second has exactly one source if any is sound then, and that one is sound.
-- Every reading other than distance is blended from two that one device took, in one leg and at most a minute apart, with none of its reported faults between them. An amount never lies outside those two. Blending positions is only tested.
-- If a measurement is missing beside a kept second, each device with readings on both sides of that second, in one leg, has a fault reported for it. This leaves out a counter's readings in the first 10 s after it goes down, which may be skipped as a dip.
-
-That the right things are called faults, and that the best source is chosen, are only tested.
+- Every reading other than distance comes from two that one device took, at most a minute apart, with no pause or known fault between them. It's never above or below both, though for a position that's only tested.
+- If a measurement is missing at a kept second, a fault was found in each device that measured it both before and after, and didn't stop recording in between. This leaves out a counter's readings in the first 10 s after it goes down, which may be skipped as a dip.
 
 **Beside a fault (10, 11)**
-- No second from a jump of position or a counter's fall to the end of what undoes it is sound, and that rule takes no other seconds. This leaves out one that begins within such a time or just as it ends, where how the search goes on is only tested. So is telling which steps are jumps, dips, pauses or dropouts.
-- Once an altitude, heart rate, cadence or power is found frozen, no sound step begins or ends on any of its stuck readings.
+- When a jump or a fall is undone, as described under Limits, no second from its start to the end of what undoes it is sound. That rule picks no other seconds. A further jump or fall that begins in that time, or just as it ends, is only tested.
+- Once an altitude, heart rate, cadence or power is found frozen, none of its stuck readings is left as sound.
 
-Each is proved of the stage that finds that fault. That the workout is then built from what that stage left, and that a lap's heart rate is too, are only tested.
+These two are proved of the code that finds the fault. That those readings then stay out of the workout, and out of a lap's heart rate, is only tested.
 
 **Distance (3, 8, 9)**
 - The distance never goes down, at a join or anywhere else.
-- It's exactly the sum of what each second's one source went in that second. So no second comes from two sources, and no kept one is left out while a source is sound. That a source reports its ground in the right second isn't proved, and one that's late can repeat a little at a switch.
-- An unbroken stretch of one recording's fixes that all lie less than 10 m from its first adds less than 10 m to the workout, however long it lasts and whichever of its seconds are used. A stretch begins at the recording's first fix, or after a pause or a fault, so this doesn't cover a stop in the middle of one. If two devices take turns during a stop, each can add that much.
-- No step between two fixes adds more to the workout than their straight line, or less than nothing.
-- A step whose seconds are all used adds exactly what the base-fix rule says.
+- It's exactly the sum of what each second's one source went in that second. So no second comes from two sources, and no kept one is left out while a source is sound. A source that reports late can still repeat a little ground at a switch.
 
-The last three go by the program's own measure of a straight line, to the nearest millimeter. That measure is only tested, and so is finding the faults that end a stretch.
+The next three hold **only where distance comes from positions.** A device's own counter can add distance while its fixes stand still.
+- An unbroken stretch of one recording's fixes that all lie less than 10 m from its first adds less than 10 m, however long it lasts. A stretch begins at the recording's first fix, or after a pause or a fault, so this doesn't cover a stop in the middle of one. If two devices take turns during a stop, each can add that much.
+- No step between two fixes adds more than their straight line, or less than nothing.
+- A step whose seconds are all used adds exactly what the rule under "Distance from positions" says.
+
+Measuring a straight line, to the nearest millimeter, is only tested.
 
 **Grouping (6)**
-- Each recording is in one of the workouts. No workout has two that the program finds to have been apart, even with shifts. Nor has it two whose sports it finds to conflict, unless one of those was shifted.
-- The stage that joins shifted recordings moves only one that was shifted and by itself. It leaves one by itself only if it's the only recording, or was found to be apart from another.
+- Each recording is in one of the workouts.
+- No workout has two recordings that the program finds to have been apart, even with shifts. Nor has it two whose sports it finds to conflict, unless one of those was shifted.
+- The extra join for shifts moves only a recording that was shifted and by itself. It leaves one by itself only if it's the only recording, or was found to be apart from some other one in the files.
 
-Whether two conflict, that those which belong together are joined, and which workout a shifted recording joins or is kept out of are only tested.
+Telling whether two recordings were apart or conflict is only tested, so it isn't proved that somebody else's run stays out. A strap has no position, and is never found to be apart. It's also only tested that recordings which belong together are joined, and which workout a shifted one joins. Shifting one recording can leave another out, so check the summary's Left out section.
 
 **Your files (7)**
-- An output is saved only after the system has said, of every input, that it's a different file. Nothing else changes a file, apart from making the output's folder. It doesn't cover another program that moves the files in the meantime.
+- An output is saved only after the system has said, of every input, that it's a different file. Nothing else changes a file, apart from making the output's folder. This doesn't cover another program that moves the files in the meantime.
 
 ## What's only tested
 Besides what's named above: reading the XML, with its times, values and pauses, which values a sample keeps, each device's kind, which workout is written, which times get a point, a lap's heart rate, writing the TCX, the summary and the chart.
