@@ -40,3 +40,45 @@ These follow README.md or NOTES.md, but could hurt a user. The likeliest to matt
 10. **Some data is skipped without a word:** a multisport Transition, and a GPX point's `PowerInWatts`.
 11. **The summary's laps don't quite add up,** since each is rounded to a meter. A 42.203 km run's come to 42.212 km.
 12. **A whole history is slow.** A file of 500 one-hour activities, with a point every 5 s, takes 11 s, and one of 1,500 takes 62 s.
+
+## 2027-01-07, of bcd0e2f
+Three more bugs, all seen in the built program, and all in finding stuck readings. The code is the same as in the review above, whose bugs are still open. The inputs follow its defaults, and the run is 07:00:00-07:30:00, which is 5.400 km.
+
+### What was tried
+- 6,000 drawn runs and rides with changes of pace and stops, from one sound device and one with up to two faults, compared with the true distance. None was split, and 46 were off by over 50 m. Those that were looked into came of bug 1, or of thresholds and limits that are already written down.
+- Slow or changing logging rates, coarse counters, held fixes, a clock that steps back, wrong sports and a drive home.
+- 5,000 damaged XML files, binary files, and the forms of numbers and times. None panicked, and all that was saved was well formed.
+- Pipes and /dev/stdin as input, `--out` through a missing folder, a full standard output, and twelve runs into one folder at once. No input was changed.
+- The chart's boxes against the summary, with 60 drawn cuts. They agreed. It still hasn't been looked at, as there was nothing to draw it with.
+- 48 hours of constant faults, 600 pieces of one run, 300 runners at once and `--lap 1`. None took over 7 s.
+
+### Bugs
+**1. A watch that comes back from a dropout with its old value has that ground counted twice.**
+- Input: phone.gpx for the whole run. watch.tcx has no points between 07:10:00 and 07:10:40. From then to 07:10:50 it repeats its position and counter of 07:10:00, as while it looks for a fix, and from 07:10:51 it's right again. Run `main watch.tcx phone.gpx --out out`.
+- Right: 5.400 km, as it is if the watch is right again from 07:10:43. The phone has already supplied the dropout's 120 m. With the watch alone, it should be 5.280 km or less, by rule 4 and by "Distance that a counter ran up during a gap is left out". README.md only excuses a device that's up to 15 s late, and this one is 50 s late.
+- Seen: `5.520 km in 0:30:00`, and with the watch alone, `5.400 km in 0:29:20`. Only the dropout is reported. On a ride at 8 m/s, with a 60 s dropout and 14 s of the old value, 14.400 km becomes 14.880 km.
+
+**2. A stalled counter loses distance if the phone logs slowly.**
+- Input: watch.tcx's position and counter stick from 07:10:01 to 07:11:59. Then its position is right again, and its counter goes on from where it stuck. phone.gpx has a fix on each minute. Run as above.
+- Right: 5.400 km, as it is if the watch sticks from 07:10:00 to 07:12:00. NOTES.md says that distance is frozen after 15 s "if any position or counter moves over 30 m meanwhile". The phone is sound throughout, and moves 354 m.
+- Seen: `5.046 km`, with the watch's counter as the source throughout, and only its position called frozen. In workout.tcx the runner moves 354 m while the distance stays at 1803. If the watch has no positions, no fault is shown at all: a stall to 07:10:59 with a fix every 30 s gives 5.226 km, and one to 07:10:29 with a fix every 15 s gives 5.316 km.
+
+**3. A heart rate that was found frozen is written after a short dropout.**
+- Input: watch.tcx for the whole run, at 140 to 146 bpm. strap.tcx reads 145 to 151, but sticks at 220 from 07:10:00 to 07:14:00, and has no points between 07:13:00 and 07:13:12. Run `main watch.tcx strap.tcx --out out`.
+- Right: no 220 in the workout, and a maximum of 151 for lap 3, as it is without the dropout. The strap has gone four minutes "without a change", the summary calls that value frozen, and rule 11 says that none of it is written. The watch is sound throughout.
+- Seen: `07:09:59-07:13:00  frozen: heart rate`, and then the strap is the source again from 07:13:12. 49 points have 220 bpm, and lap 3 has a maximum of 220 and an average of 157 in place of 145. A strap that sticks for ten minutes, and drops out for the last 12 s of each, is never called frozen.
+
+### For the owner to decide
+These follow README.md or NOTES.md, or neither covers them, but could hurt a user. The likeliest to matter come first.
+
+1. **A watch that's paused for the drive home is taken for somebody else's.** It's paused at 07:30:00, and runs for 5 s more at 07:45:00, after a drive at 20 m/s. The phone records it all, and they agree at every second that they share. The watch is left out, and `23.405 km in 0:45:05` is saved. `--pauses watch.tcx` exits with 1, and a zero shift warns that they're too far apart. Without those last 5 s they're joined. This bears on NOTES.md's open question.
+2. **Two devices that are each right alone can lose nearly all the distance together.** Each has a point a second, but only updates its position and counter every 20 s, and they're 10 s out of step. Alone they give 5.400 and 5.370 km. Together each shows the other to be frozen, which gives 0.120 km. So does one watch whose counter updates a second after its position.
+3. **A phone that changes to a slower rate loses all that follows.** With a fix a second for ten minutes and then one every 15 s, as to save its battery, it gives `1.800 km in 0:10:00`. The only sign is `80 unusable values ignored`. It's the earlier bug 2, from a device's own file.
+4. **One wrong sport splits a run, even once the route has shown it to be wrong.** The watch has files for 07:00:00-07:10:00 and 07:10:10-07:30:00. A phone of type `cycling` goes with the first, until 07:10:05. The second file is left out, and `Biking, … 1.815 km` is saved.
+5. **A strap that's worn for a ride and then a run goes wholly to the ride.** An hour's ride is saved as 1:30:00, and the run as `--workout 2` gets none of the strap's heart rate.
+6. **A clock that steps back loses that time, and the summary doesn't count the points.** Five minutes back at 07:15:00 gives `4.497 km in 0:25:00`, and shows only a jump of one second.
+7. **A strap turns a gap into time with no distance.** If the watch drops out for ten minutes while a strap runs, it's `3.600 km in 0:30:00`, though the watch's counter ends at 5400. The summary has the dropout, but doesn't say that the pace is now wrong.
+8. **A recording inside another's long break isn't joined.** The watch has 07:00:00-07:10:00 and 08:10:00-08:20:00, and the phone 07:26:00-07:54:00 on the same route. They're two workouts, and the phone's is saved.
+9. **Cadence in steps can replace cadence in strides.** A watch's steady 85 is called frozen beside a phone's 170 to 172, and the phone's is used.
+10. **A GPX that's cut short between points, and then begun again in the same file, loses the second part.** The warning only says that it was cut short.
+11. **The chart's seventh recording has the same color as its first,** so a thick bar's color doesn't tell which supplied it.
