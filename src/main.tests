@@ -1216,6 +1216,78 @@ test "somebody else's run is still left out if it's shifted, and a warning says 
   })
 }
 
+// The meters that a runner who never stops has gone by this time.
+fn steady(at: Int) -> Int { 3 * at }
+
+fn phone_points(times: [Int], north: fn(Int) -> Int) -> List<Text> {
+  times.map(at => phone_point(at, (north(at), 0)))
+}
+
+// A watch's point, with a heart rate of 140 to 146.
+fn worn_point(at: Int, north: Int, meters: Int) -> Text {
+  pulse = "<HeartRateBpm><Value>{140 + at / 3 % 7}</Value></HeartRateBpm>"
+  watch_point(at, (north, 0), meters).replace("</Trackpoint>", "{pulse}</Trackpoint>")
+}
+
+test "a phone that slows to a fix every 15 s keeps all of its run" with scenarios {
+  scenarios.run(main, autostart: false, () => {
+    times = up_to(300).filter(at => at <= 60 or at % 15 == 0)
+    write_file("phone.gpx", gpx_run([phone_points(times, steady)]))
+    expect run_command("phone.gpx --out out")
+      == phone_summary("05:00", "0.900", "    1  0:05:00  0.900 km")
+  })
+}
+
+test "a saved workout that ends with a slow phone's fixes can be spliced again" with scenarios {
+  scenarios.run(main, autostart: false, () => {
+    write_watch([up_to(100).map(at => worn_point(at, 3 * at, 3 * at))])
+    write_file("phone.gpx", gpx_run([phone_points(up_to(20).map(i => 15 * i), steady)]))
+    for arguments in ["watch.tcx phone.gpx --out out", "out/workout.tcx --out again"] {
+      expect run_command(arguments).stdout
+        .starts_with("Running, 2027-01-05 07:00:00-07:05:00 UTC: 0.900 km in 0:05:00\n")
+    }
+  })
+}
+
+test "uneven logging has no dropouts, but one or two long silences still are" with scenarios {
+  scenarios.run(main, autostart: false, () => {
+    times = up_to(30)
+      + [36, 37, 49, 50, 55, 57, 68, 70]
+      + up_to(200).filter(at => at is 77..=100 | 120..=140 | 160 | 180..=200)
+    write_watch([times.map(at => worn_point(at, 3 * at, 3 * at))])
+    expect run_command("watch.tcx --out out") == printed("""
+      Running, 2027-01-05 07:00:00-07:03:20 UTC: 0.420 km in 0:02:20
+
+      Recordings
+        watch.tcx (watch), 07:00:00-07:03:20
+          07:01:40-07:02:00  dropout: position, distance, heart rate
+          07:02:20-07:03:00  dropout: position, distance, heart rate
+          1 unusable value ignored
+
+      Sources
+        position
+          07:00:00-07:01:40  watch.tcx
+          07:02:00-07:02:20  watch.tcx
+          07:03:00-07:03:20  watch.tcx
+        distance
+          07:00:00-07:01:40  watch.tcx
+          07:02:00-07:02:20  watch.tcx
+          07:03:00-07:03:20  watch.tcx
+        heart rate
+          07:00:00-07:01:40  watch.tcx
+          07:02:00-07:02:20  watch.tcx
+          07:03:00-07:03:20  watch.tcx
+
+      Gaps
+        07:01:40-07:02:00
+        07:02:20-07:03:00
+
+      Laps
+          1  0:02:20  0.420 km  143 bpm
+      """)
+  })
+}
+
 type LapLength = Int where 1 <= it <= 700
 
 test "the saved workout keeps the rules, for any devices, faults and stops" (
