@@ -19,6 +19,7 @@
 13. Rules 1 to 11 hold of what's kept.
 14. If nothing is cut, the summary and both saved files are just what they are without the options that cut.
 15. A shift moves all of one recording's times by the same amount, and changes none of its readings, nor any other recording.
+16. Three or more equal steps in a row, of up to a minute each, are never a dropout.
 
 ## Other rules
 The thresholds here are accepted as they are, though they weren't tuned on real recordings.
@@ -54,6 +55,8 @@ Grouping
 
 Faults
 - A dropout is a silence of over three times the usual interval, but at least 10 s and at most 60 s. Shorter ones are bridged in a straight line. A pause that the file marks is never bridged, and isn't a fault.
+- A silence of up to 60 s is also no dropout if, of the five steps before it and the five after it in its track, at least two last from a third as long to 60 s. Points that share a second are one.
+- That's judged for a recording's points, and again for each measurement's readings, including the wait before its first and after its last. An ignored point has no readings, and for readings, tracks with no pause between them are one.
 - A pause is the time between two of a file's tracks, in whatever order they're written. Tracks that overlap, or meet in the same second, have no pause between them, and a new TCX lap carries on the last one's track.
 - The time between two TCX laps is taken as recorded, unless it's long enough to be a dropout. The laps' own times aren't read.
 - A counter that goes down and is back within 10 s of its first low reading had a dip, which is skipped without a report.

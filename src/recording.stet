@@ -3,7 +3,8 @@ import time
 import ./device { Device }
 import ./format
 import ./measure { Measure, Position, Sample, Value, thousandths }
-import ./span { Span, covers, longest_silence }
+import ./silence { Logging, Stamp }
+import ./span { Span, covers }
 import ./sport { Sport }
 import ./xml_file
 
@@ -57,13 +58,17 @@ pub fn Shift.offset(self) -> Int {
 
 // `track` counts the pauses that the file marks before this point.
 data TimedPoint { sample: Sample, track: Size }
-data Stamp { track: Size, at: Int }
 
 pub fn Recording.span(self) -> Span {
   Span { from: @legs[0].span.from, to: @legs[@legs.size - 1].span.to }
 }
 
 pub fn Recording.seconds(self) -> Int { @legs.sum(leg => leg.span.seconds()) }
+
+// Which track this time is in, where those that have no pause between them count as one.
+pub fn Recording.track_at(self, at: Int) -> Size {
+  @pauses.partition_point(pause => pause.to <= at)
+}
 
 // Every time in it has been moved by the shift, and it's otherwise as it was.
 pub spec fn Recording.is_shifted(self, before: Recording, shift: Shift) -> Bool {
@@ -241,11 +246,10 @@ fn split_into_legs(points: [TimedPoint], edit ignored: Int) -> List<Leg> {
   claim every i in 1..result.size { result[i - 1].span.to < result[i].span.from }
 
   samples = one_per_second(points.map(point => point.sample))
-  silence = longest_silence(samples.map(sample => sample.at))
   starts = Set.of(track_spans(points).map(track => track.from))
   var legs = List<Leg>()
   prove every point in points { has_time(samples, point.sample.at) }
-  spans = recorded_spans(points, silence)
+  spans = recorded_spans(points)
   for index, span in spans {
     invariant legs.size == index and every i in 0..index { legs[i].span == spans[i] }
 
@@ -286,11 +290,15 @@ fn samples_in(samples: [Sample], span: Span) -> [Sample] {
   samples[first..=last]
 }
 
-// The time between points of one track that are at most `silence` apart. Each track is taken by
+// The time between points of one track that have no dropout between them. Each track is taken by
 // itself, since a file's tracks may overlap or be out of order.
-fn recorded_spans(points: [TimedPoint], silence: Int) -> List<Span> {
+fn recorded_spans(points: [TimedPoint]) -> List<Span> {
   claim every second: Int {
-    covers(result, second) == is_recorded(points, second, silence)
+    if is_recorded(points, second, 10) { covers(result, second) }
+  }
+
+  claim every second: Int {
+    if covers(result, second) { is_recorded(points, second, 60) }
   }
 
   claim every span in result { span.from < span.to }
@@ -298,26 +306,25 @@ fn recorded_spans(points: [TimedPoint], silence: Int) -> List<Span> {
     every i in 0..j { result[i].to < result[j].from }
   }
 
-  stamps = points
-    .map(point => Stamp { track: point.track, at: point.sample.at })
-    .sorted_by(stamp => (stamp.track, stamp.at))
-
+  logging = Logging(points.map(point => Stamp { track: point.track, at: point.sample.at }))
+  stamps = logging.stamps
   var steps = List<Span>()
   for i in 1..stamps.size {
     invariant every step in steps {
-      every second in step.from..step.to { is_recorded(points, second, silence) }
+      every second in step.from..step.to { is_recorded(points, second, 60) }
     }
 
     invariant every b in 0..min(i, stamps.size) {
       every a in 0..b {
-        if stamps[a].track == stamps[b].track and stamps[b].at - stamps[a].at <= silence {
+        if stamps[a].track == stamps[b].track and stamps[b].at - stamps[a].at <= 10 {
           every second in stamps[a].at..stamps[b].at { covers(steps, second) }
         }
       }
     }
 
     step = Span { from: stamps[i - 1].at, to: stamps[i].at }
-    if stamps[i - 1].track == stamps[i].track and step.seconds() <= silence { steps.push(step) }
+    track = stamps[i].track
+    if stamps[i - 1].track == track and not logging.is_dropout(track, step) { steps.push(step) }
   }
 
   span.union(steps)

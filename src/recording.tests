@@ -79,13 +79,21 @@ test "a second is paused if some track is over, another is to come, and none is 
 
 test "the legs cover just the seconds between close points of one track" (drawn: List<List<u8>>) {
   tracks = drawn.map(track => track.map(second => Int(second)))
-  silence = longest_silence(Set.of(tracks.flatten()).keys().sorted())
+  longest = Logging(tracks.flatten().map(stamp => Stamp { track: 0, at: stamp })).longest
   legs = from_activity("a", Activity { points: in_tracks(tracks) })?.legs else []
   for second in 0..256 {
     is_between_points = tracks.any(track => {
       before = track.filter(stamp => stamp <= second).max() else return false
       after = track.filter(stamp => stamp > second).min() else return false
-      after - before <= silence
+      times = Set.of(track).keys().sorted()
+      sides = [
+        times.filter(stamp => stamp <= before).last_items(6).list(),
+        times.filter(stamp => stamp >= after).first_items(6).list(),
+      ]
+
+      near = sides.flat_map(side => List.filled_by(side.size - 1, i => side[i + 1] - side[i]))
+      wait = after - before
+      wait <= longest or (wait <= 60 and near.count(step => wait <= 3 * step <= 180) >= 2)
     })
 
     expect legs.any(leg => leg.span.has(second)) == is_between_points

@@ -2,7 +2,8 @@
 // can't.
 import ./measure { Measure, Sample, Value, blend, difference, per_unit }
 import ./recording { Leg, Recording }
-import ./span { Span, covers, longest_silence }
+import ./silence { Logging, Stamp }
+import ./span { Span, covers }
 import ./sport { Sport }
 import ./undone
 
@@ -214,7 +215,8 @@ pub fn from_recording(
   }
 
   var readings = readings_of(source, measure)
-  times = readings.map(reading => reading.at)
+  logging =
+    Logging(readings.map(reading => Stamp { track: source.track_at(reading.at), at: reading.at }))
   if measure == :distance { readings = without_dips(readings) }
   prove every index, leg in source.legs {
     every sample in leg.samples {
@@ -223,14 +225,14 @@ pub fn from_recording(
   }
 
   if readings.is_empty() { return none }
-  link_up(readings, times, source, measure, sport, looks_ahead)
+  link_up(readings, logging, source, measure, sport, looks_ahead)
 }
 
-// Makes each step from one reading to the next a link, a fault or a pause. `times` are those of all
-// the readings that were taken, since a dip that was skipped isn't a silence.
+// Makes each step from one reading to the next a link, a fault or a pause. `logging` has all the
+// readings that were taken, since a dip that was skipped isn't a silence.
 fn link_up(
   readings: [Reading],
-  times: [Int],
+  logging: Logging,
   source: Recording,
   measure: Measure,
   sport: Sport,
@@ -249,23 +251,23 @@ fn link_up(
   }
 
   // No second of a time astray is sound.
-  spec judged = steps_between(readings, times, longest_silence(times), measure, sport)
+  spec judged = steps_between(readings, logging, measure, sport)
   claim every i, step in judged {
     if looks_ahead and undone.among(judged, measure)[i] {
       every second in step.link.span.from..step.link.span.to { not is_sound(result.links, second) }
     }
   }
 
-  silence = longest_silence(times)
-  steps = steps_between(readings, times, silence, measure, sport)
+  steps = steps_between(readings, logging, measure, sport)
   is_astray = if looks_ahead { undone.among(steps, measure) } else { steps.map(_ => false) }
   var links = List<Link>(), faults = List<Fault>()
-  note_silence(edit faults, Span { from: source.span().from, to: readings[0].at }, silence)
+  lead = Span { from: source.span().from, to: readings[0].at }
+  if logging.is_dropout(source.track_at(lead.to), lead) { note(edit faults, :dropout, lead) }
   for i, step in steps {
     invariant every link in links { link.span.to <= readings[i].at }
     invariant every fault in faults { fault.span.to <= readings[i].at }
 
-    if step.is_broken and not is_pause(source, readings[i], readings[i + 1], silence) {
+    if step.is_broken and not is_pause(source, readings[i], readings[i + 1], logging) {
       note(edit faults, :dropout, step.link.span)
     }
 
@@ -280,18 +282,14 @@ fn link_up(
     }
   }
 
-  note_silence(
-    edit faults,
-    Span { from: readings[readings.size - 1].at, to: source.span().to },
-    silence,
-  )
+  tail = Span { from: readings[readings.size - 1].at, to: source.span().to }
+  if logging.is_dropout(source.track_at(tail.from), tail) { note(edit faults, :dropout, tail) }
   Series(measure, links, faults)
 }
 
 fn steps_between(
   readings: [Reading],
-  times: [Int],
-  silence: Int,
+  logging: Logging,
   measure: Measure,
   sport: Sport,
 ) -> List<Step> {
@@ -314,7 +312,7 @@ fn steps_between(
       last: after.value,
     }
 
-    is_broken = before.leg != after.leg or not can_bridge(link.span, times, silence)
+    is_broken = before.leg != after.leg or not can_bridge(link.span, logging)
     is_fall = measure == :distance and is_lower(after, before)
     can_jump = measure is :position | :distance and not is_broken and not is_fall
     is_jump = can_jump and is_too_fast(link, before.at - changed_at, sport)
@@ -327,14 +325,16 @@ fn steps_between(
   steps
 }
 
-// Whether the span is at most a minute long, and has no silence of over `longest` seconds.
-fn can_bridge(span: Span, times: [Int], longest: Int) -> Bool {
+// Whether the span is at most a minute long, and has no dropout.
+fn can_bridge(span: Span, logging: Logging) -> Bool {
   if span.seconds() > 60 { return false }
-  if span.seconds() <= longest { return true }
-  first = times.partition_point(at => at <= span.from)
-  end = times.partition_point(at => at <= span.to)
+  if span.seconds() <= logging.longest { return true }
+  stamps = logging.stamps
+  first = stamps.partition_point(stamp => stamp.at <= span.from)
+  end = stamps.partition_point(stamp => stamp.at <= span.to)
   for i in first..end {
-    if times[i] - times[i - 1] > longest { return false }
+    wait = Span { from: stamps[i - 1].at, to: stamps[i].at }
+    if logging.is_dropout(stamps[i].track, wait) { return false }
   }
 
   true
@@ -376,10 +376,6 @@ fn note(edit faults: List<Fault>, kind: FaultKind, span: Span, is_undone: Bool =
   } else {
     faults.push(Fault { kind, span, is_undone })
   }
-}
-
-fn note_silence(edit faults: List<Fault>, span: Span, longest: Int) {
-  if span.seconds() > longest { note(edit faults, :dropout, span) }
 }
 
 fn readings_of(source: Recording, measure: Measure) -> List<Reading> {
@@ -456,12 +452,14 @@ fn is_lower(a: Reading, b: Reading) -> Bool {
 }
 
 // Whether a pause that the file marks accounts for the silence between two readings.
-fn is_pause(source: Recording, before: Reading, after: Reading, silence: Int) -> Bool {
+fn is_pause(source: Recording, before: Reading, after: Reading, logging: Logging) -> Bool {
   resumed = source.legs[after.leg]
+  tail = Span { from: before.at, to: source.legs[before.leg].span.to }
+  lead = Span { from: resumed.span.from, to: after.at }
   after.leg == before.leg + 1
     and resumed.follows_pause
-    and source.legs[before.leg].span.to - before.at <= silence
-    and after.at - resumed.span.from <= silence
+    and not logging.is_dropout(source.track_at(before.at), tail)
+    and not logging.is_dropout(source.track_at(after.at), lead)
 }
 
 // `repeated` is how many seconds the link's first value had already stood.

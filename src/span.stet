@@ -99,20 +99,5 @@ fn Span.pieces_between(self, holes: [Span]) -> List<Span> {
   pieces
 }
 
-// The longest silence between readings at these times that doesn't count as a dropout. It depends
-// on how often the device usually logs, but is never so long that a real gap could pass for that.
-pub fn longest_silence(times: [Int]) -> Int {
-  claim 10 <= result <= 60
-
-  var intervals = List<Int>()
-  for i in 1..times.size { intervals.push(times[i] - times[i - 1]) }
-  if intervals.is_empty() { return 10 }
-  intervals.sort()
-  (3 * intervals[(intervals.size - 1) / 2]).clamp(10, 60)
-}
-
-expect longest_silence([0, 1, 2, 3, 500]) == 10
-expect longest_silence([0, 15, 30, 45, 500]) == 45
-expect longest_silence([0, 3600]) == 60
 expect Span { from: 0, to: 5 }.overlap(Span { from: 3, to: 9 }) == 2
 expect Span { from: 0, to: 5 }.overlap(Span { from: 8, to: 9 }) == -3
