@@ -1288,6 +1288,85 @@ test "uneven logging has no dropouts, but one or two long silences still are" wi
   })
 }
 
+// A strap's file, with a heart rate of 145 to 151 unless `stuck` gives another.
+fn write_strap(times: [Int], sport: Str, stuck: fn(Int) -> Int?) {
+  points = times.map(at => reading_point(at, none, stuck(at) else (145 + at / 3 % 7)))
+  write_file("strap.tcx", tcx_run([points]).replace("Running", sport))
+}
+
+fn without_sport(gpx: Str) -> Text { gpx.replace("<type>running</type>", "") }
+
+test "a strap that says Biking doesn't get the watch left out, shifted or not" with scenarios {
+  scenarios.run(main, autostart: false, () => {
+    write_watch([up_to(170).map(i => worn_point(10 + i, 30 + 3 * i, 3 * i))])
+    write_file("phone.gpx", without_sport(gpx_run([phone_points(up_to(200), steady)])))
+    write_strap(up_to(200), "Biking", _ => none)
+    summary = """
+      Running, 2027-01-05 07:00:00-07:03:20 UTC: 0.600 km in 0:03:20
+
+      Recordings
+        phone.gpx (phone), 07:00:00-07:03:20
+        strap.tcx (chest strap), 07:00:00-07:03:20
+        watch.tcx (watch), 07:00:10-07:03:00
+
+      Sources
+        position
+          07:00:00-07:00:10  phone.gpx
+          07:00:10-07:03:00  watch.tcx
+          07:03:00-07:03:20  phone.gpx
+        distance
+          07:00:00-07:00:10  phone.gpx, from positions
+          07:00:10-07:03:00  watch.tcx
+          07:03:00-07:03:20  phone.gpx, from positions
+        heart rate
+          07:00:00-07:03:20  strap.tcx
+
+      Laps
+          1  0:03:20  0.600 km  148 bpm
+      """
+
+    expect run_command("watch.tcx phone.gpx strap.tcx --out out") == printed(summary)
+
+    // 2,100 s is a whole number of the heart rate's cycles.
+    write_strap(up_to(200).map(at => at + 2100), "Biking", _ => none)
+    line = "(chest strap), 07:00:00-07:03:20"
+    expect run_command("watch.tcx phone.gpx strap.tcx --out out --shift strap.tcx=-00:35:00")
+      == printed(summary.replace(line, "{line}, shifted by -00:35:00"))
+  })
+}
+
+test "a phone that lay at the start doesn't take the strap, and isn't what's saved" with scenarios {
+  scenarios.run(main, autostart: false, () => {
+    write_watch([up_to(240).map(i => worn_point(20 + i, 60 + 3 * i, 3 * i))])
+    write_file("phone.gpx", without_sport(gpx_run([phone_points(up_to(300), at => at % 2)])))
+    write_strap(up_to(260).map(at => at + 10), "Other", _ => none)
+    expect run_command("watch.tcx phone.gpx strap.tcx --out out") == printed("""
+      Running, 2027-01-05 07:00:10-07:04:30 UTC: 0.720 km in 0:04:20
+
+      Recordings
+        strap.tcx (chest strap), 07:00:10-07:04:30
+        watch.tcx (watch), 07:00:20-07:04:20
+
+      Sources
+        position
+          07:00:20-07:04:20  watch.tcx
+        distance
+          07:00:20-07:04:20  watch.tcx
+        heart rate
+          07:00:10-07:04:30  strap.tcx
+
+      Laps
+          1  0:04:20  0.720 km  148 bpm
+
+      Left out
+        workout 1, from 2027-01-05 07:00:00: phone.gpx
+      """)
+
+    expect run_command("watch.tcx phone.gpx --out out").stdout
+      .starts_with("Running, 2027-01-05 07:00:20-07:04:20 UTC: 0.720 km in 0:04:00\n")
+  })
+}
+
 type LapLength = Int where 1 <= it <= 700
 
 test "the saved workout keeps the rules, for any devices, faults and stops" (
