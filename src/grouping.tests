@@ -377,3 +377,31 @@ test "shifted recordings are joined as a plain model of the rule joins them" (al
     expect Set.of(group.filter_map(i => drawn[i].town)).size <= 1
   }
 }
+
+// A phone whose fixes wander by a meter, a kilometer south of where the runner starts.
+fn lying(name: Str, from: Int, to: Int) -> Recording {
+  var source = Recording { ..record(:phone, [:position], [(from, to)]), name }
+  alter(edit source, :position, from, to, at => north(at % 2 - 1000))
+  source
+}
+
+// A recording that has the second that begins at 350, and may be minutes longer on each side.
+data Around { earlier: u8, later: u8, sport: Sport }
+
+fn Around.of(self, make: fn(Int, Int) -> Recording) -> Recording {
+  Recording { ..make(350 - Int(@earlier), 351 + Int(@later)), sport: @sport }
+}
+
+test "what doesn't travel never splits a run, takes its strap or changes its sport" (
+  straps: List<Around>,
+  has_phone: Bool,
+  left_behind: List<Around>,
+) {
+  watch = routed("watch", 300, 400)
+  phones = [Recording { ..routed("phone", 200, 500), sport: :other }].filter(_ => has_phone)
+  mine = [watch] + phones + straps.first_items(3).map(each => each.of(strap))
+  others = left_behind.first_items(2).map(each => each.of((from, to) => lying("lying", from, to)))
+  run = into_workouts(mine + others).first_where(group => group.has(watch)) else panic("it's lost")
+  expect run.size == mine.size and mine.all(source => run.has(source))
+  expect sport_of(run) == :running
+}

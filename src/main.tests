@@ -85,6 +85,17 @@ test "no workout with as many recordings comes out longer than the one that's ch
   expect lengths[choose(workouts, none)] == lengths.max()
 }
 
+test "a workout that travels is chosen before any that doesn't, whatever their sizes" (
+  drawn: [(Bool, u8, u8); 3],
+) {
+  workouts = drawn.map(((has_counter, others, length)) => {
+    first = record(:watch, [if has_counter { Measure.distance } else { :cadence }], [(0, 10)])
+    [first] + List.filled(others % 4, record(:strap, [:heart_rate], [(0, 10 + Int(length))]))
+  })
+
+  expect drawn[choose(workouts, none)].0 == drawn.any(each => each.0)
+}
+
 test "a file that is cut short or has no points gets a warning" with scenarios {
   with_files(() => {
     write_file("cut.gpx", "<gpx>{track(0, 100)}".trim_suffix("pt></trkseg></trk>"))
