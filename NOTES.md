@@ -43,15 +43,16 @@ Shifting
 - The recording's line under Recordings ends with its shift as it was given, even `-00:00:00`.
 
 Grouping
+- A recording *travels* if it has a counter, or a fix over 100 m from its first. Any reading of distance is a counter, and faulty fixes count too.
 - Recordings are one workout if they overlap or come within 15 minutes, unless that would join two that conflict.
-- Two conflict if over a quarter of either one's comparable fixes are further from the other's nearest in time than 200 m plus what the top speed allows. The quarter is by number or by time, where a fix stands for the seconds since the one before it, or after a dropout or a pause, for one. Two different sports conflict too, unless they share a route at the same time.
+- Two conflict if over a quarter of either one's comparable fixes are further from the other's nearest in time than 200 m plus what the top speed allows. The quarter is by number or by time, where a fix stands for the seconds since the one before it, or after a dropout or a pause, for one. Two different sports conflict too, unless they share recorded seconds, and either share a route or don't both travel.
 - A fix is comparable if it has moved, at no more than 40 m/s whatever the sport, or made up repeated ground. The quarter is judged twice, and either is enough: of the fixes that are within 10 s of being as close in time to the other recording as any is, and of all those between the other's first and last.
-- A chest strap's file has no position. When two people ran at once, it goes with the recording that it overlaps most, other than a strap's, and with the earlier one in a tie.
+- A chest strap's file has no position. It goes first with the travelling recordings that it overlaps, then with the rest that it overlaps, and only then with other straps. Among each of those, it goes with the one that it overlaps most, and with the earlier one in a tie.
 - After that, each shifted recording that's a workout by itself joins the workout of the closest recording, whatever their sports and however long the break. A shift of zero counts. They're taken in the order in which they start, and one that an earlier one has joined is no longer by itself.
-- The closest shares the most recorded seconds with it, or else has the shortest break from it. In a tie it's the one that starts first, and then the first by name.
+- The closest shares the most recorded seconds with it, or else has the shortest break from it. In a tie it's the one that starts first, and then the first by name. For a strap, the travelling recordings that it overlaps come first here too, other than straps.
 - It doesn't join if its fixes conflict with those of any recording in that workout, at the same time or across a break (rule 6). It then stays by itself, and gets a warning.
-- If the files hold several workouts, one is written, and the rest are listed as left out.
-- The top speed is 15 m/s for running, and otherwise 40 m/s. A workout's sport is that of its longest recording that names one.
+- If the files hold several workouts, one is written, and the rest are listed as left out. By default it's chosen among those with a travelling recording, if there are any.
+- The top speed is 15 m/s for running, and otherwise 40 m/s. A workout's sport is that of its longest travelling recording that names one, or failing that, of its longest that names one.
 
 Faults
 - A dropout is a silence of over three times the usual interval, but at least 10 s and at most 60 s. Shorter ones are bridged in a straight line. A pause that the file marks is never bridged, and isn't a fault.

@@ -15,6 +15,7 @@ const comparable_seconds = 10
 
 // A fix stands for the `seconds` since the one before it, or after a break, just for its own.
 data Fix { at: Int, seconds: Int, place: Value }
+data Evidence { sport: Sport, travels: Bool, route: List<Fix> }
 data Pair { a: Size, b: Size, closeness: Int, verdict: Verdict }
 
 // Two recordings conflict unless they're compatible. A shift can overrule their sports, but not
@@ -43,8 +44,7 @@ pub fn into_workouts(take recordings: List<Recording>) -> List<List<Recording>> 
 
   recordings.sort_by(source => (source.span().from, source.name[..]))
   (neighbors, conflicts) = compare(recordings)
-  var labels =
-    label(recordings.size, neighbors.sorted_by(pair => turn(pair, recordings)), conflicts)
+  var labels = label(recordings.size, in_turn(neighbors, recordings), conflicts)
   join_shifted(edit labels, recordings, conflicts)
   spec sorted = recordings
   prove every b in 0..sorted.size {
@@ -79,16 +79,31 @@ pub fn into_workouts(take recordings: List<Recording>) -> List<List<Recording>> 
   workouts.values()
 }
 
-// Pairs are joined in this order. That two straps overlap says nothing of whose they are, so they
-// wait until each has joined the run that it overlaps most.
-fn turn(pair: Pair, recordings: [Recording]) -> (Bool, Int) {
-  are_straps = recordings[pair.a].device == :strap and recordings[pair.b].device == :strap
-  (are_straps or pair.closeness <= 0, -pair.closeness)
+// The order in which pairs are joined. A strap's other pairs wait until it has joined the runs that
+// it overlaps. That two straps overlap says nothing of whose they are, so they wait longest.
+fn in_turn(pairs: [Pair], recordings: [Recording]) -> List<Pair> {
+  is_strap = recordings.map(source => source.device == :strap)
+  is_run = recordings.map(is_a_run)
+  var has_run = List.filled(recordings.size, false)
+  for pair in pairs {
+    if pair.closeness <= 0 { continue }
+    if is_strap[pair.a] and is_run[pair.b] { has_run[pair.a] = true }
+    if is_strap[pair.b] and is_run[pair.a] { has_run[pair.b] = true }
+  }
+
+  pairs.sorted_by(pair => {
+    is_last = (is_strap[pair.a] and is_strap[pair.b]) or pair.closeness <= 0
+    waits = (has_run[pair.a] and not is_run[pair.b]) or (has_run[pair.b] and not is_run[pair.a])
+    (if is_last { 2 } else if waits { 1 } else { 0 }, -pair.closeness)
+  })
 }
+
+// Whether it's the kind of recording that a strap goes with first.
+fn is_a_run(source: Recording) -> Bool { source.device != :strap and source.travels() }
 
 // What `compare` finds of two recordings. To a proof it's none if working that out panics.
 fn verdict_on(a: Recording, b: Recording) -> Verdict? {
-  judge(a.sport, b.sport, fixes(a), fixes(b), closeness(a, b))
+  judge(evidence(a), evidence(b), closeness(a, b))
 }
 
 spec fn can_share(a: Recording, b: Recording) -> Bool {
@@ -114,7 +129,7 @@ fn compare(recordings: [Recording]) -> (List<Pair>, List<Pair>) {
     every a in 0..b { is_judged(recordings, result.1, a, b) }
   }
 
-  routes = recordings.map(fixes)
+  known = recordings.map(evidence)
   var neighbors = List<Pair>(), conflicts = List<Pair>()
   for b in 0..recordings.size {
     for a in 0..b {
@@ -126,7 +141,7 @@ fn compare(recordings: [Recording]) -> (List<Pair>, List<Pair>) {
       invariant every i in 0..a { is_judged(recordings, conflicts, i, b) }
 
       close = closeness(recordings[a], recordings[b])
-      verdict = judge(recordings[a].sport, recordings[b].sport, routes[a], routes[b], close)
+      verdict = judge(known[a], known[b], close)
       pair = Pair { a, b, closeness: close, verdict }
       if verdict != :compatible {
         conflicts.push(pair)
@@ -139,9 +154,10 @@ fn compare(recordings: [Recording]) -> (List<Pair>, List<Pair>) {
   (neighbors, conflicts)
 }
 
-// The sport of the longest recording that names one.
+// The sport of the longest travelling recording that names one, or else of the longest that does.
 pub fn sport_of(recordings: [Recording]) -> Sport {
-  recordings.max_by(source => (source.sport != :other, source.seconds()))?.sport else :other
+  recordings.max_by(source => (source.sport != :other, source.travels(), source.seconds()))?.sport
+    else :other
 }
 
 // Gives each recording a number, which is the same for those of one workout.
@@ -226,7 +242,8 @@ spec fn was_apart(conflicts: [Pair], index: Int) -> Bool {
   }
 }
 
-// The other recording that's closest in time, and the first of them in a tie.
+// The other recording that's closest in time, and the first of them in a tie. For a strap, any run
+// that it overlaps comes first.
 fn closest_to(index: Int, recordings: [Recording]) -> Int? {
   proved require 0 <= index < recordings.size
   claim match result {
@@ -234,7 +251,7 @@ fn closest_to(index: Int, recordings: [Recording]) -> Int? {
     none => recordings.size == 1
   }
 
-  var closest: Int? = none, best = 0
+  var closest: Int? = none, best = (false, 0)
   for i, other in recordings {
     invariant match closest {
       some(found) => 0 <= found < i and found != index
@@ -243,9 +260,10 @@ fn closest_to(index: Int, recordings: [Recording]) -> Int? {
 
     if i == index { continue }
     close = closeness(recordings[index], other)
-    if closest is none or close > best {
+    rank = (recordings[index].device == :strap and close > 0 and is_a_run(other), close)
+    if closest is none or rank > best {
       closest = i
-      best = close
+      best = rank
     }
   }
 
@@ -266,23 +284,28 @@ fn closeness(a: Recording, b: Recording) -> Int {
   if shared > 0 { shared } else { nearest }
 }
 
-// Two sports are two workouts, unless one route at one time shows that a label is just wrong.
-fn judge(a: Sport, b: Sport, route_a: [Fix], route_b: [Fix], closeness: Int) -> Verdict {
-  by_sport: Verdict = if a != b and a != :other and b != :other {
+// Two sports are two workouts, unless a label is just wrong. That's so if they share some time, and
+// either share a route too or don't both travel.
+fn judge(a: Evidence, b: Evidence, closeness: Int) -> Verdict {
+  has_routes = not a.route.is_empty() and not b.route.is_empty()
+
+  // Either route may be the one that shows it, since the two can be logged at different rates.
+  top_speed = min(a.sport.top_speed, b.sport.top_speed)
+  if has_routes
+      and (were_apart(a.route, b.route, top_speed) or were_apart(b.route, a.route, top_speed)) {
+    return :apart
+  }
+
+  if closeness > 0 and (has_routes or not (a.travels and b.travels)) { return :compatible }
+  if a.sport != b.sport and a.sport != :other and b.sport != :other {
     :sports_differ
   } else {
     :compatible
   }
+}
 
-  if route_a.is_empty() or route_b.is_empty() { return by_sport }
-
-  // Either route may be the one that shows it, since the two can be logged at different rates.
-  top_speed = min(a.top_speed, b.top_speed)
-  if were_apart(route_a, route_b, top_speed) or were_apart(route_b, route_a, top_speed) {
-    return :apart
-  }
-
-  if closeness > 0 { :compatible } else { by_sport }
+fn evidence(source: Recording) -> Evidence {
+  Evidence { sport: source.sport, travels: source.travels(), route: fixes(source) }
 }
 
 // The fixes between a jump and what undoes it still count here, each for its own seconds.

@@ -9,6 +9,9 @@ fn routed(name: Str, from: Int, to: Int, meters_off: Int = 0) -> Recording {
 
 fn strap(from: Int, to: Int) -> Recording { record(:strap, [:heart_rate], [(from, to)]) }
 
+// A strap that travels, though it has no position.
+fn counting_strap(from: Int, to: Int) -> Recording { record(:strap, [:distance], [(from, to)]) }
+
 fn names(recordings: [Recording]) -> Text {
   into_workouts(copy recordings).map(group => group.map(source => source.name).join("+")).join(" ")
 }
@@ -230,13 +233,24 @@ test "fixes between a jump and the jump back are apart for all of their seconds"
 test "another sport is another workout, unless the route shows that its label is wrong" {
   expect names([routed("a", 0, 100), Recording { ..routed("b", 110, 200), sport: :biking }])
     == "a b"
-  expect names([routed("a", 0, 100), Recording { ..strap(0, 100), sport: :biking }]) == "a strap"
+  expect names([routed("a", 0, 100), ridden(counting_strap(0, 100))]) == "a strap"
   expect names([routed("a", 0, 100), Recording { ..routed("b", 0, 100), sport: :biking }]) == "a+b"
+}
+
+test "a sport doesn't conflict if one of the two doesn't travel, and they share a second" {
+  expect names([routed("a", 0, 100), ridden(strap(99, 200))]) == "a+strap"
+  expect names([routed("a", 0, 100), ridden(strap(100, 200))]) == "a strap"
 }
 
 test "the sport is that of the longest recording that names one" {
   ride = Recording { ..strap(0, 50), sport: :biking }
   expect sport_of([strap(0, 20), ride, Recording { ..strap(0, 99), sport: :other }]) == :biking
+}
+
+test "a travelling recording's sport comes first, if it names one" {
+  ride = ridden(strap(0, 500))
+  expect sport_of([ride, routed("a", 0, 100), ridden(routed("b", 0, 50))]) == :running
+  expect sport_of([ride, Recording { ..routed("a", 0, 100), sport: :other }]) == :biking
 }
 
 type Town = Int where 0 <= it <= 2
@@ -266,7 +280,7 @@ fn shifted(source: Recording) -> Recording {
 fn ridden(source: Recording) -> Recording { Recording { ..source, sport: :biking } }
 
 test "a shifted recording joins the closest, whatever their sports and however long the break" {
-  expect names([routed("a", 0, 100), shifted(ridden(strap(0, 100)))]) == "a+strap"
+  expect names([routed("a", 0, 100), shifted(ridden(counting_strap(0, 100)))]) == "a+strap"
   expect names([routed("a", 0, 100), shifted(ridden(routed("b", 110, 200)))]) == "a+b"
   expect names([shifted(routed("a", 0, 100)), strap(2_000_000_000, 2_000_000_100)]) == "a+strap"
   expect names([shifted(routed("a", 0, 100))]) == "a"
@@ -276,7 +290,7 @@ test "the closest shares the most seconds, or else has the shortest break, or el
   (from, to, expected) = each((50, 200, "a strap+b"), (0, 150, "a+strap b"), (50, 150, "a+strap b"))
 
   runs = [routed("a", 0, 100), routed("b", 100, 200, 9000)]
-  expect names(runs + [shifted(ridden(strap(from, to)))]) == expected
+  expect names(runs + [shifted(ridden(counting_strap(from, to)))]) == expected
 
   (start, nearest) = each((2000, "a+strap b"), (2001, "a strap+b"))
   expect names([routed("a", 0, 100), routed("b", 4000, 4100), shifted(strap(start, start + 100))])
@@ -359,7 +373,8 @@ test "shifted recordings are joined as a plain model of the rule joins them" (al
     closest = others.min_by(j => {
       (start, end) = drawn[j].span()
       shared = List.filled_by(40, k => from + k).count(second => start <= second < end)
-      (-shared, max(max(start - to, from - end), 0), j)
+      is_straps_run = lone.town is none and drawn[j].town is not none and shared > 0
+      (not is_straps_run, -shared, max(max(start - to, from - end), 0), j)
     }) else continue
 
     home = expected.find_where(group => group.has(closest)) else panic("it's in no workout")
@@ -404,4 +419,17 @@ test "what doesn't travel never splits a run, takes its strap or changes its spo
   run = into_workouts(mine + others).first_where(group => group.has(watch)) else panic("it's lost")
   expect run.size == mine.size and mine.all(source => run.has(source))
   expect sport_of(run) == :running
+}
+
+test "a strap goes with a run before a phone that lay still, and with that if there's no run" {
+  phone = lying("phone", 0, 300)
+  expect names([phone, strap(0, 200), routed("watch", 199, 300)]) == "phone strap+watch"
+  expect names([phone, strap(0, 200), routed("watch", 200, 300)]) == "phone+strap watch"
+}
+
+test "a shifted strap that's by itself goes with a run that it overlaps, before the closest" {
+  // Its sport conflicts with the run's, and with that of the other phone that lay still.
+  still = [Recording { ..lying("a", 0, 500), sport: :other }, lying("b", 200, 500)]
+  expect names(still + [routed("run", 150, 300), shifted(ridden(counting_strap(10, 190)))])
+    == "a+b strap+run"
 }

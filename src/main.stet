@@ -118,10 +118,13 @@ fn read_recordings(files: [cli.File]) -> List<Recording> {
   found.recordings
 }
 
-// Unless the user says, this is the workout with the most recordings, and then the longest one.
+// Unless the user says, this is a workout that travels if any does, then the one with the most
+// recordings, and then the longest one.
 fn choose(workouts: [List<Recording>], asked: Ordinal?) -> Int {
-  likeliest = workouts.find_max_by(group => (group.size, workout.duration(group)))
-    else fail Refusal { message: "there is nothing to splice" }
+  likeliest = workouts.find_max_by(group => {
+    (group.any(source => source.travels()), group.size, workout.duration(group))
+  }) else fail Refusal { message: "there is nothing to splice" }
+
   number = asked else return likeliest
   if number > workouts.size {
     fail Refusal { message: "the files hold only {workouts.size.with_noun("workout", "workouts")}" }

@@ -2,11 +2,14 @@
 import time
 import ./device { Device }
 import ./format
-import ./measure { Measure, Position, Sample, Value, thousandths }
+import ./measure { Measure, Position, Sample, Value, difference, per_unit, thousandths }
 import ./silence { Logging, Stamp }
 import ./span { Span, covers }
 import ./sport { Sport }
 import ./xml_file
+
+// A receiver that lies still wanders by no more than this many meters.
+const wandering_meters = 100
 
 // A time that the device recorded without a break.
 pub type Leg {
@@ -64,6 +67,13 @@ pub fn Recording.span(self) -> Span {
 }
 
 pub fn Recording.seconds(self) -> Int { @legs.sum(leg => leg.span.seconds()) }
+
+// Whether it has a counter, or a fix that's far from its first.
+pub fn Recording.travels(self) -> Bool {
+  if @legs.any(leg => leg.measures(:distance)) { return true }
+  places = @legs.flat_map(leg => leg.samples.filter_map(sample => sample.get(:position)))
+  places.any(place => difference(places[0], place) > wandering_meters * per_unit)
+}
 
 // Which track this time is in, where those that have no pause between them count as one.
 pub fn Recording.track_at(self, at: Int) -> Size {

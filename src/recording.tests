@@ -1,3 +1,4 @@
+import ./fixtures { alter, north, record }
 import ./xml_file { Activity, Point }
 
 fn at(second: Int) -> Point { Point { time: time.format(Moment.from_seconds(second)) } }
@@ -169,4 +170,19 @@ test "staff can correct a device's kind by adding a word to a name that has a br
   activity = Activity { points: [at(0), at(1)] }
   expect from_activity("coros-phone.tcx", activity)?.device == :phone
   expect from_activity("hrm-watch.tcx", activity)?.device == :watch
+}
+
+test "a recording travels if it has a counter, or a fix over 100 m from its first" {
+  (farthest, travels) = each((100, false), (101, true))
+  var phone = record(:phone, [], [(0, 10), (50, 60)])
+  alter(
+    edit phone,
+    :position,
+    5,
+    60,
+    at => north(if at == 55 { farthest } else if at == 50 { -50 } else { 0 }),
+  )
+  expect phone.travels() == travels
+  expect load([at(0), Point { ..at(1), distance: "0" }]).travels()
+  expect not load([at(0), at(1)]).travels()
 }
