@@ -1,8 +1,5 @@
 # Notes
 
-## Open questions
-- Should `--shift` be able to overrule rule 6? A shifted recording is meant to join the closest one's workout, but that may be somebody else's run. For now rule 6 wins: if their positions show that they were apart, it stays by itself, with a warning, and doesn't try the next closest.
-
 ## Rules that must always hold
 1. No second of my run is counted twice, or lost, however the recordings overlap.
 2. My laps add up to my workout, in time and in distance.
@@ -50,7 +47,7 @@ Grouping
 - A chest strap's file has no position. It goes first with the travelling recordings that it overlaps, then with the rest that it overlaps, and only then with other straps. Among each of those, it goes with the one that it overlaps most, and with the earlier one in a tie.
 - After that, each shifted recording that's a workout by itself joins the workout of the closest recording, whatever their sports and however long the break. A shift of zero counts. They're taken in the order in which they start, and one that an earlier one has joined is no longer by itself.
 - The closest shares the most recorded seconds with it, or else has the shortest break from it. In a tie it's the one that starts first, and then the first by name. For a strap, the travelling recordings that it overlaps come first here too, other than straps.
-- It doesn't join if its fixes conflict with those of any recording in that workout, at the same time or across a break (rule 6). It then stays by itself, and gets a warning.
+- It doesn't join if its fixes conflict with those of any recording in that workout, at the same time or across a break (rule 6). It then stays by itself, gets a warning, and doesn't try the next closest.
 - If the files hold several workouts, one is written, and the rest are listed as left out. By default it's chosen among those with a travelling recording, if there are any.
 - The top speed is 15 m/s for running, and otherwise 40 m/s. A workout's sport is that of its longest travelling recording that names one, or failing that, of its longest that names one.
 
