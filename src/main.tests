@@ -1378,6 +1378,45 @@ test "a phone that lay at the start doesn't take the strap, and isn't what's sav
   })
 }
 
+test "a watch that comes back with its old position and counter doesn't count the dropout's ground"
+    with scenarios {
+  scenarios.run(main, autostart: false, () => {
+    write_watch([
+      up_to(300).filter(at => at is not 101..=139).map(at => {
+        meters = if at is 140..=150 { 300 } else { 3 * at }
+        worn_point(at, meters, meters)
+      }),
+    ])
+
+    write_file("phone.gpx", without_sport(gpx_run([phone_points(up_to(300), steady)])))
+    expect run_command("watch.tcx phone.gpx --out out") == printed("""
+      Running, 2027-01-05 07:00:00-07:05:00 UTC: 0.900 km in 0:05:00
+
+      Recordings
+        phone.gpx (phone), 07:00:00-07:05:00
+        watch.tcx (watch), 07:00:00-07:05:00
+          07:01:40-07:02:20  dropout: position, distance, heart rate
+          07:02:30-07:02:31  impossible jump: position, distance
+
+      Sources
+        position
+          07:00:00-07:01:40  watch.tcx
+          07:01:40-07:02:31  phone.gpx
+          07:02:31-07:05:00  watch.tcx
+        distance
+          07:00:00-07:01:40  watch.tcx
+          07:01:40-07:02:31  phone.gpx, from positions
+          07:02:31-07:05:00  watch.tcx
+        heart rate
+          07:00:00-07:01:40  watch.tcx
+          07:02:20-07:05:00  watch.tcx
+
+      Laps
+          1  0:05:00  0.900 km  143 bpm
+      """)
+  })
+}
+
 type LapLength = Int where 1 <= it <= 700
 
 test "the saved workout keeps the rules, for any devices, faults and stops" (
