@@ -76,6 +76,52 @@ test "no more ground is counted than can be run since the device's last break" (
   }
 }
 
+type Repeats = Int where 0 <= it <= 20
+
+test "a value that comes back unchanged never catches up above the top speed" (
+  is_paused: Bool,
+  length: u8,
+  repeats: Repeats,
+  breaks_again: Bool,
+  has_phone: Bool,
+) {
+  kind = each(Measure.position, Measure.distance)
+  back = 111 + Int(length)
+  legs: List<(Int, Int)> = if breaks_again {
+    [(0, 80), (95, 100), (back, 500)]
+  } else {
+    [(0, 100), (back, 500)]
+  }
+
+  left = legs[0].1
+  var watch = record(:watch, [kind], legs)
+  for edit leg in watch.legs { leg.follows_pause = is_paused }
+  alter(edit watch, kind, left, back + repeats, _ => true_value(kind, left))
+  workout = splice([watch] + [record(:phone, [:position], [(0, 500)])].filter(_ => has_phone))
+  marks = workout.timeline.marks
+  for i in 1..marks.size {
+    expect marks[i].millimeters - marks[i - 1].millimeters <= 15_000
+  }
+
+  expect workout.meters() <= 3 * workout.timeline.last().seconds
+}
+
+test "after a break, only a value that has changed since may make up the ground of its repeats" {
+  kind = each(Measure.position, Measure.distance)
+
+  // It repeats one value from `from` to 150 s, and then gains so many meters in a second.
+  (value, from, gain, is_jump) =
+    each((300, 140, 15, false), (300, 140, 16, true), (301, 140, 16, false), (301, 142, 16, false))
+  var watch = record(:watch, [kind], [(0, 100), (140, 200)])
+  alter(edit watch, kind, 140, 200, at => {
+    meters = if at < from { 300 } else if at <= 150 { value } else { value + gain + at - 151 }
+    if kind == :position { north(meters) } else { amount(meters) }
+  })
+
+  jumps = splice([watch]).faults_of(0).filter(fault => fault.kind == :jump)
+  expect jumps.map(fault => fault.span) == [span(150, 151)].filter(_ => is_jump)
+}
+
 // A device that reads right, while the runner stands still from 200 s to 400 s.
 fn with_a_stop(device: Device, kind: Measure) -> Recording {
   var source = record(device, [kind], [(0, 600)])
