@@ -17,6 +17,7 @@
 14. If nothing is cut, the summary and both saved files are just what they are without the options that cut.
 15. A shift moves all of one recording's times by the same amount, and changes none of its readings, nor any other recording.
 16. Three or more equal steps in a row, of up to a minute each, are never a dropout.
+17. A value that comes back unchanged from a dropout can't catch up above the top speed.
 
 ## Other rules
 The thresholds here are accepted as they are, though they weren't tuned on real recordings.
@@ -59,7 +60,7 @@ Faults
 - The time between two TCX laps is taken as recorded, unless it's long enough to be a dropout. The laps' own times aren't read.
 - A counter that goes down and is back within 10 s of its first low reading had a dip, which is skipped without a report.
 - After any other fall, take the first step that's back at or above the last reading before it. That undoes the fall if it gains at least as much as the counter fell, and ends at most 120 s after that reading, with no pause or dropout between. All from that reading to that end is one jump. Any other fall is a restart. Dips are skipped first, and then each step down is a fall of its own.
-- A jump is a step of position or distance above the top speed. A value that was repeated may make up the ground of up to 15 of those seconds at once. The seconds of a dropout or a pause, and those before it, don't count.
+- A jump is a step of position or distance above the top speed. A value that was repeated may make up the ground of up to 15 of those seconds at once. The seconds of a dropout or a pause, and those before it, don't count. A value that comes back unchanged from one may make up no ground.
 - A device that's late is taken as it reads, and its ground isn't spread back over the seconds that it repeated.
 - A recording's jumps of position are taken in time order, and the fix that one leaves is its origin. It's undone by the first later jump that ends nearer to the origin than it starts, and at most 120 s after the origin, with no pause or dropout between. All from the origin to that end is one jump, whatever else went wrong meanwhile, and the search goes on from that end. Grouping still compares the fixes between.
 - Jumps that touch are reported as one.

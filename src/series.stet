@@ -302,7 +302,7 @@ fn steps_between(
       and step.is_fall == (measure == :distance and goes_down(step.link))
   }
 
-  var steps = List<Step>(), changed_at = readings[0].at
+  var steps = List<Step>(), changed_at = readings[0].at, is_stale = false
   for i in 1..readings.size {
     before = readings[i - 1]
     after = readings[i]
@@ -315,11 +315,17 @@ fn steps_between(
     is_broken = before.leg != after.leg or not can_bridge(link.span, logging)
     is_fall = measure == :distance and is_lower(after, before)
     can_jump = measure is :position | :distance and not is_broken and not is_fall
-    is_jump = can_jump and is_too_fast(link, before.at - changed_at, sport)
+    is_jump =
+      can_jump and is_too_fast(link, if is_stale { 0 } else { before.at - changed_at }, sport)
     steps.push(Step { link, is_broken, is_fall, is_jump })
 
-    // The ground of a break is never made up, so a value isn't counted as repeated across one.
-    if is_broken or after.value != before.value { changed_at = after.at }
+    // The ground of a break is never made up, so a value that comes back unchanged makes up none.
+    if after.value != before.value {
+      changed_at = after.at
+      is_stale = false
+    } else if is_broken {
+      is_stale = true
+    }
   }
 
   steps
