@@ -1417,6 +1417,76 @@ test "a watch that comes back with its old position and counter doesn't count th
   })
 }
 
+fn write_slow_phone(north: fn(Int) -> Int) {
+  write_file("phone.gpx", without_sport(gpx_run([phone_points(up_to(5).map(i => 60 * i), north)])))
+}
+
+test "a counter that stalls is frozen, though the phone only takes a fix each minute"
+    with scenarios {
+  scenarios.run(main, autostart: false, () => {
+    write_watch([
+      up_to(300).map(at => match at {
+        0..=61 => worn_point(at, 3 * at, 3 * at)
+        62..=179 => worn_point(at, 183, 183)
+        else => worn_point(at, 3 * at, 3 * at - 354)
+      }),
+    ])
+
+    write_slow_phone(steady)
+    expect run_command("watch.tcx phone.gpx --out out") == printed("""
+      Running, 2027-01-05 07:00:00-07:05:00 UTC: 0.900 km in 0:05:00
+
+      Recordings
+        phone.gpx (phone), 07:00:00-07:05:00
+        watch.tcx (watch), 07:00:00-07:05:00
+          07:01:01-07:03:00  frozen: position, distance
+
+      Sources
+        position
+          07:00:00-07:01:01  watch.tcx
+          07:01:01-07:03:00  phone.gpx
+          07:03:00-07:05:00  watch.tcx
+        distance
+          07:00:00-07:01:01  watch.tcx
+          07:01:01-07:03:00  phone.gpx, from positions
+          07:03:00-07:05:00  watch.tcx
+        heart rate
+          07:00:00-07:05:00  watch.tcx
+
+      Laps
+          1  0:05:00  0.900 km  143 bpm
+      """)
+  })
+}
+
+// The runner stands still from 75 s to 165 s.
+fn stopping(at: Int) -> Int { 3 * min(at, 75) + 3 * max(at - 165, 0) }
+
+test "a real stop beside a slow phone stays a stop" with scenarios {
+  scenarios.run(main, autostart: false, () => {
+    write_watch([up_to(300).map(at => worn_point(at, stopping(at), stopping(at)))])
+    write_slow_phone(stopping)
+    expect run_command("watch.tcx phone.gpx --out out") == printed("""
+      Running, 2027-01-05 07:00:00-07:05:00 UTC: 0.630 km in 0:05:00
+
+      Recordings
+        phone.gpx (phone), 07:00:00-07:05:00
+        watch.tcx (watch), 07:00:00-07:05:00
+
+      Sources
+        position
+          07:00:00-07:05:00  watch.tcx
+        distance
+          07:00:00-07:05:00  watch.tcx
+        heart rate
+          07:00:00-07:05:00  watch.tcx
+
+      Laps
+          1  0:05:00  0.630 km  143 bpm
+      """)
+  })
+}
+
 type LapLength = Int where 1 <= it <= 700
 
 test "the saved workout keeps the rules, for any devices, faults and stops" (
