@@ -158,6 +158,72 @@ test "a phone that jumps during a stop, and stays off, doesn't make the watch fr
   expect splice([with_a_stop(:watch, :position), phone]).faults_of(0) == []
 }
 
+type UpToAMinute = Int where 1 <= it <= 60
+
+fn value_for(kind: Measure, meters: Int) -> Value {
+  if kind == :position { north(meters) } else { amount(meters) }
+}
+
+// A device that reads so many meters every `interval` seconds, from `from` until about `to`.
+fn reading_every(
+  interval: Int,
+  device: Device,
+  kind: Measure,
+  from: Int,
+  to: Int,
+  meters: fn(Int) -> Int,
+) -> Recording {
+  var source = record(device, [], [(from, to)])
+  alter(edit source, kind, from, to, at => {
+    if (at - from) % interval == 0 { value_for(kind, meters(at)) } else { none }
+  })
+
+  source
+}
+
+// The meters that a runner who stands still from `from` to `to` has gone by this time.
+fn with_halt(at: Int, from: Int, to: Int) -> Int { 3 * min(at, from) + 3 * max(at - to, 0) }
+
+test "a stall loses no ground, however slowly the other device logs" (
+  interval: UpToAMinute,
+  start: u8,
+  length: u8,
+) {
+  from = 60 + Int(start)
+  to = from + 15 + length
+  watch = reading_every(1, :watch, each(Measure.position, Measure.distance), 0, 700, at => {
+    with_halt(at, from, to)
+  })
+
+  phone = reading_every(interval, :phone, each(Measure.position, Measure.distance), 0, 700, at => {
+    3 * at
+  })
+
+  expect splice([watch, phone]).meters() == 2100
+}
+
+test "a real stop is no freeze, however slowly the other device logs, or whatever it missed" (
+  interval: UpToAMinute,
+  start: u8,
+  length: u8,
+  missed: (u8, u8),
+) {
+  from = 60 + Int(start)
+  to = from + 15 + length
+  kind = each(Measure.position, Measure.distance)
+
+  // The watch may start late, and may drop out.
+  begins = if missed.0 % 2 == 0 { 0 } else { Int(missed.0) }
+  var watch = reading_every(1, :watch, kind, begins, 700, at => with_halt(at, from, to))
+  alter(edit watch, kind, to + missed.1 % 40, to + missed.1 % 40 + missed.1 / 4, _ => none)
+  phone = reading_every(interval, :phone, each(Measure.position, Measure.distance), 0, 700, at => {
+    with_halt(at, from, to)
+  })
+
+  workout = splice([watch, phone])
+  expect not (workout.faults_of(0) + workout.faults_of(1)).any(fault => fault.kind == :frozen)
+}
+
 type Failing = sticks | strays | falls_silent
 
 test "a device that reads right has no faults, whatever the other is found to get wrong" (
