@@ -66,6 +66,7 @@ Faults
 - Jumps that touch are reported as one.
 - A heart rate is frozen after 60 s and five repeats without a change.
 - Position and distance are frozen after 15 s, if any position or counter moves over 30 m meanwhile, or if a jump follows, other than a fall that is undone. Altitude is frozen after 60 s, if another device's changes by over 10 m. Cadence and power are frozen after 120 s, if another device differs by over 10 or 50 W.
+- Toward those 30 m, another device's sound step that only partly overlaps the repeats, or spans them, counts by as much as it's longer than what the repeating one went in the same seconds, step by step. It doesn't count if that one has a dropout, pause, jump or restart in them, or if they reach past its first or last reading.
 - Another device's jump or freeze doesn't show that a reading is frozen. But two steady readings that only contradict each other are both frozen.
 - The step out of a freeze is part of it, unless it's a jump that is undone. For altitude, heart rate, cadence and power, so is an otherwise sound step into it. That step has no bearing on what counts as frozen, so it can still show that another device's reading is. Where no device is sound, the measurement is left out, and the time still counts.
 

@@ -3,6 +3,7 @@
 import ./measure { Measure, Value, difference, per_unit }
 import ./series { Fault, Link, Series, is_faulty, are_apart, is_in_order }
 import ./span { Span }
+import ./supply { Source }
 
 // With no witness, a value also has to repeat this often, which matters if a device logs slowly.
 const fewest_repeats = 5
@@ -24,30 +25,37 @@ table telling_change(measure: Measure) -> Int? {
   :power                 => 50
 }
 
-// All the series of a workout, without the freezes that are shown by readings which nobody
+// All the sources of a workout, without the freezes that are shown by readings which nobody
 // suspects. Those can't testify against another device. But where two steady readings only
 // contradict each other, neither is cut out here, so both are found frozen in the end.
-pub fn witnesses_among(everything: [Series]) -> List<Series> {
-  unsuspected = everything.map(each => cut_out(each, everything))
-  everything.map(each => cut_out(each, unsuspected))
+pub fn witnesses_among(everything: [Source]) -> List<Source> {
+  unsuspected = everything.map(each => as_witness(each, everything))
+  everything.map(each => as_witness(each, unsuspected))
+}
+
+fn as_witness(source: Source, others: [Source]) -> Source {
+  Source {
+    recording: source.recording,
+    series: cut_out(source.series, frozen_runs(source, others)),
+  }
 }
 
 // Cuts out the freezes of `suspect`, and the step into each. That step ends on the first stuck
 // reading, which may be far from the truth. A position or a counter sticks where it really was.
 //
 // Witnesses keep those steps, so that they have no bearing on what counts as frozen.
-pub fn judge(suspect: Series, witnesses: [Series]) -> Series {
-  claim is_cut_from(result, suspect)
+pub fn judge(suspect: Source, witnesses: [Source]) -> Series {
+  claim is_cut_from(result, suspect.series)
 
   // No link that's left has a frozen reading, at either end.
-  claim if suspect.measure is not :position | :distance {
+  claim if suspect.series.measure is not :position | :distance {
     every run in frozen_runs(suspect, witnesses) {
       every kept in result.links { kept.span.to < run.from or run.to < kept.span.from }
     }
   }
 
-  cut = cut_out(suspect, witnesses)
-  if suspect.measure is :position | :distance { cut } else { without_steps_in(cut) }
+  cut = cut_out(suspect.series, frozen_runs(suspect, witnesses))
+  if cut.measure is :position | :distance { cut } else { without_steps_in(cut) }
 }
 
 fn without_steps_in(cut: Series) -> Series {
@@ -89,13 +97,13 @@ spec fn is_cut(run: Span, links: [Link], faults: [Fault]) -> Bool {
     and every link in links { link.span.to <= run.from or run.to < link.span.from }
 }
 
-// Moves the frozen times of `suspect` from its links to its faults.
-fn cut_out(suspect: Series, witnesses: [Series]) -> Series {
+// Moves the frozen `runs` of `suspect` from its links to its faults.
+fn cut_out(suspect: Series, runs: [Span]) -> Series {
+  proved require are_runs_of(runs, suspect.links)
   claim is_cut_from(result, suspect)
-  claim every run in frozen_runs(suspect, witnesses) { is_cut(run, result.links, result.faults) }
+  claim every run in runs { is_cut(run, result.links, result.faults) }
 
   var faults = copy suspect.faults, links = List<Link>(), thawed_at = Int.min_value(), done = 0
-  runs = frozen_runs(suspect, witnesses)
   for i, link in suspect.links {
     invariant is_in_order(links) and are_apart(links, faults)
     invariant every kept in links {
@@ -161,10 +169,10 @@ spec fn are_runs_of(runs: [Span], links: [Link]) -> Bool {
 }
 
 // The times from the first reading of each freeze to its last.
-fn frozen_runs(suspect: Series, witnesses: [Series]) -> List<Span> {
-  claim are_runs_of(result, suspect.links)
+fn frozen_runs(suspect: Source, witnesses: [Source]) -> List<Span> {
+  claim are_runs_of(result, suspect.series.links)
 
-  steady_runs(suspect.links).filter(run => is_frozen(suspect, run, witnesses))
+  steady_runs(suspect.series.links).filter(run => is_frozen(suspect, run, witnesses))
 }
 
 // The longest spans over which the value doesn't change.
@@ -185,7 +193,8 @@ fn steady_runs(links: [Link]) -> List<Span> {
   runs
 }
 
-fn is_frozen(suspect: Series, run: Span, witnesses: [Series]) -> Bool {
+fn is_frozen(source: Source, run: Span, witnesses: [Source]) -> Bool {
+  suspect = source.series
   if run.seconds() < suspect_after(suspect.measure) { return false }
   steady = suspect.links_in(run)
   enough = telling_change(suspect.measure) else return steady.size >= fewest_repeats
@@ -198,8 +207,10 @@ fn is_frozen(suspect: Series, run: Span, witnesses: [Series]) -> Bool {
   leaps =
     jump_after(suspect, run) is some(jump) and not (jump.is_undone and suspect.measure == :distance)
   leaps or witnesses.any(witness => {
-    can_testify(witness.measure, suspect.measure)
-      and movement(witness, run, origin) > enough * per_unit
+    if not can_testify(witness.series.measure, suspect.measure) { return false }
+    counts_ends = suspect.measure is :position | :distance and witness.recording != source.recording
+    at_ends = if counts_ends { lead_at_ends(witness.series, suspect, run) } else { 0 }
+    movement(witness.series, run, origin) + at_ends > enough * per_unit
   })
 }
 
@@ -227,8 +238,7 @@ fn can_testify(witness: Measure, suspect: Measure) -> Bool {
 // from where it began. The steps between positions aren't added up, since a receiver that stands
 // still wanders.
 fn movement(witness: Series, run: Span, origin: Value?) -> Int {
-  inside =
-    witness.links_in(run).filter(link => run.from <= link.span.from and link.span.to <= run.to)
+  inside = witness.links_in(run).filter(link => run.contains(link.span))
   if witness.measure == :distance { return inside.sum(link => link.change()) }
   if witness.measure != :position { return reach(inside, origin) }
 
@@ -237,6 +247,28 @@ fn movement(witness: Series, run: Span, origin: Value?) -> Int {
   leaps = witness.faults.filter(fault => fault.kind != :dropout)
   pieces = inside.chunks_by(link => leaps.partition_point(leap => leap.span.to <= link.span.from))
   min(reach(inside), pieces.sum(piece => reach(piece)))
+}
+
+// How much further the witness went than the suspect, in its steps that are only partly in `run`.
+// The rest of such a step may have been real running, which the suspect saw too.
+fn lead_at_ends(witness: Series, suspect: Series, run: Span) -> Int {
+  witness.links_in(run).sum(step => {
+    if run.contains(step.span) { return 0 }
+    went = ground_in(suspect, step.span) else return 0
+    max(step.change() - went, 0)
+  })
+}
+
+// How far a position or a counter went, step by step, or none unless it's sound throughout.
+fn ground_in(suspect: Series, during: Span) -> Int? {
+  links = suspect.links_in(during)
+  if links.sum(link => link.span.overlap(during)) < during.seconds() { return none }
+  links.sum(
+    link => difference(
+      link.value_at(max(link.span.from, during.from)),
+      link.value_at(min(link.span.to, during.to)),
+    )
+  )
 }
 
 fn reach(links: [Link], origin: Value? = none) -> Int {

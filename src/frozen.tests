@@ -1,16 +1,11 @@
 import ./fixtures { alter, amount, north, record, span, true_value }
-import ./recording { Recording }
+import ./recording { Leg, Recording }
 
 // The first recording's series for `measure`, judged with all the recordings as witnesses.
 fn judged(measure: Measure, recordings: [Recording]) -> Series {
-  everything = recordings.flat_map(source => {
-    Measure.all.filter_map(kind => series.from_recording(source, kind, :running))
-  })
-
-  judge(
-    series.from_recording(recordings[0], measure, :running) else panic("no readings"),
-    witnesses_among(everything),
-  )
+  examined = supply.examine(recordings, :running)
+  examined.first_where(source => source.recording == 0 and source.series.measure == measure)?.series
+    else panic("no readings")
 }
 
 fn stuck(measure: Measure, from: Int, to: Int) -> Recording {
@@ -103,4 +98,79 @@ test "a heart rate that is logged slowly may repeat a few times" {
   var strap = record(:strap, [:heart_rate], [(0, 120)])
   alter(edit strap, :heart_rate, 0, 120, at => if at % 30 == 0 { amount(140) } else { none })
   expect judged(:heart_rate, [strap]).faults.is_empty()
+}
+
+// A counter that stands from 100 s to 120 s, and otherwise gains 3 m a second.
+fn stalled() -> Recording {
+  var watch = record(:watch, [:distance], [(0, 400)])
+  alter(edit watch, :distance, 100, 400, at => amount(3 * max(at - 20, 100)))
+  watch
+}
+
+// Gives a recording just these fixes, each a time and so many meters north.
+fn set_fixes(edit source: Recording, fixes: [(Int, Int)]) {
+  alter(
+    edit source,
+    :position,
+    0,
+    400,
+    at => fixes.first_where(fix => fix.0 == at).map(fix => north(fix.1)),
+  )
+}
+
+fn phone_at(fixes: [(Int, Int)]) -> Recording {
+  var phone = record(:phone, [], [(0, 400)])
+  set_fixes(edit phone, fixes)
+  phone
+}
+
+fn freezes_of(found: Series) -> List<Fault> { found.faults.filter(fault => fault.kind == :frozen) }
+
+test "steps that cross the ends of a stall count by what they add to the stalled one's" {
+  (fixes, is_found): (List<(Int, Int)>, Bool) = each(
+    // One step spans it, in which the watch goes 120 m.
+    ([(80, 0), (140, 149)], false),
+    ([(80, 0), (140, 151)], true),
+    // The watch goes 30 m in the first step and in the last, and the one between is inside.
+    ([(90, 0), (105, 40), (115, 49), (130, 89)], false),
+    ([(90, 0), (105, 40), (115, 51), (130, 91)], true),
+    // A step that's shorter than the watch's takes nothing away.
+    ([(90, 0), (105, 1), (115, 32)], true),
+    // These only touch it.
+    ([(80, 0), (100, 200), (120, 201), (140, 400)], false),
+  )
+
+  expect freezes_of(judged(:distance, [stalled(), phone_at(fixes)]))
+    == [frozen(100, 121)].filter(_ => is_found)
+}
+
+type Unsound = drops_out | pauses | jumps | restarts | stops
+
+test "such a step doesn't count if the stalled one has a fault or a pause in it, or isn't on" {
+  var watch = stalled()
+  match each(Unsound.all) {
+    :drops_out => alter(edit watch, :distance, 85, 96, _ => none)
+    :pauses => watch.legs = [watch.legs[0].samples[..=90], watch.legs[0].samples[91..]]
+      .map(samples => Leg(copy samples, follows_pause: true))
+      .list()
+    :jumps => alter(edit watch, :distance, 0, 90, at => amount(3 * at - 20))
+    :restarts => alter(edit watch, :distance, 0, 90, at => amount(3 * at + 1000))
+    :stops => watch.legs = [Leg(copy watch.legs[0].samples[..140])]
+  }
+
+  expect freezes_of(judged(:distance, [watch, phone_at([(80, 0), (140, 400)])])) == []
+}
+
+test "such a step doesn't count if it's the same device's" {
+  var watch = stalled()
+  set_fixes(edit watch, [(80, 0), (140, 400)])
+  expect judged(:distance, [watch]).faults == []
+}
+
+test "a runner who turns back at a stop went the whole way there and back" {
+  var watch = record(:watch, [:position], [(0, 400)])
+  alter(edit watch, :position, 100, 400, at => north(300 - 3 * max(at - 120, 0)))
+  var phone = record(:phone, [], [(0, 400)])
+  alter(edit phone, :distance, 80, 140, at => if at % 60 == 20 { amount(2 * at) } else { none })
+  expect judged(:position, [watch, phone]).faults == []
 }

@@ -7,6 +7,8 @@ pub fn Span.seconds(self) -> Int { @to - @from }
 
 pub fn Span.has(self, second: Int) -> Bool { @from <= second < @to }
 
+pub fn Span.contains(self, other: Span) -> Bool { @from <= other.from and other.to <= @to }
+
 // The number of seconds that are in both, or minus the number that lie between them.
 pub fn Span.overlap(self, other: Span) -> Int { min(@to, other.to) - max(@from, other.from) }
 

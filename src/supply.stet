@@ -96,10 +96,10 @@ pub fn examine(recordings: [Recording], sport: Sport) -> List<Source> {
     }
   }
 
-  witnesses = frozen.witnesses_among(sources.map(source => source.series))
+  witnesses = frozen.witnesses_among(sources)
   sources.map(source => Source {
     recording: source.recording,
-    series: frozen.judge(source.series, witnesses),
+    series: frozen.judge(source, witnesses),
   })
 }
 
