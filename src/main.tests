@@ -1487,6 +1487,51 @@ test "a real stop beside a slow phone stays a stop" with scenarios {
   })
 }
 
+test "a heart rate that's stuck on both sides of a dropout is frozen on both" with scenarios {
+  scenarios.run(main, autostart: false, () => {
+    write_watch([up_to(420).map(at => worn_point(at, 3 * at, 3 * at))])
+    write_strap(up_to(420).filter(at => at is not 111..=121 | 301..=311), "Other", at => match at {
+      40..=150 => 220
+      260..=345 => 200
+      else => none
+    })
+
+    expect run_command("watch.tcx strap.tcx --out out") == printed("""
+      Running, 2027-01-05 07:00:00-07:07:00 UTC: 1.260 km in 0:07:00
+
+      Recordings
+        strap.tcx (chest strap), 07:00:00-07:07:00
+          07:00:39-07:01:50  frozen: heart rate
+          07:01:50-07:02:02  dropout: heart rate
+          07:02:02-07:02:31  frozen: heart rate
+          07:04:19-07:05:00  frozen: heart rate
+          07:05:00-07:05:12  dropout: heart rate
+          07:05:12-07:05:46  frozen: heart rate
+        watch.tcx (watch), 07:00:00-07:07:00
+
+      Sources
+        position
+          07:00:00-07:07:00  watch.tcx
+        distance
+          07:00:00-07:07:00  watch.tcx
+        heart rate
+          07:00:00-07:00:39  strap.tcx
+          07:00:39-07:02:31  watch.tcx
+          07:02:31-07:04:19  strap.tcx
+          07:04:19-07:05:46  watch.tcx
+          07:05:46-07:07:00  strap.tcx
+
+      Laps
+          1  0:05:34  1.002 km  145 bpm
+          2  0:01:26  0.258 km  147 bpm
+      """)
+
+    expect saved_points().filter_map(point => point.sample.amount(:heart_rate)).max() == 151_000
+    expect files.laps_in(read_file("out/workout.tcx") else "").map(lap => lap.highest_beats)
+      == [151_000, 151_000]
+  })
+}
+
 type LapLength = Int where 1 <= it <= 700
 
 test "the saved workout keeps the rules, for any devices, faults and stops" (
