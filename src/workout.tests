@@ -290,6 +290,54 @@ test "a freeze leaves the same readings and laps as if the device had taken none
   }
 }
 
+// A break, and then so many seconds of the stuck value. A side of 0 s is a single reading.
+data Side { is_paused: Bool, wait: u8, seconds: u8 }
+
+fn Side.length(self) -> Int {
+  if @seconds % 3 == 0 { 0 } else { @seconds % 50 }
+}
+
+test "a frozen reading stays out until it changes, however many breaks it has" (
+  drawn: List<Side>,
+  first: Side,
+  has_phone: Bool,
+) {
+  kind = each(Measure.altitude, Measure.heart_rate, Measure.cadence, Measure.power)
+
+  // It sticks at 20 s. Three sides of 46 s make sure that it's frozen, though none is long enough.
+  enough = List.filled(3, Side { is_paused: false, wait: 0, seconds: 46 })
+  var sides: List<Span> = [span(20, 20 + first.length())], pauses = List<Span>()
+  for side in enough + drawn.first_items(4) {
+    last = sides[sides.size - 1].to
+    from = last + 20 + side.wait
+    if side.is_paused { pauses.push(span(last + 1, from - 1)) }
+    sides.push(span(from, from + side.length()))
+  }
+
+  thaw = sides[sides.size - 1].to + 1
+  end = thaw + 20
+  var watch =
+    record(:watch, [], span.without([span(0, end)], pauses).map(leg => (leg.from, leg.to)))
+  for edit leg in watch.legs { leg.follows_pause = true }
+  alter(edit watch, kind, 0, end, at => {
+    if at < 20 or at >= thaw { return true_value(kind, at) }
+    if sides.any(side => side.from <= at <= side.to) { amount(20) } else { none }
+  })
+
+  phones = [record(:phone, [kind], [(0, end)])].filter(_ => has_phone or kind != :heart_rate)
+  workout = splice([watch] + phones)
+  for at in 0..=end {
+    is_missing = phones.is_empty() and 20 <= at < thaw
+    expect workout.value_at(kind, at) == if is_missing { none } else { true_value(kind, at) }
+  }
+
+  // Each side is listed, with the step into the first and the step out of the last.
+  sides[0].from -= 1
+  sides[sides.size - 1].to += 1
+  expect workout.faults_of(0).filter(fault => fault.kind == :frozen).map(fault => fault.span)
+    == sides.filter(side => side.seconds() > 0)
+}
+
 test "a lap's heart rate is weighted by time, and leaves out gaps" {
   var strap = record(:strap, [:heart_rate], [(0, 10), (100, 102)])
   alter(edit strap, :heart_rate, 0, 10, at => if at % 10 == 0 {
