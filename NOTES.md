@@ -18,6 +18,7 @@
 15. A shift moves all of one recording's times by the same amount, and changes none of its readings, nor any other recording.
 16. Three or more equal steps in a row, of up to a minute each, are never a dropout.
 17. A value that comes back unchanged from a dropout can't catch up above the top speed.
+18. A frozen altitude, heart rate, cadence or power stays out until it changes.
 
 ## Other rules
 The thresholds here are accepted as they are, though they weren't tuned on real recordings.
@@ -67,6 +68,8 @@ Faults
 - A heart rate is frozen after 60 s and five repeats without a change.
 - Position and distance are frozen after 15 s, if any position or counter moves over 30 m meanwhile, or if a jump follows, other than a fall that is undone. Altitude is frozen after 60 s, if another device's changes by over 10 m. Cadence and power are frozen after 120 s, if another device differs by over 10 or 50 W.
 - Toward those 30 m, another device's sound step that only partly overlaps the repeats, or spans them, counts by as much as it's longer than what the repeating one went in the same seconds, step by step. It doesn't count if that one has a dropout, pause, jump or restart in them, or if they reach past its first or last reading.
+- An altitude, heart rate, cadence or power that's the same on each side of a dropout or a pause carries on its repeats, and the reading after the break is one of them. The break's own seconds, and what other devices read in them, count for nothing. Another device's altitude may change within one side, or from the first side to a later one.
+- Each side of such a freeze is listed by itself. A side that's a single reading is listed as the step into or out of it, if it has one.
 - Another device's jump or freeze doesn't show that a reading is frozen. But two steady readings that only contradict each other are both frozen.
 - The step out of a freeze is part of it, unless it's a jump that is undone. For altitude, heart rate, cadence and power, so is an otherwise sound step into it. That step has no bearing on what counts as frozen, so it can still show that another device's reading is. Where no device is sound, the measurement is left out, and the time still counts.
 

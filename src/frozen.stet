@@ -2,7 +2,7 @@
 // measures only count as frozen when something else shows that they should have moved.
 import ./measure { Measure, Value, difference, per_unit }
 import ./series { Fault, Link, Series, is_faulty, are_apart, is_in_order }
-import ./span { Span }
+import ./span { Span, are_separate }
 import ./supply { Source }
 
 // With no witness, a value also has to repeat this often, which matters if a device logs slowly.
@@ -54,26 +54,8 @@ pub fn judge(suspect: Source, witnesses: [Source]) -> Series {
     }
   }
 
-  cut = cut_out(suspect.series, frozen_runs(suspect, witnesses))
-  if cut.measure is :position | :distance { cut } else { without_steps_in(cut) }
-}
-
-fn without_steps_in(cut: Series) -> Series {
-  claim is_cut_from(result, cut)
-  claim every fault in cut.faults {
-    every kept in result.links { fault.kind != :frozen or kept.span.to != fault.span.from }
-  }
-
-  starts = Set.of(cut.faults.filter(fault => fault.kind == :frozen).map(fault => fault.span.from))
-  links = cut.links.filter(link => not starts.has(link.span.to))
-  faults = cut.faults.map(fault => with_step_in(fault, cut))
-  Series(cut.measure, links, faults)
-}
-
-fn with_step_in(fault: Fault, cut: Series) -> Fault {
-  step_in = cut.link_over(fault.span.from - 1) else return fault
-  if fault.kind != :frozen { return fault }
-  Fault { ..fault, span: Span { from: step_in.span.from, to: fault.span.to } }
+  runs = frozen_runs(suspect, witnesses)
+  cut_out(suspect.series, runs, with_steps_in: suspect.series.measure is not :position | :distance)
 }
 
 // No link is added, what is cut out is reported, and no earlier fault is forgotten.
@@ -91,113 +73,75 @@ spec fn is_cut_from(cut: Series, suspect: Series) -> Bool {
     }
 }
 
-// A freeze is reported from the start of `run`, and no link begins within it or at its end.
-spec fn is_cut(run: Span, links: [Link], faults: [Fault]) -> Bool {
-  (any fault in faults { fault.kind == :frozen and fault.span.from == run.from })
-    and every link in links { link.span.to <= run.from or run.to < link.span.from }
-}
-
-// Moves the frozen `runs` of `suspect` from its links to its faults.
-fn cut_out(suspect: Series, runs: [Span]) -> Series {
-  proved require are_runs_of(runs, suspect.links)
+// Moves the frozen `runs` of `suspect` from its links to its faults, each with the step out of it:
+// a counter makes up all the ground there, which another device has already supplied.
+fn cut_out(suspect: Series, runs: [Span], with_steps_in: Bool = false) -> Series {
+  proved require are_separate(runs)
   claim is_cut_from(result, suspect)
-  claim every run in runs { is_cut(run, result.links, result.faults) }
-
-  var faults = copy suspect.faults, links = List<Link>(), thawed_at = Int.min_value(), done = 0
-  for i, link in suspect.links {
-    invariant is_in_order(links) and are_apart(links, faults)
-    invariant every kept in links {
-      any j in 0..i { identical(kept, suspect.links[j]) }
+  claim if with_steps_in {
+    every run in runs {
+      every kept in result.links { kept.span.to < run.from or run.to < kept.span.from }
     }
-
-    invariant every fault in faults {
-      fault.span.to <= thawed_at or any known in suspect.faults { known == fault }
-    }
-
-    invariant 0 <= done <= runs.size
-    invariant every k in done..runs.size {
-      any j in i..suspect.links.size { suspect.links[j].span.from == runs[k].from }
-    }
-
-    invariant every k in 0..done {
-      is_cut(runs[k], links, faults) and every later in suspect.links {
-        later.span.from < thawed_at or runs[k].to < later.span.from
-      }
-    }
-
-    invariant is_between(suspect.links, thawed_at)
-    invariant every j in i..suspect.links.size {
-      every second in suspect.links[j].span.from..thawed_at { is_faulty(faults, second) }
-    }
-
-    invariant every j in 0..i {
-      (any kept in links { identical(kept, suspect.links[j]) })
-        or every second in suspect.links[j].span.from..suspect.links[j].span.to {
-          is_faulty(faults, second)
-        }
-    }
-
-    if runs.get(done) is some(run) and run.from == link.span.from {
-      freeze = Span { from: run.from, to: thaw(suspect, run) }
-      faults.retain(
-        fault => not (fault.kind == :jump and fault.span == Span { from: run.to, to: freeze.to })
-      )
-      faults.push(Fault { kind: :frozen, span: freeze })
-      thawed_at = max(thawed_at, freeze.to)
-      done += 1
-    }
-
-    if link.span.from >= thawed_at { links.push(link) }
   }
 
+  var links = List<Link>(), faults = copy suspect.faults, freezes = List<Span>()
+  var last_run: Span? = none
+  for link in suspect.links {
+    run = run_touching(link, runs, with_steps_in) else {
+      links.push(link)
+      continue
+    }
+
+    // The step out may be a jump. One that was undone stays a fault of its own.
+    var spoiled = link.span
+    if spoiled.to == run.to and jump_after(suspect, run) is some(jump) and not jump.is_undone {
+      faults.retain(fault => fault != jump)
+      spoiled.to = jump.span.to
+    }
+
+    if edit freezes.last() is some(last) and last_run == run and last.to == spoiled.from {
+      last.to = spoiled.to
+    } else {
+      freezes.push(spoiled)
+    }
+
+    last_run = run
+  }
+
+  faults.append(freezes.map(freeze => Fault { kind: :frozen, span: freeze }))
   Series(suspect.measure, links, faults.sorted_by(fault => fault.span.from))
 }
 
-// This time isn't inside any of the links.
-spec fn is_between(links: [Link], at: Int) -> Bool {
-  every link in links { at <= link.span.from or link.span.to <= at }
-}
-
-// Each run begins with one of the links, and doesn't end inside one. They begin one after another.
-spec fn are_runs_of(runs: [Span], links: [Link]) -> Bool {
-  (every run in runs {
-    is_between(links, run.to) and any link in links { link.span.from == run.from }
-  })
-    and every j in 0..runs.size {
-      every i in 0..j { runs[i].from < runs[j].from }
-    }
+// The run that has the link's first reading, or else, `with_steps_in`, its last.
+fn run_touching(link: Link, runs: [Span], with_steps_in: Bool) -> Span? {
+  run = try runs.get(runs.partition_point(run => run.to < link.span.from))
+  if run.from <= (if with_steps_in { link.span.to } else { link.span.from }) { run } else { none }
 }
 
 // The times from the first reading of each freeze to its last.
 fn frozen_runs(suspect: Source, witnesses: [Source]) -> List<Span> {
-  claim are_runs_of(result, suspect.series.links)
+  claim are_separate(result)
 
-  steady_runs(suspect.series.links).filter(run => is_frozen(suspect, run, witnesses))
+  steady_runs(suspect.series).filter(run => is_frozen(suspect, run, witnesses))
 }
 
-// The longest spans over which the value doesn't change.
-fn steady_runs(links: [Link]) -> List<Span> {
-  proved require is_in_order(links)
-  claim are_runs_of(result, links)
+// The longest spans over which the value doesn't change. A break ends one for a position or a
+// counter, since a runner who pauses often stands still.
+fn steady_runs(suspect: Series) -> List<Span> {
+  claim are_separate(result)
 
-  var runs = List<Span>()
-  for link in links {
-    if link.first != link.last { continue }
-    if edit runs.last() is some(run) and run.to == link.span.from {
-      run.to = link.span.to
-    } else {
-      runs.push(link.span)
-    }
-  }
-
-  runs
+  var steps = suspect.links.filter(link => link.first == link.last).map(link => link.span)
+  if suspect.measure is not :position | :distance { steps.extend(suspect.steady_breaks) }
+  span.union(steps)
 }
 
 fn is_frozen(source: Source, run: Span, witnesses: [Source]) -> Bool {
   suspect = source.series
-  if run.seconds() < suspect_after(suspect.measure) { return false }
   steady = suspect.links_in(run)
-  enough = telling_change(suspect.measure) else return steady.size >= fewest_repeats
+  if steady.sum(link => link.span.seconds()) < suspect_after(suspect.measure) { return false }
+  enough = telling_change(suspect.measure)
+    else return steady.size + suspect.steady_breaks.count(each => run.contains(each))
+      >= fewest_repeats
 
   // Two devices should read the same effort, so a cadence that is stuck at 0 is given away by a
   // steady 85. Their altitudes and positions can differ all along.
@@ -206,24 +150,13 @@ fn is_frozen(source: Source, run: Span, witnesses: [Source]) -> Bool {
   // A counter that falls isn't making up ground, even if that's undone and so reported as a jump.
   leaps =
     jump_after(suspect, run) is some(jump) and not (jump.is_undone and suspect.measure == :distance)
+  sides = span.union(steady.map(link => link.span))
   leaps or witnesses.any(witness => {
     if not can_testify(witness.series.measure, suspect.measure) { return false }
     counts_ends = suspect.measure is :position | :distance and witness.recording != source.recording
     at_ends = if counts_ends { lead_at_ends(witness.series, suspect, run) } else { 0 }
-    movement(witness.series, run, origin) + at_ends > enough * per_unit
+    movement(witness.series, sides, origin) + at_ends > enough * per_unit
   })
-}
-
-// When the reading can be trusted again. The step out of a freeze belongs to it: a counter makes
-// up all the ground there, which another device has already supplied. A jump that was undone
-// stays a fault of its own.
-fn thaw(suspect: Series, run: Span) -> Int {
-  claim if is_between(suspect.links, run.to) { is_between(suspect.links, result) }
-  claim every link in suspect.links { link.span.from < result or run.to < link.span.from }
-
-  next = suspect.links_in(Span { from: run.to, to: run.to + 1 }).first()
-  if next is some(link) { return link.span.to }
-  if jump_after(suspect, run) is some(jump) and not jump.is_undone { jump.span.to } else { run.to }
 }
 
 fn jump_after(suspect: Series, run: Span) -> Fault? {
@@ -234,13 +167,16 @@ fn can_testify(witness: Measure, suspect: Measure) -> Bool {
   witness == suspect or (witness is :position | :distance and suspect is :position | :distance)
 }
 
-// How far a counter advanced within `run`, or how far any other reading got from `origin`, or else
-// from where it began. The steps between positions aren't added up, since a receiver that stands
-// still wanders.
-fn movement(witness: Series, run: Span, origin: Value?) -> Int {
-  inside = witness.links_in(run).filter(link => run.contains(link.span))
+// How far a counter advanced within `sides`, or how far any other reading got from `origin`, or
+// else from where it began, on the first side or its own. The steps between positions aren't added
+// up, since a receiver that stands still wanders.
+fn movement(witness: Series, sides: [Span], origin: Value?) -> Int {
+  by_side = sides.map(side => witness.links_in(side).filter(link => side.contains(link.span)))
+  inside = by_side.flatten()
   if witness.measure == :distance { return inside.sum(link => link.change()) }
-  if witness.measure != :position { return reach(inside, origin) }
+  if witness.measure != :position {
+    return max(reach(inside, origin), by_side.map(links => reach(links, origin)).max() else 0)
+  }
 
   // The ground that a fault leaps over wasn't travelled, so the pieces between faults have to show
   // the movement too. A dropout is only a silence.

@@ -174,3 +174,62 @@ test "a runner who turns back at a stop went the whole way there and back" {
   alter(edit phone, :distance, 80, 140, at => if at % 60 == 20 { amount(2 * at) } else { none })
   expect judged(:position, [watch, phone]).faults == []
 }
+
+// A reading that's stuck from `from` to `to`, but for a dropout from 100 s to 200 s.
+fn stuck_around_dropout(measure: Measure, from: Int, to: Int) -> Recording {
+  var watch = stuck(measure, from, to)
+  alter(edit watch, measure, 101, 199, _ => none)
+  watch
+}
+
+test "the seconds on each side of a break add up, and its own don't count" {
+  (last, expected): (Int, List<Fault>) = each((229, []), (230, [frozen(69, 100), frozen(200, 231)]))
+  var strap = record(:strap, [:heart_rate], [(0, 100), (200, 400)])
+  alter(edit strap, :heart_rate, 70, last, _ => amount(220))
+  expect freezes_of(judged(:heart_rate, [strap])) == expected
+}
+
+test "the reading after a break is one of a heart rate's five repeats" {
+  (last, expected): (Int, List<Fault>) = each((220, []), (240, [frozen(60, 100), frozen(200, 240)]))
+  var strap = record(:strap, [], [(0, 400)])
+  alter(edit strap, :heart_rate, 60, last, at => {
+    if at % 20 == 0 and at is not 101..=199 { amount(140) } else { none }
+  })
+
+  expect freezes_of(judged(:heart_rate, [strap])) == expected
+}
+
+test "one different reading between two breaks ends the repeats" {
+  var strap = stuck_around_dropout(:heart_rate, 30, 230)
+  alter(edit strap, :heart_rate, 150, 150, _ => amount(99))
+  expect freezes_of(judged(:heart_rate, [strap])) == [frozen(29, 100)]
+}
+
+test "what another device reads during a break doesn't show a freeze" {
+  measure = each(Measure.altitude, Measure.cadence, Measure.power)
+  (from, to, is_found) = each((101, 199, false), (100, 199, true), (101, 201, true))
+  var phone = stuck(measure, 0, 400)
+  alter(edit phone, measure, from, to, at => amount(at % 2))
+  watch = stuck_around_dropout(measure, 0, 400)
+  expect freezes_of(judged(measure, [watch, phone]))
+    == [frozen(0, 100), frozen(200, 400)].filter(_ => is_found)
+}
+
+test "another altitude may change by over 10 m on one side of a break, or from side to side" {
+  (first, second, third, is_found) =
+    each((100, 105, 110, false), (100, 106, 111, true), (100, 94, 105, true))
+  var phone = record(:phone, [], [(0, 400)])
+  alter(edit phone, :altitude, 0, 400, at => {
+    if at % 50 > 5 { return none }
+    amount(if at < 150 { first } else if at < 300 { second } else { third })
+  })
+
+  expect freezes_of(judged(:altitude, [stuck_around_dropout(:altitude, 0, 400), phone])).size
+    == if is_found { 2 } else { 0 }
+}
+
+test "a position or a counter doesn't carry its repeats across a break" {
+  measure = each(Measure.position, Measure.distance)
+  phone = record(:phone, [:position], [(0, 400)])
+  expect freezes_of(judged(measure, [stuck_around_dropout(measure, 86, 214), phone])) == []
+}

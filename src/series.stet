@@ -24,6 +24,7 @@ pub type Series {
   pub readonly measure: Measure,
   pub readonly links: List<Link>,
   pub readonly faults: List<Fault>,
+  pub readonly steady_breaks: List<Span>,  // the pauses and dropouts that left the value unchanged
 }
   claim is_in_order(@links) and are_apart(@links, @faults)
   claim @measure != :distance or every link in @links { not goes_down(link) }
@@ -115,11 +116,16 @@ const longest_dip = 10
 // Some devices repeat a value for up to this many seconds, and then make up the ground at once.
 pub const longest_repeat = 15
 
-pub fn Series.new(measure: Measure, take links: List<Link>, take faults: List<Fault>) -> Series {
+pub fn Series.new(
+  measure: Measure,
+  take links: List<Link>,
+  take faults: List<Fault>,
+  take steady_breaks: List<Span> = [],
+) -> Series {
   proved require is_in_order(links) and are_apart(links, faults)
   proved require measure != :distance or every link in links { not goes_down(link) }
 
-  Series { measure, links, faults }
+  Series { measure, links, faults, steady_breaks }
 }
 
 pub fn Link.value_at(self, at: Int) -> Value {
@@ -284,7 +290,8 @@ fn link_up(
 
   tail = Span { from: readings[readings.size - 1].at, to: source.span().to }
   if logging.is_dropout(source.track_at(tail.from), tail) { note(edit faults, :dropout, tail) }
-  Series(measure, links, faults)
+  unchanged = steps.filter(step => step.is_broken and step.link.first == step.link.last)
+  Series(measure, links, faults, unchanged.map(step => step.link.span))
 }
 
 fn steps_between(

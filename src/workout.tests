@@ -309,7 +309,9 @@ test "a frozen reading stays out until it changes, however many breaks it has" (
   var sides: List<Span> = [span(20, 20 + first.length())], pauses = List<Span>()
   for side in enough + drawn.first_items(4) {
     last = sides[sides.size - 1].to
-    from = last + 20 + side.wait
+
+    // Several silences of up to a minute would be slow logging, and not dropouts.
+    from = last + (if side.is_paused { 3 } else { 61 }) + side.wait
     if side.is_paused { pauses.push(span(last + 1, from - 1)) }
     sides.push(span(from, from + side.length()))
   }
