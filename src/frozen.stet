@@ -86,7 +86,32 @@ fn cut_out(suspect: Series, runs: [Span], with_steps_in: Bool = false) -> Series
 
   var links = List<Link>(), faults = copy suspect.faults, freezes = List<Span>()
   var last_run: Span? = none
-  for link in suspect.links {
+  for i, link in suspect.links {
+    invariant is_in_order(links) and every kept in links {
+      any j in 0..i { identical(kept, suspect.links[j]) }
+    }
+
+    invariant every fault in faults {
+      any known in suspect.faults { known == fault }
+    }
+
+    // No freeze overlaps a link that was kept, or one that's still to come.
+    invariant every freeze in freezes {
+      freeze.from < freeze.to
+        and (every kept in links { kept.span.to <= freeze.from or freeze.to <= kept.span.from })
+        and every j in i..suspect.links.size { freeze.to <= suspect.links[j].span.from }
+    }
+
+    invariant every j in 0..i {
+      (any kept in links { identical(kept, suspect.links[j]) })
+        or any freeze in freezes { freeze.contains(suspect.links[j].span) }
+    }
+
+    invariant every known in suspect.faults {
+      (any fault in faults { fault == known })
+        or any freeze in freezes { freeze.contains(known.span) }
+    }
+
     run = run_touching(link, runs, with_steps_in) else {
       links.push(link)
       continue

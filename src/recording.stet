@@ -4,7 +4,7 @@ import ./device { Device }
 import ./format
 import ./measure { Measure, Position, Sample, Value, difference, per_unit, thousandths }
 import ./silence { Logging, Stamp }
-import ./span { Span, covers }
+import ./span { Span, are_separate, covers }
 import ./sport { Sport }
 import ./xml_file
 
@@ -229,6 +229,10 @@ spec fn has_time(samples: [Sample], at: Int) -> Bool {
   any sample in samples { sample.at == at }
 }
 
+spec fn has_point(points: [TimedPoint], at: Int) -> Bool {
+  any point in points { point.sample.at == at }
+}
+
 // One track has a point on each side of this second, and they're at most `longest` seconds apart.
 spec fn is_recorded(points: [TimedPoint], second: Int, longest: Int) -> Bool {
   any a in points {
@@ -263,8 +267,6 @@ fn split_into_legs(points: [TimedPoint], edit ignored: Int) -> List<Leg> {
   for index, span in spans {
     invariant legs.size == index and every i in 0..index { legs[i].span == spans[i] }
 
-    prove covers(spans, span.from) and not covers(spans, span.from - 1)
-    prove covers(spans, span.to - 1) and not covers(spans, span.to)
     prove every second in span.from..span.to {
       any sample in samples { second < sample.at <= second + 60 }
     } by {
@@ -311,17 +313,17 @@ fn recorded_spans(points: [TimedPoint]) -> List<Span> {
     if covers(result, second) { is_recorded(points, second, 60) }
   }
 
-  claim every span in result { span.from < span.to }
-  claim every j in 0..result.size {
-    every i in 0..j { result[i].to < result[j].from }
-  }
+  claim every span in result { has_point(points, span.from) and has_point(points, span.to) }
+  claim are_separate(result)
 
   logging = Logging(points.map(point => Stamp { track: point.track, at: point.sample.at }))
   stamps = logging.stamps
   var steps = List<Span>()
   for i in 1..stamps.size {
     invariant every step in steps {
-      every second in step.from..step.to { is_recorded(points, second, 60) }
+      has_point(points, step.from)
+        and has_point(points, step.to)
+        and every second in step.from..step.to { is_recorded(points, second, 60) }
     }
 
     invariant every b in 0..min(i, stamps.size) {

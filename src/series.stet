@@ -221,8 +221,7 @@ pub fn from_recording(
   }
 
   var readings = readings_of(source, measure)
-  logging =
-    Logging(readings.map(reading => Stamp { track: source.track_at(reading.at), at: reading.at }))
+  times = readings.map(reading => reading.at)
   if measure == :distance { readings = without_dips(readings) }
   prove every index, leg in source.legs {
     every sample in leg.samples {
@@ -231,6 +230,7 @@ pub fn from_recording(
   }
 
   if readings.is_empty() { return none }
+  logging = Logging(times.map(at => Stamp { track: source.track_at(at), at }))
   link_up(readings, logging, source, measure, sport, looks_ahead)
 }
 

@@ -23,6 +23,9 @@ spec fn are_ordered(stamps: [Stamp]) -> Bool {
 
 // The stamps may be in any order, and may repeat.
 pub fn Logging.new(taken: [Stamp]) -> Logging {
+  claim every stamp in taken { result.stamps.has(stamp) }
+  claim every stamp in result.stamps { taken.has(stamp) }
+
   var stamps = taken.sorted_by(stamp => (stamp.track, stamp.at))
   stamps.dedup()
   var times = stamps.map(stamp => stamp.at).sorted()
