@@ -2,7 +2,7 @@
 // measures only count as frozen when something else shows that they should have moved.
 import ./measure { Measure, Value, difference, per_unit }
 import ./series { Fault, Link, Series, is_faulty, are_apart, is_in_order }
-import ./span { Span, are_separate }
+import ./span { Span, are_separate, covers }
 import ./supply { Source }
 
 // With no witness, a value also has to repeat this often, which matters if a device logs slowly.
@@ -51,6 +51,13 @@ pub fn judge(suspect: Source, witnesses: [Source]) -> Series {
   claim if suspect.series.measure is not :position | :distance {
     every run in frozen_runs(suspect, witnesses) {
       every kept in result.links { kept.span.to < run.from or run.to < kept.span.from }
+    }
+  }
+
+  // A freeze lasts for as long as its value does, whatever pauses and dropouts come meanwhile.
+  claim if suspect.series.measure is not :position | :distance {
+    every run in frozen_runs(suspect, witnesses) {
+      not suspect.series.repeats_in(run.from - 1) and not suspect.series.repeats_in(run.to)
     }
   }
 
@@ -154,6 +161,9 @@ fn frozen_runs(suspect: Source, witnesses: [Source]) -> List<Span> {
 // counter, since a runner who pauses often stands still.
 fn steady_runs(suspect: Series) -> List<Span> {
   claim are_separate(result)
+  claim if suspect.measure is not :position | :distance {
+    every second: Int { covers(result, second) == suspect.repeats_in(second) }
+  }
 
   var steps = suspect.links.filter(link => link.first == link.last).map(link => link.span)
   if suspect.measure is not :position | :distance { steps.extend(suspect.steady_breaks) }

@@ -3,7 +3,7 @@ import time
 import ./device { Device }
 import ./format
 import ./measure { Measure, Position, Sample, Value, difference, per_unit, thousandths }
-import ./silence { Logging, Stamp }
+import ./silence { Logging, Stamp, are_even }
 import ./span { Span, are_separate, covers }
 import ./sport { Sport }
 import ./xml_file
@@ -244,6 +244,14 @@ spec fn is_recorded(points: [TimedPoint], second: Int, longest: Int) -> Bool {
   }
 }
 
+// This second is in one of three equal steps in a row.
+spec fn is_logged_evenly(stamps: [Stamp], second: Int) -> Bool {
+  any first in 0..stamps.size {
+    are_even(stamps, first)
+      and any i in first..first + 3 { stamps[i].at <= second < stamps[i + 1].at }
+  }
+}
+
 fn split_into_legs(points: [TimedPoint], edit ignored: Int) -> List<Leg> {
   // No second is lost between points that are close together, and no leg spans a pause or a
   // silence of over a minute.
@@ -255,6 +263,13 @@ fn split_into_legs(points: [TimedPoint], edit ignored: Int) -> List<Leg> {
 
   claim every leg in result {
     every second in leg.span.from..leg.span.to { is_recorded(points, second, 60) }
+  }
+
+  // Three equal steps in a row, of up to a minute each, are never a dropout.
+  claim every second: Int {
+    if is_logged_evenly(logging_of(points).stamps, second) {
+      any leg in result { leg.span.has(second) }
+    }
   }
 
   claim every i in 1..result.size { result[i - 1].span.to < result[i].span.from }
@@ -313,10 +328,14 @@ fn recorded_spans(points: [TimedPoint]) -> List<Span> {
     if covers(result, second) { is_recorded(points, second, 60) }
   }
 
+  claim every second: Int {
+    if is_logged_evenly(logging_of(points).stamps, second) { covers(result, second) }
+  }
+
   claim every span in result { has_point(points, span.from) and has_point(points, span.to) }
   claim are_separate(result)
 
-  logging = Logging(points.map(point => Stamp { track: point.track, at: point.sample.at }))
+  logging = logging_of(points)
   stamps = logging.stamps
   var steps = List<Span>()
   for i in 1..stamps.size {
@@ -334,12 +353,24 @@ fn recorded_spans(points: [TimedPoint]) -> List<Span> {
       }
     }
 
+    invariant every first in 0..stamps.size {
+      every j in first..min(first + 3, i - 1) {
+        if are_even(stamps, first) {
+          any step in steps { step.from == stamps[j].at and step.to == stamps[j + 1].at }
+        }
+      }
+    }
+
     step = Span { from: stamps[i - 1].at, to: stamps[i].at }
     track = stamps[i].track
     if stamps[i - 1].track == track and not logging.is_dropout(track, step) { steps.push(step) }
   }
 
   span.union(steps)
+}
+
+fn logging_of(points: [TimedPoint]) -> Logging {
+  Logging(points.map(point => Stamp { track: point.track, at: point.sample.at }))
 }
 
 // From each track's earliest time to its latest, whatever silences it has.

@@ -1,6 +1,7 @@
 // One measurement of one recording, divided into the times that can be trusted and those that
 // can't.
 import ./measure { Measure, Sample, Value, blend, difference, per_unit }
+import ./odometer { line }
 import ./recording { Leg, Recording }
 import ./silence { Logging, Stamp }
 import ./span { Span, covers }
@@ -54,6 +55,13 @@ pub spec fn is_sound(links: [Link], second: Int) -> Bool {
 
 pub spec fn is_faulty(faults: [Fault], second: Int) -> Bool {
   any fault in faults { fault.span.from <= second < fault.span.to }
+}
+
+// The readings on each side of this second are the same, with or without a break between them.
+pub spec fn Series.repeats_in(self, second: Int) -> Bool {
+  covers(@steady_breaks, second) or any link in @links {
+    link.span.from <= second < link.span.to and link.first == link.last
+  }
 }
 
 // Both of the link's ends are readings that the device took, in one leg and within a minute.
@@ -264,6 +272,20 @@ fn link_up(
     }
   }
 
+  // Nor is any second in which a value that came back unchanged catches up above the top speed.
+  claim every i, step in judged {
+    if measure is :position | :distance and follows_stale(judged, i) and outruns(step.link, sport) {
+      every second in step.link.span.from..step.link.span.to { not is_sound(result.links, second) }
+    }
+  }
+
+  // Any other measure repeats between each two readings that are the same, whatever parts them.
+  claim every i in 1..readings.size {
+    if measure is not :position | :distance and readings[i - 1].value == readings[i].value {
+      every second in readings[i - 1].at..readings[i].at { result.repeats_in(second) }
+    }
+  }
+
   steps = steps_between(readings, logging, measure, sport)
   is_astray = if looks_ahead { undone.among(steps, measure) } else { steps.map(_ => false) }
   var links = List<Link>(), faults = List<Fault>()
@@ -272,6 +294,11 @@ fn link_up(
   for i, step in steps {
     invariant every link in links { link.span.to <= readings[i].at }
     invariant every fault in faults { fault.span.to <= readings[i].at }
+    invariant every j in 0..i {
+      measure is :position | :distance
+        or steps[j].is_broken
+        or any link in links { identical(link, steps[j].link) }
+    }
 
     if step.is_broken and not is_pause(source, readings[i], readings[i + 1], logging) {
       note(edit faults, :dropout, step.link.span)
@@ -306,11 +333,22 @@ fn steps_between(
     step.link.span.from == readings[i].at
       and step.link.span.to == readings[i + 1].at
       and (step.is_broken or joins(step.link, readings[i], readings[i + 1]))
+      and identical(step.link.first, readings[i].value)
+      and identical(step.link.last, readings[i + 1].value)
       and step.is_fall == (measure == :distance and goes_down(step.link))
+      and (measure is :position | :distance or not step.is_jump)
+  }
+
+  claim every i, step in result {
+    if measure is :position | :distance and follows_stale(result, i) and outruns(step.link, sport) {
+      step.is_broken or step.is_fall or step.is_jump
+    }
   }
 
   var steps = List<Step>(), changed_at = readings[0].at, is_stale = false
   for i in 1..readings.size {
+    invariant steps.size == i - 1 and if follows_stale(steps, i - 1) { is_stale }
+
     before = readings[i - 1]
     after = readings[i]
     link = Link {
@@ -336,6 +374,17 @@ fn steps_between(
   }
 
   steps
+}
+
+// The value that steps[index] leaves came back unchanged from a break, and has repeated ever since.
+spec fn follows_stale(steps: [Step], index: Int) -> Bool {
+  index <= steps.size and any first in 0..index {
+    steps[first].is_broken and every i in first..index { steps[i].link.first == steps[i].link.last }
+  }
+}
+
+spec fn outruns(link: Link, sport: Sport) -> Bool {
+  line(link.first, link.last) > sport.top_speed * 1000 * (link.span.to - link.span.from)
 }
 
 // Whether the span is at most a minute long, and has no dropout.

@@ -21,6 +21,14 @@ spec fn are_ordered(stamps: [Stamp]) -> Bool {
   }
 }
 
+// The three steps from stamps[first] on are in one track, and are equal and at most a minute long.
+pub spec fn are_even(stamps: [Stamp], first: Int) -> Bool {
+  0 <= first < stamps.size - 3 and every i in first..first + 3 {
+    stamps[i + 1].track == stamps[i].track
+      and stamps[i + 1].at - stamps[i].at == stamps[first + 1].at - stamps[first].at <= 60
+  }
+}
+
 // The stamps may be in any order, and may repeat.
 pub fn Logging.new(taken: [Stamp]) -> Logging {
   claim every stamp in taken { result.stamps.has(stamp) }
@@ -38,6 +46,15 @@ pub fn Logging.new(taken: [Stamp]) -> Logging {
 pub fn Logging.is_dropout(self, track: Size, silence: Span) -> Bool {
   claim if silence.to - silence.from <= 10 { not result }
   claim if silence.to - silence.from > 60 { result }
+  claim every first in 0..@stamps.size {
+    every i in first..first + 3 {
+      if are_even(@stamps, first)
+          and @stamps[i] == Stamp { track, at: silence.from }
+          and @stamps[i + 1].at == silence.to {
+        not result
+      }
+    }
+  }
 
   if silence.seconds() <= @longest { return false }
   if silence.seconds() > 60 { return true }
