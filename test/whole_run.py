@@ -87,6 +87,24 @@ assert shifted.count("shifted by") == 2
 for name in ("workout.tcx", "sources.svg"):
     assert pathlib.Path("shifted", name).read_bytes() == pathlib.Path("cut", name).read_bytes()
 
+# A day in which the phone slows to a fix every 30 s for half of each ten minutes, the watch's counter
+# stalls for 50 s meanwhile, and a strap that says Biking is stuck at 220 bpm between its dropouts.
+day = range(86_401)
+stalled = [50 * (s // 600) + min(max(s % 600 - 400, 0), 50) for s in day]
+pathlib.Path("uneven").mkdir()
+for name, text in {
+    "phone.gpx": simulate.gpx((s, simulate.place(s)) for s in day if s % 600 < 300 or s % 30 == 0),
+    "watch.tcx": simulate.tcx("", "Running", (
+        simulate.tcx_point(s, meters=simulate.SPEED * (s - stalled[s]), beats=simulate.heart_rate(s)) for s in day)),
+    "strap.tcx": simulate.tcx("", "Biking", (simulate.tcx_point(s, beats=220) for s in day if s % 60 < 48)),
+}.items():
+    pathlib.Path("uneven", name).write_text(text)
+summary, workout = splice(sorted(pathlib.Path("uneven").iterdir()), "evened")
+points = workout.findall(".//{*}Trackpoint")
+assert summary.startswith("Running") and summary.count("frozen: distance") == 144 and "dropout: position" not in summary
+assert [int(point.findtext("{*}HeartRateBpm/{*}Value")) for point in points] == [simulate.heart_rate(s) for s in day]
+assert abs(millimeters(points[-1]) / 1000 / (simulate.SPEED * 86_400) - 1) < 0.001
+
 # An input is never overwritten, under any of its names.
 original = pathlib.Path("out/workout.tcx").read_bytes()
 os.symlink("out", "alias")
