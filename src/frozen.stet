@@ -85,10 +85,17 @@ spec fn is_cut_from(cut: Series, suspect: Series) -> Bool {
 fn cut_out(suspect: Series, runs: [Span], with_steps_in: Bool = false) -> Series {
   proved require are_separate(runs)
   claim is_cut_from(result, suspect)
-  claim if with_steps_in {
-    every run in runs {
-      every kept in result.links { kept.span.to < run.from or run.to < kept.span.from }
+  claim every run in runs {
+    every kept in result.links {
+      run.to < kept.span.from
+        or if with_steps_in { kept.span.to < run.from } else { kept.span.from < run.from }
     }
+  }
+
+  // What's cut out is reported as a freeze.
+  claim every link in suspect.links {
+    (any kept in result.links { identical(kept, link) })
+      or any fault in result.faults { fault.kind == :frozen and fault.span.contains(link.span) }
   }
 
   var links = List<Link>(), faults = copy suspect.faults, freezes = List<Span>()
