@@ -179,11 +179,14 @@ fn steady_runs(suspect: Series) -> List<Span> {
 
 fn is_frozen(source: Source, run: Span, witnesses: [Source]) -> Bool {
   suspect = source.series
+  least = suspect_after(suspect.measure)
+  if run.seconds() < least { return false }  // Most runs are this short, and need no search.
   steady = suspect.links_in(run)
-  if steady.sum(link => link.span.seconds()) < suspect_after(suspect.measure) { return false }
-  enough = telling_change(suspect.measure)
-    else return steady.size + suspect.steady_breaks.count(each => run.contains(each))
-      >= fewest_repeats
+  if steady.sum(link => link.span.seconds()) < least { return false }
+  enough = telling_change(suspect.measure) else {
+    repeats = steady.size + suspect.steady_breaks.count(each => run.contains(each))
+    return repeats >= fewest_repeats
+  }
 
   // Two devices should read the same effort, so a cadence that is stuck at 0 is given away by a
   // steady 85. Their altitudes and positions can differ all along.
