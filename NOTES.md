@@ -1,5 +1,9 @@
 # Notes
 
+## Open questions
+- Should a distance that never moves count as a counter? For now any reading does, so a strap that writes 0 m throughout travels, and its wrong sport can still split a run.
+- Should a phone that lay still be kept from a watch that has a counter but no positions? Only straps go first with what travels, so for now it can join, and keep out the phone that was carried.
+
 ## Rules that must always hold
 1. No second of my run is counted twice, or lost, however the recordings overlap.
 2. My laps add up to my workout, in time and in distance.

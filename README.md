@@ -16,7 +16,7 @@ It prints each recording's faults, the sources that it chose, the gaps, the cuts
 | Option | |
 |-|-|
 | `--lap METERS` | The length of a lap, 1000 by default. |
-| `--workout N` | Which workout to write, if the files hold several. The summary numbers the ones that were left out. By default it's the one with the most recordings, and then the longest. |
+| `--workout N` | Which workout to write, if the files hold several. The summary numbers the ones that were left out. By default it's one that travels (see Limits) if any does, then the one with the most recordings, and then the longest. |
 | `--shift NAME=+HH:MM:SS` | Moves all of this recording's times later, or with `-`, earlier. It may be repeated. |
 | `--from WHEN` | Cuts everything before that moment. |
 | `--to WHEN` | Cuts everything after that moment. |
@@ -39,7 +39,7 @@ A shifted recording that would be a workout by itself joins the workout of the r
 Check the summary afterward:
 - A wrong shift can put a recording before or after the run that it belongs in. It's then joined as a second half, and that ground is counted again.
 - A shifted recording that's already with another goes no further. So a shift doesn't join two halves that each have a watch and a strap.
-- The workout's sport is still that of its longest recording that names one, which may be the one that joined.
+- The workout's sport is found as usual, so it may come from the recording that joined.
 
 ## Cutting
 A strap that went on early, or a phone that stayed on for the drive home, adds time that wasn't the workout. To keep just the time when the watch was running:
@@ -62,6 +62,30 @@ A receiver's fixes wander while it stands still. So where distance comes from po
 A device's own distance counter is taken as it reads.
 
 ## Limits
+**Slow logging.** A silence of up to 60 s is no dropout if, of the five steps before it and the five after it in its track, two last from a third as long to 60 s. It's bridged in a straight line. This is a guess:
+- Three real dropouts of similar length, close together, pass for slow logging. Their time counts, their readings are blended, and no fault is shown.
+- One or two slow steps among quick ones are still dropouts, and so is any step of over a minute. So splicing a saved workout again can still lose a few steps that a slow device supplied.
+
+**Recordings that travel.** A recording *travels* if it has a counter, or a fix over 100 m from its first. Those come first for the workout's sport, for a strap and for which workout is written. One that doesn't travel can't conflict by sport with a recording that it overlaps. This is a guess too:
+- One stray fix makes a phone that lay still travel. Any distance, even a constant 0, makes a strap travel, so its wrong sport can still split a run.
+- A run that stays within 100 m, or an indoor one with no counter, doesn't travel. Any workout that does is written in its place, so check the summary's Left out section.
+- Somebody else's strap is joined if it overlaps the run, even if it names another sport.
+- A strap's sport still conflicts with a recording that it doesn't overlap, such as the watch's second file.
+- A phone that lay still is only kept out if another recording's positions show that they were apart. Beside a watch that has just a counter, it's joined, and can keep out the phone that was carried.
+
+**A value that comes back unchanged.** After a dropout or a pause, a position or a counter that hasn't changed can't catch up above the top speed. This is a guess:
+- The ground is still counted twice if it catches up more slowly, as in one long step, or if it comes back slightly changed and repeats that.
+- A device that only updates every few seconds can lose its first real step after a pause, unless another supplies it.
+
+**A stall beside a slow device.** Another device's step that crosses an end of a stall counts toward the 30 m that show it, by as much as it's longer than what the stalled one went meanwhile. This is a guess:
+- It doesn't count if the stalled one has a dropout, pause, jump or restart during that step, or starts or stops in it. The stall can then be missed, and so can one around a turn, where a straight line between fixes is short.
+- If two devices disagree by over 30 m in those steps, a real stop is called frozen.
+- A slow step's ground is spread evenly over its seconds. So if it supplies only some of them, and the pace changed meanwhile, the distance is off: by up to 66 m in 1,200 drawn runs.
+
+**A freeze across a break.** An altitude, heart rate, cadence or power that's the same on each side of a dropout or a pause carries on its repeats. This is a guess:
+- Two short, steady stretches that happen to have the same value can add up to a freeze, however long the break.
+- One different reading ends a freeze, and the same stuck value then has to be found afresh. It's also found afresh in the device's next file.
+
 **A jump that is undone.** If a position jumps, and a later jump takes it back toward where it was within 120 s, none of the fixes between are used. This is a guess:
 - Wrong fixes are still used if the jump back ends over 120 s after the last good fix, or a pause or a dropout comes first. So are those that drift away or drift back, and those at the very start or end of a recording.
 - It takes the fix before the first jump to be right. If that one was wrong or frozen, a later spike can pass for the jump back, and up to 120 s of good fixes are dropped. With no other source, their distance is lost too.
@@ -84,8 +108,8 @@ The proofs are about the workout as it's computed, in a run that finishes. They 
 
 A second is *kept* if some device recorded it and it isn't cut. A source is *sound* between two of its readings if the program found no fault or pause there. **That the right things are called faults, and that the best source is chosen, are only tested.** So the proofs don't show that the workout matches the real run.
 
-**Time (1, 4)**
-- A recording covers every second between two points of one track that are at most 10 s apart. It never covers a pause between tracks, or a silence of over a minute. What happens to a silence between 10 s and a minute is only tested.
+**Time (1, 4, 16)**
+- A recording covers every second between two points of one track that are at most 10 s apart, and every second of three or more equal steps in a row, of up to a minute each. It never covers a pause between tracks, or a silence of over a minute. What happens to any other silence is only tested, and so is that a measurement's equal steps are no dropout.
 - The workout's clock counts each kept second exactly once, and no other second.
 - A gap adds no time and no distance, and has no readings inside it.
 
@@ -114,11 +138,12 @@ Reading the option, that a shift is only refused when it should be, and that eve
 - Every reading other than distance comes from two that one device took, at most a minute apart, with no pause or known fault between them. It's never above or below both, though for a position that's only tested.
 - If a measurement is missing at a kept second, a fault was found in each device that measured it both before and after, and didn't stop recording in between. This leaves out a counter's readings in the first 10 s after it goes down, which may be skipped as a dip.
 
-**Beside a fault (10, 11)**
+**Beside a fault (10, 11, 17, 18)**
 - When a jump or a fall is undone, as described under Limits, no second from its start to the end of what undoes it is sound. That rule picks no other seconds. A further jump or fall that begins in that time, or just as it ends, is only tested.
-- Once an altitude, heart rate, cadence or power is found frozen, none of its stuck readings is left as sound.
+- Once an altitude, heart rate, cadence or power is found frozen, none of its stuck readings is left as sound. The freeze lasts until the value changes, whatever pauses and dropouts come meanwhile.
+- If a position or a counter comes back unchanged from a dropout or a pause, the step that ends its repeats is never sound if it's above the top speed.
 
-These two are proved of the code that finds the fault. That those readings then stay out of the workout, and out of a lap's heart rate, is only tested.
+These three are proved of the code that finds the fault. That those readings then stay out of the workout, and out of a lap's heart rate, is only tested.
 
 **Distance (3, 8, 9)**
 - The distance never goes down, at a join or anywhere else.
@@ -136,7 +161,7 @@ Measuring a straight line, to the nearest millimeter, is only tested.
 - No workout has two recordings that the program finds to have been apart, even with shifts. Nor has it two whose sports it finds to conflict, unless one of those was shifted.
 - The extra join for shifts moves only a recording that was shifted and by itself. It leaves one by itself only if it's the only recording, or was found to be apart from some other one in the files.
 
-Telling whether two recordings were apart or conflict is only tested, so it isn't proved that somebody else's run stays out. A strap has no position, and is never found to be apart. It's also only tested that recordings which belong together are joined, and which workout a shifted one joins. Shifting one recording can leave another out, so check the summary's Left out section.
+Telling whether two recordings were apart or conflict is only tested, so it isn't proved that somebody else's run stays out. A strap has no position, and is never found to be apart. It's also only tested that recordings which belong together are joined, which ones travel, and which workout a strap or a shifted one joins. Shifting one recording can leave another out, so check the summary's Left out section.
 
 **Your files (7)**
 - An output is saved only after the system has said, of every input, that it's a different file. Nothing else changes a file, apart from making the output's folder. This doesn't cover another program that moves the files in the meantime.
@@ -146,11 +171,12 @@ Besides what's named above: reading the XML, with its times, values and pauses, 
 
 - The command is run on drawn TCX and GPX files from three or more devices, with drawn logging rates, faults and stops, at a steady pace. Each time, the saved workout's points, gaps, readings, distances and laps are compared with the true run. That's done with drawn cuts too, where the Gaps and Cut sections and the warnings are also compared.
 - The choice of sources is compared with a search of every possible plan, and distance from positions with a plain model of its rule, on drawn routes. Drawn cuts have to give the same choice as gaps.
-- Finding faults is tried on drawn dips, on drawn repeats and leaps around breaks, and on a stop during which another device fails.
+- Dropouts among points and among readings are compared with a plain model of their rule, on drawn uneven logging.
+- Finding faults is tried on drawn dips, on drawn repeats and leaps around breaks, and on a stop during which another device fails. Drawn stalls and real stops are tried beside a device that logs every 1 to 60 s, and drawn freezes across pauses and dropouts.
 - Jumps and falls that are undone are compared with plain models of their rules, among drawn pauses and dropouts. A drawn freeze has to give the same readings and laps as a silence.
-- Grouping is tried on each side of the 200 m, the quarter and the top speed, with drawn logging rates of up to two minutes, and with several straps. Joining shifted recordings is compared with a plain model of its rule.
+- Grouping is tried on each side of the 200 m, the quarter and the top speed, with drawn logging rates of up to two minutes, with several straps, and with phones that lay still. Joining shifted recordings is compared with a plain model of its rule.
 - Drawn runs with wrong clocks, once they're corrected, have to give the same summary, warnings and saved files as with right ones, apart from `shifted by`.
 - Sample files are cut at every byte after their root begins.
-- The built program is run on a simulated day of faulty recordings, with and without cuts and shifts, and its output is checked with another XML parser.
+- The built program is run on a simulated day of faulty recordings, with and without cuts and shifts, and on one of uneven logging, stalls and a stuck strap. Its output is checked with another XML parser.
 
 It hasn't been tried on files from real devices.
