@@ -1,11 +1,9 @@
 # Notes
 
-## Open questions
-- Should a distance that never moves count as a counter? For now any reading does, so a strap that writes 0 m throughout travels, and its wrong sport can still split a run.
-- Should a phone that lay still be kept from a watch that has a counter but no positions? Only straps go first with what travels, so for now it can join, and keep out the phone that was carried.
-
 ## Rules that must always hold
-1. No second of my run is counted twice, or lost, however the recordings overlap.
+Where time is cut, these hold of what's kept.
+
+1. However the recordings overlap, every recorded second is either in my workout, once, or listed as cut, never both. A cut second adds no time or distance.
 2. My laps add up to my workout, in time and in distance.
 3. My distance never runs backward.
 4. A gap that no device recorded stays a gap: no time, distance or readings are made up for it.
@@ -15,14 +13,11 @@
 8. An unbroken stretch of fixes that all lie less than 10 m from its first adds less than 10 m, however long I stand there.
 9. No step adds more than the straight line between its two fixes, or less than nothing.
 10. Readings between a jump or a fall and what undoes it never reach my workout.
-11. No reading of a frozen altitude, heart rate, cadence or power is written, or counts toward a lap.
-12. Every recorded second is either in my workout or listed as cut, never both, and a cut second adds no time or distance.
-13. Rules 1 to 11 hold of what's kept.
-14. If nothing is cut, the summary and both saved files are just what they are without the options that cut.
-15. A shift moves all of one recording's times by the same amount, and changes none of its readings, nor any other recording.
-16. Three or more equal steps in a row, of up to a minute each, are never a dropout.
-17. A value that comes back unchanged from a dropout can't catch up above the top speed.
-18. A frozen altitude, heart rate, cadence or power stays out until it changes.
+11. A frozen altitude, heart rate, cadence or power stays out until it changes: none of its readings is written, or counts toward a lap.
+12. If nothing is cut, the summary and both saved files are just what they are without the options that cut.
+13. A shift moves all of one recording's times by the same amount, and changes none of its readings, nor any other recording.
+14. Three or more equal steps in a row, of up to a minute each, are never a dropout.
+15. A value that comes back unchanged from a dropout can't catch up above the top speed.
 
 ## Other rules
 The thresholds here are accepted as they are, though they weren't tuned on real recordings.

@@ -108,21 +108,21 @@ The proofs are about the workout as it's computed, in a run that finishes. They 
 
 A second is *kept* if some device recorded it and it isn't cut. A source is *sound* between two of its readings if the program found no fault or pause there. **That the right things are called faults, and that the best source is chosen, are only tested.** So the proofs don't show that the workout matches the real run.
 
-**Time (1, 4, 16)**
+**Time (1, 4, 14)**
 - A recording covers every second between two points of one track that are at most 10 s apart, and every second of three or more equal steps in a row, of up to a minute each. It never covers a pause between tracks, or a silence of over a minute. What happens to any other silence is only tested, and so is that a measurement's equal steps are no dropout.
 - The workout's clock counts each kept second exactly once, and no other second.
 - A gap adds no time and no distance, and has no readings inside it.
 
-**Cuts (12, 13)**
+**Cuts (1)**
 - Each recorded second is either counted or listed as cut, never both. The list has just the recorded seconds of the time to cut.
 - The cuts are in time order, and no two touch.
 - A cut second adds no time and no distance. No point or reading lies inside a cut.
 - A time of day means its first occurrence in the uncut workout, and is refused only if it has none.
 - The other proofs here hold with any cuts.
 
-The rest of working out the time to cut is only tested: reading the options, looking up names, and finding the uncut start and end and a recording's pauses. So are a cut's distance, the warnings, and that nothing changes if nothing is cut (14).
+The rest of working out the time to cut is only tested: reading the options, looking up names, and finding the uncut start and end and a recording's pauses. So are a cut's distance, the warnings, and that nothing changes if nothing is cut (12).
 
-**Shifts (15)**
+**Shifts (13)**
 - A shift moves all of one recording's points and pauses by just the amount asked for, and leaves its readings as they were.
 - The last shift that names a recording is used, and every other recording is unchanged. If two have the same name, only the first is shifted.
 
@@ -138,7 +138,7 @@ Reading the option, that a shift is only refused when it should be, and that eve
 - Every reading other than distance comes from two that one device took, at most a minute apart, with no pause or known fault between them. It's never above or below both, though for a position that's only tested.
 - If a measurement is missing at a kept second, a fault was found in each device that measured it both before and after, and didn't stop recording in between. This leaves out a counter's readings in the first 10 s after it goes down, which may be skipped as a dip.
 
-**Beside a fault (10, 11, 17, 18)**
+**Beside a fault (10, 11, 15)**
 - When a jump or a fall is undone, as described under Limits, no second from its start to the end of what undoes it is sound. That rule picks no other seconds. A further jump or fall that begins in that time, or just as it ends, is only tested.
 - Once an altitude, heart rate, cadence or power is found frozen, none of its stuck readings is left as sound. The freeze lasts until the value changes, whatever pauses and dropouts come meanwhile.
 - If a position or a counter comes back unchanged from a dropout or a pause, the step that ends its repeats is never sound if it's above the top speed.
