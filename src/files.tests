@@ -3,30 +3,61 @@ import time
 import ./format
 import ./measure { Measure, Position, Sample, Value, thousandths }
 import ./recording { Recording }
+import ./sport { Sport }
 
 pub table Format | pause: Str {
   tcx            | "</Track><Track>"
   gpx            | "</trkseg><trkseg>"
 }
 
-// The device's clock is `fast_by` seconds ahead.
-pub fn text_of(source: Recording, kind: Format, fast_by: Int = 0) -> Text {
-  var points = ""
+// A pause is marked between each two of the tracks.
+pub data Activity { tracks: List<List<Sample>>, sport: Sport = :running }
+
+pub fn activity_of(source: Recording) -> Activity {
+  var tracks: List<List<Sample>> = [[]]
   for leg in source.legs {
-    if leg.follows_pause { points.add(kind.pause) }
-    for taken in leg.samples {
-      sample = Sample { ..taken, at: taken.at + fast_by }
-      points.add(match kind {
-        :tcx => tcx_point(sample)
-        :gpx => gpx_point(sample)
-      })
-    }
+    if leg.follows_pause { tracks.push([]) }
+    tracks[tracks.size - 1].extend(leg.samples)
   }
 
+  Activity { tracks, sport: source.sport }
+}
+
+// The device's clock is `fast_by` seconds ahead.
+pub fn text_of(kind: Format, activities: [Activity], fast_by: Int = 0) -> Text {
+  written = activities.map(activity => activity_text(kind, activity, fast_by)).join("")
   match kind {
-    :tcx => "<TrainingCenterDatabase><Activities><Activity Sport='Running'><Lap><Track>{points}"
-      + "</Track></Lap></Activity></Activities></TrainingCenterDatabase>"
-    :gpx => "<gpx><trk><type>running</type><trkseg>{points}</trkseg></trk></gpx>"
+    :tcx => "<TrainingCenterDatabase><Activities>{written}</Activities></TrainingCenterDatabase>"
+    :gpx => "<gpx>{written}</gpx>"
+  }
+}
+
+fn activity_text(kind: Format, activity: Activity, fast_by: Int) -> Text {
+  tracks = activity.tracks.map(track => {
+    track.map(taken => point_text(kind, Sample { ..taken, at: taken.at + fast_by })).join("")
+  })
+
+  sport = sport_text(kind, activity.sport)
+  points = tracks.join(kind.pause)
+  match kind {
+    :tcx => "<Activity {sport}><Lap><Track>{points}</Track></Lap></Activity>"
+    :gpx => "<trk>{sport}<trkseg>{points}</trkseg></trk>"
+  }
+}
+
+table sport_text(kind: Format, sport: Sport) -> Str {
+  :tcx | :running => "Sport='Running'"
+  :tcx | :biking  => "Sport='Biking'"
+  :tcx | :other   => "Sport='Other'"
+  :gpx | :running => "<type>running</type>"
+  :gpx | :biking  => "<type>cycling</type>"
+  :gpx | :other   => ""
+}
+
+fn point_text(kind: Format, sample: Sample) -> Text {
+  match kind {
+    :tcx => tcx_point(sample)
+    :gpx => gpx_point(sample)
   }
 }
 

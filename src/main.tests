@@ -2,39 +2,13 @@ import server/scenarios { CommandResult, read_file, run_command, write_file }
 import ./files { Format, SavedLap, SavedPoint }
 import ./fixtures { record }
 import ./format
-import ./measure { Measure, difference }
+import ./measure { Measure, Sample, difference }
 import ./outing { Outing, Wearing }
+import ./scenes/scene {
+  by_phone, by_strap, by_watch, gpx_of, lap_seconds, play, point, printed, pulse, refusal,
+  saved_laps, saved_points, section_of, seven_o_clock, times, with_files, write,
+}
 import ./span { Span }
-
-// A GPX track that heads north at 3 meters a second, with a fix every 5 seconds.
-fn track(from: Int, to: Int) -> Text {
-  var points = ""
-  for at in from..=to by 5 {
-    points.add(
-      "<trkpt lat='{50.0 + F64(3 * at) / 111_195.08}' lon='8'><time>{format.timestamp(at)}</time></trkpt>"
-    )
-  }
-
-  "<trk><trkseg>{points}</trkseg></trk>"
-}
-
-fn with_files(scene: fn()) {
-  scenarios.run(main, autostart: false, () => {
-    write_file("watch.gpx", "<gpx>{track(0, 100)}</gpx>")
-    write_file("phone.gpx", "<gpx>{track(50, 200)}{track(9000, 9500)}</gpx>")
-    scene()
-  })
-}
-
-fn lap_seconds(path: Str) -> List<Int> {
-  text = read_file(path) else panic("nothing was written")
-  text.lines()
-    .filter_map(line => (try line.trim().strip_prefix("<TotalTimeSeconds>")).cut('<').0.to_int())
-}
-
-fn refusal(message: Str) -> CommandResult {
-  CommandResult { exit_code: 1, stderr: "splice: {message}\n" }
-}
 
 test "the workout with the most recordings is written, unless another is asked for" with scenarios {
   with_files(() => {
@@ -52,8 +26,8 @@ test "the workout with the most recordings is written, unless another is asked f
 test "the summary lists the workouts that were left out" with scenarios {
   with_files(() => {
     summary = run_command("phone.gpx watch.gpx --out o").stdout
-    expect summary.starts_with("Other, 1970-01-01 00:00:00-00:03:20 UTC: 0.600 km in 0:03:20\n")
-    expect summary.ends_with("\nLeft out\n  workout 2, from 1970-01-01 02:30:00: phone.gpx#2\n")
+    expect summary.starts_with("Other, 2027-01-05 07:00:00-07:03:20 UTC: 0.600 km in 0:03:20\n")
+    expect summary.ends_with("\nLeft out\n  workout 2, from 2027-01-05 09:30:00: phone.gpx#2\n")
     expect run_command("watch.gpx phone.gpx --out o").stdout == summary
   })
 }
@@ -67,8 +41,8 @@ test "of workouts with as many recordings, the longest is written" with scenario
 
 test "a workout's length is that of all its recordings together" with scenarios {
   with_files(() => {
-    write_file("halves.gpx", "<gpx>{track(0, 100)}{track(100, 200)}</gpx>")
-    write_file("twins.gpx", "<gpx>{track(9000, 9120)}{track(9000, 9120)}</gpx>")
+    write_file("halves.gpx", gpx_of([(0, 100), (100, 200)]))
+    write_file("twins.gpx", gpx_of([(9000, 9120), (9000, 9120)]))
     expect run_command("halves.gpx twins.gpx --out o").exit_code == 0
     expect lap_seconds("o/workout.tcx") == [200]
   })
@@ -98,7 +72,7 @@ test "a workout that travels is chosen before any that doesn't, whatever their s
 
 test "a file that is cut short or has no points gets a warning" with scenarios {
   with_files(() => {
-    write_file("cut.gpx", "<gpx>{track(0, 100)}".trim_suffix("pt></trkseg></trk>"))
+    write_file("cut.gpx", gpx_of([(0, 100)]).trim_suffix("pt>\n</trkseg></trk></gpx>"))
     write_file("empty.gpx", "<gpx/>")
     result = run_command("cut.gpx empty.gpx --out o")
     expect result.exit_code == 0 and lap_seconds("o/workout.tcx") == [95]
@@ -110,7 +84,12 @@ test "a file that is cut short or has no points gets a warning" with scenarios {
 test "a file that is cut inside a letter, or before its first track, is only cut short"
     with scenarios {
   with_files(() => {
-    write_file("letter.gpx", concat(["<gpx>{track(0, 200)}<trk><name>Caf", "é".bytes[..1]]))
+    whole = gpx_of([(0, 200)])
+    write_file("letter.gpx", concat([
+      whole.trim_suffix("</gpx>"),
+      "<trk><name>Caf",
+      "é".bytes[..1],
+    ]))
     write_file("early.gpx", "<gpx><metadata><name>Morning")
     expect run_command("letter.gpx --out o").stderr
       == "splice: letter.gpx is cut short, and was read up to the cut\nsplice: letter.gpx#2 has no recorded time\n"
@@ -138,10 +117,10 @@ test "nothing is written if a file can't be read, or there is nothing in any" wi
 test "an input is never overwritten" with scenarios {
   with_files(() => {
     name = each("workout.tcx", "sources.svg")
-    write_file(name, "<gpx>{track(0, 100)}</gpx>")
+    write_file(name, gpx_of([(0, 100)]))
     expect run_command("watch.gpx {name} --out .")
       == refusal("{name} would be overwritten, so choose another --out")
-    expect read_file(name) == "<gpx>{track(0, 100)}</gpx>"
+    expect read_file(name) == gpx_of([(0, 100)])
   })
 }
 
@@ -152,26 +131,16 @@ test "a wrong command line exits with 2" with scenarios {
       "watch.gpx",
       "watch.gpx --out o --lap 0",
       "watch.gpx --out o --workout 0",
-      "watch.gpx --out o --cut 00:00:10",
-      "watch.gpx --out o --cut 00:00:10-",
-      "watch.gpx --out o --cut 00:00:10-24:00:00",
-      "watch.gpx --out o --cut 00:00:10-watch.gpx",
-      "watch.gpx --out o --cut 00:00:10-00:00:20-00:00:30",
+      "watch.gpx --out o --cut 07:00:10",
+      "watch.gpx --out o --cut 07:00:10-",
+      "watch.gpx --out o --cut 07:00:10-24:00:00",
+      "watch.gpx --out o --cut 07:00:10-watch.gpx",
+      "watch.gpx --out o --cut 07:00:10-07:00:20-07:00:30",
     ] {
       expect run_command(arguments).exit_code == 2
     }
   })
 }
-
-// A fix is so many meters (north, east) of 52° N, 13° E, and is written to seven places.
-fn degrees(fix: (Int, Int)) -> (Text, Text) {
-  (
-    (52.0 + F64(fix.0) / 111_195.08).to_fixed(7),
-    (13.0 + F64(fix.1) / 111_195.08 / F64(52).to_radians().cos()).to_fixed(7),
-  )
-}
-
-fn morning(second: Int) -> Text { "2027-01-05T07:{format.clock(second).last_bytes(5)}Z" }
 
 fn northward(meters: [Int]) -> List<(Int, Int)> { meters.map(north => (north, 0)) }
 
@@ -181,41 +150,9 @@ fn circling(north: Int, turn: Int, count: Size) -> List<(Int, Int)> {
   List.filled_by(count, i => around[(turn + i) % 4])
 }
 
-fn phone_point(second: Int, fix: (Int, Int)) -> Text {
-  (latitude, longitude) = degrees(fix)
-  "<trkpt lat='{latitude}' lon='{longitude}'><time>{morning(second)}</time></trkpt>"
-}
-
-fn gpx_run(segments: [List<Text>]) -> Text {
-  track_text = segments.map(points => "<trkseg>{points.join("")}</trkseg>").join("")
-  "<gpx creator=''><trk><type>running</type>{track_text}</trk></gpx>"
-}
-
-// Each segment has its first second, and then a fix every `interval` seconds.
-fn write_phone(segments: [(Int, List<(Int, Int)>)], interval: Int = 5) {
-  points = segments.map(((start, fixes)) => {
-    List.filled_by(fixes.size, i => phone_point(start + interval * i, fixes[i]))
-  })
-
-  write_file("phone.gpx", gpx_run(points))
-}
-
-fn watch_point(second: Int, fix: (Int, Int), meters: Int? = none) -> Text {
-  (latitude, longitude) = degrees(fix)
-  counter = meters.map(so_far => "<DistanceMeters>{so_far}</DistanceMeters>") else ""
-  "<Trackpoint><Time>{morning(second)}</Time><Position><LatitudeDegrees>{latitude}</LatitudeDegrees>"
-    + "<LongitudeDegrees>{longitude}</LongitudeDegrees></Position>{counter}</Trackpoint>"
-}
-
-fn tcx_run(tracks: [List<Text>]) -> Text {
-  lap = tracks.map(points => "<Track>{points.join("")}</Track>").join("")
-  "<TrainingCenterDatabase><Activities><Activity Sport='Running'><Lap>{lap}</Lap></Activity></Activities></TrainingCenterDatabase>"
-}
-
-fn write_watch(tracks: [List<Text>]) { write_file("watch.tcx", tcx_run(tracks)) }
-
-fn printed(summary: Str, warnings: Str = "") -> CommandResult {
-  CommandResult { exit_code: 0, stdout: "{summary}\n", stderr: warnings }
+// A point for each (north, east), five seconds apart.
+fn visiting(start: Int, fixes: [(Int, Int)]) -> List<Sample> {
+  List.filled_by(fixes.size, i => point(start + 5 * i, north: fixes[i].0, east: fixes[i].1))
 }
 
 // The summary of an unbroken recording by the phone alone, which ends at `end` past seven.
@@ -238,15 +175,15 @@ fn phone_summary(end: Str, kilometers: Str, lap_lines: Str) -> CommandResult {
 }
 
 test "a stop with the watch paused adds only as far as the phone's fixes stray" with scenarios {
-  scenarios.run(main, autostart: false, () => {
-    write_watch([
-      List.filled_by(7, i => watch_point(10 * i, (30 * i, 0), 30 * i)),
-      List.filled_by(7, i => watch_point(360 + 10 * i, (180 + 30 * i, 0), 180 + 30 * i)),
+  play(() => {
+    write("watch.tcx", [
+      times(0, 60, 10).map(at => point(at, north: 3 * at, meters: 3 * at)),
+      times(360, 420, 10).map(at => point(at, north: 3 * at - 900, meters: 3 * at - 900)),
     ])
 
     there = northward(List.filled_by(13, i => 15 * i))
     onward = northward(List.filled_by(13, i => 180 + 15 * i))
-    write_phone([(0, there + circling(180, 1, 59) + onward)])
+    write("phone.gpx", [visiting(0, there + circling(180, 1, 59) + onward)])
     expect run_command("watch.tcx phone.gpx --out out") == printed(
       """
         Running, 2027-01-05 07:00:00-07:07:00 UTC: 0.363 km in 0:07:00
@@ -282,22 +219,22 @@ test "a stop with the watch paused adds only as far as the phone's fixes stray" 
 
 test "fixes that wander under 10 m count once, and those that go further count each time"
     with scenarios {
-  scenarios.run(main, autostart: false, () => {
+  play(() => {
     (fixes, end, kilometers) = each(
       (northward([0]) + circling(0, 0, 24), "02:00", "0.003"),
       (northward([0, 9, 0, 9, 0]), "00:20", "0.009"),
       (northward([0, 11, 0, 11, 0]), "00:20", "0.044"),
     )
 
-    write_phone([(0, fixes)])
+    write("phone.gpx", [visiting(0, fixes)])
     expect run_command("phone.gpx --out out")
       == phone_summary(end, kilometers, "    1  0:{end}  {kilometers} km")
   })
 }
 
 test "a slow, straight walk keeps all of its distance" with scenarios {
-  scenarios.run(main, autostart: false, () => {
-    write_phone([(0, northward(List.filled_by(22, i => 3 * i)))])
+  play(() => {
+    write("phone.gpx", [visiting(0, northward(List.filled_by(22, i => 3 * i)))])
     expect run_command("phone.gpx --out out --lap 25") == phone_summary(
       "01:45",
       "0.063",
@@ -307,11 +244,12 @@ test "a slow, straight walk keeps all of its distance" with scenarios {
 }
 
 test "after a pause, distance is measured from the first fix" with scenarios {
-  scenarios.run(main, autostart: false, () => {
-    write_phone([
-      (0, northward([0, 4, 8, 4])),
-      (25, northward([100, 104, 100, 104, 108, 112, 116])),
+  play(() => {
+    write("phone.gpx", [
+      visiting(0, northward([0, 4, 8, 4])),
+      visiting(25, northward([100, 104, 100, 104, 108, 112, 116])),
     ])
+
     expect run_command("phone.gpx --out out") == printed("""
       Running, 2027-01-05 07:00:00-07:00:55 UTC: 0.024 km in 0:00:45
 
@@ -336,8 +274,8 @@ test "after a pause, distance is measured from the first fix" with scenarios {
 }
 
 test "after a jump, distance is measured from the first sound fix" with scenarios {
-  scenarios.run(main, autostart: false, () => {
-    write_phone([(0, northward([0, 4, 8, 900, 14, 18, 14, 18]))])
+  play(() => {
+    write("phone.gpx", [visiting(0, northward([0, 4, 8, 900, 14, 18, 14, 18]))])
     expect run_command("phone.gpx --out out") == printed("""
       Running, 2027-01-05 07:00:00-07:00:35 UTC: 0.012 km in 0:00:35
 
@@ -360,9 +298,12 @@ test "after a jump, distance is measured from the first sound fix" with scenario
 }
 
 test "a counter is believed, however little the fixes move" with scenarios {
-  scenarios.run(main, autostart: false, () => {
+  play(() => {
     fixes = northward([0]) + circling(0, 0, 12)
-    write_watch([List.filled_by(13, i => watch_point(5 * i, fixes[i], 2 * i))])
+    write("watch.tcx", [
+      List.filled_by(13, i => point(5 * i, north: fixes[i].0, east: fixes[i].1, meters: 2 * i)),
+    ])
+
     expect run_command("watch.tcx --out out") == printed("""
       Running, 2027-01-05 07:00:00-07:01:00 UTC: 0.024 km in 0:01:00
 
@@ -382,12 +323,14 @@ test "a counter is believed, however little the fixes move" with scenarios {
 }
 
 test "the phone supplies the time between a watch's jump and its jump back" with scenarios {
-  scenarios.run(main, autostart: false, () => {
-    write_watch([
-      List.filled_by(43, i => watch_point(10 * i, (30 * i, if i is 10..=18 { 900 } else { 0 }))),
+  play(() => {
+    write("watch.tcx", [
+      times(0, 420, 10).map(at => {
+        point(at, north: 3 * at, east: if at is 100..=180 { 900 } else { 0 })
+      }),
     ])
 
-    write_phone([(0, northward(List.filled_by(43, i => 30 * i)))], interval: 10)
+    write("phone.gpx", [times(0, 420, 10).map(by_phone)])
     expect run_command("watch.tcx phone.gpx --out out") == printed("""
       Running, 2027-01-05 07:00:00-07:07:00 UTC: 1.260 km in 0:07:00
 
@@ -417,10 +360,11 @@ test "the phone supplies the time between a watch's jump and its jump back" with
 
 test "a jump is undone after 120 s but not after 130 s, and the counter is still used"
     with scenarios {
-  scenarios.run(main, autostart: false, () => {
-    write_watch([
-      List.filled_by(33, i => {
-        watch_point(10 * i, (30 * i, if i is 3..=13 | 18..=29 { 900 } else { 0 }), 30 * i)
+  play(() => {
+    write("watch.tcx", [
+      times(0, 320, 10).map(at => {
+        east = if at is 30..=130 | 180..=290 { 900 } else { 0 }
+        point(at, north: 3 * at, east: east, meters: 3 * at)
       }),
     ])
 
@@ -450,10 +394,11 @@ test "a jump is undone after 120 s but not after 130 s, and the counter is still
 
 test "heart rate and cadence are read from gpxdata, unless a TrackPointExtension has them"
     with scenarios {
-  scenarios.run(main, autostart: false, () => {
+  play(() => {
     points = List.filled_by(5, i => {
       garmin = "<gpxtpx:TrackPointExtension><gpxtpx:hr>162</gpxtpx:hr></gpxtpx:TrackPointExtension>"
-      "<trkpt lat='{degrees((15 * i, 0)).0}' lon='13.0'><time>{morning(5 * i)}</time><extensions>"
+      time = format.timestamp(seven_o_clock + 5 * i)
+      "<trkpt lat='{52.0 + F64(15 * i) / 111_195.08}' lon='13.0'><time>{time}</time><extensions>"
         + "<gpxdata:hr>{140 + i}</gpxdata:hr><gpxdata:cadence>85</gpxdata:cadence>"
         + "{if i == 2 { garmin } else { "" }}</extensions></trkpt>"
     })
@@ -492,14 +437,9 @@ test "heart rate and cadence are read from gpxdata, unless a TrackPointExtension
 
 test "a strap that sticks at 220 bpm has none of that written, or counted in its lap"
     with scenarios {
-  scenarios.run(main, autostart: false, () => {
+  play(() => {
     beats = [140, 142, 140, 220, 220, 220, 220, 220, 220, 220, 220, 142, 140, 142]
-    points = List.filled_by(beats.size, i => {
-      "<Trackpoint><Time>{morning(10 * i)}</Time>"
-        + "<HeartRateBpm><Value>{beats[i]}</Value></HeartRateBpm></Trackpoint>"
-    })
-
-    write_file("strap.tcx", tcx_run([points]))
+    write("strap.tcx", [List.filled_by(beats.size, i => point(10 * i, beats: beats[i]))])
     expect run_command("strap.tcx --out out") == printed("""
       Running, 2027-01-05 07:00:00-07:02:10 UTC: 0.000 km in 0:02:10
 
@@ -516,7 +456,7 @@ test "a strap that sticks at 220 bpm has none of that written, or counted in its
           1  0:02:10  0.000 km  141 bpm
       """)
 
-    [lap] = files.laps_in(read_file("out/workout.tcx") else "") else panic("there isn't one lap")
+    [lap] = saved_laps() else panic("there isn't one lap")
     expect lap.highest_beats == 142_000 and lap.average_beats == 141_000
     expect lap.points.filter_map(point => point.sample.amount(:heart_rate))
       == [140_000, 142_000, 140_000, 142_000, 140_000, 142_000]
@@ -524,9 +464,11 @@ test "a strap that sticks at 220 bpm has none of that written, or counted in its
 }
 
 test "a counter that reads 0 for 14 s doesn't have its climb back counted" with scenarios {
-  scenarios.run(main, autostart: false, () => {
-    write_watch([
-      List.filled_by(41, i => watch_point(2 * i, (6 * i, 0), if i is 20..=26 { 0 } else { 6 * i })),
+  play(() => {
+    write("watch.tcx", [
+      times(0, 80, 2).map(at => {
+        point(at, north: 3 * at, meters: if at is 40..=52 { 0 } else { 3 * at })
+      }),
     ])
 
     expect run_command("watch.tcx --out out") == printed("""
@@ -551,12 +493,9 @@ test "a counter that reads 0 for 14 s doesn't have its climb back counted" with 
 }
 
 test "a counter that passes its old total at a runner's pace has restarted" with scenarios {
-  scenarios.run(main, autostart: false, () => {
-    write_watch([
-      List.filled_by(21, i => {
-        "<Trackpoint><Time>{morning(5 * i)}</Time>"
-          + "<DistanceMeters>{15 * (if i < 8 { i } else { i - 8 })}</DistanceMeters></Trackpoint>"
-      }),
+  play(() => {
+    write("watch.tcx", [
+      times(0, 100, 5).map(at => point(at, meters: 3 * (if at < 40 { at } else { at - 40 }))),
     ])
 
     expect run_command("watch.tcx --out out") == printed("""
@@ -578,19 +517,22 @@ test "a counter that passes its old total at a runner's pace has restarted" with
 }
 
 test "a phone that wanders between its spikes doesn't make a standing watch frozen" with scenarios {
-  scenarios.run(main, autostart: false, () => {
-    write_watch([
-      List.filled_by(18, i => {
-        meters = 30 * (min(i, 2) + max(i - 15, 0))
-        watch_point(10 * i, (meters, 0), meters)
+  play(() => {
+    write("watch.tcx", [
+      times(0, 170, 10).map(at => {
+        meters = 3 * (min(at, 20) + max(at - 150, 0))
+        point(at, north: meters, meters: meters)
       }),
     ])
 
     // Each wander is 13 m, so together they're over the 30 m that would show a freeze.
-    wander = northward([56, 69])
-    spiking = List.filled(3, wander + [(60, 900)]).flatten()
-    fixes = northward([0, 30, 60]) + spiking + wander + northward([60, 60, 90, 120])
-    write_phone([(0, fixes)], interval: 10)
+    north = [0, 30, 60, 56, 69, 60, 56, 69, 60, 56, 69, 60, 56, 69, 60, 60, 90, 120]
+    write("phone.gpx", [
+      times(0, 170, 10).map(at => {
+        point(at, north: north[at / 10], east: if at is 50 | 80 | 110 { 900 } else { 0 })
+      }),
+    ])
+
     expect run_command("watch.tcx phone.gpx --out out") == printed("""
       Running, 2027-01-05 07:00:00-07:02:50 UTC: 0.120 km in 0:02:50
 
@@ -614,13 +556,14 @@ test "a phone that wanders between its spikes doesn't make a standing watch froz
 }
 
 test "one bad fix after a long dropout doesn't get my own phone left out" with scenarios {
-  scenarios.run(main, autostart: false, () => {
-    write_watch([List.filled_by(31, i => watch_point(10 * i, (30 * i, 0), 30 * i))])
-    points = List.filled_by(31, i => i).filter(i => i is not 9..=21).map(i => {
-      phone_point(10 * i, (30 * i, if i == 22 { 300 } else { 0 }))
-    })
+  play(() => {
+    write("watch.tcx", [times(0, 300, 10).map(at => point(at, north: 3 * at, meters: 3 * at))])
+    write("phone.gpx", [
+      (times(0, 80, 10) + times(220, 300, 10)).map(at => {
+        point(at, north: 3 * at, east: if at == 220 { 300 } else { 0 })
+      }),
+    ])
 
-    write_file("phone.gpx", gpx_run([points]))
     expect run_command("watch.tcx phone.gpx --out out") == printed("""
       Running, 2027-01-05 07:00:00-07:05:00 UTC: 0.900 km in 0:05:00
 
@@ -642,43 +585,35 @@ test "one bad fix after a long dropout doesn't get my own phone left out" with s
   })
 }
 
-fn reading_point(at: Int, meters: Int?, beats: Int? = none) -> Text {
-  counter = meters.map(so_far => "<DistanceMeters>{so_far}</DistanceMeters>") else ""
-  pulse = beats.map(rate => "<HeartRateBpm><Value>{rate}</Value></HeartRateBpm>") else ""
-  "<Trackpoint><Time>{format.timestamp(seven_o_clock + at)}</Time>{counter}{pulse}</Trackpoint>"
-}
-
-const seven_o_clock = 1_799_132_400  // on 2027-01-05
-
-fn saved_points() -> List<SavedPoint> {
-  files.laps_in(read_file("out/workout.tcx") else panic("nothing was written"))
-    .flat_map(lap => lap.points)
-}
-
 // The watch is paused for 40 s. The strap goes on a minute early, and stays on for 30 s after.
 fn write_paused_run() {
-  write_watch([
-    List.filled_by(9, i => reading_point(10 * i, 30 * i)),
-    List.filled_by(9, i => reading_point(120 + 10 * i, 240 + 30 * i)),
+  write("watch.tcx", [
+    times(0, 80, 10).map(at => point(at, meters: 3 * at)),
+    times(120, 200, 10).map(at => point(at, meters: 3 * (at - 40))),
   ])
 
-  strap = List.filled_by(30, i => {
-    level = match i {
-      0..=5 => 90
-      6..=14 => 140
-      15..=17 => 110
-      18..=26 => 150
-      else => 100
-    }
+  write("strap.tcx", [
+    times(-60, 230, 10).map(at => {
+      level = match at {
+        -60..=-10 => 90
+        0..=80 => 140
+        90..=110 => 110
+        120..=200 => 150
+        else => 100
+      }
 
-    reading_point(10 * i - 60, none, level + 2 * (i % 2))
-  })
+      point(at, beats: level + flutter(at))
+    }),
+  ])
+}
 
-  write_file("strap.tcx", tcx_run([strap]))
+// Keeps a heart rate that's read every 10 s from looking frozen.
+fn flutter(at: Int) -> Int {
+  if at % 20 == 0 { 0 } else { 2 }
 }
 
 test "a workout can be cut to just what the watch recorded" with scenarios {
-  scenarios.run(main, autostart: false, () => {
+  play(() => {
     write_paused_run()
     cuts = "--from watch.tcx --to watch.tcx --pauses watch.tcx"
     expect run_command("watch.tcx strap.tcx --out out --lap 240 {cuts}") == printed("""
@@ -709,7 +644,7 @@ test "a workout can be cut to just what the watch recorded" with scenarios {
 }
 
 test "without any cuts it all still counts, and the pause gets a warning" with scenarios {
-  scenarios.run(main, autostart: false, () => {
+  play(() => {
     write_paused_run()
     expect run_command("watch.tcx strap.tcx --out out --lap 240") == printed(
       """
@@ -737,18 +672,12 @@ test "without any cuts it all still counts, and the pause gets a warning" with s
 }
 
 test "a dropout isn't cut with the pauses, and no switch is made to cover them" with scenarios {
-  scenarios.run(main, autostart: false, () => {
-    // These are the tens of seconds that the runner has been moving for.
-    moved = List.filled_by(35, i => i - (i - 7).clamp(0, 3) - (i - 12).clamp(0, 3))
-    tracks: List<List<Int>> = [
-      [0, 1, 2, 3, 4, 5, 6, 7],
-      [10, 11, 12],
-      List.filled_by(20, i => 15 + i).filter(i => i is not 23..=26),
-    ]
-    write_watch(tracks.map(logged => logged.map(i => reading_point(10 * i, 30 * moved[i]))))
-    write_file("phone.tcx", tcx_run([
-      List.filled_by(35, i => reading_point(10 * i, 33 * moved[i])),
-    ]))
+  play(() => {
+    // These are the seconds that the runner has been moving for.
+    moved = times(0, 340).map(at => at - (at - 70).clamp(0, 30) - (at - 120).clamp(0, 30))
+    tracks = [times(0, 70, 10), times(100, 120, 10), times(150, 220, 10) + times(270, 340, 10)]
+    write("watch.tcx", tracks.map(track => track.map(at => point(at, meters: 3 * moved[at]))))
+    write("phone.tcx", [times(0, 340, 10).map(at => point(at, meters: 33 * moved[at] / 10))])
     expect run_command("watch.tcx phone.tcx --out out --pauses watch.tcx") == printed("""
       Running, 2027-01-05 07:00:00-07:05:40 UTC: 0.855 km in 0:04:40
 
@@ -776,12 +705,11 @@ test "a dropout isn't cut with the pauses, and no switch is made to cover them" 
 }
 
 test "a step that's partly cut adds its kept seconds, and each end has a point" with scenarios {
-  scenarios.run(main, autostart: false, () => {
-    write_watch([List.filled_by(7, i => reading_point(10 * i, 30 * i, 120 + 5 * i))])
-    write_phone(
-      [(0, northward(List.filled_by(19, i => 30 * i + 90 * max(i - 12, 0))))],
-      interval: 10,
-    )
+  play(() => {
+    write("watch.tcx", [times(0, 60, 10).map(at => point(at, meters: 3 * at, beats: 120 + at / 2))])
+    write("phone.gpx", [
+      times(0, 180, 10).map(at => point(at, north: 3 * at + 9 * max(at - 120, 0))),
+    ])
     expect run_command("watch.tcx phone.gpx --out out --from 07:00:04 --to 07:01:55 --lap 200")
       == printed("""
         Running, 2027-01-05 07:00:04-07:01:55 UTC: 0.333 km in 0:01:51
@@ -816,9 +744,9 @@ test "a step that's partly cut adds its kept seconds, and each end has a point" 
 }
 
 test "cuts that touch are one, and a gap divides one" with scenarios {
-  scenarios.run(main, autostart: false, () => {
-    logged = List.filled_by(27, i => i).filter(i => i is not 3..=6 | 14..=17)
-    write_watch([logged.map(i => reading_point(10 * i, 30 * i))])
+  play(() => {
+    logged = times(0, 20, 10) + times(70, 130, 10) + times(180, 260, 10)
+    write("watch.tcx", [logged.map(at => point(at, meters: 3 * at))])
     cuts = "--cut 07:03:10-07:03:20 --cut 07:01:50-07:03:10 --cut 07:01:40-07:02:00"
     expect run_command("watch.tcx --out out {cuts} --from 07:00:30 --cut 07:04:00-07:04:01")
       == printed("""
@@ -854,13 +782,13 @@ test "cuts that touch are one, and a gap divides one" with scenarios {
 }
 
 test "what's left of a freeze is still frozen" with scenarios {
-  scenarios.run(main, autostart: false, () => {
-    write_watch([List.filled_by(13, i => reading_point(10 * i, 30 * i, 140 + 2 * (i % 2)))])
-    strap = List.filled_by(
-      13,
-      i => reading_point(10 * i, none, if i is 3..=10 { 220 } else { 150 + 2 * (i % 2) }),
-    )
-    write_file("strap.tcx", tcx_run([strap]))
+  play(() => {
+    logged = times(0, 120, 10)
+    write("watch.tcx", [logged.map(at => point(at, meters: 3 * at, beats: 140 + flutter(at)))])
+    write("strap.tcx", [
+      logged.map(at => point(at, beats: if at is 30..=100 { 220 } else { 150 + flutter(at) })),
+    ])
+
     expect run_command("watch.tcx strap.tcx --out out --to 07:01:00") == printed("""
       Running, 2027-01-05 07:00:00-07:01:00 UTC: 0.180 km in 0:01:00
 
@@ -885,8 +813,9 @@ test "what's left of a freeze is still frozen" with scenarios {
 }
 
 test "a cut can cross midnight" with scenarios {
-  scenarios.run(main, autostart: false, () => {
-    write_watch([List.filled_by(13, i => reading_point(17 * 3600 - 60 + 10 * i, 30 * i))])
+  play(() => {
+    start = 17 * 3600 - 60
+    write("watch.tcx", [times(0, 120, 10).map(at => point(start + at, meters: 3 * at))])
     expect run_command("watch.tcx --out out --cut 23:59:45-00:00:15 --to 00:01:00") == printed("""
       Running, 2027-01-05 23:59:00-00:01:00 UTC: 0.270 km in 0:01:30
 
@@ -908,9 +837,9 @@ test "a cut can cross midnight" with scenarios {
 }
 
 test "a cut that can't be made is refused, and nothing is written" with scenarios {
-  scenarios.run(main, autostart: false, () => {
-    write_watch([List.filled_by(7, i => reading_point(10 * i, 30 * i))])
-    write_file("later.gpx", gpx_run([[phone_point(3000, (0, 0)), phone_point(3005, (15, 0))]]))
+  play(() => {
+    write("watch.tcx", [times(0, 60, 10).map(at => point(at, meters: 3 * at))])
+    write("later.gpx", [[point(3000, north: 0), point(3005, north: 15)]])
     outside = "is outside the workout, 07:00:00-07:01:00 UTC"
     unknown = "isn't one of this workout's recordings: watch.tcx"
     for (options, message) in [
@@ -936,59 +865,28 @@ test "a cut that can't be made is refused, and nothing is written" with scenario
 
 test "cuts that leave only a gap are refused" with scenarios {
   with_files(() => {
-    write_file("two.gpx", "<gpx>{track(0, 100)}{track(200, 300)}</gpx>")
+    write_file("two.gpx", gpx_of([(0, 100), (200, 300)]))
     expect run_command("two.gpx --out o --to two.gpx#1 --from two.gpx#2")
       == refusal("the cuts leave no recorded second")
-    expect run_command("two.gpx --out o --from 00:01:40 --to 00:03:20")
+    expect run_command("two.gpx --out o --from 07:01:40 --to 07:03:20")
       == refusal("the cuts leave no recorded second")
-    expect run_command("two.gpx --out o --from 00:01:40 --to 00:03:21").exit_code == 0
+    expect run_command("two.gpx --out o --from 07:01:40 --to 07:03:21").exit_code == 0
     expect lap_seconds("o/workout.tcx") == [1]
   })
 }
 
 test "the last --from or --to is the one that counts, as with --lap" with scenarios {
   with_files(() => {
-    twice = "--from 00:00:20 --from 00:00:10 --to 00:00:30 --to 00:00:40"
+    twice = "--from 07:00:20 --from 07:00:10 --to 07:00:30 --to 07:00:40"
     expect run_command("watch.gpx --out o {twice}").exit_code == 0
     expect lap_seconds("o/workout.tcx") == [30]
   })
 }
 
-// A watch that starts at `start` past seven and `meters` north, and logs after these tens of
-// seconds.
-fn watch_track(start: Int, tens: [Int], meters: Int = 0) -> List<Text> {
-  tens.map(i => {
-    north = meters + 30 * i
-    "<Trackpoint><Time>{format.timestamp(seven_o_clock + start + 10 * i)}</Time><Position>"
-      + "<LatitudeDegrees>{degrees((north, 0)).0}</LatitudeDegrees>"
-      + "<LongitudeDegrees>13.0</LongitudeDegrees></Position>"
-      + "<DistanceMeters>{30 * i}</DistanceMeters>"
-      + "<HeartRateBpm><Value>{140 + north / 30 % 5}</Value></HeartRateBpm></Trackpoint>"
-  })
-}
-
-fn up_to(last: Size) -> List<Int> { List.filled_by(last + 1, i => i) }
-
-// Three minutes of that route, with no sport.
-fn phone_file(start: Int, meters_east: Int = 0) -> Text {
-  points = up_to(18).map(i => {
-    (latitude, longitude) = degrees((30 * i, meters_east))
-    time = format.timestamp(seven_o_clock + start + 10 * i)
-    "<trkpt lat='{latitude}' lon='{longitude}'><time>{time}</time></trkpt>"
-  })
-
-  "<gpx creator=''><trk><trkseg>{points.join("")}</trkseg></trk></gpx>"
-}
-
-fn strap_file(start: Int, tens: Size, sport: Str = "Other", phase: Int = 0) -> Text {
-  tcx_run([up_to(tens).map(i => reading_point(start + 10 * i, none, 150 + (phase + i) % 5))])
-    .replace("Running", sport)
-}
-
 test "a phone that was 40 s fast adds no time or distance once it's shifted" with scenarios {
-  scenarios.run(main, autostart: false, () => {
-    write_watch([watch_track(0, up_to(12))])
-    write_file("phone.gpx", phone_file(40))
+  play(() => {
+    write("watch.tcx", [times(0, 120, 10).map(by_watch)])
+    write("phone.gpx", [times(0, 180, 10).map(by_phone)], :other, fast_by: 40)
     expect run_command("watch.tcx phone.gpx --out out --shift phone.gpx=-00:00:40") == printed("""
       Running, 2027-01-05 07:00:00-07:03:00 UTC: 0.540 km in 0:03:00
 
@@ -1007,16 +905,16 @@ test "a phone that was 40 s fast adds no time or distance once it's shifted" wit
           07:00:00-07:02:00  watch.tcx
 
       Laps
-          1  0:03:00  0.540 km  142 bpm
+          1  0:03:00  0.540 km  144 bpm
       """)
   })
 }
 
 test "a name runs up to the last =, and its last shift is the one that's used" with scenarios {
-  scenarios.run(main, autostart: false, () => {
-    write_watch([watch_track(0, up_to(12))])
-    write_file("id=7_phone.gpx", phone_file(3600))
-    write_file("strap.tcx", strap_file(-20, 18))
+  play(() => {
+    write("watch.tcx", [times(0, 120, 10).map(by_watch)])
+    write("id=7_phone.gpx", [times(0, 180, 10).map(by_phone)], :other, fast_by: 3600)
+    write("strap.tcx", [times(0, 180, 10).map(by_strap)], :other, fast_by: -20)
     shifts = "--shift id=7_phone.gpx=+01:00:00 --shift strap.tcx=+00:00:20"
       + " --shift id=7_phone.gpx=-01:00:00"
     expect run_command("watch.tcx id=7_phone.gpx strap.tcx --out out {shifts}") == printed("""
@@ -1038,16 +936,19 @@ test "a name runs up to the last =, and its last shift is the one that's used" w
           07:00:00-07:03:00  strap.tcx
 
       Laps
-          1  0:03:00  0.540 km  152 bpm
+          1  0:03:00  0.540 km  148 bpm
       """)
   })
 }
 
 test "the options that cut go by the corrected times" with scenarios {
-  scenarios.run(main, autostart: false, () => {
-    resumed = List.filled_by(9, i => 6 + i)
-    write_watch([watch_track(300, up_to(6)), watch_track(340, resumed)])
-    write_file("strap.tcx", strap_file(-30, 24, phase: 2))
+  play(() => {
+    resumed = times(100, 180, 10).map(at => {
+      point(at, north: 3 * (at - 40), meters: 3 * (at - 40), beats: pulse(at))
+    })
+
+    write("watch.tcx", [times(0, 60, 10).map(by_watch), resumed], fast_by: 300)
+    write("strap.tcx", [times(-30, 210, 10).map(by_strap)], :other)
     options = "--shift watch.tcx=-00:05:00 --from watch.tcx --to 07:02:50 --pauses watch.tcx"
     expect run_command("watch.tcx strap.tcx --out out {options}") == printed("""
       Running, 2027-01-05 07:00:00-07:02:50 UTC: 0.390 km in 0:02:10
@@ -1073,14 +974,14 @@ test "the options that cut go by the corrected times" with scenarios {
         07:02:50-07:03:30  0:00:40  0.030 km
 
       Laps
-          1  0:02:10  0.390 km  152 bpm
+          1  0:02:10  0.390 km  148 bpm
       """)
   })
 }
 
 test "a shift can cross midnight, and takes the faults with it" with scenarios {
-  scenarios.run(main, autostart: false, () => {
-    write_watch([watch_track(0, up_to(18).filter(i => i is not 11..=13))])
+  play(() => {
+    write("watch.tcx", [(times(0, 100, 10) + times(140, 180, 10)).map(by_watch)])
     expect run_command("watch.tcx --out out --shift watch.tcx=-07:01:00") == printed("""
       Running, 2027-01-04 23:59:00-00:02:00 UTC: 0.420 km in 0:02:20
 
@@ -1103,7 +1004,7 @@ test "a shift can cross midnight, and takes the faults with it" with scenarios {
         00:00:40-00:01:20
 
       Laps
-          1  0:02:20  0.420 km  142 bpm
+          1  0:02:20  0.420 km  143 bpm
       """)
   })
 }
@@ -1124,23 +1025,28 @@ test "a shift with no sign or an unknown name is refused, and nothing is written
 test "one of a file's recordings can be shifted, even from a workout that was left out"
     with scenarios {
   with_files(() => {
-    write_file("later.gpx", "<gpx>{track(9000, 9100)}</gpx>")
+    write_file("later.gpx", gpx_of([(9000, 9100)]))
     summary =
       run_command("watch.gpx phone.gpx later.gpx --out o --shift phone.gpx#2=-00:00:05").stdout
     expect section_of(summary, "Recordings") == [
-      "phone.gpx#2 (phone), 02:29:55-02:38:15, shifted by -00:00:05",
-      "later.gpx (phone), 02:30:00-02:31:40",
+      "phone.gpx#2 (phone), 09:29:55-09:38:15, shifted by -00:00:05",
+      "later.gpx (phone), 09:30:00-09:31:40",
     ]
     expect section_of(summary, "Left out")
-      == ["workout 1, from 1970-01-01 00:00:00: watch.gpx, phone.gpx#1"]
+      == ["workout 1, from 2027-01-05 07:00:00: watch.gpx, phone.gpx#1"]
   })
 }
 
 test "a shift of zero joins two halves of a run, and the break stays a gap" with scenarios {
-  scenarios.run(main, autostart: false, () => {
-    write_file("monday_watch.tcx", tcx_run([watch_track(-86_400, up_to(20))]))
-    write_file("first_watch.tcx", tcx_run([watch_track(0, up_to(12))]))
-    write_file("second_watch.tcx", tcx_run([watch_track(1920, up_to(18), meters: 360)]))
+  play(() => {
+    write("monday_watch.tcx", [times(0, 200, 10).map(by_watch)], fast_by: -86_400)
+    write("first_watch.tcx", [times(0, 120, 10).map(by_watch)])
+    write("second_watch.tcx", [
+      times(0, 180, 10).map(at => {
+        point(1920 + at, north: 360 + 3 * at, meters: 3 * at, beats: pulse(at))
+      }),
+    ])
+
     names = "monday_watch.tcx first_watch.tcx second_watch.tcx"
     expect run_command("{names} --out out --shift second_watch.tcx=+00:00:00") == printed("""
       Running, 2027-01-05 07:00:00-07:35:00 UTC: 0.900 km in 0:05:00
@@ -1164,7 +1070,7 @@ test "a shift of zero joins two halves of a run, and the break stays a gap" with
         07:02:00-07:32:00
 
       Laps
-          1  0:05:00  0.900 km  142 bpm
+          1  0:05:00  0.900 km  143 bpm
 
       Left out
         workout 1, from 2027-01-04 07:00:00: monday_watch.tcx
@@ -1173,9 +1079,9 @@ test "a shift of zero joins two halves of a run, and the break stays a gap" with
 }
 
 test "a shifted strap joins the run, though it names another sport" with scenarios {
-  scenarios.run(main, autostart: false, () => {
-    write_watch([watch_track(0, up_to(12))])
-    write_file("strap.tcx", strap_file(3600, 10, sport: "Biking"))
+  play(() => {
+    write("watch.tcx", [times(0, 120, 10).map(by_watch)])
+    write("strap.tcx", [times(0, 100, 10).map(by_strap)], :biking, fast_by: 3600)
     expect run_command("watch.tcx strap.tcx --out out --shift strap.tcx=-01:00:00") == printed("""
       Running, 2027-01-05 07:00:00-07:02:00 UTC: 0.360 km in 0:02:00
 
@@ -1193,15 +1099,15 @@ test "a shifted strap joins the run, though it names another sport" with scenari
           07:01:40-07:02:00  watch.tcx
 
       Laps
-          1  0:02:00  0.360 km  150 bpm
+          1  0:02:00  0.360 km  148 bpm
       """)
   })
 }
 
 test "a break of many years adds nothing to the workout" with scenarios {
-  scenarios.run(main, autostart: false, () => {
-    write_watch([watch_track(0, up_to(12))])
-    write_file("phone.gpx", phone_file(-seven_o_clock))
+  play(() => {
+    write("watch.tcx", [times(0, 120, 10).map(by_watch)])
+    write("phone.gpx", [times(0, 180, 10).map(by_phone)], :other, fast_by: -seven_o_clock)
     result = run_command("watch.tcx phone.gpx --out out --shift phone.gpx=-00:00:01")
     expect result.stdout.starts_with(
       "Running, 1969-12-31 23:59:59-07:02:00 UTC: 0.900 km in 0:05:00\n"
@@ -1212,9 +1118,10 @@ test "a break of many years adds nothing to the workout" with scenarios {
 
 test "somebody else's run is still left out if it's shifted, and a warning says why"
     with scenarios {
-  scenarios.run(main, autostart: false, () => {
-    write_watch([watch_track(0, up_to(20))])
-    write_file("phone.gpx", phone_file(3600, meters_east: 5000))
+  play(() => {
+    write("watch.tcx", [times(0, 200, 10).map(by_watch)])
+    stranger = times(0, 180, 10).map(at => point(at, north: 3 * at, east: 5000))
+    write("phone.gpx", [stranger], :other, fast_by: 3600)
     alone = run_command("watch.tcx --out alone")
     expect run_command("watch.tcx phone.gpx --out out --shift phone.gpx=-01:00:00") == printed(
       "{alone.stdout}\nLeft out\n  workout 1, from 2027-01-05 07:00:00: phone.gpx",
@@ -1227,32 +1134,18 @@ test "somebody else's run is still left out if it's shifted, and a warning says 
   })
 }
 
-// The meters that a runner who never stops has gone by this time.
-fn steady(at: Int) -> Int { 3 * at }
-
-fn phone_points(times: [Int], north: fn(Int) -> Int) -> List<Text> {
-  times.map(at => phone_point(at, (north(at), 0)))
-}
-
-// A watch's point, with a heart rate of 140 to 146.
-fn worn_point(at: Int, north: Int, meters: Int) -> Text {
-  pulse = "<HeartRateBpm><Value>{140 + at / 3 % 7}</Value></HeartRateBpm>"
-  watch_point(at, (north, 0), meters).replace("</Trackpoint>", "{pulse}</Trackpoint>")
-}
-
 test "a phone that slows to a fix every 15 s keeps all of its run" with scenarios {
-  scenarios.run(main, autostart: false, () => {
-    times = up_to(300).filter(at => at <= 60 or at % 15 == 0)
-    write_file("phone.gpx", gpx_run([phone_points(times, steady)]))
+  play(() => {
+    write("phone.gpx", [(times(0, 60) + times(75, 300, 15)).map(by_phone)])
     expect run_command("phone.gpx --out out")
       == phone_summary("05:00", "0.900", "    1  0:05:00  0.900 km")
   })
 }
 
 test "a saved workout that ends with a slow phone's fixes can be spliced again" with scenarios {
-  scenarios.run(main, autostart: false, () => {
-    write_watch([up_to(100).map(at => worn_point(at, 3 * at, 3 * at))])
-    write_file("phone.gpx", gpx_run([phone_points(up_to(20).map(i => 15 * i), steady)]))
+  play(() => {
+    write("watch.tcx", [times(0, 100).map(by_watch)])
+    write("phone.gpx", [times(0, 300, 15).map(by_phone)])
     for arguments in ["watch.tcx phone.gpx --out out", "out/workout.tcx --out again"] {
       expect run_command(arguments).stdout
         .starts_with("Running, 2027-01-05 07:00:00-07:05:00 UTC: 0.900 km in 0:05:00\n")
@@ -1261,11 +1154,11 @@ test "a saved workout that ends with a slow phone's fixes can be spliced again" 
 }
 
 test "uneven logging has no dropouts, but one or two long silences still are" with scenarios {
-  scenarios.run(main, autostart: false, () => {
-    times = up_to(30)
+  play(() => {
+    logged = times(0, 30)
       + [36, 37, 49, 50, 55, 57, 68, 70]
-      + up_to(200).filter(at => at is 77..=100 | 120..=140 | 160 | 180..=200)
-    write_watch([times.map(at => worn_point(at, 3 * at, 3 * at))])
+      + times(0, 200).filter(at => at is 77..=100 | 120..=140 | 160 | 180..=200)
+    write("watch.tcx", [logged.map(by_watch)])
     expect run_command("watch.tcx --out out") == printed("""
       Running, 2027-01-05 07:00:00-07:03:20 UTC: 0.420 km in 0:02:20
 
@@ -1299,19 +1192,14 @@ test "uneven logging has no dropouts, but one or two long silences still are" wi
   })
 }
 
-// A strap's file, with a heart rate of 145 to 151 unless `stuck` gives another.
-fn write_strap(times: [Int], sport: Str, stuck: fn(Int) -> Int?) {
-  points = times.map(at => reading_point(at, none, stuck(at) else (145 + at / 3 % 7)))
-  write_file("strap.tcx", tcx_run([points]).replace("Running", sport))
-}
-
-fn without_sport(gpx: Str) -> Text { gpx.replace("<type>running</type>", "") }
-
 test "a strap that says Biking doesn't get the watch left out, shifted or not" with scenarios {
-  scenarios.run(main, autostart: false, () => {
-    write_watch([up_to(170).map(i => worn_point(10 + i, 30 + 3 * i, 3 * i))])
-    write_file("phone.gpx", without_sport(gpx_run([phone_points(up_to(200), steady)])))
-    write_strap(up_to(200), "Biking", _ => none)
+  play(() => {
+    write("watch.tcx", [
+      times(10, 180).map(at => point(at, north: 3 * at, meters: 3 * (at - 10), beats: pulse(at))),
+    ])
+
+    write("phone.gpx", [times(0, 200).map(by_phone)], :other)
+    write("strap.tcx", [times(0, 200).map(by_strap)], :biking)
     summary = """
       Running, 2027-01-05 07:00:00-07:03:20 UTC: 0.600 km in 0:03:20
 
@@ -1338,8 +1226,7 @@ test "a strap that says Biking doesn't get the watch left out, shifted or not" w
 
     expect run_command("watch.tcx phone.gpx strap.tcx --out out") == printed(summary)
 
-    // 2,100 s is a whole number of the heart rate's cycles.
-    write_strap(up_to(200).map(at => at + 2100), "Biking", _ => none)
+    write("strap.tcx", [times(0, 200).map(by_strap)], :biking, fast_by: 2100)
     line = "(chest strap), 07:00:00-07:03:20"
     expect run_command("watch.tcx phone.gpx strap.tcx --out out --shift strap.tcx=-00:35:00")
       == printed(summary.replace(line, "{line}, shifted by -00:35:00"))
@@ -1347,10 +1234,13 @@ test "a strap that says Biking doesn't get the watch left out, shifted or not" w
 }
 
 test "a phone that lay at the start doesn't take the strap, and isn't what's saved" with scenarios {
-  scenarios.run(main, autostart: false, () => {
-    write_watch([up_to(240).map(i => worn_point(20 + i, 60 + 3 * i, 3 * i))])
-    write_file("phone.gpx", without_sport(gpx_run([phone_points(up_to(300), at => at % 2)])))
-    write_strap(up_to(260).map(at => at + 10), "Other", _ => none)
+  play(() => {
+    write("watch.tcx", [
+      times(20, 260).map(at => point(at, north: 3 * at, meters: 3 * (at - 20), beats: pulse(at))),
+    ])
+
+    write("phone.gpx", [times(0, 300).map(at => point(at, north: at % 2))], :other)
+    write("strap.tcx", [times(10, 270).map(by_strap)], :other)
     expect run_command("watch.tcx phone.gpx strap.tcx --out out") == printed("""
       Running, 2027-01-05 07:00:10-07:04:30 UTC: 0.720 km in 0:04:20
 
@@ -1380,15 +1270,15 @@ test "a phone that lay at the start doesn't take the strap, and isn't what's sav
 
 test "a watch that comes back with its old position and counter doesn't count the dropout's ground"
     with scenarios {
-  scenarios.run(main, autostart: false, () => {
-    write_watch([
-      up_to(300).filter(at => at is not 101..=139).map(at => {
+  play(() => {
+    write("watch.tcx", [
+      (times(0, 100) + times(140, 300)).map(at => {
         meters = if at is 140..=150 { 300 } else { 3 * at }
-        worn_point(at, meters, meters)
+        point(at, north: meters, meters: meters, beats: pulse(at))
       }),
     ])
 
-    write_file("phone.gpx", without_sport(gpx_run([phone_points(up_to(300), steady)])))
+    write("phone.gpx", [times(0, 300).map(by_phone)], :other)
     expect run_command("watch.tcx phone.gpx --out out") == printed("""
       Running, 2027-01-05 07:00:00-07:05:00 UTC: 0.900 km in 0:05:00
 
@@ -1417,22 +1307,18 @@ test "a watch that comes back with its old position and counter doesn't count th
   })
 }
 
-fn write_slow_phone(north: fn(Int) -> Int) {
-  write_file("phone.gpx", without_sport(gpx_run([phone_points(up_to(5).map(i => 60 * i), north)])))
-}
-
 test "a counter that stalls is frozen, though the phone only takes a fix each minute"
     with scenarios {
-  scenarios.run(main, autostart: false, () => {
-    write_watch([
-      up_to(300).map(at => match at {
-        0..=61 => worn_point(at, 3 * at, 3 * at)
-        62..=179 => worn_point(at, 183, 183)
-        else => worn_point(at, 3 * at, 3 * at - 354)
+  play(() => {
+    write("watch.tcx", [
+      times(0, 300).map(at => match at {
+        0..=61 => by_watch(at)
+        62..=179 => point(at, north: 183, meters: 183, beats: pulse(at))
+        else => point(at, north: 3 * at, meters: 3 * at - 354, beats: pulse(at))
       }),
     ])
 
-    write_slow_phone(steady)
+    write("phone.gpx", [times(0, 300, 60).map(by_phone)], :other)
     expect run_command("watch.tcx phone.gpx --out out") == printed("""
       Running, 2027-01-05 07:00:00-07:05:00 UTC: 0.900 km in 0:05:00
 
@@ -1463,9 +1349,13 @@ test "a counter that stalls is frozen, though the phone only takes a fix each mi
 fn stopping(at: Int) -> Int { 3 * min(at, 75) + 3 * max(at - 165, 0) }
 
 test "a real stop beside a slow phone stays a stop" with scenarios {
-  scenarios.run(main, autostart: false, () => {
-    write_watch([up_to(300).map(at => worn_point(at, stopping(at), stopping(at)))])
-    write_slow_phone(stopping)
+  play(() => {
+    write("watch.tcx", [
+      times(0, 300)
+        .map(at => point(at, north: stopping(at), meters: stopping(at), beats: pulse(at))),
+    ])
+
+    write("phone.gpx", [times(0, 300, 60).map(at => point(at, north: stopping(at)))], :other)
     expect run_command("watch.tcx phone.gpx --out out") == printed("""
       Running, 2027-01-05 07:00:00-07:05:00 UTC: 0.630 km in 0:05:00
 
@@ -1488,14 +1378,15 @@ test "a real stop beside a slow phone stays a stop" with scenarios {
 }
 
 test "a heart rate that's stuck on both sides of a dropout is frozen on both" with scenarios {
-  scenarios.run(main, autostart: false, () => {
-    write_watch([up_to(420).map(at => worn_point(at, 3 * at, 3 * at))])
-    write_strap(up_to(420).filter(at => at is not 111..=121 | 301..=311), "Other", at => match at {
-      40..=150 => 220
-      260..=345 => 200
-      else => none
+  play(() => {
+    write("watch.tcx", [times(0, 420).map(by_watch)])
+    strap = (times(0, 110) + times(122, 300) + times(312, 420)).map(at => match at {
+      40..=150 => point(at, beats: 220)
+      260..=345 => point(at, beats: 200)
+      else => by_strap(at)
     })
 
+    write("strap.tcx", [strap], :other)
     expect run_command("watch.tcx strap.tcx --out out") == printed("""
       Running, 2027-01-05 07:00:00-07:07:00 UTC: 1.260 km in 0:07:00
 
@@ -1527,8 +1418,7 @@ test "a heart rate that's stuck on both sides of a dropout is frozen on both" wi
       """)
 
     expect saved_points().filter_map(point => point.sample.amount(:heart_rate)).max() == 151_000
-    expect files.laps_in(read_file("out/workout.tcx") else "").map(lap => lap.highest_beats)
-      == [151_000, 151_000]
+    expect saved_laps().map(lap => lap.highest_beats) == [151_000, 151_000]
   })
 }
 
@@ -1539,7 +1429,7 @@ test "the saved workout keeps the rules, for any devices, faults and stops" (
   formats: [Format; 3],
   lap: LapLength,
 ) with scenarios {
-  scenarios.run(main, autostart: false, () => {
+  play(() => {
     made_up = Outing(wearings)
     sent = files_of(made_up, formats)
     for (name, text) in sent { write_file(name, text) }
@@ -1600,7 +1490,7 @@ test "what's kept keeps the rules and the rest is listed, for any cuts" (
   lap: LapLength,
   cuts: Cuts,
 ) with scenarios {
-  scenarios.run(main, autostart: false, () => {
+  play(() => {
     uncut = Outing(wearings)
     sent = files_of(uncut, formats)
     for (name, text) in sent { write_file(name, text) }
@@ -1647,7 +1537,7 @@ test "wrong clocks that are corrected give just what right ones do, for any faul
   errors: [ClockError?; 3],
   cuts: Cuts,
 ) with scenarios {
-  scenarios.run(main, autostart: false, () => {
+  play(() => {
     made_up = Outing(wearings)
     sent = files_of(made_up, formats)
     for (name, text) in sent { write_file(name, text) }
@@ -1656,7 +1546,10 @@ test "wrong clocks that are corrected give just what right ones do, for any faul
     var expected = run_command("{command} --out right"), shifts = ""
     for i, each in made_up.worn {
       fast_by = errors[i % 3] else continue
-      write_file(names[i], files.text_of(each.recording, formats[i % 3], fast_by))
+      write_file(
+        names[i],
+        files.text_of(formats[i % 3], [files.activity_of(each.recording)], fast_by),
+      )
       shift = "{if fast_by > 0 { "-" } else { "+" }}{format.clock(fast_by.abs())}"
       shifts.add(" --shift {names[i]}={shift}")
       line = "{names[i]} ({each.recording.device.title}), {format.times(each.recording.span())}"
@@ -1672,13 +1565,13 @@ test "wrong clocks that are corrected give just what right ones do, for any faul
 
 test "options that cut no recorded second change nothing" with scenarios {
   with_files(() => {
-    write_file("two.gpx", "<gpx>{track(0, 100)}{track(200, 300)}</gpx>".replace("</trk><trk>", ""))
+    write("two.gpx", [times(0, 100, 5).map(by_phone), times(200, 300, 5).map(by_phone)], :other)
     plain = run_command("two.gpx --out plain")
     options = each(
       "--pauses two.gpx",
-      "--cut 00:01:40-00:03:20",
-      "--cut 00:02:00-00:02:01",
-      "--from two.gpx --to 00:05:00",
+      "--cut 07:01:40-07:03:20",
+      "--cut 07:02:00-07:02:01",
+      "--from two.gpx --to 07:05:00",
     )
     expect plain.exit_code == 0 and run_command("two.gpx --out o {options}") == plain
     for name in ["workout.tcx", "sources.svg"] {
@@ -1691,13 +1584,8 @@ test "options that cut no recorded second change nothing" with scenarios {
 fn files_of(made_up: Outing, formats: [Format; 3]) -> List<(Text, Text)> {
   made_up.worn.map(each => {
     kind = formats[each.number % 3]
-    ("{each.recording.name}.{kind.name}", files.text_of(each.recording, kind))
+    ("{each.recording.name}.{kind.name}", files.text_of(kind, [files.activity_of(each.recording)]))
   })
-}
-
-fn section_of(summary: Str, title: Str) -> List<Text> {
-  rest = summary.cut_text("\n{title}\n").1 else return []
-  rest.cut_text("\n\n").0.lines().map(line => "{line.trim()}")
 }
 
 // Each unbroken stretch of the seconds that pass the test.
@@ -1717,7 +1605,7 @@ fn stretches_in(during: Span, passes: fn(Int) -> Bool) -> List<Span> {
 
 fn check_run(result: CommandResult, made_up: Outing, names: [Text], lap: Int) {
   expect result.exit_code == 0 and result.stderr == pause_warnings(made_up, names)
-  saved = files.laps_in(read_file("workout.tcx") else panic("nothing was written"))
+  saved = saved_laps("workout.tcx")
   points = saved.flat_map(each => each.points)
   check_times(points, made_up)
   check_readings(points, made_up)
