@@ -86,6 +86,25 @@ pub fn printed(summary: Str, warnings: Str = "") -> CommandResult {
   CommandResult { exit_code: 0, stdout: "{summary}\n", stderr: warnings }
 }
 
+// The summary of an unbroken recording by the phone alone, which ends at `end` past seven.
+pub fn phone_summary(end: Str, kilometers: Str, lap_lines: Str) -> CommandResult {
+  printed("""
+    Running, 2027-01-05 07:00:00-07:{end} UTC: {kilometers} km in 0:{end}
+
+    Recordings
+      phone.gpx (phone), 07:00:00-07:{end}
+
+    Sources
+      position
+        07:00:00-07:{end}  phone.gpx
+      distance
+        07:00:00-07:{end}  phone.gpx, from positions
+
+    Laps
+    {lap_lines}
+    """)
+}
+
 pub fn refusal(message: Str) -> CommandResult {
   CommandResult { exit_code: 1, stderr: "splice: {message}\n" }
 }
