@@ -3,7 +3,7 @@
 import server/scenarios { read_file, run_command, write_file }
 import ./fixtures { record }
 import ./measure { Measure }
-import ./scenes/scene { gpx_of, refusal, with_files }
+import ./scenes/scene { by_watch, gpx_of, play, refusal, times, with_files, write }
 
 test "no workout with as many recordings comes out longer than the one that's chosen" (
   drawn: [[(u8, u8); 2]; 3],
@@ -34,6 +34,16 @@ test "an input is never overwritten" with scenarios {
     expect run_command("watch.gpx {name} --out .")
       == refusal("{name} would be overwritten, so choose another --out")
     expect read_file(name) == gpx_of([(0, 100)])
+  })
+}
+
+test "if the only input is where the workout would go, nothing is written" with scenarios {
+  play(() => {
+    write("workout.tcx", [times(0, 20, 10).map(by_watch)])
+    sent = read_file("workout.tcx")
+    expect run_command("workout.tcx --out .")
+      == refusal("workout.tcx would be overwritten, so choose another --out")
+    expect read_file("workout.tcx") == sent and read_file("sources.svg") is none
   })
 }
 

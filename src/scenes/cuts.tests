@@ -2,8 +2,8 @@
 import server/scenarios { read_file, run_command, write_file }
 import ../format
 import ./scene {
-  by_phone, gpx_of, lap_seconds, play, point, printed, refusal, saved_points, seven_o_clock, times,
-  with_files, write,
+  by_phone, by_strap, by_watch, gpx_of, lap_seconds, play, point, printed, refusal, saved_points,
+  seven_o_clock, times, with_files, write,
 }
 
 // The watch is paused for 40 s. The strap goes on a minute early, and stays on for 30 s after.
@@ -318,5 +318,39 @@ test "options that cut no recorded second change nothing" with scenarios {
     for name in ["workout.tcx", "sources.svg"] {
       expect read_file("o/{name}") == read_file("plain/{name}")
     }
+  })
+}
+
+test "a dropout that only a lone point parts from a pause is neither cut nor listed"
+    with scenarios {
+  play(() => {
+    tracks = [times(0, 60, 5) + [140], times(180, 240, 5)]
+    write("watch.tcx", tracks.map(track => track.map(by_watch)))
+    write("strap.tcx", [times(0, 240, 5).map(by_strap)], :other)
+    expect run_command("watch.tcx strap.tcx --out out --pauses watch.tcx") == printed("""
+      Running, 2027-01-05 07:00:00-07:04:00 UTC: 0.360 km in 0:03:20
+
+      Recordings
+        strap.tcx (chest strap), 07:00:00-07:04:00
+        watch.tcx (watch), 07:00:00-07:04:00
+          1 unusable value ignored
+
+      Sources
+        position
+          07:00:00-07:01:00  watch.tcx
+          07:03:00-07:04:00  watch.tcx
+        distance
+          07:00:00-07:01:00  watch.tcx
+          07:03:00-07:04:00  watch.tcx
+        heart rate
+          07:00:00-07:02:20  strap.tcx
+          07:03:00-07:04:00  strap.tcx
+
+      Cut
+        07:02:20-07:03:00  0:00:40  0.000 km
+
+      Laps
+          1  0:03:20  0.360 km  148 bpm
+      """)
   })
 }

@@ -5,7 +5,7 @@ import ../files { Format, SavedLap, SavedPoint }
 import ../format
 import ../measure { Measure, difference }
 import ../outing { Outing, Wearing }
-import ./scene { play, point, refusal, saved_laps, section_of, times }
+import ./scene { play, refusal, saved_laps, section_of }
 import ../span { Span }
 
 type LapLength = Int where 1 <= it <= 700

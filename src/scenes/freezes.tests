@@ -1,5 +1,6 @@
 // Scenes of readings that stick, and of real stops that look like that.
 import server/scenarios { run_command }
+import ../fixtures { amount }
 import ./scene {
   by_phone, by_strap, by_watch, play, point, printed, pulse, saved_laps, saved_points, times, write,
 }
@@ -182,6 +183,98 @@ test "a phone that wanders between its spikes doesn't make a standing watch froz
 
       Laps
           1  0:02:50  0.120 km
+      """)
+  })
+}
+
+test "an altitude and a power that stick across a pause are each frozen by their own rule"
+    with scenarios {
+  play(() => {
+    watch = [times(0, 130, 10), times(150, 300, 10)].map(track => track.map(at => {
+      var sample = point(at, meters: 3 * at)
+      sample.set(:altitude, amount(if at is 100..=180 { 125 } else { 100 + at / 4 }))
+      sample.set(:power, amount(if at is 60..=220 { 0 } else { 250 + at % 3 }))
+      sample
+    }))
+
+    phone = times(0, 300, 10).map(at => {
+      var sample = by_phone(at)
+      sample.set(:altitude, amount(103 + at / 4))
+      sample.set(:power, amount(240 + at % 3))
+      sample
+    })
+
+    write("watch.tcx", watch.list())
+    write("phone.gpx", [phone], :other)
+    expect run_command("watch.tcx phone.gpx --out out") == printed(
+      """
+        Running, 2027-01-05 07:00:00-07:05:00 UTC: 0.900 km in 0:05:00
+
+        Recordings
+          phone.gpx (phone), 07:00:00-07:05:00
+          watch.tcx (watch), 07:00:00-07:05:00
+            07:00:50-07:02:10  frozen: power
+            07:01:30-07:02:10  frozen: altitude
+            07:02:30-07:03:10  frozen: altitude
+            07:02:30-07:03:50  frozen: power
+
+        Sources
+          position
+            07:00:00-07:05:00  phone.gpx
+          altitude
+            07:00:00-07:01:30  watch.tcx
+            07:01:30-07:03:10  phone.gpx
+            07:03:10-07:05:00  watch.tcx
+          distance
+            07:00:00-07:02:10  watch.tcx
+            07:02:10-07:02:30  phone.gpx, from positions
+            07:02:30-07:05:00  watch.tcx
+          power
+            07:00:00-07:00:50  watch.tcx
+            07:00:50-07:03:50  phone.gpx
+            07:03:50-07:05:00  watch.tcx
+
+        Laps
+            1  0:05:00  0.900 km
+        """,
+      warnings: "splice: watch.tcx was paused for 0:00:20 that still counts\n",
+    )
+  })
+}
+
+test "after a stop, a jump that's undone shows a freeze, but a fall that's undone doesn't"
+    with scenarios {
+  play(() => {
+    write("watch.tcx", [
+      times(0, 180, 5).map(at => match at {
+        60..=100 => point(at, north: 180, meters: 180)
+        105..=120 =>
+          point(at, north: 3 * (at - 40), east: if at == 105 { 900 } else { 0 }, meters: 0)
+        121..=180 => point(at, north: 3 * (at - 40), meters: 3 * (at - 40))
+        else => point(at, north: 3 * at, meters: 3 * at)
+      }),
+    ])
+
+    expect run_command("watch.tcx --out out") == printed("""
+      Running, 2027-01-05 07:00:00-07:03:00 UTC: 0.390 km in 0:03:00
+
+      Recordings
+        watch.tcx (watch), 07:00:00-07:03:00
+          07:01:00-07:01:40  frozen: position
+          07:01:40-07:01:50  impossible jump: position
+          07:01:40-07:02:05  impossible jump: distance
+
+      Sources
+        position
+          07:00:00-07:01:00  watch.tcx
+          07:01:50-07:03:00  watch.tcx
+        distance
+          07:00:00-07:01:40  watch.tcx
+          07:01:50-07:02:05  watch.tcx, from positions
+          07:02:05-07:03:00  watch.tcx
+
+      Laps
+          1  0:03:00  0.390 km
       """)
   })
 }

@@ -1,6 +1,7 @@
 // Scenes of what is read from a file, and of what counts as recorded time.
 import server/scenarios { read_file, run_command, write_file }
 import ../format
+import ../files { Activity }
 import ./scene {
   by_phone, by_watch, gpx_of, lap_seconds, phone_summary, play, printed, refusal, seven_o_clock,
   times, with_files, write,
@@ -148,5 +149,66 @@ test "uneven logging has no dropouts, but one or two long silences still are" wi
       Laps
           1  0:02:20  0.420 km  143 bpm
       """)
+  })
+}
+
+test "tracks may be out of order, and those that overlap have no pause between them"
+    with scenarios {
+  play(() => {
+    tracks = [times(140, 200, 5), times(0, 60, 5), times(50, 100, 5)]
+    write("watch.tcx", tracks.map(track => track.map(by_watch)))
+    expect run_command("watch.tcx --out out") == printed("""
+      Running, 2027-01-05 07:00:00-07:03:20 UTC: 0.480 km in 0:02:40
+
+      Recordings
+        watch.tcx (watch), 07:00:00-07:03:20
+
+      Sources
+        position
+          07:00:00-07:01:40  watch.tcx
+          07:02:20-07:03:20  watch.tcx
+        distance
+          07:00:00-07:01:40  watch.tcx
+          07:02:20-07:03:20  watch.tcx
+        heart rate
+          07:00:00-07:01:40  watch.tcx
+          07:02:20-07:03:20  watch.tcx
+
+      Gaps
+        07:01:40-07:02:20
+
+      Laps
+          1  0:02:40  0.480 km  143 bpm
+      """)
+  })
+}
+
+test "a TCX file that's cut short inside a point is read up to the one before" with scenarios {
+  play(() => {
+    whole = files.text_of(:tcx, [Activity { tracks: [times(0, 120, 10).map(by_watch)] }])
+    write_file(
+      "watch.tcx",
+      whole.cut_text("13</LongitudeDegrees></Position><DistanceMeters>300<").0,
+    )
+    expect run_command("watch.tcx --out out") == printed(
+      """
+        Running, 2027-01-05 07:00:00-07:01:30 UTC: 0.270 km in 0:01:30
+
+        Recordings
+          watch.tcx (watch), 07:00:00-07:01:30
+
+        Sources
+          position
+            07:00:00-07:01:30  watch.tcx
+          distance
+            07:00:00-07:01:30  watch.tcx
+          heart rate
+            07:00:00-07:01:30  watch.tcx
+
+        Laps
+            1  0:01:30  0.270 km  144 bpm
+        """,
+      warnings: "splice: watch.tcx is cut short, and was read up to the cut\n",
+    )
   })
 }

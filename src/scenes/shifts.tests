@@ -255,3 +255,37 @@ test "somebody else's run is still left out if it's shifted, and a warning says 
     }
   })
 }
+
+test "a strap doesn't let somebody else's shifted phone into the run" with scenarios {
+  play(() => {
+    write("watch.tcx", [times(0, 120, 10).map(by_watch)])
+    write("strap.tcx", [times(0, 120, 10).map(by_strap)], :other)
+    stranger = times(0, 100, 10).map(at => point(at, north: 3 * at, east: 5000))
+    write("phone.gpx", [stranger], :other, fast_by: 3600)
+    expect run_command("watch.tcx strap.tcx phone.gpx --out out --shift phone.gpx=-01:00:00")
+      == printed(
+        """
+          Running, 2027-01-05 07:00:00-07:02:00 UTC: 0.360 km in 0:02:00
+
+          Recordings
+            strap.tcx (chest strap), 07:00:00-07:02:00
+            watch.tcx (watch), 07:00:00-07:02:00
+
+          Sources
+            position
+              07:00:00-07:02:00  watch.tcx
+            distance
+              07:00:00-07:02:00  watch.tcx
+            heart rate
+              07:00:00-07:02:00  strap.tcx
+
+          Laps
+              1  0:02:00  0.360 km  149 bpm
+
+          Left out
+            workout 1, from 2027-01-05 07:00:00: phone.gpx
+          """,
+        warnings: "splice: phone.gpx wasn't joined to the closest workout, since their positions are too far apart\n",
+      )
+  })
+}

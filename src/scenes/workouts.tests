@@ -1,8 +1,9 @@
 // Scenes of which recordings go together, and of which workout is written.
 import server/scenarios { read_file, run_command, write_file }
+import ../files { Activity }
 import ./scene {
-  by_phone, by_strap, gpx_of, lap_seconds, play, point, printed, pulse, refusal, times, with_files,
-  write,
+  by_phone, by_strap, by_watch, gpx_of, lap_seconds, play, point, printed, pulse, refusal, times,
+  with_files, write,
 }
 
 test "the workout with the most recordings is written, unless another is asked for" with scenarios {
@@ -146,5 +147,36 @@ test "a phone that lay at the start doesn't take the strap, and isn't what's sav
 
     expect run_command("watch.tcx phone.gpx --out out").stdout
       .starts_with("Running, 2027-01-05 07:00:20-07:04:20 UTC: 0.720 km in 0:04:00\n")
+  })
+}
+
+test "a ride in the same file as a run can be asked for, and has its own sport" with scenarios {
+  play(() => {
+    write("watch.tcx", [times(0, 120, 10).map(by_watch)])
+    run = Activity { tracks: [times(0, 120, 10).map(by_phone)] }
+    ride = Activity {
+      tracks: [times(0, 60, 10).map(at => point(7200 + at, north: 8 * at))],
+      sport: :biking,
+    }
+
+    write_file("phone.gpx", files.text_of(:gpx, [run, ride]))
+    expect run_command("watch.tcx phone.gpx --out out --workout 2") == printed("""
+      Biking, 2027-01-05 09:00:00-09:01:00 UTC: 0.480 km in 0:01:00
+
+      Recordings
+        phone.gpx#2 (phone), 09:00:00-09:01:00
+
+      Sources
+        position
+          09:00:00-09:01:00  phone.gpx#2
+        distance
+          09:00:00-09:01:00  phone.gpx#2, from positions
+
+      Laps
+          1  0:01:00  0.480 km
+
+      Left out
+        workout 1, from 2027-01-05 07:00:00: phone.gpx#1, watch.tcx
+      """)
   })
 }
