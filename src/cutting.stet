@@ -59,7 +59,7 @@ pub fn Request.unwanted(self, recordings: [Recording]) -> List<Span> {
   }
 
   for name in @pauses {
-    spans.extend(recordings[find_named(name, recordings)].pauses)
+    spans.extend(recordings[find_named(name, recordings)].pauses())
   }
 
   if workout.kept_spans(recordings, spans).is_empty() {

@@ -13,13 +13,10 @@ pub table Format | pause: Str {
 // A pause is marked between each two of the tracks.
 pub data Activity { tracks: List<List<Sample>>, sport: Sport = :running }
 
+// The recording's tracks mustn't overlap.
 pub fn activity_of(source: Recording) -> Activity {
-  var tracks: List<List<Sample>> = [[]]
-  for leg in source.legs {
-    if leg.follows_pause { tracks.push([]) }
-    tracks[tracks.size - 1].extend(leg.samples)
-  }
-
+  samples = source.legs.flat_map(leg => leg.samples)
+  tracks = source.tracks.map(track => samples.filter(each => track.from <= each.at <= track.to))
   Activity { tracks, sport: source.sport }
 }
 

@@ -31,8 +31,15 @@ pub fn true_value(measure: Measure, at: Int) -> Value {
   }
 }
 
-// A recording with a sample each second, for each (from, to) of `legs`.
-pub fn record(device: Device, measures: [Measure], legs: [(Int, Int)]) -> Recording {
+// A recording with a sample each second, for each (from, to) of `legs`. The breaks between them are
+// dropouts, unless it `is_paused`.
+pub fn record(
+  device: Device,
+  measures: [Measure],
+  legs: [(Int, Int)],
+  is_paused: Bool = false,
+) -> Recording {
+  spans = legs.map(((from, to)) => span(from, to))
   Recording {
     name: device.name,
     device,
@@ -40,6 +47,7 @@ pub fn record(device: Device, measures: [Measure], legs: [(Int, Int)]) -> Record
     legs: legs.map(
       ((from, to)) => Leg(List.filled_by(to - from + 1, i => true_sample(measures, from + i)))
     ),
+    tracks: if is_paused { spans } else { [span(legs[0].0, legs[legs.size - 1].1)] },
   }
 }
 
@@ -63,6 +71,6 @@ pub fn alter(
       if from <= sample.at <= to { sample.set(measure, value(sample.at)) }
     }
 
-    Leg(samples, leg.follows_pause)
+    Leg(samples)
   })
 }

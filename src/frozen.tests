@@ -150,9 +150,11 @@ test "such a step doesn't count if the stalled one has a fault or a pause in it,
   var watch = stalled()
   match each(Unsound.all) {
     :drops_out => alter(edit watch, :distance, 85, 96, _ => none)
-    :pauses => watch.legs = [watch.legs[0].samples[..=90], watch.legs[0].samples[91..]]
-      .map(samples => Leg(copy samples, follows_pause: true))
-      .list()
+    :pauses => {
+      samples = watch.legs[0].samples
+      watch.legs = [Leg(copy samples[..=90]), Leg(copy samples[91..])]
+      watch.tracks = [span(0, 90), span(91, 400)]
+    }
     :jumps => alter(edit watch, :distance, 0, 90, at => amount(3 * at - 20))
     :restarts => alter(edit watch, :distance, 0, 90, at => amount(3 * at + 1000))
     :stops => watch.legs = [Leg(copy watch.legs[0].samples[..140])]

@@ -33,7 +33,13 @@ pub data Wearing {
 }
 
 // `sound` has the spans in which each measure was right.
-pub data Worn { number: Int, interval: Int, recording: Recording, sound: List<List<Span>> }
+pub data Worn {
+  number: Int,
+  interval: Int,
+  recording: Recording,
+  pause: Span?,
+  sound: List<List<Span>>,
+}
 
 pub data Outing { worn: List<Worn>, unwanted: List<Span> = [] }
 
@@ -90,11 +96,6 @@ pub fn Outing.right_values(self, kind: Measure, at: Int) -> List<Value> {
 
 pub fn Worn.is_sound(self, kind: Measure, second: Int) -> Bool {
   @sound[Int(kind)].any(part => part.from <= second < part.to)
-}
-
-pub fn Worn.pause(self) -> Span? {
-  [first, second] = @recording.legs else return none
-  if second.follows_pause { span(first.span.to, second.span.from) } else { none }
 }
 
 // An amount is on the straight line between the device's samples. So is the true position.
@@ -164,16 +165,18 @@ fn wear(wearing: Wearing, number: Int) -> Worn {
     none => List<Span>()
   }
 
-  var legs =
-    ([first] + later).map(part => leg(part, interval, (kind, at) => wearing.logs(kind, at, number)))
-  if legs.size > 1 { legs[1].follows_pause = wearing.stop != :silence }
+  parts = [first] + later
+  legs = parts.map(part => leg(part, interval, (kind, at) => wearing.logs(kind, at, number)))
+  is_paused = wearing.stop is some(:short_pause | :long_pause)
+  pause: Span? = if is_paused { span(first.to, later[0].from) } else { none }
+  tracks: List<Span> = if is_paused { parts } else { [span(first.from, parts[parts.size - 1].to)] }
   sound = Measure.all.map(kind => {
     if wearing.trouble(kind) == :absent { return List<Span>() }
     spoiled = wearing.spoiled(kind)
     [span(first.from, spoiled.from), span(spoiled.to, first.to)] + later
   })
 
-  Worn { number, interval, recording: named(wearing.device, number, legs), sound }
+  Worn { number, interval, recording: named(wearing.device, number, legs, tracks), pause, sound }
 }
 
 fn witness(kinds: [Measure], from: Int, number: Int) -> Worn {
@@ -182,7 +185,8 @@ fn witness(kinds: [Measure], from: Int, number: Int) -> Worn {
   Worn {
     number,
     interval: 1,
-    recording: named(:strap, number, [only]),
+    recording: named(:strap, number, [only], [part]),
+    pause: none,
     sound: Measure.all.map(kind => [part].filter(_ => kinds.has(kind))),
   }
 }
@@ -195,6 +199,6 @@ fn leg(part: Span, interval: Int, value: fn(Measure, Int) -> Value?) -> Leg {
   }))
 }
 
-fn named(device: Device, number: Int, take legs: List<Leg>) -> Recording {
-  Recording { name: "{device.name}-{number}", device, sport: :running, legs }
+fn named(device: Device, number: Int, take legs: List<Leg>, take tracks: List<Span>) -> Recording {
+  Recording { name: "{device.name}-{number}", device, sport: :running, legs, tracks }
 }

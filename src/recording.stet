@@ -12,11 +12,7 @@ import ./xml_file
 const wandering_meters = 100
 
 // A time that the device recorded without a break.
-pub type Leg {
-  pub readonly span: Span,
-  pub readonly samples: List<Sample>,
-  pub follows_pause: Bool,
-}
+pub type Leg { pub readonly span: Span, pub readonly samples: List<Sample> }
   claim is_unbroken(@samples)
   claim @span.from == @samples[0].at and @span.to == @samples[@samples.size - 1].at
 
@@ -29,22 +25,28 @@ spec fn is_unbroken(samples: [Sample]) -> Bool {
     and every i in 1..samples.size { samples[i].at - samples[i - 1].at <= 60 }
 }
 
-pub fn Leg.new(take samples: List<Sample>, follows_pause: Bool = false) -> Leg {
+pub fn Leg.new(take samples: List<Sample>) -> Leg {
   proved require is_unbroken(samples)
 
   span = Span { from: samples[0].at, to: samples[samples.size - 1].at }
-  Leg { span, samples, follows_pause }
+  Leg { span, samples }
 }
 
+// A device begins a new track when it's resumed, so `tracks` is all that is kept of its pauses.
+// Each runs from a track's earliest point to its latest, whatever silences it has. They may
+// overlap, and may reach past the legs, since a point that stands alone is in no leg.
 pub data Recording {
   name: Text,
   device: Device,
   sport: Sport,
   legs: List<Leg>,
-  pauses: List<Span> = [],  // the times between its start and end that are in none of its tracks
-  ignored: Int = 0,  // values that were impossible, and points that couldn't be placed in a leg
+  tracks: List<Span>,
+  ignored: Int = 0,      // values that were impossible, and points that couldn't be placed in a leg
   shift: Shift? = none,  // what its times have been moved by
-} where legs.size > 0 and every i in 1..legs.size { legs[i - 1].span.to < legs[i].span.from }
+}
+  where legs.size > 0
+    and (every i in 1..legs.size { legs[i - 1].span.to < legs[i].span.from })
+    and every i in 1..tracks.size { tracks[i - 1].from <= tracks[i].from }
 
 // A correction to a device's clock. The sign is kept apart, so that even zero is shown as given.
 pub data Shift { is_earlier: Bool, seconds: Size }
@@ -59,7 +61,7 @@ pub fn Shift.offset(self) -> Int {
   if @is_earlier { -@seconds } else { @seconds }
 }
 
-// `track` counts the pauses that the file marks before this point.
+// `track` numbers the file's tracks, in the order in which they're written.
 data TimedPoint { sample: Sample, track: Size }
 
 pub fn Recording.span(self) -> Span {
@@ -75,9 +77,20 @@ pub fn Recording.travels(self) -> Bool {
   places.any(place => difference(places[0], place) > wandering_meters * per_unit)
 }
 
-// Which track this time is in, where those that have no pause between them count as one.
-pub fn Recording.track_at(self, at: Int) -> Size {
-  @pauses.partition_point(pause => pause.to <= at)
+// The times between its start and its end that are in none of its tracks.
+pub fn Recording.pauses(self) -> List<Span> {
+  claim every second: Int {
+    covers(result, second) == (@span().has(second) and not covers(@tracks, second))
+  }
+
+  claim are_separate(result)
+
+  span.without([@span()], @tracks)
+}
+
+// Whether one of its tracks has its earliest point at this time.
+pub fn Recording.resumes_at(self, at: Int) -> Bool {
+  @tracks.get(@tracks.partition_point(track => track.from < at))?.from == at
 }
 
 // Every time in it has been moved by the shift, and it's otherwise as it was.
@@ -88,19 +101,20 @@ pub spec fn Recording.is_shifted(self, before: Recording, shift: Shift) -> Bool 
       == (before.name, before.device, before.sport, before.ignored)
     and @legs.size == before.legs.size
     and (every i, leg in @legs { leg.is_moved(before.legs[i], offset) })
-    and @pauses.size == before.pauses.size
-    and every i, pause in @pauses {
-      pause.from == before.pauses[i].from + offset and pause.to == before.pauses[i].to + offset
+    and @tracks.size == before.tracks.size
+    and (every i, track in @tracks {
+      track.from == before.tracks[i].from + offset and track.to == before.tracks[i].to + offset
+    })
+    and every second: Int {
+      covers(@pauses(), second + offset) == covers(before.pauses(), second)
     }
 }
 
 spec fn Leg.is_moved(self, before: Leg, offset: Int) -> Bool {
-  @follows_pause == before.follows_pause
-    and @samples.size == before.samples.size
-    and every i, sample in @samples {
-      sample.at == before.samples[i].at + offset
-        and identical(sample.values, before.samples[i].values)
-    }
+  @samples.size == before.samples.size and every i, sample in @samples {
+    sample.at == before.samples[i].at + offset
+      and identical(sample.values, before.samples[i].values)
+  }
 }
 
 pub fn Recording.shifted(self, shift: Shift) -> Recording {
@@ -110,7 +124,7 @@ pub fn Recording.shifted(self, shift: Shift) -> Recording {
   Recording {
     ..self,
     legs: @legs.map(leg => leg.moved(offset)),
-    pauses: @pauses.map(pause => Span { from: pause.from + offset, to: pause.to + offset }),
+    tracks: @tracks.map(track => Span { from: track.from + offset, to: track.to + offset }),
     shift,
   }
 }
@@ -118,7 +132,7 @@ pub fn Recording.shifted(self, shift: Shift) -> Recording {
 fn Leg.moved(self, offset: Int) -> Leg {
   claim result.is_moved(self, offset)
 
-  Leg(@samples.map(sample => Sample { ..sample, at: sample.at + offset }), @follows_pause)
+  Leg(@samples.map(sample => Sample { ..sample, at: sample.at + offset }))
 }
 
 pub fn Leg.measures(self, measure: Measure) -> Bool {
@@ -141,9 +155,8 @@ pub fn from_activity(name: Str, activity: xml_file.Activity) -> Recording? {
   legs = split_into_legs(points, edit ignored)
   if legs.is_empty() { return none }
   kind = identify(name, activity.device, legs)
-  whole = Span { from: legs[0].span.from, to: legs[legs.size - 1].span.to }
-  pauses = span.without([whole], track_spans(points))
-  Recording { name, device: kind, sport: sport.parse(activity.sport), legs, pauses, ignored }
+  tracks = track_spans(points)
+  Recording { name, device: kind, sport: sport.parse(activity.sport), legs, tracks, ignored }
 }
 
 // The file's name comes first, so that staff can correct a wrong guess by renaming the file.
@@ -275,7 +288,6 @@ fn split_into_legs(points: [TimedPoint], edit ignored: Int) -> List<Leg> {
   claim every i in 1..result.size { result[i - 1].span.to < result[i].span.from }
 
   samples = one_per_second(points.map(point => point.sample))
-  starts = Set.of(track_spans(points).map(track => track.from))
   var legs = List<Leg>()
   prove every point in points { has_time(samples, point.sample.at) }
   spans = recorded_spans(points)
@@ -288,7 +300,7 @@ fn split_into_legs(points: [TimedPoint], edit ignored: Int) -> List<Leg> {
       prove covers(spans, second)
     }
 
-    legs.push(Leg(copy samples_in(samples, span), follows_pause: starts.has(span.from)))
+    legs.push(Leg(copy samples_in(samples, span)))
   }
 
   // A sample that stands alone covers no time.
@@ -347,7 +359,7 @@ fn recorded_spans(points: [TimedPoint]) -> List<Span> {
 
     invariant every b in 0..min(i, stamps.size) {
       every a in 0..b {
-        if stamps[a].track == stamps[b].track and stamps[b].at - stamps[a].at <= 10 {
+        if stamps[a].session == stamps[b].session and stamps[b].at - stamps[a].at <= 10 {
           every second in stamps[a].at..stamps[b].at { covers(steps, second) }
         }
       }
@@ -362,18 +374,18 @@ fn recorded_spans(points: [TimedPoint]) -> List<Span> {
     }
 
     step = Span { from: stamps[i - 1].at, to: stamps[i].at }
-    track = stamps[i].track
-    if stamps[i - 1].track == track and not logging.is_dropout(track, step) { steps.push(step) }
+    track = stamps[i].session
+    if stamps[i - 1].session == track and not logging.is_dropout(track, step) { steps.push(step) }
   }
 
   span.union(steps)
 }
 
 fn logging_of(points: [TimedPoint]) -> Logging {
-  Logging(points.map(point => Stamp { track: point.track, at: point.sample.at }))
+  Logging(points.map(point => Stamp { session: point.track, at: point.sample.at }))
 }
 
-// From each track's earliest time to its latest, whatever silences it has.
+// From each track's earliest time to its latest, in the order in which they begin.
 fn track_spans(points: [TimedPoint]) -> List<Span> {
   var tracks = Map<Size, Span>()
   for point in points {
@@ -382,5 +394,5 @@ fn track_spans(points: [TimedPoint]) -> List<Span> {
     track = Span { from: min(track.from, at), to: max(track.to, at) }
   }
 
-  tracks.values()
+  tracks.values().sorted_by(track => track.from)
 }

@@ -40,16 +40,16 @@ test "a track that begins before the last one is over takes no time from it" {
 
 test "a pause isn't bridged when the tracks or their points are out of order" {
   points = in_tracks(each([[20, 25, 30], [5, 10, 15]], [[5, 10, 15], [25, 20, 30]]))
-  expect leg_times(points) == [(5, 15), (20, 30)] and load(points).legs[1].follows_pause
+  expect leg_times(points) == [(5, 15), (20, 30)] and load(points).resumes_at(20)
 }
 
 test "a silence inside a track isn't a pause" {
-  legs = load(in_tracks([[0, 1, 2, 50, 51], [99, 100]])).legs
-  expect legs[1..].map(leg => leg.follows_pause) == [false, true]
+  found = load(in_tracks([[0, 1, 2, 50, 51], [99, 100]]))
+  expect found.legs[1..].map(leg => found.resumes_at(leg.span.from)) == [false, true]
 }
 
 fn pause_times(tracks: [List<Int>]) -> List<(Int, Int)> {
-  load(in_tracks(tracks)).pauses.map(pause => (pause.from, pause.to))
+  load(in_tracks(tracks)).pauses().map(pause => (pause.from, pause.to))
 }
 
 test "a pause is the time between two tracks, in any order, and never a silence inside one" {
@@ -73,14 +73,17 @@ test "a second is paused if some track is over, another is to come, and none is 
     is_in_track = tracks.any(
       track => track.any(stamp => stamp <= second) and track.any(stamp => stamp > second)
     )
-    expect found.pauses.any(pause => pause.has(second))
+    expect found.pauses().any(pause => pause.has(second))
       == (found.span().has(second) and not is_in_track)
   }
 }
 
 test "the legs cover just the seconds between close points of one track" (drawn: List<List<u8>>) {
   tracks = drawn.map(track => track.map(second => Int(second)))
-  longest = Logging(tracks.flatten().map(stamp => Stamp { track: 0, at: stamp })).longest
+  all = Set.of(tracks.flatten()).keys().sorted()
+  steps = List.filled_by(max(all.size - 1, 0), i => all[i + 1] - all[i]).sorted()
+  usual = steps.get((steps.size - 1) / 2) else 0
+  longest = min(max(3 * usual, 10), 60)
   legs = from_activity("a", Activity { points: in_tracks(tracks) })?.legs else []
   for second in 0..256 {
     is_between_points = tracks.any(track => {

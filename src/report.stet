@@ -40,7 +40,7 @@ pub fn shift_warnings(workouts: [List<Recording>]) -> List<Text> {
 pub fn pause_warnings(spliced: Workout) -> List<Text> {
   kept = spliced.kept()
   spliced.recordings.filter_map(each => {
-    seconds = span.common(each.pauses, kept).sum(part => part.seconds())
+    seconds = span.common(each.pauses(), kept).sum(part => part.seconds())
     if seconds == 0 { return none }
     "{each.name} was paused for {format.duration(seconds)} that still counts"
   })

@@ -77,12 +77,8 @@ test "a cut has the distance of the source that the uncut workout would have use
 }
 
 test "each recording's warning totals the seconds of its pauses that are recorded and kept" {
-  watch = Recording {
-    ..record(:watch, [], [(0, 10), (40, 50), (200, 210)]),
-    pauses: [span(10, 40), span(50, 200)],
-  }
-
-  phone = Recording { ..record(:phone, [], [(0, 45), (48, 100)]), pauses: [span(45, 48)] }
+  watch = record(:watch, [], [(0, 10), (40, 50), (200, 210)], is_paused: true)
+  phone = record(:phone, [], [(0, 45), (48, 100)], is_paused: true)
   expect pause_warnings(workout.splice([watch])) == []
   expect pause_warnings(workout.splice([watch, phone])) == [
     "watch was paused for 0:01:20 that still counts",

@@ -3,7 +3,7 @@
 import ./measure { Measure, Sample, Value, blend, difference, per_unit }
 import ./odometer { line }
 import ./recording { Leg, Recording }
-import ./silence { Logging, Stamp }
+import ./silence { ReadingTimes }
 import ./span { Span, covers }
 import ./sport { Sport }
 import ./undone
@@ -238,15 +238,14 @@ pub fn from_recording(
   }
 
   if readings.is_empty() { return none }
-  logging = Logging(times.map(at => Stamp { track: source.track_at(at), at }))
-  link_up(readings, logging, source, measure, sport, looks_ahead)
+  link_up(readings, ReadingTimes(times, source.pauses()), source, measure, sport, looks_ahead)
 }
 
-// Makes each step from one reading to the next a link, a fault or a pause. `logging` has all the
-// readings that were taken, since a dip that was skipped isn't a silence.
+// Makes each step from one reading to the next a link, a fault or a pause. `taken` has all the
+// readings, since a dip that was skipped isn't a silence.
 fn link_up(
   readings: [Reading],
-  logging: Logging,
+  taken: ReadingTimes,
   source: Recording,
   measure: Measure,
   sport: Sport,
@@ -265,7 +264,7 @@ fn link_up(
   }
 
   // No second of a time astray is sound.
-  spec judged = steps_between(readings, logging, measure, sport)
+  spec judged = steps_between(readings, taken, measure, sport)
   claim every i, step in judged {
     if looks_ahead and undone.among(judged, measure)[i] {
       every second in step.link.span.from..step.link.span.to { not is_sound(result.links, second) }
@@ -286,11 +285,11 @@ fn link_up(
     }
   }
 
-  steps = steps_between(readings, logging, measure, sport)
+  steps = steps_between(readings, taken, measure, sport)
   is_astray = if looks_ahead { undone.among(steps, measure) } else { steps.map(_ => false) }
   var links = List<Link>(), faults = List<Fault>()
   lead = Span { from: source.span().from, to: readings[0].at }
-  if logging.is_dropout(source.track_at(lead.to), lead) { note(edit faults, :dropout, lead) }
+  if taken.starts_late(lead) { note(edit faults, :dropout, lead) }
   for i, step in steps {
     invariant every link in links { link.span.to <= readings[i].at }
     invariant every fault in faults { fault.span.to <= readings[i].at }
@@ -300,7 +299,7 @@ fn link_up(
         or any link in links { identical(link, steps[j].link) }
     }
 
-    if step.is_broken and not is_pause(source, readings[i], readings[i + 1], logging) {
+    if step.is_broken and not is_pause(source, readings[i], readings[i + 1], taken) {
       note(edit faults, :dropout, step.link.span)
     }
 
@@ -316,14 +315,14 @@ fn link_up(
   }
 
   tail = Span { from: readings[readings.size - 1].at, to: source.span().to }
-  if logging.is_dropout(source.track_at(tail.from), tail) { note(edit faults, :dropout, tail) }
+  if taken.stops_early(tail) { note(edit faults, :dropout, tail) }
   unchanged = steps.filter(step => step.is_broken and step.link.first == step.link.last)
   Series(measure, links, faults, unchanged.map(step => step.link.span))
 }
 
 fn steps_between(
   readings: [Reading],
-  logging: Logging,
+  taken: ReadingTimes,
   measure: Measure,
   sport: Sport,
 ) -> List<Step> {
@@ -357,7 +356,7 @@ fn steps_between(
       last: after.value,
     }
 
-    is_broken = before.leg != after.leg or not can_bridge(link.span, logging)
+    is_broken = before.leg != after.leg or not taken.can_bridge(link.span)
     is_fall = measure == :distance and is_lower(after, before)
     can_jump = measure is :position | :distance and not is_broken and not is_fall
     is_jump =
@@ -385,21 +384,6 @@ spec fn follows_stale(steps: [Step], index: Int) -> Bool {
 
 spec fn outruns(link: Link, sport: Sport) -> Bool {
   line(link.first, link.last) > sport.top_speed * 1000 * (link.span.to - link.span.from)
-}
-
-// Whether the span is at most a minute long, and has no dropout.
-fn can_bridge(span: Span, logging: Logging) -> Bool {
-  if span.seconds() > 60 { return false }
-  if span.seconds() <= logging.longest { return true }
-  stamps = logging.stamps
-  first = stamps.partition_point(stamp => stamp.at <= span.from)
-  end = stamps.partition_point(stamp => stamp.at <= span.to)
-  for i in first..end {
-    wait = Span { from: stamps[i - 1].at, to: stamps[i].at }
-    if logging.is_dropout(stamps[i].track, wait) { return false }
-  }
-
-  true
 }
 
 spec fn joins(link: Link, before: Reading, after: Reading) -> Bool {
@@ -513,15 +497,17 @@ fn is_lower(a: Reading, b: Reading) -> Bool {
   a.value is :amount(x) and b.value is :amount(y) and x < y
 }
 
-// Whether a pause that the file marks accounts for the silence between two readings.
-fn is_pause(source: Recording, before: Reading, after: Reading, logging: Logging) -> Bool {
-  resumed = source.legs[after.leg]
-  tail = Span { from: before.at, to: source.legs[before.leg].span.to }
-  lead = Span { from: resumed.span.from, to: after.at }
+// Whether a pause accounts for the silence between two readings, so that it isn't listed as a
+// dropout. All that's asked of the file is that a track begins with the later one's leg. So the
+// silence can be longer than the pause in `Recording.pauses`, which is what gets cut: the track
+// before may end with a lone point, or may go on beside the new one.
+fn is_pause(source: Recording, before: Reading, after: Reading, taken: ReadingTimes) -> Bool {
+  stopped = source.legs[before.leg].span.to
+  resumed = source.legs[after.leg].span.from
   after.leg == before.leg + 1
-    and resumed.follows_pause
-    and not logging.is_dropout(source.track_at(before.at), tail)
-    and not logging.is_dropout(source.track_at(after.at), lead)
+    and source.resumes_at(resumed)
+    and not taken.stops_early(Span { from: before.at, to: stopped })
+    and not taken.starts_late(Span { from: resumed, to: after.at })
 }
 
 // `repeated` is how many seconds the link's first value had already stood.

@@ -25,9 +25,22 @@ test "a dropout is found at the start, in the middle and at the end, and a short
 
 test "nothing links two legs, and a marked pause isn't a fault" {
   var watch = record(:watch, [:distance], [(0, 10), (15, 20), (25, 30)])
-  watch.legs[2].follows_pause = true
+  watch.tracks = [span(0, 20), span(25, 30)]
   counter = series_of(watch, :distance)
   expect counter.faults == [fault(:dropout, 10, 15)] and counter.meters() == 60
+}
+
+test "a break isn't listed if a track begins as it ends, whether or not it's a pause" {
+  (tracks, pauses, faults): (List<Span>, List<Span>, List<Fault>) = each(
+    // A lone point at 50 ends the first track, or begins the second.
+    ([span(0, 50), span(80, 90)], [span(50, 80)], []),
+    ([span(0, 10), span(50, 90)], [span(10, 50)], [fault(:dropout, 10, 80)]),
+    // The first track goes on beside the second.
+    ([span(0, 90), span(80, 85)], [], []),
+  )
+
+  watch = Recording { ..record(:watch, [:distance], [(0, 10), (80, 90)]), tracks }
+  expect watch.pauses() == pauses and series_of(watch, :distance).faults == faults
 }
 
 test "a counter that restarts loses only that second" {

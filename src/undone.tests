@@ -187,8 +187,7 @@ fn after_events(
     }
   }
 
-  var watch = record(:watch, [], legs + [(leg_from, at)])
-  for edit leg in watch.legs { leg.follows_pause = leg.span.from > 0 }
+  var watch = record(:watch, [], legs + [(leg_from, at)], is_paused: true)
   alter(edit watch, kind, 0, at, second => logged.first_where(each => each.at == second)?.value)
   (watch, logged)
 }

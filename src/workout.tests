@@ -94,8 +94,7 @@ test "a value that comes back unchanged never catches up above the top speed" (
   }
 
   left = legs[0].1
-  var watch = record(:watch, [kind], legs)
-  for edit leg in watch.legs { leg.follows_pause = is_paused }
+  var watch = record(:watch, [kind], legs, is_paused)
   alter(edit watch, kind, left, back + repeats, _ => true_value(kind, left))
   workout = splice([watch] + [record(:phone, [:position], [(0, 500)])].filter(_ => has_phone))
   marks = workout.timeline.marks
@@ -272,8 +271,7 @@ test "a freeze leaves the same readings and laps as if the device had taken none
   // The phone only shows each freeze up, and is gone at both ends of it.
   phone = record(:phone, [kind], [(90, 140), (230, 280)])
   [stuck, silent] = [true, false].map(is_logged => {
-    var watch = record(:watch, [:position], legs)
-    for edit leg in watch.legs { leg.follows_pause = true }
+    var watch = record(:watch, [:position], legs, is_paused: true)
     alter(edit watch, kind, 0, 500, at => {
       if at % interval != 0 or (lead == :drops_out and 130 < at < 200) { return none }
       is_first_freeze = lead == :froze_too and 50 <= at < 200
@@ -318,9 +316,8 @@ test "a frozen reading stays out until it changes, however many breaks it has" (
 
   thaw = sides[sides.size - 1].to + 1
   end = thaw + 20
-  var watch =
-    record(:watch, [], span.without([span(0, end)], pauses).map(leg => (leg.from, leg.to)))
-  for edit leg in watch.legs { leg.follows_pause = true }
+  legs = span.without([span(0, end)], pauses).map(leg => (leg.from, leg.to))
+  var watch = record(:watch, [], legs, is_paused: true)
   alter(edit watch, kind, 0, end, at => {
     if at < 20 or at >= thaw { return true_value(kind, at) }
     if sides.any(side => side.from <= at <= side.to) { amount(20) } else { none }
@@ -432,8 +429,7 @@ test "each device is found sound for just the seconds that it had right, and the
       expect sound.any(part => part.has(second)) == is_right
 
       // A pause is neither sound nor a fault.
-      is_paused = worn.recording.legs.any(leg => leg.follows_pause)
-        and not worn.recording.legs.any(leg => leg.span.has(second))
+      is_paused = worn.pause is some(pause) and pause.has(second)
       expect faults.any(fault => fault.span.has(second)) == not (is_right or is_paused)
     }
   }

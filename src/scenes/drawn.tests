@@ -65,7 +65,7 @@ fn Cuts.asked_of(self, made_up: Outing, names: [Text]) -> (Text, List<Span>) {
 
   for number in @pauses {
     options.add(" --pauses {names[number % names.size]}")
-    if made_up.worn[number % names.size].pause() is some(pause) { unwanted.push(pause) }
+    if made_up.worn[number % names.size].pause is some(pause) { unwanted.push(pause) }
   }
 
   (options, unwanted)
@@ -186,7 +186,7 @@ fn pause_warnings(made_up: Outing, names: [Text]) -> Text {
   as_listed = made_up.worn.sorted_by(each => (each.recording.span().from, each.recording.name[..]))
   as_listed
     .filter_map(each => {
-      counted = seconds_in(try each.pause()).count(second => made_up.is_kept(second))
+      counted = seconds_in(try each.pause).count(second => made_up.is_kept(second))
       if counted == 0 { return none }
       "splice: {names[each.number]} was paused for {format.duration(counted)} that still counts\n"
     })
