@@ -3,7 +3,7 @@
 import markup
 import ./format
 import ./laps { Lap }
-import ./series { FaultKind }
+import ./series { Label }
 import ./span { Span }
 import ./supply { Source, Supply }
 import ./workout { Workout }
@@ -22,7 +22,7 @@ const cut_color = "#fbf0a8"
 // These suit color-blind readers. After the last, they repeat.
 const device_colors: [Str; 6] = ["#0072b2", "#e69f00", "#009e73", "#cc79a7", "#56b4e9", "#8c6d31"]
 
-table fault_color(kind: FaultKind) -> Str {
+table fault_color(label: Label) -> Str {
   :dropout => "#ffffff"
   :frozen  => "#5b2a86"
   :restart => "#d7191c"
@@ -60,11 +60,9 @@ fn Canvas.legend(edit self, spliced: Workout) {
     @y += row_height
   }
 
-  for i, kind in FaultKind.all { @key(margin + 170 * i, fault_color(kind), kind.title) }
-  @key(margin + 170 * FaultKind.all.size, gap_color, "nobody recorded")
-  if not spliced.cuts.is_empty() {
-    @key(margin + 170 * (FaultKind.all.size + 1), cut_color, "cut")
-  }
+  for i, label in Label.all { @key(margin + 170 * i, fault_color(label), label.title) }
+  @key(margin + 170 * Label.all.size, gap_color, "nobody recorded")
+  if not spliced.cuts.is_empty() { @key(margin + 170 * (Label.all.size + 1), cut_color, "cut") }
 
   @y += 2 * row_height
 }
@@ -138,7 +136,7 @@ fn Canvas.lane(edit self, source: Source, name: Str) {
   }
 
   for fault in source.series.reported() {
-    @box(fault.span, 7, fault_color(fault.kind), fault.kind.title, is_outlined: true)
+    @box(fault.span, 7, fault_color(fault.label), fault.label.title, is_outlined: true)
   }
 
   @y += lane_height

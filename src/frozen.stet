@@ -1,6 +1,6 @@
 // Finds readings that froze. A runner who waits at a crossing has a steady reading too, so most
 // measures only count as frozen when something else shows that they should have moved.
-import ./measure { Measure, Value, difference, per_unit }
+import ./measure { Measure, Value, difference, is_ground, per_unit }
 import ./series { Fault, Link, Series, is_faulty, are_apart, is_in_order }
 import ./span { Span, are_separate, covers }
 import ./supply { Source }
@@ -48,21 +48,21 @@ pub fn judge(suspect: Source, witnesses: [Source]) -> Series {
   claim is_cut_from(result, suspect.series)
 
   // No link that's left has a frozen reading, at either end.
-  claim if suspect.series.measure is not :position | :distance {
+  claim if not is_ground(suspect.series.measure) {
     every run in frozen_runs(suspect, witnesses) {
       every kept in result.links { kept.span.to < run.from or run.to < kept.span.from }
     }
   }
 
   // A freeze lasts for as long as its value does, whatever pauses and dropouts come meanwhile.
-  claim if suspect.series.measure is not :position | :distance {
+  claim if not is_ground(suspect.series.measure) {
     every run in frozen_runs(suspect, witnesses) {
       not suspect.series.repeats_in(run.from - 1) and not suspect.series.repeats_in(run.to)
     }
   }
 
   runs = frozen_runs(suspect, witnesses)
-  cut_out(suspect.series, runs, with_steps_in: suspect.series.measure is not :position | :distance)
+  cut_out(suspect.series, runs, with_steps_in: not suspect.series.measure.shows_ground)
 }
 
 // No link is added, what is cut out is reported, and no earlier fault is forgotten.
@@ -133,7 +133,7 @@ fn cut_out(suspect: Series, runs: [Span], with_steps_in: Bool = false) -> Series
 
     // The step out may be a jump. One that was undone stays a fault of its own.
     var spoiled = link.span
-    if spoiled.to == run.to and jump_after(suspect, run) is some(jump) and not jump.is_undone {
+    if spoiled.to == run.to and jump_after(suspect, run) is some(jump) {
       faults.retain(fault => fault != jump)
       spoiled.to = jump.span.to
     }
@@ -168,12 +168,12 @@ fn frozen_runs(suspect: Source, witnesses: [Source]) -> List<Span> {
 // counter, since a runner who pauses often stands still.
 fn steady_runs(suspect: Series) -> List<Span> {
   claim are_separate(result)
-  claim if suspect.measure is not :position | :distance {
+  claim if not is_ground(suspect.measure) {
     every second: Int { covers(result, second) == suspect.repeats_in(second) }
   }
 
   var steps = suspect.links.filter(link => link.first == link.last).map(link => link.span)
-  if suspect.measure is not :position | :distance { steps.extend(suspect.steady_breaks) }
+  if not suspect.measure.shows_ground { steps.extend(suspect.steady_breaks) }
   span.union(steps)
 }
 
@@ -192,13 +192,12 @@ fn is_frozen(source: Source, run: Span, witnesses: [Source]) -> Bool {
   // steady 85. Their altitudes and positions can differ all along.
   origin: Value? = if suspect.measure is :cadence | :power { steady[0].first } else { none }
 
-  // A counter that falls isn't making up ground, even if that's undone and so reported as a jump.
   leaps =
-    jump_after(suspect, run) is some(jump) and not (jump.is_undone and suspect.measure == :distance)
+    suspect.faults.any(fault => fault.span.from == run.to and fault.kind is :jump | :undone_jump)
   sides = span.union(steady.map(link => link.span))
   leaps or witnesses.any(witness => {
     if not can_testify(witness.series.measure, suspect.measure) { return false }
-    counts_ends = suspect.measure is :position | :distance and witness.recording != source.recording
+    counts_ends = suspect.measure.shows_ground and witness.recording != source.recording
     at_ends = if counts_ends { lead_at_ends(witness.series, suspect, run) } else { 0 }
     movement(witness.series, sides, origin) + at_ends > enough * per_unit
   })
@@ -209,7 +208,7 @@ fn jump_after(suspect: Series, run: Span) -> Fault? {
 }
 
 fn can_testify(witness: Measure, suspect: Measure) -> Bool {
-  witness == suspect or (witness is :position | :distance and suspect is :position | :distance)
+  witness == suspect or (witness.shows_ground and suspect.shows_ground)
 }
 
 // How far a counter advanced within `sides`, or how far any other reading got from `origin`, or

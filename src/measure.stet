@@ -1,13 +1,18 @@
 // The things that a device measures, and their values.
 
-pub table Measure | title: Str {
-  position        | "position"
-  altitude        | "altitude"
-  distance        | "distance"
-  heart_rate      | "heart rate"
-  cadence         | "cadence"
-  power           | "power"
+// A measure that `shows_ground` says how far the runner has got. So it has a top speed, stands
+// still when the runner does, and makes up the ground that it missed. The others only show a level.
+pub table Measure | title: Str   | shows_ground: Bool {
+  position        | "position"   | true
+  altitude        | "altitude"   | false
+  distance        | "distance"   | true
+  heart_rate      | "heart rate" | false
+  cadence         | "cadence"    | false
+  power           | "power"      | false
 }
+
+// Claims say this in place of `shows_ground`, so that a slip in the table breaks their proofs.
+pub spec fn is_ground(measure: Measure) -> Bool { measure is :position | :distance }
 
 pub data Position { latitude: F64, longitude: F64 }
 

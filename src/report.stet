@@ -70,14 +70,14 @@ fn fault_lines(spliced: Workout, index: Int) -> List<Text> {
   for source in spliced.sources {
     if source.recording != index { continue }
     for fault in source.series.reported() {
-      key = (fault.span.from, fault.span.to, "{fault.kind.title}")
+      key = (fault.span.from, fault.span.to, "{fault.label.title}")
       affected.get_or_insert(key, []).push(source.series.measure.title)
     }
   }
 
   affected.keys().sorted().map(key => {
-    (from, to, kind) = key
-    "  {format.times(Span { from, to })}  {kind}: {affected[key].join(", ")}"
+    (from, to, label) = key
+    "  {format.times(Span { from, to })}  {label}: {affected[key].join(", ")}"
   })
 }
 

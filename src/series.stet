@@ -1,6 +1,6 @@
 // One measurement of one recording, divided into the times that can be trusted and those that
 // can't.
-import ./measure { Measure, Sample, Value, blend, difference, per_unit }
+import ./measure { Measure, Sample, Value, blend, difference, is_ground, per_unit }
 import ./odometer { line }
 import ./recording { Leg, Recording }
 import ./silence { ReadingTimes }
@@ -8,15 +8,27 @@ import ./span { Span, covers }
 import ./sport { Sport }
 import ./undone
 
-pub table FaultKind | title: Str {
-  dropout           | "dropout"
-  frozen            | "frozen"
-  restart           | "counter restarted"
-  jump              | "impossible jump"
+// What a user is told of a fault.
+pub table Label | title: Str {
+  dropout       | "dropout"
+  frozen        | "frozen"
+  restart       | "counter restarted"
+  jump          | "impossible jump"
 }
 
-// A jump that `is_undone` lasts until the step that undid it is over. A counter's began as a fall.
-pub data Fault { kind: FaultKind, span: Span, is_undone: Bool = false } where span.from < span.to
+// A position's jump or a counter's fall that is undone lasts until the step that undid it is over.
+pub table FaultKind | label: Label {
+  dropout           | :dropout
+  frozen            | :frozen
+  restart           | :restart
+  jump              | :jump
+  undone_jump       | :jump
+  undone_fall       | :jump
+}
+
+pub data Fault { kind: FaultKind, span: Span } where span.from < span.to
+
+pub data ReportedFault { label: Label, span: Span }
 
 // The time between two consecutive readings that are both sound.
 pub data Link { span: Span, first: Value, last: Value } where span.from < span.to
@@ -199,11 +211,19 @@ pub fn Series.links_in(self, during: Span) -> [Link] {
   rest[..rest.partition_point(link => link.span.from < during.to)]
 }
 
-// The faults as a user sees them, where jumps that touch are one, whether or not they were undone.
-pub fn Series.reported(self) -> List<Fault> {
-  var shown = List<Fault>()
+// The faults as a user sees them, where all that touch and are labeled as jumps are one.
+pub fn Series.reported(self) -> List<ReportedFault> {
+  var shown = List<ReportedFault>()
   for fault in @faults {
-    if fault.kind == :jump { note(edit shown, :jump, fault.span) } else { shown.push(fault) }
+    label = fault.kind.label
+    if label == :jump
+        and edit shown.last() is some(last)
+        and last.label == :jump
+        and last.span.to == fault.span.from {
+      last.span.to = fault.span.to
+    } else {
+      shown.push(ReportedFault { label, span: fault.span })
+    }
   }
 
   shown
@@ -273,14 +293,14 @@ fn link_up(
 
   // Nor is any second in which a value that came back unchanged catches up above the top speed.
   claim every i, step in judged {
-    if measure is :position | :distance and follows_stale(judged, i) and outruns(step.link, sport) {
+    if is_ground(measure) and follows_stale(judged, i) and outruns(step.link, sport) {
       every second in step.link.span.from..step.link.span.to { not is_sound(result.links, second) }
     }
   }
 
   // Any other measure repeats between each two readings that are the same, whatever parts them.
   claim every i in 1..readings.size {
-    if measure is not :position | :distance and readings[i - 1].value == readings[i].value {
+    if not is_ground(measure) and readings[i - 1].value == readings[i].value {
       every second in readings[i - 1].at..readings[i].at { result.repeats_in(second) }
     }
   }
@@ -294,7 +314,7 @@ fn link_up(
     invariant every link in links { link.span.to <= readings[i].at }
     invariant every fault in faults { fault.span.to <= readings[i].at }
     invariant every j in 0..i {
-      measure is :position | :distance
+      is_ground(measure)
         or steps[j].is_broken
         or any link in links { identical(link, steps[j].link) }
     }
@@ -304,7 +324,11 @@ fn link_up(
     }
 
     if is_astray[i] {
-      note(edit faults, :jump, step.link.span, is_undone: true)
+      note(
+        edit faults,
+        if measure == :distance { :undone_fall } else { :undone_jump },
+        step.link.span,
+      )
     } else if step.is_fall {
       note(edit faults, :restart, step.link.span)
     } else if step.is_jump {
@@ -335,11 +359,11 @@ fn steps_between(
       and identical(step.link.first, readings[i].value)
       and identical(step.link.last, readings[i + 1].value)
       and step.is_fall == (measure == :distance and goes_down(step.link))
-      and (measure is :position | :distance or not step.is_jump)
+      and (is_ground(measure) or not step.is_jump)
   }
 
   claim every i, step in result {
-    if measure is :position | :distance and follows_stale(result, i) and outruns(step.link, sport) {
+    if is_ground(measure) and follows_stale(result, i) and outruns(step.link, sport) {
       step.is_broken or step.is_fall or step.is_jump
     }
   }
@@ -358,7 +382,7 @@ fn steps_between(
 
     is_broken = before.leg != after.leg or not taken.can_bridge(link.span)
     is_fall = measure == :distance and is_lower(after, before)
-    can_jump = measure is :position | :distance and not is_broken and not is_fall
+    can_jump = measure.shows_ground and not is_broken and not is_fall
     is_jump =
       can_jump and is_too_fast(link, if is_stale { 0 } else { before.at - changed_at }, sport)
     steps.push(Step { link, is_broken, is_fall, is_jump })
@@ -413,14 +437,11 @@ spec fn are_in_order(readings: [Reading]) -> Bool {
   }
 }
 
-fn note(edit faults: List<Fault>, kind: FaultKind, span: Span, is_undone: Bool = false) {
-  if edit faults.last() is some(last)
-      and last.kind == kind
-      and last.is_undone == is_undone
-      and last.span.to == span.from {
+fn note(edit faults: List<Fault>, kind: FaultKind, span: Span) {
+  if edit faults.last() is some(last) and last.kind == kind and last.span.to == span.from {
     last.span.to = span.to
   } else {
-    faults.push(Fault { kind, span, is_undone })
+    faults.push(Fault { kind, span })
   }
 }
 

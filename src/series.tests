@@ -107,7 +107,7 @@ test "a counter that's back within ten seconds of going down reads as if it neve
   fell = 3 * (200 - interval) - lows[0]
   gain = 3 * (200 + (longest + 1) * interval) - (lows[..=longest].max() else panic("no lows"))
   expect too_long.faults.first() is some(first)
-    and first.kind == (if gain >= fell { :jump } else { :restart })
+    and first.kind == (if gain >= fell { :undone_fall } else { :restart })
     and first.span.from == 200 - interval
 }
 
@@ -115,7 +115,8 @@ test "a GPS spike is cut out" {
   var phone = record(:phone, [:position], [(0, 100)])
   alter(edit phone, :position, 50, 50, _ => north(900))
   route = series_of(phone, :position)
-  expect route.reported() == [fault(:jump, 49, 51)] and route.meters() == 294
+  expect route.reported() == [ReportedFault { label: :jump, span: span(49, 51) }]
+    and route.meters() == 294
 }
 
 test "a fix that is only renewed every ten seconds doesn't jump" {

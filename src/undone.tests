@@ -1,16 +1,16 @@
 import ./fixtures { alter, amount, north, record, span, spot, true_value }
 import ./measure { Measure, Value, difference }
 import ./recording { Recording }
-import ./series { FaultKind }
+import ./series { FaultKind, Label }
 import ./span as spans { Span }
 import ./workout { Workout }
 
-// The times for which the first recording has this kind of fault.
-fn Workout.times_of(self, fault_kind: FaultKind, kind: Measure) -> List<Span> {
+// The times for which the first recording has a fault with this label.
+fn Workout.times_of(self, label: Label, kind: Measure) -> List<Span> {
   faults = @sources
     .filter(source => source.recording == 0 and source.series.measure == kind)
     .flat_map(source => source.series.reported())
-  faults.filter(fault => fault.kind == fault_kind).map(fault => fault.span)
+  faults.filter(fault => fault.label == label).map(fault => fault.span)
 }
 
 // A watch that has a reading of one measure every `interval` seconds, from 0 to 600.
@@ -48,7 +48,7 @@ test "no fix is used from a time astray of up to 120 s, and every other one is" 
   phones = [record(:phone, [:position], [(0, 600)])].filter(_ => has_phone)
   spliced = workout.splice([watch] + phones)
   expect spliced.sources[0].series.faults.map(fault => (fault.kind, fault.span))
-    == [(FaultKind.jump, span(180, end))]
+    == [(FaultKind.undone_jump, span(180, end))]
   for at in 0..=600 {
     place = spliced.value_at(:position, at)
     expect (place is none) == (180 < at < end and not has_phone)
@@ -116,8 +116,8 @@ test "no ground is counted twice when a counter is low for up to 120 s" (
   spliced = workout.splice([watch] + phones)
   expect spliced.timeline.last().millimeters
     == 3000 * (if has_phone { 600 } else { 600 - (end - 180) })
-  expect spliced.sources[0].series.reported().map(fault => (fault.kind, fault.span))
-    == [(FaultKind.jump, span(180, end))]
+  expect spliced.sources[0].series.reported().map(fault => (fault.label, fault.span))
+    == [(Label.jump, span(180, end))]
 }
 
 test "a climb back may end 120 s after the last reading before the fall, and no later" {

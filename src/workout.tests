@@ -117,7 +117,7 @@ test "after a break, only a value that has changed since may make up the ground 
     if kind == :position { north(meters) } else { amount(meters) }
   })
 
-  jumps = splice([watch]).faults_of(0).filter(fault => fault.kind == :jump)
+  jumps = splice([watch]).faults_of(0).filter(fault => fault.kind.label == :jump)
   expect jumps.map(fault => fault.span) == [span(150, 151)].filter(_ => is_jump)
 }
 
