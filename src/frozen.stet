@@ -1,5 +1,7 @@
 // Finds readings that froze. A runner who waits at a crossing has a steady reading too, so most
 // measures only count as frozen when something else shows that they should have moved.
+//
+// A `suspect` is the source that is being judged, and `readings` are its series.
 import ./measure { Measure, Value, difference, is_ground, per_unit }
 import ./series { Fault, Link, Series, is_faulty, are_apart, is_in_order }
 import ./span { Span, are_separate, covers }
@@ -8,21 +10,17 @@ import ./supply { Source }
 // With no witness, a value also has to repeat this often, which matters if a device logs slowly.
 const fewest_repeats = 5
 
+// How far another sensor has to move or differ, to show that a reading is frozen.
+const telling_ground = 30 * per_unit
+const telling_climb = 10 * per_unit
+const telling_cadence = 10 * per_unit
+const telling_power = 50 * per_unit
+
 // How many seconds a reading has to stand still before it's suspected.
 table suspect_after(measure: Measure) -> Int {
   :position or :distance   => series.longest_repeat
   :altitude or :heart_rate => 60
   :cadence or :power       => 120
-}
-
-// How far another sensor has to move meanwhile, in the measure's unit. A heart is never that
-// steady, so it needs no witness.
-table telling_change(measure: Measure) -> Int? {
-  :position or :distance => 30
-  :altitude              => 10
-  :heart_rate            => none
-  :cadence               => 10
-  :power                 => 50
 }
 
 // All the sources of a workout, without the freezes that are shown by readings which nobody
@@ -33,10 +31,10 @@ pub fn witnesses_among(everything: [Source]) -> List<Source> {
   everything.map(each => as_witness(each, unsuspected))
 }
 
-fn as_witness(source: Source, others: [Source]) -> Source {
+fn as_witness(suspect: Source, others: [Source]) -> Source {
   Source {
-    recording: source.recording,
-    series: cut_out(source.series, frozen_runs(source, others)),
+    recording: suspect.recording,
+    series: cut_out(suspect.series, frozen_runs(suspect, others)),
   }
 }
 
@@ -66,25 +64,25 @@ pub fn judge(suspect: Source, witnesses: [Source]) -> Series {
 }
 
 // No link is added, what is cut out is reported, and no earlier fault is forgotten.
-spec fn is_cut_from(cut: Series, suspect: Series) -> Bool {
-  cut.measure == suspect.measure
+spec fn is_cut_from(cut: Series, readings: Series) -> Bool {
+  cut.measure == readings.measure
     and (every kept in cut.links {
-      any link in suspect.links { identical(kept, link) }
+      any link in readings.links { identical(kept, link) }
     })
-    and (every link in suspect.links {
+    and (every link in readings.links {
       (any kept in cut.links { identical(kept, link) })
         or every second in link.span.from..link.span.to { is_faulty(cut.faults, second) }
     })
     and every second: Int {
-      if is_faulty(suspect.faults, second) { is_faulty(cut.faults, second) }
+      if is_faulty(readings.faults, second) { is_faulty(cut.faults, second) }
     }
 }
 
-// Moves the frozen `runs` of `suspect` from its links to its faults, each with the step out of it:
+// Moves the frozen `runs` of `readings` from its links to its faults, each with the step out of it:
 // a counter makes up all the ground there, which another device has already supplied.
-fn cut_out(suspect: Series, runs: [Span], with_steps_in: Bool = false) -> Series {
+fn cut_out(readings: Series, runs: [Span], with_steps_in: Bool = false) -> Series {
   proved require are_separate(runs)
-  claim is_cut_from(result, suspect)
+  claim is_cut_from(result, readings)
   claim every run in runs {
     every kept in result.links {
       run.to < kept.span.from
@@ -93,35 +91,35 @@ fn cut_out(suspect: Series, runs: [Span], with_steps_in: Bool = false) -> Series
   }
 
   // What's cut out is reported as a freeze.
-  claim every link in suspect.links {
+  claim every link in readings.links {
     (any kept in result.links { identical(kept, link) })
       or any fault in result.faults { fault.kind == :frozen and fault.span.contains(link.span) }
   }
 
-  var links = List<Link>(), faults = copy suspect.faults, freezes = List<Span>()
+  var links = List<Link>(), faults = copy readings.faults, freezes = List<Span>()
   var last_run: Span? = none
-  for i, link in suspect.links {
+  for i, link in readings.links {
     invariant is_in_order(links) and every kept in links {
-      any j in 0..i { identical(kept, suspect.links[j]) }
+      any j in 0..i { identical(kept, readings.links[j]) }
     }
 
     invariant every fault in faults {
-      any known in suspect.faults { known == fault }
+      any known in readings.faults { known == fault }
     }
 
     // No freeze overlaps a link that was kept, or one that's still to come.
     invariant every freeze in freezes {
       freeze.from < freeze.to
         and (every kept in links { kept.span.to <= freeze.from or freeze.to <= kept.span.from })
-        and every j in i..suspect.links.size { freeze.to <= suspect.links[j].span.from }
+        and every j in i..readings.links.size { freeze.to <= readings.links[j].span.from }
     }
 
     invariant every j in 0..i {
-      (any kept in links { identical(kept, suspect.links[j]) })
-        or any freeze in freezes { freeze.contains(suspect.links[j].span) }
+      (any kept in links { identical(kept, readings.links[j]) })
+        or any freeze in freezes { freeze.contains(readings.links[j].span) }
     }
 
-    invariant every known in suspect.faults {
+    invariant every known in readings.faults {
       (any fault in faults { fault == known })
         or any freeze in freezes { freeze.contains(known.span) }
     }
@@ -133,7 +131,7 @@ fn cut_out(suspect: Series, runs: [Span], with_steps_in: Bool = false) -> Series
 
     // The step out may be a jump. One that was undone stays a fault of its own.
     var spoiled = link.span
-    if spoiled.to == run.to and jump_after(suspect, run) is some(jump) {
+    if spoiled.to == run.to and jump_after(readings, run) is some(jump) {
       faults.retain(fault => fault != jump)
       spoiled.to = jump.span.to
     }
@@ -148,13 +146,17 @@ fn cut_out(suspect: Series, runs: [Span], with_steps_in: Bool = false) -> Series
   }
 
   faults.append(freezes.map(freeze => Fault { kind: :frozen, span: freeze }))
-  Series(suspect.measure, links, faults.sorted_by(fault => fault.span.from))
+  Series(readings.measure, links, faults.sorted_by(fault => fault.span.from))
 }
 
 // The run that has the link's first reading, or else, `with_steps_in`, its last.
 fn run_touching(link: Link, runs: [Span], with_steps_in: Bool) -> Span? {
   run = try runs.get(runs.partition_point(run => run.to < link.span.from))
   if run.from <= (if with_steps_in { link.span.to } else { link.span.from }) { run } else { none }
+}
+
+fn jump_after(readings: Series, run: Span) -> Fault? {
+  readings.faults.first_where(fault => fault.kind == :jump and fault.span.from == run.to)
 }
 
 // The times from the first reading of each freeze to its last.
@@ -166,61 +168,83 @@ fn frozen_runs(suspect: Source, witnesses: [Source]) -> List<Span> {
 
 // The longest spans over which the value doesn't change. A break ends one for a position or a
 // counter, since a runner who pauses often stands still.
-fn steady_runs(suspect: Series) -> List<Span> {
+fn steady_runs(readings: Series) -> List<Span> {
   claim are_separate(result)
-  claim if not is_ground(suspect.measure) {
-    every second: Int { covers(result, second) == suspect.repeats_in(second) }
+  claim if not is_ground(readings.measure) {
+    every second: Int { covers(result, second) == readings.repeats_in(second) }
   }
 
-  var steps = suspect.links.filter(link => link.first == link.last).map(link => link.span)
-  if not suspect.measure.shows_ground { steps.extend(suspect.steady_breaks) }
+  var steps = readings.links.filter(link => link.first == link.last).map(link => link.span)
+  if not readings.measure.shows_ground { steps.extend(readings.steady_breaks) }
   span.union(steps)
 }
 
-fn is_frozen(source: Source, run: Span, witnesses: [Source]) -> Bool {
-  suspect = source.series
-  least = suspect_after(suspect.measure)
-  if run.seconds() < least { return false }  // Most runs are this short, and need no search.
-  steady = suspect.links_in(run)
-  if steady.sum(link => link.span.seconds()) < least { return false }
-  enough = telling_change(suspect.measure) else {
-    repeats = steady.size + suspect.steady_breaks.count(each => run.contains(each))
-    return repeats >= fewest_repeats
+fn is_frozen(suspect: Source, run: Span, witnesses: [Source]) -> Bool {
+  readings = suspect.series
+  if not is_long_enough(readings, run) { return false }
+  match readings.measure {
+    :position | :distance => ends_in_leap(readings, run) or is_left_behind(suspect, run, witnesses)
+    :altitude => misses_climb(readings, run, witnesses)
+    :heart_rate => repeats_often(readings, run)
+    :cadence => is_contradicted(readings, run, witnesses, telling_cadence)
+    :power => is_contradicted(readings, run, witnesses, telling_power)
   }
+}
 
-  // Two devices should read the same effort, so a cadence that is stuck at 0 is given away by a
-  // steady 85. Their altitudes and positions can differ all along.
-  origin: Value? = if suspect.measure is :cadence | :power { steady[0].first } else { none }
+// The seconds of a break don't count. Most runs are too short even with them, and need no search.
+fn is_long_enough(readings: Series, run: Span) -> Bool {
+  least = suspect_after(readings.measure)
+  run.seconds() >= least and readings.links_in(run).sum(link => link.span.seconds()) >= least
+}
 
-  leaps =
-    suspect.faults.any(fault => fault.span.from == run.to and fault.kind is :jump | :undone_jump)
-  sides = span.union(steady.map(link => link.span))
-  leaps or witnesses.any(witness => {
-    if not can_testify(witness.series.measure, suspect.measure) { return false }
-    counts_ends = suspect.measure.shows_ground and witness.recording != source.recording
-    at_ends = if counts_ends { lead_at_ends(witness.series, suspect, run) } else { 0 }
-    movement(witness.series, sides, origin) + at_ends > enough * per_unit
+// A heart is never that steady, so it needs no witness.
+fn repeats_often(readings: Series, run: Span) -> Bool {
+  breaks = readings.steady_breaks.count(each => run.contains(each))
+  readings.links_in(run).size + breaks >= fewest_repeats
+}
+
+// Two devices should read the same effort, so a cadence that is stuck at 0 is given away by a
+// steady 85.
+fn is_contradicted(readings: Series, run: Span, witnesses: [Source], enough: Int) -> Bool {
+  stuck = readings.links_in(run)[0].first
+  sides = sides_of(readings, run)
+  witnesses.any(witness => {
+    witness.series.measure == readings.measure
+      and sides.any(side => reach(links_within(witness.series, side), stuck) > enough)
   })
 }
 
-fn jump_after(suspect: Series, run: Span) -> Fault? {
-  suspect.faults.first_where(fault => fault.kind == :jump and fault.span.from == run.to)
+// Two altitudes can differ all along, so the other has to change, on one side or from the first.
+fn misses_climb(readings: Series, run: Span, witnesses: [Source]) -> Bool {
+  sides = sides_of(readings, run)
+  witnesses.any(witness => {
+    if witness.series.measure != :altitude { return false }
+    by_side = sides.map(side => links_within(witness.series, side))
+    reach(by_side.flatten()) > telling_climb or by_side.any(links => reach(links) > telling_climb)
+  })
 }
 
-fn can_testify(witness: Measure, suspect: Measure) -> Bool {
-  witness == suspect or (witness.shows_ground and suspect.shows_ground)
+// A jump may be making up the ground of a freeze. A counter that falls isn't, even if that's
+// undone.
+fn ends_in_leap(readings: Series, run: Span) -> Bool {
+  readings.faults.any(fault => fault.span.from == run.to and fault.kind is :jump | :undone_jump)
 }
 
-// How far a counter advanced within `sides`, or how far any other reading got from `origin`, or
-// else from where it began, on the first side or its own. The steps between positions aren't added
-// up, since a receiver that stands still wanders.
-fn movement(witness: Series, sides: [Span], origin: Value?) -> Int {
-  by_side = sides.map(side => witness.links_in(side).filter(link => side.contains(link.span)))
-  inside = by_side.flatten()
+// Whether any position or counter moved on meanwhile, which may be the same device's.
+fn is_left_behind(suspect: Source, run: Span, witnesses: [Source]) -> Bool {
+  witnesses.any(witness => {
+    if not witness.series.measure.shows_ground { return false }
+    is_own = witness.recording == suspect.recording
+    at_ends = if is_own { 0 } else { lead_at_ends(witness.series, suspect.series, run) }
+    movement(witness.series, run) + at_ends > telling_ground
+  })
+}
+
+// How far a counter advanced within `run`, or how far a position got from where it began. The steps
+// between positions aren't added up, since a receiver that stands still wanders.
+fn movement(witness: Series, run: Span) -> Int {
+  inside = links_within(witness, run)
   if witness.measure == :distance { return inside.sum(link => link.change()) }
-  if witness.measure != :position {
-    return max(reach(inside, origin), by_side.map(links => reach(links, origin)).max() else 0)
-  }
 
   // The ground that a fault leaps over wasn't travelled, so the pieces between faults have to show
   // the movement too. A dropout is only a silence.
@@ -229,19 +253,19 @@ fn movement(witness: Series, sides: [Span], origin: Value?) -> Int {
   min(reach(inside), pieces.sum(piece => reach(piece)))
 }
 
-// How much further the witness went than the suspect, in its steps that are only partly in `run`.
-// The rest of such a step may have been real running, which the suspect saw too.
-fn lead_at_ends(witness: Series, suspect: Series, run: Span) -> Int {
+// How much further the witness went than `readings` did, in its steps that are only partly in
+// `run`. The rest of such a step may have been real running, which both saw.
+fn lead_at_ends(witness: Series, readings: Series, run: Span) -> Int {
   witness.links_in(run).sum(step => {
     if run.contains(step.span) { return 0 }
-    went = ground_in(suspect, step.span) else return 0
+    went = ground_in(readings, step.span) else return 0
     max(step.change() - went, 0)
   })
 }
 
 // How far a position or a counter went, step by step, or none unless it's sound throughout.
-fn ground_in(suspect: Series, during: Span) -> Int? {
-  links = suspect.links_in(during)
+fn ground_in(readings: Series, during: Span) -> Int? {
+  links = readings.links_in(during)
   if links.sum(link => link.span.overlap(during)) < during.seconds() { return none }
   links.sum(
     link => difference(
@@ -251,6 +275,16 @@ fn ground_in(suspect: Series, during: Span) -> Int? {
   )
 }
 
+// The parts of `run` that its breaks divide it into.
+fn sides_of(readings: Series, run: Span) -> List<Span> {
+  span.union(readings.links_in(run).map(link => link.span))
+}
+
+fn links_within(witness: Series, during: Span) -> List<Link> {
+  witness.links_in(during).filter(link => during.contains(link.span))
+}
+
+// The furthest that the links get from `origin`, or else from where they begin.
 fn reach(links: [Link], origin: Value? = none) -> Int {
   links.map(link => difference(origin else links[0].first, link.last)).max() else 0
 }
