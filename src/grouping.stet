@@ -1,7 +1,7 @@
 // Decides which recordings are of the same workout.
 import ./measure { Value, difference, per_unit }
 import ./recording { Recording }
-import ./series { Series }
+import ./series
 import ./sport { Sport }
 
 // A recording may start this many seconds after another ends, as when a watch has been restarted.
@@ -308,33 +308,17 @@ fn evidence(source: Recording) -> Evidence {
   Evidence { sport: source.sport, travels: source.travels(), route: fixes(source) }
 }
 
-// The fixes between a jump and what undoes it still count here, each for its own seconds.
-fn fixes(source: Recording) -> List<Fix> {
-  route = series.from_recording(source, :position, :other, looks_ahead: false) else return []
-  only_moved(positions(source), route)
-}
-
-fn positions(source: Recording) -> List<Fix> {
-  source.legs.flat_map(leg => leg.samples.filter_map(sample => {
-    Fix { at: sample.at, seconds: 1, place: try sample.get(:position) }
-  }))
-}
-
 // Only fixes that have moved, and not by a jump, are evidence. A frozen one would seem to be apart.
-fn only_moved(taken: [Fix], route: Series) -> List<Fix> {
-  var moved = List<Fix>()
-  for i in 1..taken.size {
-    (before, fix) = (taken[i - 1], taken[i])
-    if fix.place == before.place { continue }
-    wait = fix.at - before.at
-    if route.link_over(before.at) is not none {
-      moved.push(Fix { ..fix, seconds: wait })
-    } else if difference(before.place, fix.place) <= Sport.other.top_speed * wait * per_unit {
-      moved.push(fix)
-    }
-  }
-
-  moved
+// Each step is judged by itself, so the fixes between a jump and what undoes it still count.
+fn fixes(source: Recording) -> List<Fix> {
+  series.position_steps(source, :other).filter_map(step => {
+    link = step.link
+    if link.first == link.last { return none }
+    wait = link.span.seconds()
+    is_sound = not step.is_broken and not step.is_jump
+    if not is_sound and link.change() > Sport.other.top_speed * wait * per_unit { return none }
+    Fix { at: link.span.to, seconds: if is_sound { wait } else { 1 }, place: link.last }
+  })
 }
 
 // Whether a's fixes are too far from b's for one person to have made both. Those that are closest

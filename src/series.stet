@@ -229,14 +229,8 @@ pub fn Series.reported(self) -> List<ReportedFault> {
   shown
 }
 
-// Returns none if the recording has no reading of this measure. Unless it `looks_ahead` for what
-// undoes a step, each is judged by itself.
-pub fn from_recording(
-  source: Recording,
-  measure: Measure,
-  sport: Sport,
-  looks_ahead: Bool = true,
-) -> Series? {
+// Returns none if the recording has no reading of this measure.
+pub fn from_recording(source: Recording, measure: Measure, sport: Sport) -> Series? {
   claim if result is some(found) {
     found.measure == measure and every link in found.links { link.is_read_from(source, measure) }
   }
@@ -258,7 +252,14 @@ pub fn from_recording(
   }
 
   if readings.is_empty() { return none }
-  link_up(readings, ReadingTimes(times, source.pauses()), source, measure, sport, looks_ahead)
+  link_up(readings, ReadingTimes(times, source.pauses()), source, measure, sport)
+}
+
+// The steps from each of a recording's fixes to the next.
+pub fn position_steps(source: Recording, sport: Sport) -> List<Step> {
+  fixes = readings_of(source, :position)
+  if fixes.is_empty() { return [] }
+  steps_between(fixes, ReadingTimes(fixes.map(fix => fix.at), source.pauses()), :position, sport)
 }
 
 // Makes each step from one reading to the next a link, a fault or a pause. `taken` has all the
@@ -269,7 +270,6 @@ fn link_up(
   source: Recording,
   measure: Measure,
   sport: Sport,
-  looks_ahead: Bool,
 ) -> Series {
   proved require readings.size > 0 and are_in_order(readings)
   claim result.measure == measure
@@ -286,7 +286,7 @@ fn link_up(
   // No second of a time astray is sound.
   spec judged = steps_between(readings, taken, measure, sport)
   claim every i, step in judged {
-    if looks_ahead and undone.among(judged, measure)[i] {
+    if undone.among(judged, measure)[i] {
       every second in step.link.span.from..step.link.span.to { not is_sound(result.links, second) }
     }
   }
@@ -306,7 +306,7 @@ fn link_up(
   }
 
   steps = steps_between(readings, taken, measure, sport)
-  is_astray = if looks_ahead { undone.among(steps, measure) } else { steps.map(_ => false) }
+  is_astray = undone.among(steps, measure)
   var links = List<Link>(), faults = List<Fault>()
   lead = Span { from: source.span().from, to: readings[0].at }
   if taken.starts_late(lead) { note(edit faults, :dropout, lead) }
