@@ -1,8 +1,9 @@
 // Decides which recordings are of the same workout.
-import ./pairing { Pair, can_share, is_a_run }
+import ./pairing { Pair, can_share }
 import ./recording { Recording }
 import ./rejoining
 import ./sport { Sport }
+import ./straps
 
 // Returns the workouts in the order in which they began, and the same for each one's recordings.
 //
@@ -26,8 +27,9 @@ pub fn into_workouts(take recordings: List<Recording>) -> List<List<Recording>> 
 
   recordings.sort_by(source => (source.span().from, source.name[..]))
   (neighbors, conflicts) = pairing.compare(recordings)
-  var labels = label(recordings.size, in_turn(neighbors, recordings), conflicts)
-  rejoining.join_shifted(edit labels, recordings, conflicts)
+  roles = recordings.map(straps.role_of)
+  var labels = label(recordings.size, straps.in_turn(neighbors, roles), conflicts)
+  rejoining.join_shifted(edit labels, recordings, roles, conflicts)
   spec sorted = recordings
   prove every b in 0..sorted.size {
     every a in 0..b {
@@ -59,25 +61,6 @@ pub fn into_workouts(take recordings: List<Recording>) -> List<List<Recording>> 
   }
 
   workouts.values()
-}
-
-// The order in which pairs are joined. A strap's other pairs wait until it has joined the runs that
-// it overlaps. That two straps overlap says nothing of whose they are, so they wait longest.
-fn in_turn(pairs: [Pair], recordings: [Recording]) -> List<Pair> {
-  is_strap = recordings.map(source => source.device == :strap)
-  is_run = recordings.map(is_a_run)
-  var has_run = List.filled(recordings.size, false)
-  for pair in pairs {
-    if pair.closeness <= 0 { continue }
-    if is_strap[pair.a] and is_run[pair.b] { has_run[pair.a] = true }
-    if is_strap[pair.b] and is_run[pair.a] { has_run[pair.b] = true }
-  }
-
-  pairs.sorted_by(pair => {
-    is_last = (is_strap[pair.a] and is_strap[pair.b]) or pair.closeness <= 0
-    waits = (has_run[pair.a] and not is_run[pair.b]) or (has_run[pair.b] and not is_run[pair.a])
-    (if is_last { 2 } else if waits { 1 } else { 0 }, -pair.closeness)
-  })
 }
 
 // The sport of the longest travelling recording that names one, or else of the longest that does.

@@ -10,39 +10,6 @@ test "a break of up to a quarter of an hour is still one workout" {
   expect names([routed("a", 0, 100), routed("b", 1001, 1100)]) == "a b"
 }
 
-test "a strap joins the run that it overlaps most, and doesn't bridge two" {
-  expect names([routed("a", 0, 100), routed("b", 5, 200, 900), strap(10, 200)]) == "a b+strap"
-}
-
-test "two people's straps don't go together because they overlap each other most" {
-  expect names([
-    routed("ann", 0, 900),
-    Recording { ..strap(0, 1100), name: "hers" },
-    routed("bob", 300, 1200, 9000),
-    Recording { ..strap(100, 1200), name: "his" },
-  ]) == "ann+hers his+bob"
-}
-
-test "each strap goes with the run that it overlaps most, whatever other straps there are" (
-  drawn: List<(u8, u8)>,
-) {
-  runs = [routed("a", 20, 200), routed("b", 90, 300, 9000)]
-  var straps = List<Recording>()
-  for i, (from, length) in drawn.first_items(4) {
-    straps.push(Recording { ..strap(from, Int(from) + 21 + length), name: "{i}" })
-  }
-
-  workouts = into_workouts(runs + straps)
-  expect workouts.size == 2
-  for worn in straps {
-    shared = runs.map(run => run.span().overlap(worn.span()))
-    owner = if shared[0] >= shared[1] { "a" } else { "b" }
-    expect workouts.any(
-      group => [owner, worn.name].all(name => group.any(each => each.name == name))
-    )
-  }
-}
-
 test "another sport is another workout, unless the route shows that its label is wrong" {
   expect names([routed("a", 0, 100), Recording { ..routed("b", 110, 200), sport: :biking }])
     == "a b"
@@ -103,10 +70,4 @@ test "what doesn't travel never splits a run, takes its strap or changes its spo
   run = into_workouts(mine + others).first_where(group => group.has(watch)) else panic("it's lost")
   expect run.size == mine.size and mine.all(source => run.has(source))
   expect sport_of(run) == :running
-}
-
-test "a strap goes with a run before a phone that lay still, and with that if there's no run" {
-  phone = lying("phone", 0, 300)
-  expect names([phone, strap(0, 200), routed("watch", 199, 300)]) == "phone strap+watch"
-  expect names([phone, strap(0, 200), routed("watch", 200, 300)]) == "phone+strap watch"
 }

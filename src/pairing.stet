@@ -98,6 +98,3 @@ fn judge(a: Evidence, b: Evidence, closeness: Int) -> Verdict {
 fn evidence(source: Recording) -> Evidence {
   Evidence { sport: source.sport, travels: source.travels(), route: routes.fixes(source) }
 }
-
-// Whether it's the kind of recording that a strap goes with first.
-pub fn is_a_run(source: Recording) -> Bool { source.device != :strap and source.travels() }

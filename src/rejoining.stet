@@ -1,10 +1,16 @@
 // Finds a workout for each shifted recording that the usual rules have left by itself.
-import ./pairing { Pair, closeness, is_a_run }
+import ./pairing { Pair, closeness }
 import ./recording { Recording }
+import ./straps { Role }
 
 // Gives each shifted recording that's still by itself the label of the closest one, unless it was
 // apart from any that has that label. The recordings are in the order in which they start.
-pub fn join_shifted(edit labels: List<Int>, recordings: [Recording], conflicts: [Pair]) {
+pub fn join_shifted(
+  edit labels: List<Int>,
+  recordings: [Recording],
+  roles: [Role],
+  conflicts: [Pair],
+) {
   proved require labels.size == recordings.size
   proved require every pair in conflicts {
     pair.a < pair.b < labels.size and labels[pair.a] != labels[pair.b]
@@ -48,7 +54,7 @@ pub fn join_shifted(edit labels: List<Int>, recordings: [Recording], conflicts: 
 
     own = labels[i]
     if source.shift is none or labels.count(number => number == own) > 1 { continue }
-    closest = closest_to(i, recordings) else continue
+    closest = closest_to(i, recordings, roles) else continue
     var joined = copy labels
     joined[i] = labels[closest]
     if conflicts.all(clash => clash.verdict != :apart or joined[clash.a] != joined[clash.b]) {
@@ -68,9 +74,9 @@ spec fn was_apart(conflicts: [Pair], index: Int) -> Bool {
   }
 }
 
-// The other recording that's closest in time, and the first of them in a tie. For a strap, any run
-// that it overlaps comes first.
-fn closest_to(index: Int, recordings: [Recording]) -> Int? {
+// The other recording that's closest in time, and the first of them in a tie. A strap's first
+// choices come before the rest.
+fn closest_to(index: Int, recordings: [Recording], roles: [Role]) -> Int? {
   proved require 0 <= index < recordings.size
   claim match result {
     some(found) => 0 <= found < recordings.size and found != index
@@ -86,7 +92,7 @@ fn closest_to(index: Int, recordings: [Recording]) -> Int? {
 
     if i == index { continue }
     close = closeness(recordings[index], other)
-    rank = (recordings[index].device == :strap and close > 0 and is_a_run(other), close)
+    rank = (straps.is_first_choice(roles[index], roles[i], close), close)
     if closest is none or rank > best {
       closest = i
       best = rank
