@@ -1,15 +1,10 @@
 // Works out which time the command line asks to cut from a workout.
-import printf
-import time
-import ./format
+import ./format { DayTime, seconds_per_day }
+import ./inputs
 import ./recording { Recording }
+import ./refusal { Refusal }
 import ./span { Span }
 import ./workout
-
-const seconds_per_day = 86_400
-
-// The seconds since midnight, in UTC.
-pub type DayTime = Int where 0 <= it < seconds_per_day
 
 // The two times of a --cut.
 pub data Times { from: DayTime, to: DayTime }
@@ -23,7 +18,7 @@ pub Times is FromText {
 
   fn read(text: Str) -> Times? {
     (from, to) = text.cut('-')
-    Times { from: try parse_time(from), to: try parse_time(try to) }
+    Times { from: try format.parse_clock(from), to: try format.parse_clock(try to) }
   }
 }
 
@@ -34,8 +29,6 @@ pub data Request {
   cuts: List<Times> = [],
   pauses: List<Text> = [],
 }
-
-pub data BadRequest { message: Text }
 
 // The time to cut from the workout of these recordings. The spans may overlap, and take in gaps.
 pub fn Request.unwanted(self, recordings: [Recording]) -> List<Span> {
@@ -52,18 +45,16 @@ pub fn Request.unwanted(self, recordings: [Recording]) -> List<Span> {
   for times in @cuts {
     cut = Span { from: moment_in(whole, times.from), to: moment_in(whole, times.to) }
     if cut.to <= cut.from {
-      fail BadRequest { message: "--cut {times} doesn't end after it begins" }
+      fail Refusal { message: "--cut {times} doesn't end after it begins" }
     }
 
     spans.push(cut)
   }
 
-  for name in @pauses {
-    spans.extend(recordings[find_named(name, recordings)].pauses())
-  }
+  for name in @pauses { spans.extend(named(name, recordings).pauses()) }
 
   if workout.kept_spans(recordings, spans).is_empty() {
-    fail BadRequest { message: "the cuts leave no recorded second" }
+    fail Refusal { message: "the cuts leave no recorded second" }
   }
 
   spans
@@ -71,7 +62,7 @@ pub fn Request.unwanted(self, recordings: [Recording]) -> List<Span> {
 
 // A time starts and ends at its one moment, and a name at its recording's two ends.
 fn span_of(when: Str, recordings: [Recording], whole: Span) -> Span {
-  day_time = parse_time(when) else return recordings[find_named(when, recordings)].span()
+  day_time = format.parse_clock(when) else return named(when, recordings).span()
   at = moment_in(whole, day_time)
   Span { from: at, to: at }
 }
@@ -90,7 +81,7 @@ fn moment_in(whole: Span, day_time: DayTime) -> Int {
 
   at = whole.from + (day_time - whole.from).floor_mod(seconds_per_day)
   if at > whole.to {
-    fail BadRequest {
+    fail Refusal {
       message: "{format.clock(day_time)} is outside the workout, {format.times(whole)} UTC",
     }
   }
@@ -98,17 +89,6 @@ fn moment_in(whole: Span, day_time: DayTime) -> Int {
   at
 }
 
-// A recording's name has had its control characters replaced, so this one's are too.
-pub fn find_named(name: Str, recordings: [Recording], whose: Str = "this workout's") -> Int {
-  shown = printf.replace_control_chars(name)
-  recordings.find_where(each => each.name == shown) else {
-    names = recordings.map(each => each.name).join(", ")
-    fail BadRequest { message: "{shown} isn't one of {whose} recordings: {names}" }
-  }
-}
-
-// Reads exactly HH:MM:SS.
-pub fn parse_time(text: Str) -> DayTime? {
-  seconds = (try time.TimeOfDay.parse(text)).ms_since_midnight() / 1000
-  if format.clock(seconds) == text { DayTime.of(seconds) } else { none }
+fn named(name: Str, recordings: [Recording]) -> read Recording {
+  recordings[inputs.find_named(name, recordings, whose: "this workout's")]
 }

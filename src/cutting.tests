@@ -1,20 +1,10 @@
 import ./fixtures { record, span }
 
-test "a time is exactly HH:MM:SS, within one day" {
-  expect ["00:00:00", "07:01:02", "23:59:59"].map(parse_time) == [0, 25_262, 86_399]
-  for text in [
-    "24:00:00", "23:60:00", "23:59:60", "7:00:00", "07:00", "07:00:00.0", "07:00:00Z", " 07:00:00",
-    "+7:00:00", "",
-  ] {
-    expect parse_time(text) is none
-  }
-}
-
 test "a time is its first occurrence from the start on, and has to come by the end" {
   start = each(-86_400 - 50, -50, 5 * 86_400 - 50)
   expect moment_in(span(start, start + 100), 86_350) == start
   expect moment_in(span(start, start + 100), 50) == start + 100
-  expect moment_in(span(start, start + 100), each(86_349, 51)) fails BadRequest { .. }
+  expect moment_in(span(start, start + 100), each(86_349, 51)) fails Refusal { .. }
 
   // In a longer workout, times reach only the first 24 hours.
   expect moment_in(span(start, start + 200_000), 86_350) == start

@@ -1,7 +1,12 @@
-// Numbers and times as text.
+// Writes numbers and times as text, and reads times back.
 import time
 import ./measure { per_unit }
 import ./span { Span }
+
+pub const seconds_per_day = 86_400
+
+// The seconds since midnight, in UTC.
+pub type DayTime = Int where 0 <= it < seconds_per_day
 
 // A number of thousandths, exactly, as in 12.5 or -0.25.
 pub fn exact(thousandths: Int) -> Text {
@@ -18,9 +23,21 @@ pub fn clock(at: Int) -> Text {
   "{day.hour.zero_pad(2)}:{day.minute.zero_pad(2)}:{day.second.zero_pad(2)}"
 }
 
+// Reads exactly HH:MM:SS.
+pub fn parse_clock(text: Str) -> DayTime? {
+  seconds = (try time.TimeOfDay.parse(text)).ms_since_midnight() / 1000
+  if clock(seconds) == text { DayTime.of(seconds) } else { none }
+}
+
 pub fn date(at: Int) -> Text { "{time.date(Moment.from_seconds(at))}" }
 
 pub fn timestamp(at: Int) -> Text { "{date(at)}T{clock(at)}Z" }
+
+// A time with no zone is in UTC, as both formats say. A fraction of a second is dropped.
+pub fn parse_timestamp(text: Str) -> Int? {
+  moment = try (time.parse(text) else time.parse("{text}Z"))
+  moment.micros().floor_div(1_000_000)
+}
 
 pub fn times(span: Span) -> Text { "{clock(span.from)}-{clock(span.to)}" }
 

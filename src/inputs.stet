@@ -1,5 +1,7 @@
-// Gathers the recordings in the files that the user named.
+// Gathers the recordings in the files that the user named, and finds them by their names.
+import printf
 import ./recording { Recording }
+import ./refusal { Refusal }
 import ./xml_file { XmlFile }
 
 pub data Inputs {
@@ -21,5 +23,14 @@ pub fn Inputs.add(edit self, file_name: Str, source: [u8]) {
       some(found) => @recordings.push(found)
       none => @warnings.push("{name} has no recorded time")
     }
+  }
+}
+
+// A recording's name has had its control characters replaced, so this one's are too.
+pub fn find_named(name: Str, recordings: [Recording], whose: Str) -> Int {
+  shown = printf.replace_control_chars(name)
+  recordings.find_where(each => each.name == shown) else {
+    names = recordings.map(each => each.name).join(", ")
+    fail Refusal { message: "{shown} isn't one of {whose} recordings: {names}" }
   }
 }

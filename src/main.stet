@@ -11,6 +11,7 @@ import ./inputs { Inputs }
 import ./laps
 import ./measure { per_unit }
 import ./recording { Recording }
+import ./refusal { Refusal }
 import ./report
 import ./shifting
 import ./tcx
@@ -45,8 +46,6 @@ Options is cli.Cli {
   pauses as "--pauses NAME"
 }
 
-type Refusal { message: Text }
-
 // The saves in `run`, and making their folder, are the only ways in which any file is changed.
 claim never uses files except [files.read, io.make_folders, io.save]
 claim never uses io.save except [run]
@@ -56,7 +55,6 @@ fn main() -> u8 {
   run(options) catch e {
     return match e {
       Refusal(refusal) => io.report(1, "splice: {system.unquoted_line(refusal.message)}")
-      cutting.BadRequest(bad) => io.report(1, "splice: {system.unquoted_line(bad.message)}")
       io.Error(error) => io.report(1, "splice: {error}")
     }
   }

@@ -1,5 +1,4 @@
 // Turns the text that Go found into checked samples, in legs of unbroken recording.
-import time
 import ./device { Device }
 import ./format
 import ./measure { Measure, Position, Sample, Value, difference, per_unit, thousandths }
@@ -144,7 +143,7 @@ pub fn from_activity(name: Str, activity: xml_file.Activity) -> Recording? {
   var points = List<TimedPoint>(), track = 0, ignored = 0
   for point in activity.points {
     if point.follows_pause { track += 1 }
-    at = parse_time(point.time.trim()) else {
+    at = format.parse_timestamp(point.time.trim()) else {
       ignored += 1
       continue
     }
@@ -168,12 +167,6 @@ fn identify(path: Str, device_name: Str, legs: [Leg]) -> Device {
       legs.any(leg => leg.measures(:heart_rate)),
       legs.any(leg => leg.measures(:position) or leg.measures(:distance)),
     )
-}
-
-// A time with no zone is in UTC, as both formats say. A fraction of a second is dropped.
-fn parse_time(text: Str) -> Int? {
-  moment = try (time.parse(text) else time.parse("{text}Z"))
-  moment.micros().floor_div(1_000_000)
 }
 
 fn parse_sample(at: Int, point: xml_file.Point, edit ignored: Int) -> Sample {

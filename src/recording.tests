@@ -1,3 +1,4 @@
+import time
 import ./fixtures { alter, north, record }
 import ./xml_file { Activity, Point }
 

@@ -1,7 +1,9 @@
 // Corrects the clocks of the recordings that the command line names.
 import printf
-import ./cutting { BadRequest }
+import ./format
+import ./inputs
 import ./recording { Recording, Shift }
+import ./refusal { Refusal }
 
 // The times that can be read and written, which are those of the years 0 to 9999.
 const earliest = -62_167_219_200
@@ -40,7 +42,7 @@ pub fn correct(take recordings: List<Recording>, corrections: [Correction]) -> L
     invariant shifts.size == recordings.size
       and every i in 0..shifts.size { shifts[i] == last_for(i, recordings, corrections[..at]) }
 
-    shifts[cutting.find_named(correction.name, recordings, whose: "the files'")] = correction.shift
+    shifts[inputs.find_named(correction.name, recordings, whose: "the files'")] = correction.shift
   }
 
   for i, wanted in shifts {
@@ -56,7 +58,7 @@ pub fn correct(take recordings: List<Recording>, corrections: [Correction]) -> L
     recordings[i] = recordings[i].shifted(shift)
     whole = recordings[i].span()
     if whole.from < earliest or whole.to > latest {
-      fail BadRequest {
+      fail Refusal {
         message: "--shift would take {recordings[i].name} outside the years 0 to 9999",
       }
     }
@@ -78,5 +80,5 @@ spec fn last_for(index: Int, recordings: [Recording], corrections: [Correction])
 // Reads exactly +HH:MM:SS or -HH:MM:SS.
 fn parse_shift(text: Str) -> Shift? {
   unsigned = try (text.strip_prefix("+") else text.strip_prefix("-"))
-  Shift { is_earlier: text.starts_with("-"), seconds: try cutting.parse_time(unsigned) }
+  Shift { is_earlier: text.starts_with("-"), seconds: try format.parse_clock(unsigned) }
 }

@@ -1,5 +1,4 @@
 import ./fixtures { record, span }
-import ./format
 
 fn corrections(texts: [Str]) -> List<Correction> {
   texts.map(text => Correction.read(text) else panic("{text} isn't a shift"))
@@ -35,7 +34,7 @@ test "a shift can't take a recording to a time that can't be written" {
   (from, sign) = each((earliest + 5, "-"), (latest - 15, "+"))
   watch = record(:watch, [], [(from, from + 10)])
   expect correct([watch], corrections(["watch={sign}00:00:05"])).size == 1
-  expect correct([watch], corrections(["watch={sign}00:00:06"])) fails BadRequest {
+  expect correct([watch], corrections(["watch={sign}00:00:06"])) fails Refusal {
     message: "--shift would take watch outside the years 0 to 9999",
   }
 }
