@@ -1,8 +1,8 @@
 import ./fixtures { span }
 
 // The seconds and millimeters of each lap, at 3 millimeters a second and with a mark every second.
-fn laps_of(legs: [(Int, Int)], length: Int) -> List<(Int, Int)> {
-  spans = legs.map(((from, to)) => span(from, to))
+fn laps_of(kept: [(Int, Int)], length: Int) -> List<(Int, Int)> {
+  spans = kept.map(((from, to)) => span(from, to))
   timeline = Timeline(spans, List.filled_by(300, i => i), step => 3 * step.seconds())
   divide(timeline, length).map(lap => (lap.seconds, lap.millimeters))
 }

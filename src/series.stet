@@ -4,7 +4,7 @@ import ./measure { Measure, Sample, Value, blend, difference, is_ground, per_uni
 import ./odometer { line }
 import ./recording { Leg, Recording }
 import ./silence { ReadingTimes }
-import ./span { Span, covers }
+import ./span { Span, are_separate, covers }
 import ./sport { Sport }
 import ./undone
 
@@ -187,10 +187,7 @@ pub fn Link.advance_in(self, second: Int) -> Int {
 
 pub fn Series.sound(self) -> List<Span> {
   claim every second: Int { covers(result, second) == is_sound(@links, second) }
-  claim every span in result { span.from < span.to }
-  claim every j in 0..result.size {
-    every i in 0..j { result[i].to < result[j].from }
-  }
+  claim are_separate(result)
 
   span.union(@links.map(link => link.span))
 }

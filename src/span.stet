@@ -16,13 +16,17 @@ pub spec fn covers(spans: [Span], second: Int) -> Bool {
   any span in spans { span.from <= second < span.to }
 }
 
+// No span is empty, and each is over at least a second before the next begins.
+pub spec fn are_separate(spans: [Span]) -> Bool {
+  (every span in spans { span.from < span.to }) and every j in 0..spans.size {
+    every i in 0..j { spans[i].to < spans[j].from }
+  }
+}
+
 // The same seconds, as spans that are in order and neither overlap nor touch.
 pub fn union(spans: [Span]) -> List<Span> {
   claim every second: Int { covers(result, second) == covers(spans, second) }
-  claim every span in result { span.from < span.to }
-  claim every j in 0..result.size {
-    every i in 0..j { result[i].to < result[j].from }
-  }
+  claim are_separate(result)
 
   var merged = List<Span>()
   by_start = spans.sorted_by(span => span.from)
@@ -74,13 +78,6 @@ pub fn common(spans: [Span], others: [Span]) -> List<Span> {
   claim are_separate(result)
 
   without(spans, without(spans, others))
-}
-
-// No span is empty, and each is over at least a second before the next begins.
-pub spec fn are_separate(spans: [Span]) -> Bool {
-  (every span in spans { span.from < span.to }) and every j in 0..spans.size {
-    every i in 0..j { spans[i].to < spans[j].from }
-  }
 }
 
 // Some of the pieces may be empty.

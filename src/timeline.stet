@@ -19,31 +19,31 @@ pub spec fn may_follow(before: Mark, after: Mark) -> Bool {
     }
 }
 
-// How many different seconds of from..to are in any of the legs.
-pub spec fn seconds_covered(legs: [Span], from: Int, to: Int) -> Int {
+// How many different seconds of from..to are kept.
+pub spec fn seconds_covered(kept: [Span], from: Int, to: Int) -> Int {
   decreases max(to - from, 0)
 
   if to <= from { return 0 }
-  seconds_covered(legs, from, to - 1) + (if covers(legs, to - 1) { 1 } else { 0 })
+  seconds_covered(kept, from, to - 1) + (if covers(kept, to - 1) { 1 } else { 0 })
 }
 
-// Every mark's clock shows the seconds that some leg has covered by then, each counted once.
-pub spec fn keeps_time(marks: [Mark], legs: [Span]) -> Bool {
-  every mark in marks { mark.seconds == seconds_covered(legs, marks[0].at, mark.at) }
+// Every mark's clock shows the seconds that have been kept by then, each counted once.
+pub spec fn keeps_time(marks: [Mark], kept: [Span]) -> Bool {
+  every mark in marks { mark.seconds == seconds_covered(kept, marks[0].at, mark.at) }
 }
 
-// No leg has a second before the first mark or after the last.
-pub spec fn takes_in(marks: [Mark], legs: [Span]) -> Bool {
+// No second is kept before the first mark or after the last.
+pub spec fn takes_in(marks: [Mark], kept: [Span]) -> Bool {
   every second: Int {
-    if covers(legs, second) {
+    if covers(kept, second) {
       marks.size > 0 and marks[0].at <= second < marks[marks.size - 1].at
     }
   }
 }
 
-// A step that counts was recorded throughout, and one that is a gap wasn't recorded at all.
-pub spec fn is_all_or_nothing(before: Mark, after: Mark, legs: [Span]) -> Bool {
-  every second in before.at..after.at { covers(legs, second) == (after.seconds != before.seconds) }
+// A step that counts is kept throughout, and one that is a gap isn't kept at all.
+pub spec fn is_all_or_nothing(before: Mark, after: Mark, kept: [Span]) -> Bool {
+  every second in before.at..after.at { covers(kept, second) == (after.seconds != before.seconds) }
 }
 
 // This second is in a step that the clock counts.
@@ -53,16 +53,16 @@ pub spec fn counts(marks: [Mark], second: Int) -> Bool {
   }
 }
 
-// Makes a mark at each edge of the time that `legs` cover, and at each of the sorted `times` that
+// Makes a mark at each edge of the `kept` time, and at each of the sorted `times` that
 // is inside it. `travel` gives the millimeters between two marks, and is never asked about a gap.
-pub fn Timeline.new(legs: [Span], times: [Int], travel: fn(Span) -> Size) -> Timeline {
-  require legs.any(leg => leg.from < leg.to)
-  claim keeps_time(result.marks, legs) and takes_in(result.marks, legs)
+pub fn Timeline.new(kept: [Span], times: [Int], travel: fn(Span) -> Size) -> Timeline {
+  require kept.any(part => part.from < part.to)
+  claim keeps_time(result.marks, kept) and takes_in(result.marks, kept)
   claim result.marks.size >= 2
-  claim every second: Int { counts(result.marks, second) == covers(legs, second) }
-  claim every mark in result.marks { covers(legs, mark.at - 1) or covers(legs, mark.at) }
+  claim every second: Int { counts(result.marks, second) == covers(kept, second) }
+  claim every mark in result.marks { covers(kept, mark.at - 1) or covers(kept, mark.at) }
   claim every i in 1..result.marks.size {
-    is_all_or_nothing(result.marks[i - 1], result.marks[i], legs)
+    is_all_or_nothing(result.marks[i - 1], result.marks[i], kept)
   }
 
   claim every i in 1..result.marks.size {
@@ -72,28 +72,28 @@ pub fn Timeline.new(legs: [Span], times: [Int], travel: fn(Span) -> Size) -> Tim
         and result.marks[i].millimeters == result.marks[i - 1].millimeters + millimeters)
   }
 
-  recorded = span.union(legs)
-  start = recorded[0].from
+  parts = span.union(kept)
+  start = parts[0].from
   var timeline = Timeline { marks: [Mark { at: start, seconds: 0, millimeters: 0 }] }
-  for index, part in recorded {
-    invariant timeline.last().at == if index == 0 { start } else { recorded[index - 1].to }
+  for index, part in parts {
+    invariant timeline.last().at == if index == 0 { start } else { parts[index - 1].to }
 
     if index > 0 {
-      proof count_run(legs, start, timeline.last().at, part.from, false)
+      proof count_run(kept, start, timeline.last().at, part.from, false)
       timeline.skip_to(part.from)
     }
 
-    edges = cut(part, times)
+    edges = mark_times(part, times)
     for i in 1..edges.size {
       invariant timeline.last().at == edges[i - 1]
 
-      proof count_run(legs, start, edges[i - 1], edges[i], true)
+      proof count_run(kept, start, edges[i - 1], edges[i], true)
       timeline.run_to(edges[i], travel(Span { from: edges[i - 1], to: edges[i] }))
     }
   }
 
   prove every second: Int {
-    if covers(legs, second) { counts(timeline.marks, second) }
+    if covers(kept, second) { counts(timeline.marks, second) }
   } by {
     finds_step(timeline.marks, second, timeline.marks.size - 1)
   }
@@ -140,7 +140,7 @@ fn Timeline.run_to(edit self, at: Int, millimeters: Size) {
 }
 
 // The two ends of `part`, and between them each of the sorted `times` that is inside it, once.
-fn cut(part: Span, times: [Int]) -> List<Int> {
+fn mark_times(part: Span, times: [Int]) -> List<Int> {
   proved require part.from < part.to
   claim result.size >= 2 and result[0] == part.from and result[result.size - 1] == part.to
   claim every i in 1..result.size { part.from <= result[i - 1] < result[i] <= part.to }
@@ -166,14 +166,14 @@ pub proof fn Timeline.never_goes_back(self, earlier: Int, later: Int) {
 }
 
 // A run of seconds that are all covered adds its length, and one that has none adds nothing.
-proof fn count_run(legs: [Span], start: Int, from: Int, to: Int, is_covered: Bool) {
+proof fn count_run(kept: [Span], start: Int, from: Int, to: Int, is_covered: Bool) {
   require start <= from <= to
-  require every second in from..to { covers(legs, second) == is_covered }
-  claim seconds_covered(legs, start, to)
-    == seconds_covered(legs, start, from) + (if is_covered { to - from } else { 0 })
+  require every second in from..to { covers(kept, second) == is_covered }
+  claim seconds_covered(kept, start, to)
+    == seconds_covered(kept, start, from) + (if is_covered { to - from } else { 0 })
   decreases to - from
 
-  if from < to { count_run(legs, start, from, to - 1, is_covered) }
+  if from < to { count_run(kept, start, from, to - 1, is_covered) }
 }
 
 // Each second between the first mark and the mark `last` is in some step.

@@ -1,6 +1,6 @@
 import ./fixtures { span }
 
-test "overlapping legs count once, and a gap adds nothing" {
+test "overlapping spans count once, and a gap adds nothing" {
   timeline = Timeline(
     [span(20, 22), span(0, 6), span(4, 9), span(9, 10)],
     [0, 4, 4, 15, 21],
@@ -12,12 +12,12 @@ test "overlapping legs count once, and a gap adds nothing" {
 }
 
 test "the duration is the number of different seconds" (more: List<(u8, u8)>, times: List<u8>) {
-  legs = more.map(((from, to)) => span(from, to)) + [span(100, 101)]
-  timeline = Timeline(legs, times.map(at => Int(at)).sorted(), _ => 1)
+  kept = more.map(((from, to)) => span(from, to)) + [span(100, 101)]
+  timeline = Timeline(kept, times.map(at => Int(at)).sorted(), _ => 1)
 
   var seconds = Set<Int>()
-  for leg in legs {
-    for second in leg.from..leg.to { seconds.add(second) }
+  for part in kept {
+    for second in part.from..part.to { seconds.add(second) }
   }
 
   expect timeline.last().seconds == seconds.size

@@ -2,14 +2,14 @@
 part of workout
 
 // The distance at the mark `last` is the sum of the steps before it, in which a gap gains nothing.
-proof fn add_steps(timeline: Timeline, distance: Supply, legs: [Span], last: Int) {
+proof fn add_steps(timeline: Timeline, distance: Supply, kept: [Span], last: Int) {
   require 0 <= last < timeline.marks.size
   require every second: Int {
-    if is_supplied(distance.stretches, second) { covers(legs, second) }
+    if is_supplied(distance.stretches, second) { covers(kept, second) }
   }
 
   require every i in 1..timeline.marks.size {
-    is_all_or_nothing(timeline.marks[i - 1], timeline.marks[i], legs)
+    is_all_or_nothing(timeline.marks[i - 1], timeline.marks[i], kept)
   }
 
   require every i in 1..timeline.marks.size {
@@ -25,7 +25,7 @@ proof fn add_steps(timeline: Timeline, distance: Supply, legs: [Span], last: Int
 
   if last > 0 {
     marks = timeline.marks
-    add_steps(timeline, distance, legs, last - 1)
+    add_steps(timeline, distance, kept, last - 1)
     if timeline.follows_gap(last) { distance.gains_nothing(marks[last - 1].at, marks[last].at) }
     distance.gains_add_up(marks[0].at, marks[last - 1].at, marks[last].at)
   }
