@@ -46,6 +46,11 @@ pub fn compare(recordings: [Recording]) -> (List<Pair>, List<Pair>) {
   var neighbors = List<Pair>(), conflicts = List<Pair>()
   for b in 0..recordings.size {
     for a in 0..b {
+      invariant every pair in conflicts {
+        pair.a < pair.b < recordings.size
+          and verdict_on(recordings[pair.a], recordings[pair.b]) == pair.verdict
+      }
+
       invariant every j in 0..b {
         every i in 0..j { is_judged(recordings, conflicts, i, j) }
       }

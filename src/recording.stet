@@ -78,13 +78,15 @@ pub fn Recording.travels(self) -> Bool {
 
 // The times between its start and its end that are in none of its tracks.
 pub fn Recording.pauses(self) -> List<Span> {
-  claim every second: Int {
-    covers(result, second) == (@span().has(second) and not covers(@tracks, second))
-  }
+  claim every second: Int { covers(result, second) == @is_paused(second) }
 
   claim are_separate(result)
 
   span.without([@span()], @tracks)
+}
+
+spec fn Recording.is_paused(self, second: Int) -> Bool {
+  @legs[0].span.from <= second < @legs[@legs.size - 1].span.to and not covers(@tracks, second)
 }
 
 // Whether one of its tracks has its earliest point at this time.
@@ -104,9 +106,7 @@ pub spec fn Recording.is_shifted(self, before: Recording, shift: Shift) -> Bool 
     and (every i, track in @tracks {
       track.from == before.tracks[i].from + offset and track.to == before.tracks[i].to + offset
     })
-    and every second: Int {
-      covers(@pauses(), second + offset) == covers(before.pauses(), second)
-    }
+    and every second: Int { @is_paused(second + offset) == before.is_paused(second) }
 }
 
 spec fn Leg.is_moved(self, before: Leg, offset: Int) -> Bool {
@@ -120,12 +120,9 @@ pub fn Recording.shifted(self, shift: Shift) -> Recording {
   claim result.is_shifted(self, shift)
 
   offset = shift.offset()
-  Recording {
-    ..self,
-    legs: @legs.map(leg => leg.moved(offset)),
-    tracks: @tracks.map(track => Span { from: track.from + offset, to: track.to + offset }),
-    shift,
-  }
+  tracks = @tracks.map(track => Span { from: track.from + offset, to: track.to + offset })
+  prove every second: Int { covers(tracks, second + offset) == covers(@tracks, second) }
+  Recording { ..self, legs: @legs.map(leg => leg.moved(offset)), tracks, shift }
 }
 
 fn Leg.moved(self, offset: Int) -> Leg {
