@@ -3,6 +3,7 @@ import ./device { Device }
 import ./measure { Measure, Position, Sample, Value }
 import ./recording { Leg, Recording }
 import ./span { Span }
+import ./workout { Workout }
 
 pub fn span(from: Int, to: Int) -> Span { Span { from, to } }
 
@@ -73,4 +74,9 @@ pub fn alter(
 
     Leg(samples)
   })
+}
+
+// The millimeters between two times, in a workout that has a mark each second from 0.
+pub fn added(spliced: Workout, from: Int, to: Int) -> Int {
+  spliced.timeline.marks[to].millimeters - spliced.timeline.marks[from].millimeters
 }
