@@ -21,6 +21,11 @@ pub fn spot(northward: Int, eastward: Int) -> Value {
   })
 }
 
+// What a position or a counter reads after so many meters.
+pub fn ground(measure: Measure, meters: Int) -> Value {
+  if measure == :position { north(meters) } else { amount(meters) }
+}
+
 pub fn true_value(measure: Measure, at: Int) -> Value {
   match measure {
     :position => north(3 * at)
@@ -56,6 +61,37 @@ fn true_sample(measures: [Measure], at: Int) -> Sample {
   var sample = Sample { at }
   for measure in measures { sample.set(measure, true_value(measure, at)) }
   sample
+}
+
+// A recording of one measure. It has a sample each second, and asks `value` for a reading at its
+// start and every `interval` seconds after.
+pub fn measuring(
+  device: Device,
+  measure: Measure,
+  during: Span,
+  value: fn(Int) -> Value?,
+  interval: Int = 1,
+) -> Recording {
+  var source = record(device, [], [(during.from, during.to)])
+  alter(edit source, measure, during.from, during.to, at => {
+    if (at - during.from) % interval == 0 { value(at) } else { none }
+  })
+
+  source
+}
+
+// The seconds that a runner who stands still during `halt` has been moving for by this time.
+pub fn time_moving(at: Int, halt: Span) -> Int { min(at, halt.from) + max(at - halt.to, 0) }
+
+// A recording of one measure that stands still during `halt`, and then goes on from where it was.
+pub fn halting(
+  device: Device,
+  measure: Measure,
+  during: Span,
+  halt: Span,
+  interval: Int = 1,
+) -> Recording {
+  measuring(device, measure, during, at => true_value(measure, time_moving(at, halt)), interval)
 }
 
 // Replaces the readings of a measure at the times from..=to.

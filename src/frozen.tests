@@ -1,4 +1,4 @@
-import ./fixtures { alter, amount, north, record, span, true_value }
+import ./fixtures { alter, amount, halting, measuring, north, record, span, true_value }
 import ./recording { Leg, Recording }
 
 // The first recording's series for `measure`, judged with all the recordings as witnesses.
@@ -42,9 +42,8 @@ test "a leap after a standstill gives a freeze away, with no witness" {
 }
 
 test "a runner who stands still isn't frozen, though the phone's fix wanders" {
-  var watch = record(:watch, [:distance], [(0, 400)])
+  watch = halting(:watch, :distance, span(0, 400), span(100, 300))
   var phone = record(:phone, [:position], [(0, 400)])
-  alter(edit watch, :distance, 100, 400, at => amount(300 + 3 * max(at - 300, 0)))
   alter(edit phone, :position, 100, 300, at => north(300 + at % 5))
   expect judged(:distance, [watch, phone]).faults.is_empty()
 }
@@ -100,28 +99,13 @@ test "a heart rate that is logged slowly may repeat a few times" {
   expect judged(:heart_rate, [strap]).faults.is_empty()
 }
 
-// A counter that stands from 100 s to 120 s, and otherwise gains 3 m a second.
-fn stalled() -> Recording {
-  var watch = record(:watch, [:distance], [(0, 400)])
-  alter(edit watch, :distance, 100, 400, at => amount(3 * max(at - 20, 100)))
-  watch
-}
+// In the tests of a stall, the watch's counter stands still for 20 s of the run.
+const whole_run = Span { from: 0, to: 400 }
+const stall = Span { from: 100, to: 120 }
 
-// Gives a recording just these fixes, each a time and so many meters north.
-fn set_fixes(edit source: Recording, fixes: [(Int, Int)]) {
-  alter(
-    edit source,
-    :position,
-    0,
-    400,
-    at => fixes.first_where(fix => fix.0 == at).map(fix => north(fix.1)),
-  )
-}
-
-fn phone_at(fixes: [(Int, Int)]) -> Recording {
-  var phone = record(:phone, [], [(0, 400)])
-  set_fixes(edit phone, fixes)
-  phone
+// Each of the fixes is a time, and so many meters north.
+fn fix_at(fixes: [(Int, Int)], at: Int) -> Value? {
+  fixes.first_where(fix => fix.0 == at).map(fix => north(fix.1))
 }
 
 fn freezes_of(found: Series) -> List<Fault> { found.faults.filter(fault => fault.kind == :frozen) }
@@ -140,14 +124,15 @@ test "steps that cross the ends of a stall count by what they add to the stalled
     ([(80, 0), (100, 200), (120, 201), (140, 400)], false),
   )
 
-  expect freezes_of(judged(:distance, [stalled(), phone_at(fixes)]))
-    == [frozen(100, 121)].filter(_ => is_found)
+  watch = halting(:watch, :distance, whole_run, stall)
+  phone = measuring(:phone, :position, whole_run, at => fix_at(fixes, at))
+  expect freezes_of(judged(:distance, [watch, phone])) == [frozen(100, 121)].filter(_ => is_found)
 }
 
 type Unsound = drops_out | pauses | jumps | restarts | stops
 
 test "such a step doesn't count if the stalled one has a fault or a pause in it, or isn't on" {
-  var watch = stalled()
+  var watch = halting(:watch, :distance, whole_run, stall)
   match each(Unsound.all) {
     :drops_out => alter(edit watch, :distance, 85, 96, _ => none)
     :pauses => {
@@ -160,12 +145,13 @@ test "such a step doesn't count if the stalled one has a fault or a pause in it,
     :stops => watch.legs = [Leg(copy watch.legs[0].samples[..140])]
   }
 
-  expect freezes_of(judged(:distance, [watch, phone_at([(80, 0), (140, 400)])])) == []
+  phone = measuring(:phone, :position, whole_run, at => fix_at([(80, 0), (140, 400)], at))
+  expect freezes_of(judged(:distance, [watch, phone])) == []
 }
 
 test "such a step doesn't count if it's the same device's" {
-  var watch = stalled()
-  set_fixes(edit watch, [(80, 0), (140, 400)])
+  var watch = halting(:watch, :distance, whole_run, stall)
+  alter(edit watch, :position, 0, 400, at => fix_at([(80, 0), (140, 400)], at))
   expect judged(:distance, [watch]).faults == []
 }
 

@@ -1,16 +1,15 @@
-import ./fixtures { added, alter, record, span, spot }
+import ./fixtures { added, measuring, record, span, spot }
 import ./recording { Recording }
-import ./workout { splice }
+import ./span as spans { Span }
+import ./workout { Workout }
 
 data Fix { at: Int, place: Value }
 
-// A phone that takes a sample each second, but only has a position at these fixes.
-fn phone_with(fixes: [Fix]) -> Recording {
-  end = fixes[fixes.size - 1].at
+// The workout of a phone that only has a position at these fixes, and of any `others`.
+fn splice_fixes(fixes: [Fix], others: [Recording] = [], unwanted: [Span] = []) -> Workout {
   places = Map.of(fixes, fix => (fix.at, fix.place))
-  var phone = record(:phone, [], [(0, end)])
-  alter(edit phone, :position, 0, end, at => places.get(at))
-  phone
+  phone = measuring(:phone, :position, span(0, fixes[fixes.size - 1].at), at => places.get(at))
+  workout.splice([phone] + others, unwanted)
 }
 
 test "fixes that stay within 10 m of the first add less than 10 m, however long they go on" (
@@ -22,7 +21,7 @@ test "fixes that stay within 10 m of the first add less than 10 m, however long 
   places = ([first] + others).map(((north, east)) => spot(55 * Int(north), 55 * Int(east)))
   count = places.size * (1 + rounds % 8)
   wandering = List.filled_by(count, i => Fix { at: 2 * i + 2, place: places[i % places.size] })
-  spliced = splice([phone_with([Fix { at: 0, place: spot(0, 0) }] + wandering)])
+  spliced = splice_fixes([Fix { at: 0, place: spot(0, 0) }] + wandering)
   expect spliced.timeline.last().millimeters < 10_000
 }
 
@@ -42,7 +41,7 @@ test "a straight walk keeps its distance at any pace, and no step adds more than
     }
   })
 
-  spliced = splice([phone_with(fixes)])
+  spliced = splice_fixes(fixes)
   for at in 0..60 {
     expect 0 <= added(spliced, at, at + 1) <= difference(fixes[at].place, fixes[at + 1].place)
   }
@@ -73,7 +72,7 @@ test "a dropout, a jump or a freeze ends a stretch, and the next is measured fro
     fixes.push(Fix { at: resumed + i, place: spot(1000 + 8000 * (i % 2), 0) })
   }
 
-  spliced = splice([phone_with(fixes)] + witnesses)
+  spliced = splice_fixes(fixes, witnesses)
   expect added(spliced, 0, 4) == 8000 and added(spliced, resumed, resumed + 4) == 8000
 }
 
@@ -84,7 +83,7 @@ test "the base follows the phone's fixes while the watch supplies the distance" 
     place: spot(if at % 2 == 0 { 0 } else if at < 100 { 6000 } else { 8000 }, 0),
   })
 
-  spliced = splice([record(:watch, [:distance], [(0, 100)]), phone_with(fixes)])
+  spliced = splice_fixes(fixes, [record(:watch, [:distance], [(0, 100)])])
   expect added(spliced, 0, 100) == 300_000 and added(spliced, 100, 120) == 2000
 }
 
@@ -98,7 +97,7 @@ test "the base fix still moves through a cut" {
     ),
   })
 
-  expect splice([phone_with(fixes)], [span(10, 20)]).timeline.last().millimeters == 1000 + 2000
+  expect splice_fixes(fixes, unwanted: [span(10, 20)]).timeline.last().millimeters == 1000 + 2000
 }
 
 // What each step of one unbroken stretch should add, worked out afresh from all the fixes since the
@@ -154,7 +153,7 @@ test "each second that comes from positions adds its share of what the model's s
   fixes = fixes_after(moves)
   start = Int(watch_from) % fixes[fixes.size - 1].at
   watch = record(:watch, [:distance], [(start, start + 1 + watch_seconds % 50)])
-  spliced = splice([phone_with(fixes), watch])
+  spliced = splice_fixes(fixes, [watch])
   distance = spliced.supply(:distance)
   by_watch = distance.stretches.filter(stretch => distance.sources[stretch.source].recording == 1)
 

@@ -1,4 +1,4 @@
-import ./fixtures { alter, amount, north, record, span, spot, true_value }
+import ./fixtures { alter, amount, measuring, north, record, span, spot, true_value }
 import ./measure { Measure, Value, difference }
 import ./recording { Recording }
 import ./series { FaultKind, Label }
@@ -13,12 +13,7 @@ fn Workout.times_of(self, label: Label, kind: Measure) -> List<Span> {
   faults.filter(fault => fault.label == label).map(fault => fault.span)
 }
 
-// A watch that has a reading of one measure every `interval` seconds, from 0 to 600.
-fn logging(kind: Measure, interval: Int, value: fn(Int) -> Value) -> Recording {
-  var watch = record(:watch, [], [(0, 600)])
-  alter(edit watch, kind, 0, 600, at => if at % interval == 0 { value(at) } else { none })
-  watch
-}
+const ten_minutes = Span { from: 0, to: 600 }
 
 type Interval = Int where 1 <= it <= 6
 
@@ -33,7 +28,7 @@ test "no fix is used from a time astray of up to 120 s, and every other one is" 
   has_phone: Bool,
 ) {
   end = 180 + interval * (2 + length % (120 / interval - 1))
-  watch = logging(:position, interval, at => {
+  watch = measuring(:watch, :position, ten_minutes, at => {
     if not (180 < at < end) { return north(3 * at) }
     (northward, off) = match astray {
       :keeps_pace => (3 * at, 900)
@@ -43,7 +38,7 @@ test "no fix is used from a time astray of up to 120 s, and every other one is" 
     }
 
     spot(1000 * northward, (if is_west { -1000 } else { 1000 }) * off)
-  })
+  }, interval)
 
   phones = [record(:phone, [:position], [(0, 600)])].filter(_ => has_phone)
   spliced = workout.splice([watch] + phones)
@@ -62,7 +57,12 @@ test "no fix is used from a time astray of up to 120 s, and every other one is" 
 test "a jump back may end 120 s after the origin, and no later" {
   (end, expected): (Int, List<Span>) =
     each((300, [span(180, 300)]), (301, [span(180, 181), span(300, 301)]))
-  watch = logging(:position, 1, at => spot(3000 * at, if 180 < at < end { 900_000 } else { 0 }))
+  watch = measuring(
+    :watch,
+    :position,
+    ten_minutes,
+    at => spot(3000 * at, if 180 < at < end { 900_000 } else { 0 }),
+  )
   expect workout.splice([watch]).times_of(:jump, :position) == expected
 }
 
@@ -71,7 +71,7 @@ test "a freeze takes in the jump out of it, unless that's undone" {
   (end, thawed_at, jumps): (Int, Int, List<Span>) =
     each((240, 200, [span(200, 240)]), (400, 201, [span(399, 400)]))
   spliced = workout.splice([
-    logging(:position, 1, at => {
+    measuring(:watch, :position, ten_minutes, at => {
       spot(
         3000 * (if 100 <= at <= 200 { 100 } else { at }),
         if 200 < at < end { 900_000 } else { 0 },
@@ -84,9 +84,13 @@ test "a freeze takes in the jump out of it, unless that's undone" {
 }
 
 test "a time astray doesn't show that another device is frozen" {
-  var watch = record(:watch, [:position], [(0, 600)])
-  alter(edit watch, :position, 0, 600, _ => north(0))
-  phone = logging(:position, 1, at => north(if 180 < at < 280 { 3 * at + 900 } else { at % 2 }))
+  watch = measuring(:watch, :position, ten_minutes, _ => north(0))
+  phone = measuring(
+    :phone,
+    :position,
+    ten_minutes,
+    at => north(if 180 < at < 280 { 3 * at + 900 } else { at % 2 }),
+  )
   expect workout.splice([watch, phone]).sources[0].series.faults == []
 }
 
@@ -103,14 +107,14 @@ test "no ground is counted twice when a counter is low for up to 120 s" (
   // It's low for too long to be a dip, and even if it counts on, it stays under its old total.
   shortest = 10 / interval + 2
   end = 180 + interval * (shortest + length % (120 / interval - shortest + 1))
-  watch = logging(:distance, interval, at => {
+  watch = measuring(:watch, :distance, ten_minutes, at => {
     if not (180 < at < end) { return amount(3 * at) }
     amount(match low {
       :keeps_counting => 3 * (at - 180) + depth / 2
       :stands => 539 - 2 * Int(depth)
       :falls_on => 539 - Int(depth) - (at - 180)
     })
-  })
+  }, interval)
 
   phones = [record(:phone, [:distance], [(0, 600)])].filter(_ => has_phone)
   spliced = workout.splice([watch] + phones)
@@ -122,7 +126,12 @@ test "no ground is counted twice when a counter is low for up to 120 s" (
 
 test "a climb back may end 120 s after the last reading before the fall, and no later" {
   (end, restarts): (Int, List<Span>) = each((300, []), (301, [span(180, 181)]))
-  watch = logging(:distance, 1, at => amount(3 * at - (if 180 < at < end { 500 } else { 0 })))
+  watch = measuring(
+    :watch,
+    :distance,
+    ten_minutes,
+    at => amount(3 * at - (if 180 < at < end { 500 } else { 0 })),
+  )
   expect workout.splice([watch]).times_of(:restart, :distance) == restarts
 }
 
@@ -130,7 +139,7 @@ test "the first step that's back has to gain as much as the counter fell, to the
   // It falls by 9 m, to 531 m. It's back at 540 m at 200 s, and leaps at 220 s.
   (last_low, jumps): (Int, List<Span>) =
     each((531_000, [span(180, 200), span(219, 220)]), (531_001, [span(219, 220)]))
-  watch = logging(:distance, 1, at => {
+  watch = measuring(:watch, :distance, ten_minutes, at => {
     if at <= 180 or at >= 220 { return amount(3 * at) }
     if at < 200 {
       :amount(if at < 190 { 531_000 } else { last_low })
@@ -143,7 +152,12 @@ test "the first step that's back has to gain as much as the counter fell, to the
 }
 
 test "a fall that's undone doesn't show that a standing counter was frozen" {
-  watch = logging(:distance, 1, at => amount(if 200 < at < 230 { 0 } else { 3 * min(at, 100) }))
+  watch = measuring(
+    :watch,
+    :distance,
+    ten_minutes,
+    at => amount(if 200 < at < 230 { 0 } else { 3 * min(at, 100) }),
+  )
   spliced = workout.splice([watch])
   expect spliced.times_of(:frozen, :distance) == []
   expect spliced.sources[0].series.sound() == [span(0, 200), span(230, 600)]

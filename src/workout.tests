@@ -1,5 +1,7 @@
 import ./device { Device }
-import ./fixtures { added, alter, amount, north, record, span, true_value }
+import ./fixtures {
+  added, alter, amount, ground, halting, measuring, north, record, span, true_value,
+}
 import ./measure { difference }
 import ./outing { Outing }
 import ./series
@@ -57,12 +59,12 @@ fn watch_with(kind: Measure, hitches: [Hitch]) -> Recording {
     meters[at] = total
   }
 
-  var watch = record(:watch, [], [(0, at)])
-  alter(edit watch, kind, 0, at, second => {
-    meters.get(second).map(so_far => if kind == :position { north(so_far) } else { amount(so_far) })
-  })
-
-  watch
+  measuring(
+    :watch,
+    kind,
+    span(0, at),
+    second => meters.get(second).map(so_far => ground(kind, so_far)),
+  )
 }
 
 test "no more ground is counted than can be run since the device's last break" (
@@ -114,39 +116,36 @@ test "after a break, only a value that has changed since may make up the ground 
   var watch = record(:watch, [kind], [(0, 100), (140, 200)])
   alter(edit watch, kind, 140, 200, at => {
     meters = if at < from { 300 } else if at <= 150 { value } else { value + gain + at - 151 }
-    if kind == :position { north(meters) } else { amount(meters) }
+    ground(kind, meters)
   })
 
   jumps = splice([watch]).faults_of(0).filter(fault => fault.kind.label == :jump)
   expect jumps.map(fault => fault.span) == [span(150, 151)].filter(_ => is_jump)
 }
 
-// A device that reads right, while the runner stands still from 200 s to 400 s.
-fn with_a_stop(device: Device, kind: Measure) -> Recording {
-  var source = record(device, [kind], [(0, 600)])
-  alter(edit source, kind, 200, 600, at => true_value(kind, max(200, at - 200)))
-  source
-}
+// A run of ten minutes, in which the runner really stops.
+const ten_minutes = Span { from: 0, to: 600 }
+const real_stop = Span { from: 200, to: 400 }
 
 fn Workout.faults_of(self, index: Int) -> List<series.Fault> {
   @sources.filter(source => source.recording == index).flat_map(source => source.series.faults)
 }
 
 test "a phone that jumps, or thaws, during a stop doesn't make the watch frozen" {
-  var phone = with_a_stop(:phone, :position)
+  var phone = halting(:phone, :position, ten_minutes, real_stop)
   if each(true, false) {
     alter(edit phone, :position, 300, 301, _ => north(1500))
   } else {
     alter(edit phone, :position, 160, 299, _ => north(480))
   }
 
-  workout = splice([with_a_stop(:watch, :position), phone])
+  workout = splice([halting(:watch, :position, ten_minutes, real_stop), phone])
   expect workout.faults_of(0) == []
   expect [250, 300].all(at => workout.value_at(:position, at) == north(600))
 }
 
 test "a phone that jumps during a stop, and stays off, doesn't make the watch frozen" {
-  var phone = with_a_stop(:phone, :position)
+  var phone = halting(:phone, :position, ten_minutes, real_stop)
   alter(
     edit phone,
     :position,
@@ -154,34 +153,10 @@ test "a phone that jumps during a stop, and stays off, doesn't make the watch fr
     600,
     at => north(600 + at % 2 + (if at > 300 { 900 } else { 0 })),
   )
-  expect splice([with_a_stop(:watch, :position), phone]).faults_of(0) == []
+  expect splice([halting(:watch, :position, ten_minutes, real_stop), phone]).faults_of(0) == []
 }
 
 type UpToAMinute = Int where 1 <= it <= 60
-
-fn value_for(kind: Measure, meters: Int) -> Value {
-  if kind == :position { north(meters) } else { amount(meters) }
-}
-
-// A device that reads so many meters every `interval` seconds, from `from` until about `to`.
-fn reading_every(
-  interval: Int,
-  device: Device,
-  kind: Measure,
-  from: Int,
-  to: Int,
-  meters: fn(Int) -> Int,
-) -> Recording {
-  var source = record(device, [], [(from, to)])
-  alter(edit source, kind, from, to, at => {
-    if (at - from) % interval == 0 { value_for(kind, meters(at)) } else { none }
-  })
-
-  source
-}
-
-// The meters that a runner who stands still from `from` to `to` has gone by this time.
-fn with_halt(at: Int, from: Int, to: Int) -> Int { 3 * min(at, from) + 3 * max(at - to, 0) }
 
 test "a stall loses no ground, however slowly the other device logs" (
   interval: UpToAMinute,
@@ -190,14 +165,10 @@ test "a stall loses no ground, however slowly the other device logs" (
 ) {
   from = 60 + Int(start)
   to = from + 15 + length
-  watch = reading_every(1, :watch, each(Measure.position, Measure.distance), 0, 700, at => {
-    with_halt(at, from, to)
-  })
-
-  phone = reading_every(interval, :phone, each(Measure.position, Measure.distance), 0, 700, at => {
-    3 * at
-  })
-
+  kind = each(Measure.position, Measure.distance)
+  watch = halting(:watch, kind, span(0, 700), span(from, to))
+  other = each(Measure.position, Measure.distance)
+  phone = measuring(:phone, other, span(0, 700), at => true_value(other, at), interval)
   expect splice([watch, phone]).meters() == 2100
 }
 
@@ -213,12 +184,10 @@ test "a real stop is no freeze, however slowly the other device logs, or whateve
 
   // The watch may start late, and may drop out.
   begins = if missed.0 % 2 == 0 { 0 } else { Int(missed.0) }
-  var watch = reading_every(1, :watch, kind, begins, 700, at => with_halt(at, from, to))
+  var watch = halting(:watch, kind, span(begins, 700), span(from, to))
   alter(edit watch, kind, to + missed.1 % 40, to + missed.1 % 40 + missed.1 / 4, _ => none)
-  phone = reading_every(interval, :phone, each(Measure.position, Measure.distance), 0, 700, at => {
-    with_halt(at, from, to)
-  })
-
+  other = each(Measure.position, Measure.distance)
+  phone = halting(:phone, other, span(0, 700), span(from, to), interval)
   workout = splice([watch, phone])
   expect not (workout.faults_of(0) + workout.faults_of(1)).any(fault => fault.kind == :frozen)
 }
@@ -232,7 +201,7 @@ test "a device that reads right has no faults, whatever the other is found to ge
 ) {
   kind = each(Measure.all.filter(kind => kind != :heart_rate))
   from = 2 * Int(start)
-  var phone = with_a_stop(:phone, kind)
+  var phone = halting(:phone, kind, ten_minutes, real_stop)
   match failing {
     // It sticks early enough, and for long enough, for the watch to show that it has.
     :sticks => {
@@ -246,7 +215,7 @@ test "a device that reads right has no faults, whatever the other is found to ge
     :falls_silent => alter(edit phone, kind, from, from + length, _ => none)
   }
 
-  workout = splice([with_a_stop(:watch, kind), phone])
+  workout = splice([halting(:watch, kind, ten_minutes, real_stop), phone])
   expect workout.faults_of(0) == []
 }
 

@@ -1,6 +1,6 @@
 // Scenes of readings that stick, and of real stops that look like that.
 import server/scenarios { run_command }
-import ../fixtures { amount }
+import ../fixtures { amount, span, time_moving }
 import ./scene {
   by_phone, by_strap, by_watch, play, point, printed, pulse, saved_laps, saved_points, times, write,
 }
@@ -116,17 +116,18 @@ test "a counter that stalls is frozen, though the phone only takes a fix each mi
   })
 }
 
-// The runner stands still from 75 s to 165 s.
-fn stopping(at: Int) -> Int { 3 * min(at, 75) + 3 * max(at - 165, 0) }
-
 test "a real stop beside a slow phone stays a stop" with scenarios {
   play(() => {
+    stop = span(75, 165)
     write("watch.tcx", [
-      times(0, 300)
-        .map(at => point(at, north: stopping(at), meters: stopping(at), beats: pulse(at))),
+      times(0, 300).map(at => {
+        meters = 3 * time_moving(at, stop)
+        point(at, north: meters, meters: meters, beats: pulse(at))
+      }),
     ])
 
-    write("phone.gpx", [times(0, 300, 60).map(at => point(at, north: stopping(at)))], :other)
+    phone = times(0, 300, 60).map(at => point(at, north: 3 * time_moving(at, stop)))
+    write("phone.gpx", [phone], :other)
     expect run_command("watch.tcx phone.gpx --out out") == printed("""
       Running, 2027-01-05 07:00:00-07:05:00 UTC: 0.630 km in 0:05:00
 
@@ -152,7 +153,7 @@ test "a phone that wanders between its spikes doesn't make a standing watch froz
   play(() => {
     write("watch.tcx", [
       times(0, 170, 10).map(at => {
-        meters = 3 * (min(at, 20) + max(at - 150, 0))
+        meters = 3 * time_moving(at, span(20, 150))
         point(at, north: meters, meters: meters)
       }),
     ])
