@@ -1,9 +1,11 @@
 // Builds recordings for tests. The runner heads north at 3 meters a second from time 0.
+import time
 import ./device { Device }
 import ./measure { Measure, Position, Sample, Value }
 import ./recording { Leg, Recording }
 import ./span { Span }
 import ./workout { Workout }
+import ./xml_file { Point }
 
 pub fn span(from: Int, to: Int) -> Span { Span { from, to } }
 
@@ -110,6 +112,20 @@ pub fn alter(
 
     Leg(samples)
   })
+}
+
+// A point as the XML reader gives it, with only a time.
+pub fn point_at(second: Int) -> Point { Point { time: time.format(Moment.from_seconds(second)) } }
+
+// The points of a file that marks a pause between each two of these tracks. Those whose times
+// are in `beats_at` have a heart rate.
+pub fn in_tracks(tracks: [List<Int>], beats_at: [Int] = []) -> List<Point> {
+  has_beats = Set.of(beats_at)
+  tracks.flat_map(track => List.filled_by(track.size, i => Point {
+    ..point_at(track[i]),
+    heart_rate: if has_beats.has(track[i]) { "140" } else { "" },
+    follows_pause: i == 0,
+  }))
 }
 
 // The millimeters between two times, in a workout that has a mark each second from 0.

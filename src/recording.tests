@@ -1,8 +1,5 @@
-import time
-import ./fixtures { alter, north, record }
+import ./fixtures { alter, in_tracks, north, point_at, record }
 import ./xml_file { Activity, Point }
-
-fn at(second: Int) -> Point { Point { time: time.format(Moment.from_seconds(second)) } }
 
 fn load(points: [Point]) -> Recording {
   from_activity("a", Activity { points }) else panic("no recording")
@@ -13,25 +10,27 @@ fn leg_times(points: [Point]) -> List<(Int, Int)> {
 }
 
 test "a silence of more than ten seconds ends a leg" {
-  expect leg_times([0, 1, 2, 12, 13, 24, 25].map(at)) == [(0, 13), (24, 25)]
+  expect leg_times([0, 1, 2, 12, 13, 24, 25].map(point_at)) == [(0, 13), (24, 25)]
 }
 
 test "a device that logs slowly has no dropouts" {
-  expect leg_times([0, 30, 60, 90, 151, 181].map(at)) == [(0, 90), (151, 181)]
+  expect leg_times([0, 30, 60, 90, 151, 181].map(point_at)) == [(0, 90), (151, 181)]
 }
 
 test "a pause ends a leg, however short, and even if its first point has no time" {
-  expect leg_times([at(0), at(1), Point { ..at(3), follows_pause: true }, at(4)])
-    == [(0, 1), (3, 4)]
-  expect leg_times([at(0), at(1), Point { follows_pause: true }, at(3), at(4)]) == [(0, 1), (3, 4)]
-}
-
-// The points of a file in which a pause is marked between each two of these tracks.
-fn in_tracks(tracks: [List<Int>]) -> List<Point> {
-  tracks.flat_map(track => List.filled_by(track.size, i => Point {
-    ..at(track[i]),
-    follows_pause: i == 0,
-  }))
+  expect leg_times([
+    point_at(0),
+    point_at(1),
+    Point { ..point_at(3), follows_pause: true },
+    point_at(4),
+  ]) == [(0, 1), (3, 4)]
+  expect leg_times([
+    point_at(0),
+    point_at(1),
+    Point { follows_pause: true },
+    point_at(3),
+    point_at(4),
+  ]) == [(0, 1), (3, 4)]
 }
 
 test "a track that begins before the last one is over takes no time from it" {
@@ -110,11 +109,11 @@ test "a shifted recording is what a clock that was right would have given" (
   is_earlier: Bool,
   seconds: u16,
 ) {
-  stamped = drawn.map(((second, point)) => Point { ..point, time: at(second).time })
+  stamped = drawn.map(((second, point)) => Point { ..point, time: point_at(second).time })
   found = from_activity("a", Activity { points: stamped }) else return
   corrected = drawn.map(((second, point)) => Point {
     ..point,
-    time: at(if is_earlier { Int(second) - seconds } else { Int(second) + seconds }).time,
+    time: point_at(if is_earlier { Int(second) - seconds } else { Int(second) + seconds }).time,
   })
 
   shift = Shift { is_earlier, seconds }
@@ -134,12 +133,12 @@ test "points are sorted, and those in one second are merged" {
 
 test "impossible values, and points that are alone or have no time, are counted and ignored" {
   recording = load([
-    Point { ..at(0), heart_rate: "0", distance: "-1", altitude: "NaN", power: "1e300" },
-    Point { ..at(1), latitude: "0", longitude: "0.0", cadence: "255" },
-    Point { ..at(2), latitude: "91", longitude: "5" },
-    Point { ..at(3), latitude: "50" },
+    Point { ..point_at(0), heart_rate: "0", distance: "-1", altitude: "NaN", power: "1e300" },
+    Point { ..point_at(1), latitude: "0", longitude: "0.0", cadence: "255" },
+    Point { ..point_at(2), latitude: "91", longitude: "5" },
+    Point { ..point_at(3), latitude: "50" },
     Point { time: "noon" },
-    at(1000),
+    point_at(1000),
   ])
 
   expect recording.ignored == 10 and recording.seconds() == 3
@@ -147,10 +146,10 @@ test "impossible values, and points that are alone or have no time, are counted 
 }
 
 expect from_activity("a", Activity { points: [] }) is none
-expect from_activity("a", Activity { points: [at(0), at(3600)] }) is none
+expect from_activity("a", Activity { points: [point_at(0), point_at(3600)] }) is none
 
 test "any points give legs that are in order, and hold their samples" (points: List<(u8, Point)>) {
-  timed = points.map(((second, point)) => Point { ..point, time: at(second).time })
+  timed = points.map(((second, point)) => Point { ..point, time: point_at(second).time })
   recording = from_activity("a", Activity { points: timed }) else return
   for i, leg in recording.legs {
     times = leg.samples.map(sample => sample.at)
@@ -161,17 +160,17 @@ test "any points give legs that are in order, and hold their samples" (points: L
 }
 
 test "a device is known by its file's name, or else its own, or else what it measures" {
-  beat = Point { ..at(0), heart_rate: "120" }
-  activity = Activity { device: "Android", points: [beat, at(1)] }
+  beat = Point { ..point_at(0), heart_rate: "120" }
+  activity = Activity { device: "Android", points: [beat, point_at(1)] }
   expect from_activity("my-watch.tcx", activity)?.device == :watch
   expect from_activity("watch-tickets/a.tcx", activity)?.device == :phone
-  expect load([beat, at(1)]).device == :strap
-  expect load([beat, Point { ..at(1), distance: "3" }]).device == :watch
-  expect load([at(0), Point { ..at(1), distance: "3" }]).device == :phone
+  expect load([beat, point_at(1)]).device == :strap
+  expect load([beat, Point { ..point_at(1), distance: "3" }]).device == :watch
+  expect load([point_at(0), Point { ..point_at(1), distance: "3" }]).device == :phone
 }
 
 test "staff can correct a device's kind by adding a word to a name that has a brand in it" {
-  activity = Activity { points: [at(0), at(1)] }
+  activity = Activity { points: [point_at(0), point_at(1)] }
   expect from_activity("coros-phone.tcx", activity)?.device == :phone
   expect from_activity("hrm-watch.tcx", activity)?.device == :watch
 }
@@ -187,6 +186,6 @@ test "a recording travels if it has a counter, or a fix over 100 m from its firs
     at => north(if at == 55 { farthest } else if at == 50 { -50 } else { 0 }),
   )
   expect phone.travels() == travels
-  expect load([at(0), Point { ..at(1), distance: "0" }]).travels()
-  expect not load([at(0), at(1)]).travels()
+  expect load([point_at(0), Point { ..point_at(1), distance: "0" }]).travels()
+  expect not load([point_at(0), point_at(1)]).travels()
 }

@@ -1,31 +1,20 @@
-import time
-import ./fixtures { span }
+import ./fixtures { in_tracks, span }
 import ./recording { Recording }
 import ./series
 import ./span as spans { Span }
-import ./xml_file { Activity, Point }
+import ./xml_file { Activity }
 
-// A pause is marked between each two of the tracks.
-fn load(tracks: [List<Int>], has_beats: fn(Int) -> Bool) -> Recording? {
-  points = tracks.flat_map(track => List.filled_by(track.size, i => Point {
-    time: time.format(Moment.from_seconds(track[i])),
-    heart_rate: if has_beats(track[i]) { "140" } else { "" },
-    follows_pause: i == 0,
-  }))
-
-  recording.from_activity("a", Activity { points })
+fn load(tracks: [List<Int>], beats_at: [Int] = []) -> Recording? {
+  recording.from_activity("a", Activity { points: in_tracks(tracks, beats_at) })
 }
 
-fn recorded(tracks: [List<Int>]) -> List<Span> {
-  load(tracks, _ => false)?.legs.map(leg => leg.span) else []
-}
+fn recorded(tracks: [List<Int>]) -> List<Span> { load(tracks)?.legs.map(leg => leg.span) else [] }
 
 // The heart rate of a device that takes a point each second of these tracks, and has a reading at
 // just the times that they list.
 fn measured(tracks: [List<Int>]) -> series.Series {
-  times = Set.of(tracks.flatten())
   filled = tracks.map(track => seconds_from(track[0], track[track.size - 1]))
-  beats_of(load(filled, at => times.has(at)))
+  beats_of(load(filled, tracks.flatten()))
 }
 
 fn beats_of(source: Recording?) -> series.Series {
@@ -67,7 +56,7 @@ test "three or more equal steps of up to a minute are never a dropout" (
   tracks = [lead_in(), times]
   expect spans.without([even], recorded(tracks)) == []
   expect spans.without([even], measured(tracks).sound()) == []
-  expect spans.without([even], beats_of(load(tracks, _ => true)).sound()) == []
+  expect spans.without([even], beats_of(load(tracks, tracks.flatten())).sound()) == []
 }
 
 // The time in one track that's no dropout, if the usual interval is a second.
@@ -120,7 +109,7 @@ test "a slow measurement's wait at each end of a track is judged as any other si
   (wait, dropouts): (Int, List<Span>) =
     each((19, []), (61, [span(0, 61), span(339, 561), span(839, 900)]))
   steps = [20, 20, 20] + List.filled(280 - 2 * wait, 1) + [20, 20, 20]
-  times = Set.of(times_after(wait, steps) + times_after(500 + wait, steps))
-  beats = beats_of(load([seconds_from(0, 400), seconds_from(500, 900)], at => times.has(at)))
+  times = times_after(wait, steps) + times_after(500 + wait, steps)
+  beats = beats_of(load([seconds_from(0, 400), seconds_from(500, 900)], times))
   expect beats.faults.map(fault => fault.span) == dropouts
 }
