@@ -21,11 +21,12 @@ pub table Stop | seconds: Int {
   silence      | 70
 }
 
-// `troubles` has one for each measure. They come in a first leg of three minutes, and a second leg
-// follows the stop.
+// `troubles` has one for each measure. They come in a first leg of three to six minutes, and a
+// second leg follows the stop.
 pub data Wearing {
   device: Device,
   start: u8,
+  length: u8,
   pace: Pace,
   troubles: [Trouble; 6],
   trouble_at: u8,
@@ -159,7 +160,7 @@ fn Wearing.spoiled(self, kind: Measure) -> Span {
 
 fn wear(wearing: Wearing, number: Int) -> Worn {
   interval = wearing.pace.interval
-  first = span(wearing.start, Int(wearing.start) + 180)
+  first = span(wearing.start, Int(wearing.start) + 180 + 10 * Int(wearing.length % 21))
   later = match wearing.stop {
     some(stop) => List<Span>.filled(1, span(first.to + stop.seconds, first.to + stop.seconds + 40))
     none => List<Span>()

@@ -3,7 +3,7 @@ import ./fixtures {
   added, alter, amount, ground, halting, measuring, north, record, span, true_value,
 }
 import ./measure { difference }
-import ./outing { Outing }
+import ./outing { Outing, Trouble, Wearing }
 import ./series
 
 fn Workout.meters(self) -> Int { (@timeline.last().millimeters + 500) / 1000 }
@@ -328,49 +328,25 @@ test "a lap's highest heart rate may be its first or its last" {
   expect workout.heart_rate(laps.divide(workout.timeline, 1000)[0])?.highest == 180_000
 }
 
-type Trouble = nothing | goes_silent | freezes | restarts
-data Wearing { device: Device, start: u8, length: u8, trouble: Trouble, trouble_at: u8 }
-
 // Every device sees the same run, so the right answer is known whichever of them is chosen.
 test "faulty devices give the true run, over just the seconds that one of them got right" (
   wearings: [Wearing; 3],
 ) {
-  var recordings = List<Recording>(), recorded = Set<Int>(), sound = Set<Int>()
-  for wearing in wearings {
-    from = Int(wearing.start)
-    to = from + 130 + wearing.length
-    bad = from + 20 + wearing.trouble_at % 10
-    var source = record(wearing.device, [:distance], [(from, to)])
-    faulty = match wearing.trouble {
-      :nothing => span(0, 0)
-      :goes_silent => {
-        alter(edit source, :distance, bad + 1, bad + 39, _ => none)
-        span(bad, bad + 40)
-      }
-      :freezes => {
-        alter(edit source, :distance, bad, bad + 89, _ => true_value(:distance, bad))
-        span(bad, bad + 90)
-      }
-      :restarts => {
-        alter(edit source, :distance, bad, to, at => amount(3 * (at - bad)))
-        span(bad - 1, bad)
-      }
-    }
+  // Each has only its counter, so that positions can't make up for what that loses.
+  run = Outing(wearings.map(wearing => {
+    var troubles = [Trouble.absent; 6]
+    troubles[Int(Measure.distance)] = wearing.troubles[Int(Measure.distance)]
+    Wearing { ..wearing, troubles }
+  }))
 
-    recordings.push(source)
-    for second in from..to {
-      recorded.add(second)
-      if not faulty.has(second) { sound.add(second) }
-    }
-  }
-
-  workout = splice(recordings)
-  expect workout.timeline.last().seconds == recorded.size
-  expect workout.meters() == 3 * sound.size
+  totals = splice(run.recordings()).timeline.last()
+  seconds = List.filled_by(1000, second => second)
+  expect totals.seconds == seconds.count(second => run.is_recorded(second))
+  expect totals.millimeters == 3000 * seconds.count(second => run.has_distance(second))
 }
 
 test "every reading is from a device that had it right, and none is missing while one did" (
-  wearings: [outing.Wearing; 3],
+  wearings: [Wearing; 3],
 ) {
   run = Outing(wearings)
   workout = splice(run.recordings())
@@ -386,7 +362,7 @@ test "every reading is from a device that had it right, and none is missing whil
 }
 
 test "each device is found sound for just the seconds that it had right, and the rest is reported" (
-  wearings: [outing.Wearing; 3],
+  wearings: [Wearing; 3],
 ) {
   run = Outing(wearings)
   for source in splice(run.recordings()).sources {
