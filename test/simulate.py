@@ -1,6 +1,8 @@
 """Writes made-up recordings of one run, with the faults that support staff see.
 
-    python3 test/simulate.py FOLDER
+    python3 test/simulate.py FOLDER [SECONDS]
+
+The phone's clock is SECONDS fast.
 """
 import math
 import pathlib
@@ -52,13 +54,13 @@ def tcx(device, sport, points):
             "</Activity></Activities></TrainingCenterDatabase>\n")
 
 
-def gpx(fixes):
+def gpx(fixes, fast_by=0):
     points = "".join(f'<trkpt lat="{lat:.7f}" lon="{lon:.7f}"><ele>{altitude(second) + 3:.1f}</ele>'
-                     f"<time>{stamp(second)}</time></trkpt>\n" for second, (lat, lon) in fixes)
+                     f"<time>{stamp(second + fast_by)}</time></trkpt>\n" for second, (lat, lon) in fixes)
     return f'<gpx creator="Runner for Android"><trk><trkseg>\n{points}</trkseg></trk></gpx>\n'
 
 
-def write_run(folder, repeats=1):
+def write_run(folder, repeats=1, phone_fast_by=0):
     """Each repeat is 45 minutes long, and nobody records its seconds from 1800 to 1920."""
     random.seed(1)
     watch, phone, strap, counter_start = [], [], [], 0
@@ -81,10 +83,10 @@ def write_run(folder, repeats=1):
     folder = pathlib.Path(folder)
     folder.mkdir(parents=True, exist_ok=True)
     (folder / "watch.tcx").write_text(tcx("Forerunner", "Running", watch))
-    (folder / "phone.gpx").write_text(gpx(phone))
+    (folder / "phone.gpx").write_text(gpx(phone, phone_fast_by))
     (folder / "strap.tcx").write_text(tcx("HRM", "Other", strap))
     (folder / "neighbor.gpx").write_text(gpx((t, place(t, north=5000)) for t in range(0, 1500, 5)))
 
 
 if __name__ == "__main__":
-    write_run(sys.argv[1])
+    write_run(sys.argv[1], phone_fast_by=int(sys.argv[2]) if len(sys.argv) > 2 else 0)
