@@ -259,8 +259,8 @@ pub fn position_steps(source: Recording, sport: Sport) -> List<Step> {
   steps_between(fixes, ReadingTimes(fixes.map(fix => fix.at), source.pauses()), :position, sport)
 }
 
-// Makes each step from one reading to the next a link, a fault or a pause. `taken` has all the
-// readings, since a dip that was skipped isn't a silence.
+// Makes each step from one reading to the next a link, a fault or a pause. `taken` also has the
+// times of the dips that were skipped, since those aren't silences.
 fn link_up(
   readings: [Reading],
   taken: ReadingTimes,
@@ -304,6 +304,7 @@ fn link_up(
 
   steps = steps_between(readings, taken, measure, sport)
   is_astray = undone.among(steps, measure)
+  astray_kind: FaultKind = if measure == :distance { :undone_fall } else { :undone_jump }
   var links = List<Link>(), faults = List<Fault>()
   lead = Span { from: source.span().from, to: readings[0].at }
   if taken.starts_late(lead) { note(edit faults, :dropout, lead) }
@@ -321,11 +322,7 @@ fn link_up(
     }
 
     if is_astray[i] {
-      note(
-        edit faults,
-        if measure == :distance { :undone_fall } else { :undone_jump },
-        step.link.span,
-      )
+      note(edit faults, astray_kind, step.link.span)
     } else if step.is_fall {
       note(edit faults, :restart, step.link.span)
     } else if step.is_jump {
